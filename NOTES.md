@@ -1,0 +1,14 @@
+# Notes
+
+## Open questions about the spec
+- **Does a boost lift the slowdown of someone who is over quota?** Here it does, since the carrier gave it on purpose. Its bytes still count toward the quota.
+- **Is there a second quota notice after a move to a larger quota?** Not in the same period, since the spec says once. The second slowdown is still reported, as a change of class.
+- **Who is a heavy user?** Here, someone who has used the whole quota. They're slowed, and not cut off.
+
+## Rules that must always hold
+1. Nobody is granted more than they asked for, or more than the credit that they have.
+2. Nobody loses or gains a fraction of a byte: refills add up to exactly the speed times the time.
+3. Nobody gets the same notice twice in a billing period, and nobody reaches a level without being told.
+4. Only someone who has used their whole quota is slowed, and a boost never makes anyone slower.
+5. Every change of speed class is reported, and nothing is reported for someone who hasn't changed.
+6. The SIMD version gives exactly the grants, reports and states that the plain version does.

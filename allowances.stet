@@ -1,0 +1,3 @@
+// Decides, tick by tick, how many bytes each of a carrier's subscribers may send.
+
+pub module
