@@ -1,7 +1,8 @@
 // The plain version of a tick, which takes one subscriber at a time. It says what the SIMD version
 // has to do, so the two must share no logic. Only tests and the benchmark use it.
 
-import ./subscriber { Boost, Rate, SpeedClass, Subscriber, TickMs }
+import ./report { ClassChange, Notice, Report }
+import ./subscriber { Boost, Percent, Plan, Rate, SpeedClass, Subscriber, TickMs }
 
 fn due_class(subscriber: Subscriber) -> SpeedClass {
   if subscriber.boost is not none { return :boosted }
@@ -67,4 +68,112 @@ fn serve(edit subscriber: Subscriber, tick_ms: TickMs, demand: u32) -> u32 {
   subscriber.credit = u32(min(available - grant, Int(rate.burst)))
   subscriber.used += grant
   u32(grant)
+}
+
+// Returns the levels that the subscriber has newly reached, and remembers that they've been told.
+fn announce(edit subscriber: Subscriber, levels: [Percent]) -> List<Percent> {
+  claim subscriber == Subscriber { ..old subscriber, notified: subscriber.notified }
+  claim subscriber.notified >= old subscriber.notified
+  claim every i in 0..result.size {
+    every j in 0..i { result[j] < result[i] }
+  }
+
+  claim every level in result { old subscriber.notified < level <= subscriber.notified }
+
+  // No notice is early, and none is missed.
+  claim every level in result { levels.has(level) and has_reached(subscriber, level) }
+  claim if levels.is_sorted() {
+    every level in levels {
+      if level > old subscriber.notified and has_reached(subscriber, level) { result.has(level) }
+    }
+  }
+
+  var reached = List<Percent>()
+  for at, level in levels {
+    invariant subscriber.notified == old subscriber.notified or reached.has(subscriber.notified)
+    invariant subscriber.notified == old subscriber.notified
+      or levels[..at].has(subscriber.notified)
+    invariant if levels.is_sorted() {
+      every done in levels[..at] {
+        if done > old subscriber.notified and has_reached(subscriber, done) { reached.has(done) }
+      }
+    }
+
+    is_reached = i128(subscriber.used) * 100 >= i128(subscriber.plan.quota) * i128(level)
+    if is_reached and level > subscriber.notified {
+      reached.push(level)
+      subscriber.notified = level
+    }
+  }
+
+  reached
+}
+
+spec fn has_reached(subscriber: Subscriber, level: Int) -> Bool {
+  subscriber.used * 100 >= subscriber.plan.quota * level
+}
+
+// Runs one tick for everyone. `levels` has the warnings in order, and then 100.
+pub fn tick(
+  edit subscribers: [Subscriber],
+  tick_ms: TickMs,
+  levels: [Percent],
+  demand: [u32],
+  edit grants: [u32],
+) -> Report {
+  require demand.size == subscribers.size, grants.size == subscribers.size
+
+  var report = Report {}
+  for id, edit subscriber in subscribers {
+    from = subscriber.class
+    grants[id] = serve(edit subscriber, tick_ms, demand[id])
+    if subscriber.class != from {
+      report.class_changes.push(ClassChange { id, from, to: subscriber.class })
+    }
+
+    for percent in announce(edit subscriber, levels) {
+      report.notices.push(Notice { id, period: subscriber.period, percent, used: subscriber.used })
+    }
+  }
+
+  report
+}
+
+// Whatever can happen to one subscriber.
+pub type Event = demand(u32) | start_period(Int) | change_plan(Plan) | set_boost(Boost?)
+
+// This is only here for its claim: through any history, no level is announced twice in a period.
+pub fn notices_over(
+  edit subscriber: Subscriber,
+  tick_ms: TickMs,
+  levels: [Percent],
+  events: [Event],
+) -> List<(Int, Percent)> {
+  claim every i in 0..result.size {
+    every j in 0..i { result[j] != result[i] }
+  }
+
+  var issued = List<(Int, Percent)>()
+  for event in events {
+    invariant every i in 0..issued.size {
+      every j in 0..i { issued[j] != issued[i] }
+    }
+
+    invariant every notice in issued {
+      notice.0 < subscriber.period
+        or (notice.0 == subscriber.period and notice.1 <= subscriber.notified)
+    }
+
+    match event {
+      :demand(bytes) => {
+        _ = serve(edit subscriber, tick_ms, bytes)
+        issued.append(announce(edit subscriber, levels).map(level => (subscriber.period, level)))
+      }
+      :start_period(period) => _ = subscriber.start_period(period)
+      :change_plan(plan) => subscriber.plan = plan
+      :set_boost(boost) => subscriber.boost = boost
+    }
+  }
+
+  issued
 }

@@ -1,5 +1,3 @@
-import ./subscriber { Plan }
-
 const basic = Plan {
   normal: Rate { speed: 1000, burst: 500 },
   slowed: Rate { speed: 100, burst: 50 },
@@ -46,4 +44,41 @@ test "a boost that's below the plan's rate slows nobody" {
   boost = Boost { rate: Rate { speed: 1, burst: 1 }, ticks: 9 }
   var subscriber = Subscriber { plan: basic, boost, credit: 500 }
   expect grants_for(edit subscriber, [9999; 2]) == [600, 100]
+}
+
+test "a level is announced at its exact byte, rounded up, and only once" {
+  var subscriber = Subscriber { plan: Plan { ..basic, quota: 101 }, used: 50 }
+  expect announce(edit subscriber, [50, 100]) == []
+  subscriber.used = 51
+  expect announce(edit subscriber, [50, 100]) == [50]
+  expect announce(edit subscriber, [50, 100]) == []
+}
+
+test "one grant can cross every level, and the slowdown comes a tick later" {
+  var subscribers = [Subscriber(basic), Subscriber(Plan { ..basic, quota: 200 }, period: 7)]
+  var grants = [u32(0); 2]
+  first = tick(edit subscribers, 100, [50, 80, 100], [300, 300], edit grants)
+  expect first.notices.map(notice => notice.percent) == [50, 80, 100]
+  expect first.notices[2] == Notice { id: 1, period: 7, percent: 100, used: 300 }
+  expect first.notices.map(notice => notice.is_quota()) == [false, false, true]
+  expect first.class_changes == []
+
+  second = tick(edit subscribers, 100, [50, 80, 100], [300, 300], edit grants)
+  expect second == Report { class_changes: [ClassChange { id: 1, from: :normal, to: :slowed }] }
+  expect grants == [300, 60]
+}
+
+test "a new period brings the notices back, and a new plan doesn't" {
+  var subscriber = Subscriber(Plan { ..basic, quota: 10 })
+  events: List<Event> = [
+    :demand(10),
+    :change_plan(Plan { ..basic, quota: 20 }),
+    :demand(10),
+    :start_period(1),
+    :demand(20),
+    :start_period(1),
+    :demand(20),
+  ]
+
+  expect notices_over(edit subscriber, 100, [100], events) == [(0, 100), (1, 100)]
 }
