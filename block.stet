@@ -1,0 +1,109 @@
+// The vector code, and the state that it reads on every tick.
+//
+// With millions of subscribers a tick mostly waits for memory, so a block holds only 26 bytes for
+// each, and nothing wider than 32 bits. The rest is in an Account, which a tick seldom reads.
+
+import masks { Lane32 }
+import ./subscriber { Credit, Rate, SpeedClass, Thousandths, TickMs }
+
+pub const lanes = 32
+pub const max_headroom: u32 = 0xffff_ffff
+
+type Refill = u32 where it <= 3_000_000_000
+
+// A field is a row, with a lane for each subscriber. A lane that was never set is granted nothing
+// and never shows up in a mask, so the last block can be partly empty.
+pub type Block {
+  credit: [Credit; lanes] = [0; lanes],
+  headroom: [u32; lanes] = [max_headroom; lanes],
+  boost_ticks: [u32; lanes] = [0; lanes],
+  carry: [Thousandths; lanes] = [0; lanes],
+
+  // The rate that's in force, with its speed split into bytes and thousandths for one tick.
+  refill_fraction: [Thousandths; lanes] = [0; lanes],
+  refill: [Refill; lanes] = [0; lanes],
+  burst: [Credit; lanes] = [0; lanes],
+
+  unboosted_class: [SpeedClass; lanes] = [:normal; lanes],
+  class: [SpeedClass; lanes] = [:normal; lanes],
+}
+
+// One subscriber's part of a block, apart from the rate.
+pub data Lane {
+  credit: Credit,
+  carry: Thousandths,
+  headroom: u32,  // Once this many more bytes are granted, the account needs a look.
+  boost_ticks: u32,
+  unboosted_class: SpeedClass,
+  class: SpeedClass,
+}
+
+pub fn Block.new() -> Block { Block {} }
+
+pub fn Block.lane(self, k: Lane32) -> Lane {
+  Lane {
+    credit: @credit[k],
+    carry: @carry[k],
+    headroom: @headroom[k],
+    boost_ticks: @boost_ticks[k],
+    unboosted_class: @unboosted_class[k],
+    class: @class[k],
+  }
+}
+
+pub fn Block.set_lane(edit self, k: Lane32, lane: Lane, rate: Rate, tick_ms: TickMs) {
+  claim @lane(k) == lane
+  claim Int(@refill[k]) * 1000 + @refill_fraction[k] == rate.speed * tick_ms
+
+  @credit[k] = lane.credit
+  @carry[k] = lane.carry
+  @headroom[k] = lane.headroom
+  @boost_ticks[k] = lane.boost_ticks
+  @unboosted_class[k] = lane.unboosted_class
+  @class[k] = lane.class
+
+  thousandths = Int(rate.speed) * tick_ms
+  @refill[k] = u32(thousandths / 1000)
+  @refill_fraction[k] = u16(thousandths % 1000)
+  @burst[k] = rate.burst
+}
+
+// Returns each lane's class for this tick, and a mask of the lanes where that's a change. The
+// caller has to give those their new class and rate before it calls `serve`.
+pub inline fn Block.choose_classes(self) -> ([SpeedClass; lanes], u32) {
+  var chosen = [SpeedClass.normal; lanes]
+  for k in 0..lanes {
+    chosen[k] = if @boost_ticks[k] > 0 { :boosted } else { @unboosted_class[k] }
+  }
+
+  (chosen, masks.bitmask_x32(k => chosen[k] != @class[k]))
+}
+
+// Refills, spends and caps every bucket, and counts the boosts down. Returns a mask of the lanes
+// whose grant reached their headroom. There the grant isn't counted, and the caller has to count
+// it.
+pub inline fn Block.serve(edit self, demand: [u32], edit grants: [u32]) -> u32 {
+  require demand.size == lanes, grants.size == lanes
+
+  var granted = [u32(0); lanes]
+  for k in 0..lanes {
+    fraction = @carry[k] + @refill_fraction[k]
+    makes_a_byte = fraction >= 1000
+    @carry[k] = if makes_a_byte { fraction - 1000 } else { fraction }
+
+    // The credit is only above the burst if the rate has just dropped.
+    available = min(@credit[k], @burst[k]) + @refill[k] + u32(makes_a_byte)
+    granted[k] = min(demand[k], available)
+    @credit[k] = min(available - granted[k], @burst[k])
+  }
+
+  reached = masks.bitmask_x32(k => granted[k] >= @headroom[k])
+  for k in 0..lanes {
+    @headroom[k] -= if granted[k] < @headroom[k] { granted[k] } else { 0 }
+  }
+
+  for k in 0..lanes { @boost_ticks[k] -= min(@boost_ticks[k], 1) }
+  for k in 0..lanes { grants[k] = granted[k] }
+
+  reached
+}
