@@ -1,0 +1,110 @@
+// The part of a subscriber that a tick seldom needs, and the scalar code for when it does.
+//
+// A quota needs 64 bits, which the vector code avoids by counting down a 32-bit headroom instead.
+// That runs out at a checkpoint: the next level or the quota, or 4 GiB on if those are further.
+
+import ./block { Lane, max_headroom }
+import ./subscriber { Boost, Percent, Plan, Rate, Subscriber, Usage }
+
+pub type Account {
+  plan: Plan,
+  boost_rate: Rate,  // This means nothing once the lane's boost has run out.
+  period: Int,
+  checkpoint: Usage,  // The bytes used, plus the lane's headroom.
+  notified: Percent,
+}
+
+// Puts the two parts of a subscriber back together.
+pub fn Account.subscriber(self, lane: Lane) -> Subscriber {
+  Subscriber {
+    plan: @plan,
+    boost: if lane.boost_ticks > 0 {
+      Boost { rate: @boost_rate, ticks: lane.boost_ticks }
+    } else {
+      none
+    },
+    class: lane.class,
+    credit: lane.credit,
+    carry: lane.carry,
+    period: @period,
+    used: @checkpoint - Int(lane.headroom),
+    notified: @notified,
+  }
+}
+
+pub fn split(subscriber: Subscriber, levels: [Percent]) -> (Account, Lane) {
+  claim result.0.subscriber(result.1) == subscriber
+
+  headroom = headroom_of(subscriber, levels)
+  account = Account {
+    plan: subscriber.plan,
+    boost_rate: subscriber.boost?.rate else subscriber.plan.normal,
+    period: subscriber.period,
+    checkpoint: subscriber.used + Int(headroom),
+    notified: subscriber.notified,
+  }
+
+  lane = Lane {
+    credit: subscriber.credit,
+    carry: subscriber.carry,
+    headroom,
+    boost_ticks: subscriber.boost?.ticks else 0,
+    unboosted_class: if subscriber.used >= subscriber.plan.quota { :slowed } else { :normal },
+    class: subscriber.class,
+  }
+
+  (account, lane)
+}
+
+// Returns the first byte count that reaches a level.
+pub fn threshold(quota: Size, level: Percent) -> Int {
+  claim result * 100 >= quota * level and (result - 1) * 100 < quota * level
+
+  (quota * Int(level) + 99) / 100
+}
+
+fn headroom_of(subscriber: Subscriber, levels: [Percent]) -> u32 {
+  spec quota = subscriber.plan.quota
+
+  // Until the headroom runs out, nobody can reach their quota or a level that's still to come.
+  claim if subscriber.used < quota { subscriber.used + result <= quota }
+  claim every level in levels {
+    if level > subscriber.notified and result > 0 {
+      (subscriber.used + result - 1) * 100 < quota * level
+    }
+  }
+
+  var headroom = Int(max_headroom)
+
+  // After a move to a larger quota, its notice may be spent while the slowdown is still to come.
+  if subscriber.used < subscriber.plan.quota {
+    headroom = min(headroom, subscriber.plan.quota - subscriber.used)
+  }
+
+  for level in levels {
+    if level > subscriber.notified {
+      headroom = min(headroom, threshold(subscriber.plan.quota, level) - subscriber.used)
+    }
+  }
+
+  // A level can be behind them already, as after a move to a smaller quota. With no headroom, the
+  // next tick announces it.
+  u32(max(headroom, 0))
+}
+
+// Returns the rate of the class that the subscriber is in.
+pub fn rate_of(subscriber: Subscriber) -> Rate {
+  normal = subscriber.plan.normal
+  match subscriber.class {
+    :normal => normal
+    :slowed => subscriber.plan.slowed
+    :boosted => {
+      // If the boost has just ended, the next tick changes the class before it uses the rate.
+      boost = subscriber.boost else return normal
+      Rate {
+        speed: max(boost.rate.speed, normal.speed),
+        burst: max(boost.rate.burst, normal.burst),
+      }
+    }
+  }
+}
