@@ -1,0 +1,72 @@
+const basic = Plan {
+  normal: Rate { speed: 1000, burst: 500 },
+  slowed: Rate { speed: 100, burst: 50 },
+  quota: 1000,
+}
+
+fn table_of(everyone: [Subscriber]) -> Allowances {
+  var table = Allowances(100, [80, 50, 80])
+  for subscriber in everyone { _ = table.add(subscriber) }
+  table
+}
+
+// Runs a tick in which everyone asks for the same, and returns the grants and the report.
+fn Allowances.ask(edit self, bytes: u32) -> (List<u32>, Report) {
+  var grants = List.filled(@size(), u32.max_value())
+  changes = @tick(List.filled(@size(), bytes), edit grants)
+  (grants, changes)
+}
+
+fn percents(changes: Report) -> List<u8> { changes.notices.map(notice => u8(notice.percent)) }
+
+test "an empty table has nothing to say" {
+  var table = table_of([])
+  expect table.ask(5) == ([], Report {})
+}
+
+test "a heavy user bursts, is warned, reaches the quota and is slowed" {
+  var table = table_of([Subscriber(basic, period: 3)])
+  first = Notice { id: 0, period: 3, percent: 50, used: 600 }
+  expect table.ask(9999) == ([600], Report { notices: [first] })
+  expect table.ask(9999) == ([100], Report {})
+  expect percents(table.ask(9999).1) == [80]
+  expect table.ask(9999) == ([100], Report {})
+  expect percents(table.ask(9999).1) == [100]
+
+  slowdown = ClassChange { id: 0, from: :normal, to: :slowed }
+  expect table.ask(9999) == ([10], Report { class_changes: [slowdown] })
+  expect table.ask(9999) == ([10], Report {})
+  expect table.get(0).used == 1020
+}
+
+test "everyone is served and reported in order, however full the last block is" {
+  count = each(1, 31, 32, 33, 64, 95)
+  var table = table_of(List.filled(count, Subscriber(basic)))
+  (grants, changes) = table.ask(550)
+  expect grants == List.filled(count, u32(550))
+  expect changes.notices.map(notice => Int(notice.id)) == List.filled_by(count, id => id)
+}
+
+test "a quota of nothing is announced and slowed at the first tick" {
+  var table = table_of([Subscriber(Plan { ..basic, quota: 0 })])
+  (grants, changes) = table.ask(9999)
+  expect grants == [60] and percents(changes) == [50, 80, 100]
+  expect table.get(0).class == :slowed
+}
+
+test "usage is exact far beyond 32 bits" {
+  top = Rate { speed: 3_000_000_000, burst: 1_000_000_000 }
+  var table = Allowances(1000, [])
+  _ = table.add(Subscriber(Plan { ..basic, normal: top, quota: 301_000_000_000 }))
+  for _ in 0..99 { expect table.ask(u32.max_value()).1 == Report {} }
+
+  last = Notice { id: 0, period: 0, percent: 100, used: 301_000_000_000 }
+  expect table.ask(u32.max_value()).1.notices == [last]
+}
+
+test "a table that's rebuilt from saved subscribers repeats no notice" {
+  var table = table_of([Subscriber(basic)])
+  _ = table.ask(9999)
+  var restored = table_of([table.get(0)])
+  for _ in 0..6 { expect restored.ask(9999) == table.ask(9999) }
+}

@@ -1,0 +1,179 @@
+// One tick's pass over the blocks. Vector code serves everyone, and scalar code visits only the
+// few lanes that it flags.
+
+import hint
+import masks { Lane32 }
+import ./account { Account, rate_of, split, threshold }
+import ./block { Block, lanes }
+import ./report { ClassChange, Notice, Report }
+import ./subscriber { Percent, SpeedClass, Subscriber, TickMs }
+
+// `levels` has the warnings in order, and then 100.
+pub data Settings { tick_ms: TickMs, levels: List<Percent> }
+
+// Writes a subscriber to a lane and its account.
+pub fn store(
+  subscriber: Subscriber,
+  edit block: Block,
+  k: Lane32,
+  edit account: Account,
+  settings: Settings,
+) {
+  claim account.subscriber(block.lane(k)) == subscriber
+
+  (new_account, lane) = split(subscriber, settings.levels)
+  account = new_account
+  block.set_lane(k, lane, rate_of(subscriber), settings.tick_ms)
+}
+
+// Runs a tick for some subscribers in a row, of whom the first has the id `first_id`.
+pub fn sweep(
+  edit blocks: [Block],
+  edit accounts: [Account],
+  first_id: Size,
+  settings: Settings,
+  demand: [u32],
+  edit grants: [u32],
+) -> Report {
+  require demand.size == accounts.size, grants.size == accounts.size
+  require blocks.size == accounts.size.ceil_div(lanes)
+
+  var report = Report {}
+  full = accounts.size / lanes
+  end = full * lanes
+  sweep_blocks(
+    edit blocks[..full],
+    edit accounts,
+    first_id,
+    settings,
+    demand[..end],
+    edit grants[..end],
+    edit report,
+  )
+
+  // The last few go through the same code, padded to a whole block.
+  left = accounts.size - end
+  if left > 0 {
+    var last_demand = [u32(0); lanes], last_grants = [u32(0); lanes]
+    last_demand[..left].copy_from(demand[end..])
+    sweep_blocks(
+      edit blocks[full..],
+      edit accounts[end..],
+      first_id + end,
+      settings,
+      last_demand,
+      edit last_grants,
+      edit report,
+    )
+    grants[end..].copy_from(last_grants[..left])
+  }
+
+  report
+}
+
+simd fn sweep_blocks(
+  edit blocks: [Block],
+  edit accounts: [Account],
+  first_id: Size,
+  settings: Settings,
+  demand: [u32],
+  edit grants: [u32],
+  edit report: Report,
+) {
+  require demand.size == blocks.size * lanes, grants.size == demand.size
+
+  for index, edit block in blocks {
+    at = index * lanes
+    (classes, changed) = block.choose_classes()
+    if changed != 0 {
+      change_classes(
+        edit block,
+        edit accounts[at..],
+        first_id + at,
+        settings,
+        changed,
+        classes,
+        edit report,
+      )
+    }
+
+    reached = block.serve(demand[at..at + lanes], edit grants[at..at + lanes])
+    if reached != 0 {
+      count_grants(
+        edit block,
+        edit accounts[at..],
+        first_id + at,
+        settings,
+        reached,
+        grants[at..],
+        edit report,
+      )
+    }
+  }
+}
+
+// Moves the lanes in `mask` to their new classes, and so to their new rates.
+fn change_classes(
+  edit block: Block,
+  edit accounts: [Account],
+  first_id: Size,
+  settings: Settings,
+  mask: u32,
+  classes: [SpeedClass; lanes],
+  edit report: Report,
+) {
+  hint.no_inline()
+  each_lane(mask, k => {
+    var subscriber = accounts[k].subscriber(block.lane(k))
+    report.class_changes.push(ClassChange {
+      id: first_id + k,
+      from: subscriber.class,
+      to: classes[k],
+    })
+
+    subscriber.class = classes[k]
+    store(subscriber, edit block, k, edit accounts[k], settings)
+  })
+}
+
+// Counts the grants of the lanes in `mask`, which have reached their checkpoints. That gives each
+// its notices, if any are due, and its next checkpoint.
+fn count_grants(
+  edit block: Block,
+  edit accounts: [Account],
+  first_id: Size,
+  settings: Settings,
+  mask: u32,
+  grants: [u32],
+  edit report: Report,
+) {
+  hint.no_inline()
+  each_lane(mask, k => {
+    var subscriber = accounts[k].subscriber(block.lane(k))
+    subscriber.used += Int(grants[k])
+    for percent in settings.levels {
+      if percent > subscriber.notified
+          and subscriber.used >= threshold(subscriber.plan.quota, percent) {
+        subscriber.notified = percent
+        report.notices.push(Notice {
+          id: first_id + k,
+          period: subscriber.period,
+          percent,
+          used: subscriber.used,
+        })
+      }
+    }
+
+    store(subscriber, edit block, k, edit accounts[k], settings)
+  })
+}
+
+inline fn each_lane(mask: u32, visit: fn(Lane32)) {
+  var left = u64(mask)
+  while left != 0 {
+    decreases left
+
+    visit(masks.first_set_bit(left))
+    left = masks.clear_first_set_bit(left)
+  }
+}
