@@ -71,6 +71,50 @@ pub fn Allowances.get(self, id: Size) -> Subscriber {
   @accounts[id].subscriber(@blocks[id / lanes].lane(id % lanes))
 }
 
+// Gives an id to someone else, as when a subscriber has left. Nothing of the earlier one is kept.
+pub fn Allowances.replace(edit self, id: Size, subscriber: Subscriber) {
+  require id < @size(), subscriber.used <= max_starting_usage
+
+  claim @get(id) == subscriber
+
+  @put(id, subscriber)
+}
+
+// Starts a boost at the next tick, in place of any other. `none` ends the one that's running.
+pub fn Allowances.set_boost(edit self, id: Size, boost: Boost?) {
+  require id < @size()
+
+  claim @get(id) == Subscriber { ..(old self).get(id), boost }
+
+  @put(id, Subscriber { ..@get(id), boost })
+}
+
+// Moves a subscriber to a plan from the next tick on. Their usage and notices so far still count.
+pub fn Allowances.change_plan(edit self, id: Size, plan: Plan) {
+  require id < @size()
+
+  claim @get(id) == Subscriber { ..(old self).get(id), plan }
+
+  @put(id, Subscriber { ..@get(id), plan })
+}
+
+// Starts one subscriber's billing period, with a fresh quota and fresh notices. Returns false and
+// does nothing unless `period` is later than their current one, so it's safe to repeat.
+pub fn Allowances.start_period(edit self, id: Size, period: Int) -> Bool {
+  require id < @size()
+
+  spec before = (old self).get(id)
+
+  claim result == (period > before.period)
+  claim @get(id)
+    == if result { Subscriber { ..before, period, used: 0, notified: 0 } } else { before }
+
+  var subscriber = @get(id)
+  is_new = subscriber.start_period(period)
+  @put(id, subscriber)
+  is_new
+}
+
 // Gives everyone one tick's refill, and grants what they can afford of their demand. Both slices
 // are in bytes, and indexed by id. Returns only what has changed.
 pub fn Allowances.tick(edit self, demand: [u32], edit grants: [u32]) -> Report {
@@ -81,6 +125,9 @@ pub fn Allowances.tick(edit self, demand: [u32], edit grants: [u32]) -> Report {
 
 fn Allowances.put(edit self, id: Size, subscriber: Subscriber) {
   require id < @size()
+
+  claim @size() == (old self).size() and @get(id) == subscriber
+  claim every other in 0..@size() { other == id or @get(other) == (old self).get(other) }
 
   store(subscriber, edit @blocks[id / lanes], id % lanes, edit @accounts[id], @settings)
 }

@@ -70,3 +70,58 @@ test "a table that's rebuilt from saved subscribers repeats no notice" {
   var restored = table_of([table.get(0)])
   for _ in 0..6 { expect restored.ask(9999) == table.ask(9999) }
 }
+
+fn moves(changes: Report) -> List<(SpeedClass, SpeedClass)> {
+  changes.class_changes.map(change => (change.from, change.to))
+}
+
+const turbo = Rate { speed: 5000, burst: 500 }
+
+test "a boost lifts a slowdown for its ticks, and both ends are reported" {
+  var table = table_of([Subscriber { plan: basic, class: :slowed, used: 1000, notified: 100 }])
+  table.set_boost(0, Boost { rate: turbo, ticks: 2 })
+  ticks = List.filled_by(4, _ => table.ask(9999))
+  expect ticks.map(tick => tick.0[0]) == [500, 500, 10, 10]
+  expect ticks.map(tick => moves(tick.1)) == [[(:slowed, :boosted)], [], [(:boosted, :slowed)], []]
+}
+
+test "a boost that follows another at once changes the rate, and not the class" {
+  var table = table_of([Subscriber { plan: Plan { ..basic, quota: 99_999 } }])
+  table.set_boost(0, Boost { rate: turbo, ticks: 1 })
+  _ = table.ask(9999)
+  table.set_boost(0, Boost { rate: Rate { ..turbo, speed: 7000 }, ticks: 9 })
+  expect table.ask(9999) == ([700], Report {})
+  table.set_boost(0, none)
+  expect moves(table.ask(0).1) == [(:boosted, :normal)]
+}
+
+test "a new period ends the slowdown and brings the notices back, but only once" {
+  var table = table_of([Subscriber { plan: basic, class: :slowed, used: 1000, notified: 100 }])
+  expect table.start_period(0, 1)
+  expect moves(table.ask(9999).1) == [(:slowed, :normal)]
+  expect List.filled_by(9, _ => percents(table.ask(9999).1)).flatten() == [50, 80, 100]
+  expect not table.start_period(0, 1)
+  expect table.get(0).used == 1000 and table.ask(9999).1.notices == []
+}
+
+test "a smaller quota is announced at the next tick, even with no demand" {
+  var table = table_of([Subscriber { plan: basic, used: 400 }])
+  table.change_plan(0, Plan { ..basic, quota: 450 })
+  expect percents(table.ask(0).1) == [50, 80]
+}
+
+test "a larger quota ends the slowdown until it's used up too, with no second notice" {
+  var table = table_of([Subscriber { plan: basic, class: :slowed, used: 1000, notified: 100 }])
+  table.change_plan(0, Plan { ..basic, quota: 1200 })
+  reports = List.filled_by(3, _ => table.ask(9999).1)
+  expect reports.map(moves) == [[(:slowed, :normal)], [], [(:normal, :slowed)]]
+  expect reports.all(changes => changes.notices == [])
+}
+
+test "someone who takes over an id inherits nothing" {
+  boost = Boost { rate: turbo, ticks: 9 }
+  var table = table_of([Subscriber { plan: basic, boost, carry: 5, used: 1000 }])
+  _ = table.ask(9999)
+  table.replace(0, Subscriber(basic))
+  expect table.ask(400) == ([400], Report {})
+}
