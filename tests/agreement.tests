@@ -1,0 +1,141 @@
+// Runs the SIMD table beside the plain version, and compares every grant, report and state.
+
+import random { Rng }
+import ../allowances { Allowances, Boost, Percent, Plan, Rate, Report, Subscriber, TickMs, Warning }
+import ../plain
+
+type Pair { table: Allowances, model: List<Subscriber>, tick_ms: TickMs, levels: List<Percent> }
+
+type Command =
+  | add(Subscriber)
+  | replace(Subscriber)
+  | set_boost(Boost?)
+  | change_plan(Plan)
+  | start_period(Int)
+
+fn Pair.new(tick_ms: TickMs, warnings: [Warning]) -> Pair {
+  var levels = List<Percent>()
+  for level in u8(1)..=100 {
+    if level == 100 or warnings.any(warning => warning == level) { levels.push(level) }
+  }
+
+  Pair { table: Allowances(tick_ms, warnings), model: [], tick_ms, levels }
+}
+
+fn Pair.apply(edit self, id: Size, command: Command) {
+  match command {
+    :add(subscriber) => {
+      expect @table.add(subscriber) == @model.size
+      @model.push(subscriber)
+    }
+    :replace(subscriber) => {
+      @table.replace(id, subscriber)
+      @model[id] = subscriber
+    }
+    :set_boost(boost) => {
+      @table.set_boost(id, boost)
+      @model[id].boost = boost
+    }
+    :change_plan(plan) => {
+      @table.change_plan(id, plan)
+      @model[id].plan = plan
+    }
+    :start_period(period) =>
+      expect @table.start_period(id, period) == @model[id].start_period(period)
+  }
+}
+
+fn Pair.tick(edit self, demand: [u32]) -> Report {
+  var grants = List.filled(demand.size, u32(1)), expected = List.filled(demand.size, u32(2))
+  report = @table.tick(demand, edit grants)
+  expect report == plain.tick(edit @model, @tick_ms, @levels, demand, edit expected)
+  expect grants == expected
+  for id, subscriber in @model { expect @table.get(id) == subscriber }
+  report
+}
+
+type Step = tick(u32) | command(u8, Command)
+
+// Generated values lean toward the ends of their ranges.
+test "they agree on extreme values" (
+  tick_ms: TickMs,
+  warnings: List<Warning>,
+  first: Subscriber,
+  copies: u8,
+  steps: List<Step>,
+) {
+  var pair = Pair(tick_ms, warnings)
+  for _ in 0..=copies % 40 { pair.apply(0, :add(admissible(first))) }
+  for step in steps {
+    match step {
+      :tick(bytes) => _ = pair.tick(List.filled_by(pair.model.size, id => bytes >> (id % 32)))
+      :command(id, :add(new)) => pair.apply(id, :add(admissible(new)))
+      :command(id, :replace(new)) => pair.apply(id % pair.model.size, :replace(admissible(new)))
+      :command(id, command) => pair.apply(id % pair.model.size, command)
+    }
+  }
+
+  _ = pair.tick(List.filled(pair.model.size, u32.max_value()))
+}
+
+// The table refuses anyone who arrives with more usage than this.
+fn admissible(subscriber: Subscriber) -> Subscriber {
+  Subscriber { ..subscriber, used: min(subscriber.used, allowances.max_starting_usage) }
+}
+
+// Here all the numbers are of one scale, so that buckets fill and empty and levels are crossed. At
+// the smallest there are many ties, and at the largest the headroom runs out between levels.
+fn any_rate(edit rng: Rng, scale: Int) -> Rate {
+  Rate { speed: u32(rng.below(3 * scale + 1)), burst: u32(rng.below(scale + 1)) }
+}
+
+fn any_plan(edit rng: Rng, scale: Int) -> Plan {
+  normal = any_rate(edit rng, scale)
+  slowed = Rate { speed: normal.speed / 3, burst: normal.burst / 3 }
+  Plan { normal, slowed, quota: rng.below(30 * scale) }
+}
+
+fn any_command(edit rng: Rng, scale: Int, period: Int) -> Command {
+  match rng.below(8) {
+    0 => :add(Subscriber(any_plan(edit rng, scale)))
+    1 => :replace(Subscriber(any_plan(edit rng, scale)))
+    2 => :set_boost(none)
+    3 | 4 => :set_boost(Boost { rate: any_rate(edit rng, scale), ticks: u32(1 + rng.below(5)) })
+    5 => :change_plan(any_plan(edit rng, scale))
+    else => :start_period(period)
+  }
+}
+
+// Returns all that was reported.
+fn run_busy_network(
+  seed: u64,
+  scale: Int,
+  tick_ms: TickMs,
+  count: Size,
+  ticks: Size,
+) -> List<Report> {
+  var rng = random.new(seed), pair = Pair(tick_ms, [80, 50, 95])
+  for _ in 0..count { pair.apply(0, :add(Subscriber(any_plan(edit rng, scale)))) }
+
+  List.filled_by(ticks, tick => {
+    for _ in 0..=count / 20 {
+      pair.apply(rng.below(pair.model.size), any_command(edit rng, scale, tick / 10))
+    }
+
+    pair.tick(List.filled_by(pair.model.size, _ => u32(rng.below(2) * rng.below(4 * scale))))
+  })
+}
+
+const scales = [3, 1000, 1_000_000_000]
+
+test "they agree on a busy network" (seed: u64, tick_ms: TickMs, count: u8) {
+  _ = run_busy_network(seed, scales[Int(seed % 3)], tick_ms, 1 + count % 70, 30)
+}
+
+test "a long run at each scale has every notice and every change of class" {
+  reports = run_busy_network(1, scales[each(0..3)], each(333, 1000), 70, 150)
+  notices = reports.flat_map(report => report.notices)
+  changes = reports.flat_map(report => report.class_changes)
+  expect Set.of(notices.map(notice => notice.percent)).size == 4
+  expect Set.of(changes.map(change => (change.from, change.to))).size == 6
+}
