@@ -11,6 +11,21 @@ pub const max_headroom: u32 = 0xffff_ffff
 
 type Refill = u32 where it <= 3_000_000_000
 
+// A SpeedClass as a number, since a loop that chooses between a variant's cases isn't vectorized.
+pub type ClassCode = u8 where it < 3
+
+table code_of(class: SpeedClass) -> ClassCode {
+  :normal  => 0
+  :slowed  => 1
+  :boosted => 2
+}
+
+pub table class_of(code: ClassCode) -> SpeedClass {
+  0    => :normal
+  1    => :slowed
+  else => :boosted
+}
+
 // A field is a row, with a lane for each subscriber. A lane that was never set is granted nothing
 // and never shows up in a mask, so the last block can be partly empty.
 pub type Block {
@@ -24,8 +39,8 @@ pub type Block {
   refill: [Refill; lanes] = [0; lanes],
   burst: [Credit; lanes] = [0; lanes],
 
-  unboosted_class: [SpeedClass; lanes] = [:normal; lanes],
-  class: [SpeedClass; lanes] = [:normal; lanes],
+  unboosted_class: [ClassCode; lanes] = [code_of(:normal); lanes],
+  class: [ClassCode; lanes] = [code_of(:normal); lanes],
 }
 
 // One subscriber's part of a block, apart from the rate.
@@ -46,8 +61,8 @@ pub fn Block.lane(self, k: Lane32) -> Lane {
     carry: @carry[k],
     headroom: @headroom[k],
     boost_ticks: @boost_ticks[k],
-    unboosted_class: @unboosted_class[k],
-    class: @class[k],
+    unboosted_class: class_of(@unboosted_class[k]),
+    class: class_of(@class[k]),
   }
 }
 
@@ -59,8 +74,8 @@ pub fn Block.set_lane(edit self, k: Lane32, lane: Lane, rate: Rate, tick_ms: Tic
   @carry[k] = lane.carry
   @headroom[k] = lane.headroom
   @boost_ticks[k] = lane.boost_ticks
-  @unboosted_class[k] = lane.unboosted_class
-  @class[k] = lane.class
+  @unboosted_class[k] = code_of(lane.unboosted_class)
+  @class[k] = code_of(lane.class)
 
   thousandths = Int(rate.speed) * tick_ms
   @refill[k] = u32(thousandths / 1000)
@@ -70,10 +85,10 @@ pub fn Block.set_lane(edit self, k: Lane32, lane: Lane, rate: Rate, tick_ms: Tic
 
 // Returns each lane's class for this tick, and a mask of the lanes where that's a change. The
 // caller has to give those their new class and rate before it calls `serve`.
-pub inline fn Block.choose_classes(self) -> ([SpeedClass; lanes], u32) {
-  var chosen = [SpeedClass.normal; lanes]
+pub inline fn Block.choose_classes(self) -> ([ClassCode; lanes], u32) {
+  var chosen = @unboosted_class
   for k in 0..lanes {
-    chosen[k] = if @boost_ticks[k] > 0 { :boosted } else { @unboosted_class[k] }
+    chosen[k] = if @boost_ticks[k] > 0 { code_of(:boosted) } else { chosen[k] }
   }
 
   (chosen, masks.bitmask_x32(k => chosen[k] != @class[k]))

@@ -53,6 +53,6 @@ test "a boost decides the class, and only changes are flagged" {
   block.set_lane(3, Lane { ..idle, class: :boosted }, stopped, 1)
 
   (chosen, changed) = block.choose_classes()
-  expect chosen[..4] == [:slowed, :boosted, :boosted, :normal]
+  expect chosen[..4].map(class_of) == [:slowed, :boosted, :boosted, :normal]
   expect changed == 0b1011
 }

@@ -4,9 +4,9 @@
 import hint
 import masks { Lane32 }
 import ./account { Account, rate_of, split, threshold }
-import ./block { Block, lanes }
+import ./block { Block, ClassCode, class_of, lanes }
 import ./report { ClassChange, Notice, Report }
-import ./subscriber { Percent, SpeedClass, Subscriber, TickMs }
+import ./subscriber { Percent, Subscriber, TickMs }
 
 // `levels` has the warnings in order, and then 100.
 pub data Settings { tick_ms: TickMs, levels: List<Percent> }
@@ -119,7 +119,7 @@ fn change_classes(
   first_id: Size,
   settings: Settings,
   mask: u32,
-  classes: [SpeedClass; lanes],
+  classes: [ClassCode; lanes],
   edit report: Report,
 ) {
   hint.no_inline()
@@ -128,10 +128,10 @@ fn change_classes(
     report.class_changes.push(ClassChange {
       id: first_id + k,
       from: subscriber.class,
-      to: classes[k],
+      to: class_of(classes[k]),
     })
 
-    subscriber.class = classes[k]
+    subscriber.class = class_of(classes[k])
     store(subscriber, edit block, k, edit accounts[k], settings)
   })
 }
