@@ -120,7 +120,7 @@ pub fn Allowances.start_period(edit self, id: Size, period: Int) -> Bool {
 pub fn Allowances.tick(edit self, demand: [u32], edit grants: [u32]) -> Report {
   require demand.size == @size(), grants.size == @size()
 
-  sweep(edit @blocks, edit @accounts, 0, @settings, demand, edit grants)
+  sweep(edit @blocks, edit @accounts, @settings, demand, edit grants)
 }
 
 fn Allowances.put(edit self, id: Size, subscriber: Subscriber) {

@@ -3,6 +3,7 @@
 
 import hint
 import masks { Lane32 }
+import parallel
 import ./account { Account, rate_of, split, threshold }
 import ./block { Block, ClassCode, class_of, lanes }
 import ./report { ClassChange, Notice, Report }
@@ -26,8 +27,45 @@ pub fn store(
   block.set_lane(k, lane, rate_of(subscriber), settings.tick_ms)
 }
 
-// Runs a tick for some subscribers in a row, of whom the first has the id `first_id`.
+// Runs a tick for everyone. The cores share the work in parts of `part_blocks` blocks, whose
+// default is small enough for a core's own cache. The answers don't depend on it.
 pub fn sweep(
+  edit blocks: [Block],
+  edit accounts: [Account],
+  settings: Settings,
+  demand: [u32],
+  edit grants: [u32],
+  part_blocks: Size = 512,
+) -> Report {
+  require demand.size == accounts.size, grants.size == accounts.size
+  require blocks.size == accounts.size.ceil_div(lanes), part_blocks > 0
+
+  part_size = part_blocks * lanes
+  var reports = List.filled(blocks.size.ceil_div(part_blocks), Report {})
+  parallel.each_index(reports.size, part => {
+    reports[part] = sweep_part(
+      edit blocks.chunk_up_to(part, part_blocks),
+      edit accounts.chunk_up_to(part, part_size),
+      part * part_size,
+      settings,
+      demand.chunk_up_to(part, part_size),
+      edit grants.chunk_up_to(part, part_size),
+    )
+  })
+
+  var joined = Report {}
+  joined.notices.reserve(reports.sum(report => report.notices.size))
+  joined.class_changes.reserve(reports.sum(report => report.class_changes.size))
+  for report in take reports {
+    joined.notices.extend(report.notices)
+    joined.class_changes.extend(report.class_changes)
+  }
+
+  joined
+}
+
+// Runs a tick for some subscribers in a row, of whom the first has the id `first_id`.
+fn sweep_part(
   edit blocks: [Block],
   edit accounts: [Account],
   first_id: Size,
