@@ -9,6 +9,9 @@ import ./block { Block, ClassCode, class_of, lanes }
 import ./report { ClassChange, Notice, Report }
 import ./subscriber { Percent, Subscriber, TickMs }
 
+// How far ahead of the vector code the blocks are fetched. This was found by timing.
+const blocks_ahead = 8
+
 // `levels` has the warnings in order, and then 100.
 pub data Settings { tick_ms: TickMs, levels: List<Percent> }
 
@@ -120,8 +123,14 @@ simd fn sweep_blocks(
 ) {
   require demand.size == blocks.size * lanes, grants.size == demand.size
 
-  for index, edit block in blocks {
+  // An account is seldom in the cache. So it's fetched when its lane is flagged, and used
+  // afterward.
+  var flagged = List<(Size, u32)>()
+  for index in 0..blocks.size {
+    blocks.prefetch(index + blocks_ahead)
+    edit block = blocks[index]
     at = index * lanes
+
     (classes, changed) = block.choose_classes()
     if changed != 0 {
       change_classes(
@@ -137,16 +146,22 @@ simd fn sweep_blocks(
 
     reached = block.serve(demand[at..at + lanes], edit grants[at..at + lanes])
     if reached != 0 {
-      count_grants(
-        edit block,
-        edit accounts[at..],
-        first_id + at,
-        settings,
-        reached,
-        grants[at..],
-        edit report,
-      )
+      each_lane(reached, k => accounts.prefetch(at + k))
+      flagged.push((index, reached))
     }
+  }
+
+  for (index, reached) in flagged {
+    at = index * lanes
+    count_grants(
+      edit blocks[index],
+      edit accounts[at..],
+      first_id + at,
+      settings,
+      reached,
+      grants[at..],
+      edit report,
+    )
   }
 }
 
