@@ -4,6 +4,7 @@
 // That runs out at a checkpoint: the next level or the quota, or 4 GiB on if those are further.
 
 import ./block { Lane, max_headroom }
+import ./report { Notice }
 import ./subscriber { Boost, Percent, Plan, Rate, Subscriber, Usage }
 
 pub type Account {
@@ -57,10 +58,44 @@ pub fn split(subscriber: Subscriber, levels: [Percent]) -> (Account, Lane) {
 }
 
 // Returns the first byte count that reaches a level.
-pub fn threshold(quota: Size, level: Percent) -> Int {
+fn threshold(quota: Size, level: Percent) -> Int {
   claim result * 100 >= quota * level and (result - 1) * 100 < quota * level
 
   (quota * Int(level) + 99) / 100
+}
+
+// Adds a notice for each level that the subscriber has newly reached.
+pub fn announce(
+  edit subscriber: Subscriber,
+  id: Size,
+  levels: [Percent],
+  edit notices: List<Notice>,
+) {
+  spec first = old notices.size
+
+  // Each notice is for a higher level than any before it in this period, so none is a repeat.
+  claim subscriber == Subscriber { ..old subscriber, notified: subscriber.notified }
+  claim subscriber.notified >= old subscriber.notified
+  claim every i in first..notices.size {
+    old subscriber.notified < notices[i].percent <= subscriber.notified
+  }
+
+  claim every i in first..notices.size {
+    every j in first..i { notices[j].percent < notices[i].percent }
+  }
+
+  // Nobody is told of a level that they haven't reached.
+  claim every i in first..notices.size {
+    subscriber.used * 100 >= subscriber.plan.quota * notices[i].percent
+  }
+
+  for percent in levels {
+    if percent > subscriber.notified
+        and subscriber.used >= threshold(subscriber.plan.quota, percent) {
+      subscriber.notified = percent
+      notices.push(Notice { id, period: subscriber.period, percent, used: subscriber.used })
+    }
+  }
 }
 
 fn headroom_of(subscriber: Subscriber, levels: [Percent]) -> u32 {

@@ -94,11 +94,22 @@ pub inline fn Block.choose_classes(self) -> ([ClassCode; lanes], u32) {
   (chosen, masks.bitmask_x32(k => chosen[k] != @class[k]))
 }
 
+// A lane's credit once it has been refilled, in thousandths of a byte.
+spec fn Block.on_offer(self, k: Lane32) -> Int {
+  (min(@credit[k], @burst[k]) + @refill[k]) * 1000 + @carry[k] + @refill_fraction[k]
+}
+
 // Refills, spends and caps every bucket, and counts the boosts down. Returns a mask of the lanes
 // whose grant reached their headroom. There the grant isn't counted, and the caller has to count
 // it.
 pub inline fn Block.serve(edit self, demand: [u32], edit grants: [u32]) -> u32 {
   require demand.size == lanes, grants.size == lanes
+
+  claim every k in 0..lanes { grants[k] == min(demand[k], (old self).on_offer(k) / 1000) }
+  claim every k in 0..lanes { @carry[k] == (old self).on_offer(k) % 1000 }
+  claim every k in 0..lanes {
+    @credit[k] == min((old self).on_offer(k) / 1000 - grants[k], old @burst[k])
+  }
 
   var granted = [u32(0); lanes]
   for k in 0..lanes {

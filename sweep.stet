@@ -4,9 +4,9 @@
 import hint
 import masks { Lane32 }
 import parallel
-import ./account { Account, rate_of, split, threshold }
+import ./account { Account, announce, rate_of, split }
 import ./block { Block, ClassCode, class_of, lanes }
-import ./report { ClassChange, Notice, Report }
+import ./report { ClassChange, Report }
 import ./subscriber { Percent, Subscriber, TickMs }
 
 // How far ahead of the vector code the blocks are fetched. This was found by timing.
@@ -204,19 +204,7 @@ fn count_grants(
   each_lane(mask, k => {
     var subscriber = accounts[k].subscriber(block.lane(k))
     subscriber.used += Int(grants[k])
-    for percent in settings.levels {
-      if percent > subscriber.notified
-          and subscriber.used >= threshold(subscriber.plan.quota, percent) {
-        subscriber.notified = percent
-        report.notices.push(Notice {
-          id: first_id + k,
-          period: subscriber.period,
-          percent,
-          used: subscriber.used,
-        })
-      }
-    }
-
+    announce(edit subscriber, first_id + k, settings.levels, edit report.notices)
     store(subscriber, edit block, k, edit accounts[k], settings)
   })
 }
