@@ -1,7 +1,6 @@
 // One tick's pass over the blocks. Vector code serves everyone, and scalar code visits only the
 // few lanes that it flags.
 
-import hint
 import masks { Lane32 }
 import parallel
 import ./account { Account, announce, rate_of, split }
@@ -175,7 +174,6 @@ fn change_classes(
   classes: [ClassCode; lanes],
   edit report: Report,
 ) {
-  hint.no_inline()
   each_lane(mask, k => {
     var subscriber = accounts[k].subscriber(block.lane(k))
     report.class_changes.push(ClassChange {
@@ -200,7 +198,6 @@ fn count_grants(
   grants: [u32],
   edit report: Report,
 ) {
-  hint.no_inline()
   each_lane(mask, k => {
     var subscriber = accounts[k].subscriber(block.lane(k))
     subscriber.used += Int(grants[k])
