@@ -12,3 +12,14 @@
 4. Only someone who has used their whole quota is slowed, and a boost never makes anyone slower.
 5. Every change of speed class is reported, and nothing is reported for someone who hasn't changed.
 6. The SIMD version gives exactly the grants, reports and states that the plain version does.
+
+## Other rules
+- A new subscriber starts with a full bucket.
+- The grant that reaches the quota isn't cut short. Its notice comes in that tick, and the slowdown in the next.
+- Every granted byte counts as used. Demand that isn't granted is forgotten, and not queued.
+- A level is reached at its percentage of the quota, rounded up to a whole byte. One grant that passes several levels gets a notice for each.
+- A quota of 0 is used up from the start. For an unlimited plan, give the largest quota, which is 2^56 bytes.
+- A boosted subscriber gets the higher of the boost's and the plan's normal speed, and likewise for the burst. A new boost replaces the old one, and its ticks pass whether or not there's demand.
+- A change of plan keeps the period's usage and notices. If the new quota puts a level behind the subscriber, the next tick announces it.
+- A new period leaves the bucket and any boost as they are.
+- `add` and `replace` take a subscriber's class and notices as given, and refuse a usage above 2^62 bytes.
