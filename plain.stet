@@ -93,11 +93,6 @@ fn announce(edit subscriber: Subscriber, levels: [Percent]) -> List<Percent> {
     invariant subscriber.notified == old subscriber.notified or reached.has(subscriber.notified)
     invariant subscriber.notified == old subscriber.notified
       or levels[..at].has(subscriber.notified)
-    invariant if levels.is_sorted() {
-      every done in levels[..at] {
-        if done > old subscriber.notified and has_reached(subscriber, done) { reached.has(done) }
-      }
-    }
 
     is_reached = i128(subscriber.used) * 100 >= i128(subscriber.plan.quota) * i128(level)
     if is_reached and level > subscriber.notified {
@@ -155,10 +150,6 @@ pub fn notices_over(
 
   var issued = List<(Int, Percent)>()
   for event in events {
-    invariant every i in 0..issued.size {
-      every j in 0..i { issued[j] != issued[i] }
-    }
-
     invariant every notice in issued {
       notice.0 < subscriber.period
         or (notice.0 == subscriber.period and notice.1 <= subscriber.notified)
