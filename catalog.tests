@@ -1,0 +1,41 @@
+// Every value has the same hash, in the last slot, so searches collide and wrap around.
+fn Catalog.acquire(edit self, value: T) -> Code {
+  code = @share(value, u64.max_value())
+  if code == no_code { @propose(value, u64.max_value()) } else { code }
+}
+
+// Asks for a value's code as often as a popular one would, and stops when it has one user.
+fn Catalog.insist(edit self, value: T) -> Code {
+  for _ in 0..20 {
+    code = @acquire(value)
+    if code != no_code { return code }
+  }
+
+  no_code
+}
+
+test "equal values share a code, and different ones don't" {
+  var catalog = Catalog<Int>()
+  expect [7, 9, 7].map(value => catalog.acquire(value)) == [1, 2, 1]
+  expect catalog.value(1) == 7 and catalog.value(2) == 9
+}
+
+test "values with one user each leave room for a popular one that comes later" {
+  var catalog = Catalog<Int>()
+  expect List.filled_by(3000, value => catalog.acquire(value)).count(code => code != no_code) == 8
+  expect catalog.sightings.size <= max_candidates
+  expect catalog.insist(-1) == 9
+}
+
+test "a code is only given to another value once its last user has gone" {
+  var catalog = Catalog<Int>()
+  for value in 1..=127 { expect catalog.insist(value) == u8(value) }
+  expect catalog.acquire(5) == 5
+
+  catalog.release(5)
+  expect catalog.insist(1000) == no_code
+
+  catalog.release(5)
+  expect catalog.insist(1000) == 5 and catalog.value(5) == 1000
+  expect catalog.insist(5) == no_code
+}
