@@ -58,7 +58,7 @@ pub fn split(subscriber: Subscriber, levels: [Percent]) -> (Account, Lane) {
 }
 
 // Returns the first byte count that reaches a level.
-fn threshold(quota: Size, level: Percent) -> Int {
+pub fn threshold(quota: Size, level: Percent) -> Size {
   claim result * 100 >= quota * level and (result - 1) * 100 < quota * level
 
   (quota * Int(level) + 99) / 100

@@ -14,7 +14,7 @@ type Refill = u32 where it <= 3_000_000_000
 // A SpeedClass as a number, since a loop that chooses between a variant's cases isn't vectorized.
 pub type ClassCode = u8 where it < 3
 
-table code_of(class: SpeedClass) -> ClassCode {
+pub table code_of(class: SpeedClass) -> ClassCode {
   :normal  => 0
   :slowed  => 1
   :boosted => 2

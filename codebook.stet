@@ -1,0 +1,166 @@
+// Packs a usual subscriber into 13 bytes, by giving codes to the plans and periods that they share.
+
+import ./account { threshold }
+import ./catalog { Catalog, Code, no_code }
+import ./row { Cell, Phase, Tariffs, has_fraction, lap_bytes, phase_step, tariff_of }
+import ./subscriber { Percent, Plan, SpeedClass, Subscriber, TickMs }
+import ./block { class_of, code_of }
+
+// A ledger has room for one more lap than `pack` accepts, so that a tick can always count one.
+const lap_limit = (1 << 13) - 1
+const one_lap = 1 << 19
+
+const hash_factor: u64 = 0x9e37_79b9_7f4a_7c15
+
+// Every subscriber is counted as a user of their codes, whether or not they're packed. So a tick
+// can pack and unpack them on any core, without editing a catalog.
+pub data Codes { plan: Code, period: Code }
+
+// What the vector code doesn't need. From the top, it has the laps (13 bits), the period's code
+// (7), the level notified (7), the class (2) and the part of the carry that's below a phase (3).
+pub type Ledger = u32
+
+// The cell's code is twice the plan's, plus 1 if the next tick is slowed.
+pub data Packed { cell: Cell, phase: Phase, ledger: Ledger }
+
+// Stands in for someone who can't be packed, and is kept at `slot` in an annex. The cell's code is
+// 0, which is granted nothing, so its meter stands still and can hold other things.
+pub fn Packed.stub(slot: u16, codes: Codes) -> Packed {
+  tested claim result.annex_slot() == slot and result.codes() == codes
+
+  cell = Cell(code: 0, credit: 0, reading: u32(slot) * 128 + codes.plan)
+  Packed { cell, phase: 0, ledger: u32(codes.period) * 4096 }
+}
+
+pub inline fn Packed.annex_slot(self) -> u16? {
+  if @cell.code() == 0 { u16(@cell.reading() / 128) } else { none }
+}
+
+pub inline fn Packed.codes(self) -> Codes {
+  plan = if @cell.code() == 0 { u8(@cell.reading() % 128) } else { @cell.code() / 2 }
+  Codes { plan, period: u8(@ledger / 4096 % 128) }
+}
+
+// The class that the vector code serves them in.
+pub fn Packed.due_class(self) -> SpeedClass { class_of(@cell.code() % 2) }
+
+fn notified_in(ledger: Ledger) -> Percent { u8(ledger / 32 % 128) }
+
+pub type Codebook {
+  pub readonly tariffs: Tariffs = [0; 256],
+  pub readonly has_fractions: Bool = false,
+  tick_ms: TickMs,
+  next_levels: [Percent; 101],  // By the level notified. After 100 it's still 100.
+  plans: Catalog<Plan> = Catalog(),
+  periods: Catalog<Int> = Catalog(),
+}
+
+// `levels` has the warnings in order, and then 100.
+pub fn Codebook.new(tick_ms: TickMs, levels: [Percent]) -> Codebook {
+  var next_levels: [Percent; 101] = [100; 101]
+  for level in reverse levels { next_levels[..level].fill(level) }
+  Codebook { tick_ms, next_levels }
+}
+
+// Counts one more subscriber on a plan. It only gets a code if the vector code can serve its rates.
+pub inline fn Codebook.acquire_plan(edit self, plan: Plan) -> Code {
+  normal = u64(plan.normal.speed) | (u64(plan.normal.burst) << 32)
+  slowed = u64(plan.slowed.speed) | (u64(plan.slowed.burst) << 32)
+  hash = (normal ^ slowed.rotate_left(21) ^ u64(plan.quota).rotate_left(7)) *% hash_factor
+  code = @plans.share(plan, hash)
+  if code == no_code { @propose_plan(plan, hash) } else { code }
+}
+
+fn Codebook.propose_plan(edit self, plan: Plan, hash: u64) -> Code {
+  rates = [plan.normal, plan.slowed]
+  if rates.any(rate => tariff_of(rate, @tick_ms, 0) is none) { return no_code }
+
+  code = @plans.propose(plan, hash)
+  if code == no_code { return no_code }
+
+  for is_slowed, rate in rates {
+    cell_code = code * 2 + u8(is_slowed)
+    @tariffs[cell_code] = tariff_of(rate, @tick_ms, cell_code) else panic("it had one above")
+  }
+
+  @has_fractions = @tariffs.any(has_fraction)
+  code
+}
+
+pub inline fn Codebook.acquire_period(edit self, period: Int) -> Code {
+  hash = u64.wrap(period) *% hash_factor
+  code = @periods.share(period, hash)
+  if code == no_code { @periods.propose(period, hash) } else { code }
+}
+
+pub inline fn Codebook.acquire(edit self, subscriber: Subscriber) -> Codes {
+  Codes { plan: @acquire_plan(subscriber.plan), period: @acquire_period(subscriber.period) }
+}
+
+pub fn Codebook.release_plan(edit self, code: Code) { @plans.release(code) }
+pub fn Codebook.release_period(edit self, code: Code) { @periods.release(code) }
+
+// The usage at which the next level is reached, or else the quota.
+inline fn Codebook.target(self, quota: Size, notified: Percent) -> Size {
+  threshold(quota, @next_levels[notified])
+}
+
+// The laps and the meter start from this, so that a lap ends exactly at the target.
+fn head_start(target: Size) -> Size { (lap_bytes - target % lap_bytes) % lap_bytes }
+
+// Returns none for someone who has a boost, lacks a code, or has too much credit or usage.
+pub inline fn Codebook.pack(self, subscriber: Subscriber, codes: Codes) -> Packed? {
+  if subscriber.boost is not none or codes.plan == no_code or codes.period == no_code {
+    return none
+  }
+
+  start = head_start(@target(subscriber.plan.quota, subscriber.notified))
+  if subscriber.credit >= lap_bytes or subscriber.used >= lap_limit * lap_bytes - start {
+    return none
+  }
+
+  distance = start + subscriber.used
+  code = codes.plan * 2 + u8(subscriber.used >= subscriber.plan.quota)
+  Packed {
+    cell: Cell(code, subscriber.credit, u32(distance % lap_bytes)),
+    phase: u8(subscriber.carry / phase_step),
+    ledger: u32(distance / lap_bytes) * one_lap
+      + u32(codes.period) * 4096
+      + u32(subscriber.notified) * 32
+      + u32(code_of(subscriber.class)) * 8
+      + u32(subscriber.carry % phase_step),
+  }
+}
+
+// Undoes `pack`.
+pub inline fn Codebook.unpack(self, packed: Packed) -> Subscriber {
+  codes = packed.codes()
+  plan = @plans.value(codes.plan)
+  notified = notified_in(packed.ledger)
+  distance = Int(packed.ledger / one_lap) * lap_bytes + packed.cell.reading()
+  Subscriber {
+    plan,
+    class: class_of(u8(packed.ledger / 8 % 4)),
+    credit: packed.cell.credit(),
+    carry: u16(packed.phase) * phase_step + u16(packed.ledger % 8),
+    period: @periods.value(codes.period),
+    used: distance - head_start(@target(plan.quota, notified)),
+    notified,
+  }
+}
+
+// Says whether a level is behind the subscriber but not announced, as after a move to a smaller
+// quota.
+pub inline fn Codebook.is_overdue(self, subscriber: Subscriber) -> Bool {
+  subscriber.notified < 100
+    and subscriber.used >= @target(subscriber.plan.quota, subscriber.notified)
+}
+
+// Counts a lap that a cell has just finished. Returns true if its subscriber needs a closer look,
+// because the lap ended at their target or was the last that fits.
+pub inline fn Codebook.count_lap(self, cell: Cell, edit ledger: Ledger) -> Bool {
+  ledger += one_lap
+  laps = Int(ledger / one_lap)
+  target = @target(@plans.value(cell.code() / 2).quota, notified_in(ledger))
+  laps == target.ceil_div(lap_bytes) or laps == lap_limit
+}

@@ -1,0 +1,172 @@
+// The vector code for packed subscribers, and the eight bytes of each that it reads on every tick.
+//
+// A lane has two words: the bucket has the credit, and the meter counts granted bytes. Each number
+// is in its word's top 28 bits, so it's 16 times its size there. The low four bits of the two words
+// make up a code, which picks the lane's refill and burst from a small table.
+//
+// A meter wraps around, and each time that it does is a lap, which scalar code counts.
+
+import masks { Lane16 }
+import ./subscriber { Rate, TickMs }
+
+pub const row_lanes = 16
+pub const lap_bytes = 1 << 28
+
+// A phase is the carry in steps of this many thousandths, which makes it fit in a byte.
+pub const phase_step = 5
+const phases_per_byte = 200
+
+// A full bucket and a refill have to fit in 28 bits together.
+const max_refill = (1 << 24) - 1
+const max_burst = lap_bytes - max_refill - 2
+
+// How far ahead of the vector code its input is fetched. This was found by timing.
+const rows_ahead = 40
+
+pub type Phase = u8 where it < phases_per_byte
+pub type Count28 = u32 where it < lap_bytes
+
+// A rate as the vector code wants it. The top word is a full bucket, with the code's bits. The low
+// one has the refill's bytes, above a byte for its phases.
+pub type Tariff = u64 where it < (max_burst + 1) * (1 << 36) and it % 256 < phases_per_byte
+pub type Tariffs = [Tariff; 256]
+
+// Returns none if the rate is too large for a row, or its fraction is too fine.
+pub fn tariff_of(rate: Rate, tick_ms: TickMs, code: u8) -> Tariff? {
+  tested claim if result is some(tariff) {
+    earned(tariff) == rate.speed * tick_ms and tariff / (1 << 32) == rate.burst * 16 + code % 16
+  }
+
+  thousandths = Int(rate.speed) * tick_ms
+  refill = thousandths / 1000
+  if refill > max_refill or rate.burst > max_burst or thousandths % phase_step != 0 { return none }
+
+  full_bucket = u64(rate.burst) * 16 + u64(code % 16)
+  full_bucket * (1 << 32) + u64(refill * 256 + thousandths % 1000 / phase_step)
+}
+
+pub fn has_fraction(tariff: Tariff) -> Bool { tariff % 256 != 0 }
+
+// One tick's refill, in thousandths of a byte.
+spec fn earned(tariff: Tariff) -> Int {
+  tariff % (1 << 32) / 256 * 1000 + tariff % 256 * phase_step
+}
+
+// One lane's two words.
+pub data Cell { bucket: u32, meter: u32 }
+
+pub fn Cell.new(code: u8, credit: Count28, reading: Count28) -> Cell {
+  tested claim result.code() == code and result.credit() == credit and result.reading() == reading
+
+  Cell { bucket: credit * 16 + u32(code % 16), meter: reading * 16 + u32(code / 16) }
+}
+
+pub fn Cell.code(self) -> u8 { u8(@meter % 16 * 16 + @bucket % 16) }
+pub fn Cell.credit(self) -> Count28 { @bucket / 16 }
+pub fn Cell.reading(self) -> Count28 { @meter / 16 }
+
+pub type Row {
+  buckets: [u32; row_lanes] = [0; row_lanes],
+  meters: [u32; row_lanes] = [0; row_lanes],
+}
+
+pub fn Row.new() -> Row { Row {} }
+
+pub fn Row.cell(self, k: Lane16) -> Cell { Cell { bucket: @buckets[k], meter: @meters[k] } }
+
+pub fn Row.set_cell(edit self, k: Lane16, cell: Cell) {
+  @buckets[k] = cell.bucket
+  @meters[k] = cell.meter
+}
+
+// Refills, spends and caps every bucket, and returns a mask of the lanes that finished a lap. If no
+// tariff has a fraction, the phases needn't be read.
+inline fn Row.serve(
+  edit self,
+  edit phases: [Phase],
+  tariffs: Tariffs,
+  has_fractions: Bool,
+  demand: [u32],
+  edit grants: [u32],
+) -> u16 {
+  require phases.size == row_lanes, demand.size == row_lanes, grants.size == row_lanes
+
+  var buckets = @buckets, meters = @meters, codes = [u32(0); row_lanes]
+  for k in 0..row_lanes { codes[k] = (meters[k] <<% 4) | (buckets[k] & 15) }
+
+  var chosen: [Tariff; row_lanes] = [0; row_lanes]
+  for k in 0..row_lanes { chosen[k] = tariffs[Int(codes[k] & 255)] }
+
+  var refills = [u32(0); row_lanes], full = [u32(0); row_lanes]
+  for k in 0..row_lanes { refills[k] = u32.wrap(chosen[k]) }
+  for k in 0..row_lanes { full[k] = u32(chosen[k] >> 32) }
+  for k in 0..row_lanes {
+    buckets[k] = min(buckets[k], full[k]) + (refills[k] >> 8) * 16
+  }
+
+  if has_fractions {
+    var sums = [u32(0); row_lanes]
+    for k in 0..row_lanes { sums[k] = u32(phases[k]) + (refills[k] & 255) }
+    for k in 0..row_lanes {
+      buckets[k] += if sums[k] >= phases_per_byte { 16 } else { 0 }
+    }
+
+    for k in 0..row_lanes {
+      phases[k] = u8(if sums[k] >= phases_per_byte { sums[k] - phases_per_byte } else { sums[k] })
+    }
+  }
+
+  var granted = [u32(0); row_lanes]
+  for k in 0..row_lanes {
+    granted[k] = min(demand[k], buckets[k] / 16)
+    buckets[k] = min(buckets[k] - granted[k] * 16, full[k])
+    meters[k] = meters[k] +% granted[k] * 16
+  }
+
+  lapped = masks.bitmask_x16(k => meters[k] < @meters[k])
+  @buckets = buckets
+  @meters = meters
+  for k in 0..row_lanes { grants[k] = granted[k] }
+
+  lapped
+}
+
+// Serves some rows, and lists the positions of the lanes that finished a lap.
+pub simd fn serve_rows(
+  edit rows: [Row],
+  edit phases: [Phase],
+  tariffs: Tariffs,
+  has_fractions: Bool,
+  demand: [u32],
+  edit grants: [u32],
+  edit lapped: List<u32>,
+) {
+  require demand.size == rows.size * row_lanes
+  require phases.size == demand.size, grants.size == demand.size
+
+  for index in 0..rows.size {
+    at = index * row_lanes
+    end = at + row_lanes
+    ahead = at + rows_ahead * row_lanes
+    rows.prefetch(index + rows_ahead)
+    demand.prefetch(ahead)
+    grants.prefetch(ahead)
+    if has_fractions { phases.prefetch(ahead) }
+
+    var mask = u64(
+      rows[index].serve(
+        edit phases[at..end],
+        tariffs,
+        has_fractions,
+        demand[at..end],
+        edit grants[at..end],
+      )
+    )
+    while mask != 0 {
+      decreases mask
+
+      lapped.push(u32(at + masks.first_set_bit(mask)))
+      mask = masks.clear_first_set_bit(mask)
+    }
+  }
+}
