@@ -2,11 +2,13 @@
 
 pub module
 
-import ./account { Account, split }
-import ./block { Block, lanes }
+import parallel
+import ./annex { Settings, Slot }
+import ./codebook { Codebook, Codes, Ledger, Packed }
+import ./sweep { Part, packed_at }
 import ./report
+import ./row { Phase, Row, row_lanes }
 import ./subscriber as subscribers
-import ./sweep { Settings, store, sweep }
 
 pub type Subscriber = subscribers.Subscriber
 pub type Plan = subscribers.Plan
@@ -35,8 +37,21 @@ pub type Warning = u8 where 1 <= it <= 99
 pub const max_starting_usage = 1 << 62
 
 // A table of subscribers. Each one's id is their position, counting from 0.
-pub type Allowances { settings: Settings, blocks: List<Block>, accounts: List<Account> }
-  where blocks.size == accounts.size.ceil_div(lanes)
+pub type Allowances {
+  settings: Settings,
+  book: Codebook,
+
+  // These have everyone's 13 packed bytes. They aren't divided among the parts, because only long
+  // lists get huge pages.
+  rows: List<Row> = [],
+  phases: List<Phase> = [],  // One for each lane of the rows.
+  ledgers: List<Ledger> = [],
+
+  // A part of this many bits of the id is small enough for a core's own cache. The answers don't
+  // depend on it.
+  part_bits: Int where 4 <= it <= 16 = 15,
+  parts: List<Part> = [],
+}
 
 // Makes an empty table, in which each tick stands for `tick_ms` milliseconds. The warnings may be
 // in any order. The quota itself always gets a notice.
@@ -45,22 +60,28 @@ pub fn Allowances.new(tick_ms: TickMs, warnings: [Warning]) -> Allowances {
   for warning in warnings { levels.push(warning) }
   levels.sort()
   levels.push(100)
-  Allowances { settings: Settings { tick_ms, levels }, blocks: [], accounts: [] }
+  Allowances { book: Codebook(tick_ms, levels), settings: Settings { tick_ms, levels } }
 }
 
-pub fn Allowances.size(self) -> Size { @accounts.size }
+pub fn Allowances.size(self) -> Size { @ledgers.size }
 
 // Adds a new subscriber, or one that was saved from `get`, and returns their id.
 pub fn Allowances.add(edit self, subscriber: Subscriber) -> Size {
   require subscriber.used <= max_starting_usage
 
-  claim result == (old self).size() and @size() == result + 1
-  claim @get(result) == subscriber
+  tested claim result == (old self).size() and @size() == result + 1
+  tested claim @get(result) == subscriber
 
-  id = @accounts.size
-  if id % lanes == 0 { @blocks.push(Block()) }
-  @accounts.push(split(subscriber, @settings.levels).0)
-  @put(id, subscriber)
+  id = @ledgers.size
+  if id % row_lanes == 0 {
+    @rows.push(Row())
+    @phases.grow_by(row_lanes, 0)
+    if id >> @part_bits == @parts.size { @parts.push(Part()) }
+  }
+
+  @ledgers.push(0)
+  codes = @book.acquire(subscriber)
+  @put(id, none, subscriber, codes)
   id
 }
 
@@ -68,34 +89,45 @@ pub fn Allowances.add(edit self, subscriber: Subscriber) -> Size {
 pub fn Allowances.get(self, id: Size) -> Subscriber {
   require id < @size()
 
-  @accounts[id].subscriber(@blocks[id / lanes].lane(id % lanes))
+  packed = @packed(id)
+  slot = packed.annex_slot() else return @book.unpack(packed)
+  @parts[id >> @part_bits].annex.get(slot)
 }
 
 // Gives an id to someone else, as when a subscriber has left. Nothing of the earlier one is kept.
 pub fn Allowances.replace(edit self, id: Size, subscriber: Subscriber) {
   require id < @size(), subscriber.used <= max_starting_usage
 
-  claim @get(id) == subscriber
+  tested claim @get(id) == subscriber
 
-  @put(id, subscriber)
+  packed = @packed(id)
+  @book.release_plan(packed.codes().plan)
+  @book.release_period(packed.codes().period)
+  codes = @book.acquire(subscriber)
+  @put(id, packed.annex_slot(), subscriber, codes)
 }
 
 // Starts a boost at the next tick, in place of any other. `none` ends the one that's running.
 pub fn Allowances.set_boost(edit self, id: Size, boost: Boost?) {
   require id < @size()
 
-  claim @get(id) == Subscriber { ..(old self).get(id), boost }
+  tested claim @get(id) == Subscriber { ..(old self).get(id), boost }
 
-  @put(id, Subscriber { ..@get(id), boost })
+  packed = @packed(id)
+  @put(id, packed.annex_slot(), Subscriber { ..@get(id), boost }, packed.codes())
 }
 
 // Moves a subscriber to a plan from the next tick on. Their usage and notices so far still count.
 pub fn Allowances.change_plan(edit self, id: Size, plan: Plan) {
   require id < @size()
 
-  claim @get(id) == Subscriber { ..(old self).get(id), plan }
+  tested claim @get(id) == Subscriber { ..(old self).get(id), plan }
 
-  @put(id, Subscriber { ..@get(id), plan })
+  packed = @packed(id)
+  subscriber = Subscriber { ..@get(id), plan }
+  @book.release_plan(packed.codes().plan)
+  codes = Codes { ..packed.codes(), plan: @book.acquire_plan(plan) }
+  @put(id, packed.annex_slot(), subscriber, codes)
 }
 
 // Starts one subscriber's billing period, with a fresh quota and fresh notices. Returns false and
@@ -105,14 +137,18 @@ pub fn Allowances.start_period(edit self, id: Size, period: Int) -> Bool {
 
   spec before = (old self).get(id)
 
-  claim result == (period > before.period)
-  claim @get(id)
+  tested claim result == (period > before.period)
+  tested claim @get(id)
     == if result { Subscriber { ..before, period, used: 0, notified: 0 } } else { before }
 
   var subscriber = @get(id)
-  is_new = subscriber.start_period(period)
-  @put(id, subscriber)
-  is_new
+  if not subscriber.start_period(period) { return false }
+
+  packed = @packed(id)
+  @book.release_period(packed.codes().period)
+  codes = Codes { ..packed.codes(), period: @book.acquire_period(period) }
+  @put(id, packed.annex_slot(), subscriber, codes)
+  true
 }
 
 // Gives everyone one tick's refill, and grants what they can afford of their demand. Both slices
@@ -120,14 +156,48 @@ pub fn Allowances.start_period(edit self, id: Size, period: Int) -> Bool {
 pub fn Allowances.tick(edit self, demand: [u32], edit grants: [u32]) -> Report {
   require demand.size == @size(), grants.size == @size()
 
-  sweep(edit @blocks, edit @accounts, @settings, demand, edit grants)
+  size = 1 << @part_bits
+  row_count = size / row_lanes
+  edit parts = @parts[..]
+  edit rows = @rows[..]
+  edit phases = @phases[..]
+  edit ledgers = @ledgers[..]
+  var reports = List.filled(parts.size, Report {})
+  parallel.each_index(parts.size, at => {
+    reports[at] = parts[at].tick(
+      edit rows.chunk_up_to(at, row_count),
+      edit phases.chunk_up_to(at, size),
+      edit ledgers.chunk_up_to(at, size),
+      at * size,
+      @book,
+      @settings,
+      demand.chunk_up_to(at, size),
+      edit grants.chunk_up_to(at, size),
+    )
+  })
+
+  report.join(reports)
 }
 
-fn Allowances.put(edit self, id: Size, subscriber: Subscriber) {
+inline fn Allowances.packed(self, id: Size) -> Packed { packed_at(@rows, @phases, @ledgers, id) }
+
+// `slot` is where the subscriber has been in their part's annex, if they have.
+inline fn Allowances.put(edit self, id: Size, slot: Slot?, subscriber: Subscriber, codes: Codes) {
   require id < @size()
 
-  claim @size() == (old self).size() and @get(id) == subscriber
-  claim every other in 0..@size() { other == id or @get(other) == (old self).get(other) }
+  tested claim @size() == (old self).size() and @get(id) == subscriber
+  tested claim every other in 0..@size() { other == id or @get(other) == (old self).get(other) }
 
-  store(subscriber, edit @blocks[id / lanes], id % lanes, edit @accounts[id], @settings)
+  first = id >> @part_bits << @part_bits
+  @parts[id >> @part_bits].put(
+    edit @rows[first / row_lanes..],
+    edit @phases[first..],
+    edit @ledgers[first..],
+    u16(id - first),
+    slot,
+    subscriber,
+    codes,
+    @book,
+    @settings,
+  )
 }

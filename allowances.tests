@@ -125,3 +125,22 @@ test "someone who takes over an id inherits nothing" {
   table.replace(0, Subscriber(basic))
   expect table.ask(400) == ([400], Report {})
 }
+
+test "the answers are the same however the work is divided" {
+  rate = Rate { speed: 100, burst: 0 }
+  count = each(128, 141)
+  var whole = Allowances(1000, [50]), divided = Allowances { ..whole, part_bits: each(4, 5, 6) }
+  for id in 0..count {
+    subscriber = Subscriber(Plan { normal: rate, slowed: rate, quota: id * 7 % 300 })
+    expect divided.add(subscriber) == whole.add(subscriber)
+  }
+
+  demand = List.filled_by(count, id => u32(id))
+  var grants = List.filled(count, u32(0)), whole_grants = copy grants
+  for _ in 0..3 {
+    changes = whole.tick(demand, edit whole_grants)
+    expect changes.notices.size > 0 and changes.class_changes.size > 0
+    expect divided.tick(demand, edit grants) == changes and grants == whole_grants
+    for id in 0..count { expect divided.get(id) == whole.get(id) }
+  }
+}

@@ -1,4 +1,4 @@
-// The vector code, and the state that it reads on every tick.
+// The vector code for subscribers who can't be packed, and the state that it reads on every tick.
 //
 // With millions of subscribers a tick mostly waits for memory, so a block holds only 26 bytes for
 // each, and nothing wider than 32 bits. The rest is in an Account, which a tick seldom reads.
@@ -81,6 +81,10 @@ pub fn Block.set_lane(edit self, k: Lane32, lane: Lane, rate: Rate, tick_ms: Tic
   @refill[k] = u32(thousandths / 1000)
   @refill_fraction[k] = u16(thousandths % 1000)
   @burst[k] = rate.burst
+}
+
+pub fn Block.clear_lane(edit self, k: Lane32) {
+  @set_lane(k, Block().lane(k), Rate { speed: 0, burst: 0 }, tick_ms: 1)
 }
 
 // Returns each lane's class for this tick, and a mask of the lanes where that's a change. The

@@ -1,217 +1,225 @@
-// One tick's pass over the blocks. Vector code serves everyone, and scalar code visits only the
-// few lanes that it flags.
+// One tick's pass over a part of the table, which is a run of ids that one core serves. Vector code
+// serves everyone, and scalar code visits only the few who need it.
+//
+// The rows, phases and ledgers that are passed in start at the part's first subscriber.
 
-import masks { Lane32 }
-import parallel
-import ./account { Account, announce, rate_of, split }
-import ./block { Block, ClassCode, class_of, lanes }
-import ./report { ClassChange, Report }
-import ./subscriber { Percent, Subscriber, TickMs }
+import ./account { announce }
+import ./annex { Annex, Place, Settings, Slot }
+import ./codebook { Codebook, Codes, Ledger, Packed }
+import ./report { ClassChange, Report, sort_by_id }
+import ./row { Phase, Row, row_lanes, serve_rows }
+import ./subscriber { Subscriber }
 
-// How far ahead of the vector code the blocks are fetched. This was found by timing.
-const blocks_ahead = 8
+// How far ahead of its use a ledger is fetched.
+const ledgers_ahead = 16
 
-// `levels` has the warnings in order, and then 100.
-pub data Settings { tick_ms: TickMs, levels: List<Percent> }
+// Twice as many as a part can have places.
+const max_due = 1 << 17
 
-// Writes a subscriber to a lane and its account.
-pub fn store(
+pub type Part {
+  pub readonly annex: Annex = Annex(),
+
+  // The packed subscribers who may have a class change or a notice in the next tick, whatever
+  // they're granted. It's in no order, and may have repeats.
+  due: List<Place> = [],
+}
+
+pub fn Part.new() -> Part { Part {} }
+
+pub inline fn packed_at(rows: [Row], phases: [Phase], ledgers: [Ledger], at: Size) -> Packed {
+  Packed { cell: rows[at / row_lanes].cell(at % row_lanes), phase: phases[at], ledger: ledgers[at] }
+}
+
+inline fn set_packed(
+  edit rows: [Row],
+  edit phases: [Phase],
+  edit ledgers: [Ledger],
+  at: Size,
+  packed: Packed,
+) {
+  rows[at / row_lanes].set_cell(at % row_lanes, packed.cell)
+  phases[at] = packed.phase
+  ledgers[at] = packed.ledger
+}
+
+// Writes a subscriber, packed if they can be. `slot` is where they've been in the annex, if they
+// have.
+pub inline fn Part.put(
+  edit self,
+  edit rows: [Row],
+  edit phases: [Phase],
+  edit ledgers: [Ledger],
+  place: Place,
+  slot: Slot?,
   subscriber: Subscriber,
-  edit block: Block,
-  k: Lane32,
-  edit account: Account,
+  codes: Codes,
+  book: Codebook,
   settings: Settings,
 ) {
-  claim account.subscriber(block.lane(k)) == subscriber
-
-  (new_account, lane) = split(subscriber, settings.levels)
-  account = new_account
-  block.set_lane(k, lane, rate_of(subscriber), settings.tick_ms)
-}
-
-// Runs a tick for everyone. The cores share the work in parts of `part_blocks` blocks, whose
-// default is small enough for a core's own cache. The answers don't depend on it.
-pub fn sweep(
-  edit blocks: [Block],
-  edit accounts: [Account],
-  settings: Settings,
-  demand: [u32],
-  edit grants: [u32],
-  part_blocks: Size = 512,
-) -> Report {
-  require demand.size == accounts.size, grants.size == accounts.size
-  require blocks.size == accounts.size.ceil_div(lanes), part_blocks > 0
-
-  part_size = part_blocks * lanes
-  var reports = List.filled(blocks.size.ceil_div(part_blocks), Report {})
-  parallel.each_index(reports.size, part => {
-    reports[part] = sweep_part(
-      edit blocks.chunk_up_to(part, part_blocks),
-      edit accounts.chunk_up_to(part, part_size),
-      part * part_size,
-      settings,
-      demand.chunk_up_to(part, part_size),
-      edit grants.chunk_up_to(part, part_size),
-    )
-  })
-
-  var joined = Report {}
-  joined.notices.reserve(reports.sum(report => report.notices.size))
-  joined.class_changes.reserve(reports.sum(report => report.class_changes.size))
-  for report in take reports {
-    joined.notices.extend(report.notices)
-    joined.class_changes.extend(report.class_changes)
+  packed = book.pack(subscriber, codes) else {
+    stub = Packed.stub(@annex.admit(place, slot, subscriber, settings), codes)
+    set_packed(edit rows, edit phases, edit ledgers, place, stub)
+    return
   }
 
-  joined
+  if slot is some(vacated) {
+    @vacate(edit rows, edit phases, edit ledgers, vacated, settings)
+  }
+
+  set_packed(edit rows, edit phases, edit ledgers, place, packed)
+  if subscriber.class != packed.due_class() or book.is_overdue(subscriber) { @mark_due(place) }
 }
 
-// Runs a tick for some subscribers in a row, of whom the first has the id `first_id`.
-fn sweep_part(
-  edit blocks: [Block],
-  edit accounts: [Account],
+// Empties a slot of the annex, and corrects the stub of whoever is moved into it.
+fn Part.vacate(
+  edit self,
+  edit rows: [Row],
+  edit phases: [Phase],
+  edit ledgers: [Ledger],
+  slot: Slot,
+  settings: Settings,
+) {
+  @annex.remove(slot, settings)
+  moved = @annex.places.get(slot) else return
+  stub = Packed.stub(slot, packed_at(rows, phases, ledgers, moved).codes())
+  set_packed(edit rows, edit phases, edit ledgers, moved, stub)
+}
+
+fn Part.mark_due(edit self, place: Place) {
+  if @due.size >= max_due { sort_and_dedup(edit @due) }
+  @due.push(place)
+}
+
+fn sort_and_dedup(edit places: List<Place>) {
+  if not places.is_sorted() { places.sort_by_int(place => place) }
+  places.dedup()
+}
+
+pub fn Part.tick(
+  edit self,
+  edit rows: [Row],
+  edit phases: [Phase],
+  edit ledgers: [Ledger],
   first_id: Size,
+  book: Codebook,
   settings: Settings,
   demand: [u32],
   edit grants: [u32],
 ) -> Report {
-  require demand.size == accounts.size, grants.size == accounts.size
-  require blocks.size == accounts.size.ceil_div(lanes)
-
-  var report = Report {}
-  full = accounts.size / lanes
-  end = full * lanes
-  sweep_blocks(
-    edit blocks[..full],
-    edit accounts,
-    first_id,
-    settings,
-    demand[..end],
-    edit grants[..end],
-    edit report,
-  )
-
-  // The last few go through the same code, padded to a whole block.
-  left = accounts.size - end
-  if left > 0 {
-    var last_demand = [u32(0); lanes], last_grants = [u32(0); lanes]
-    last_demand[..left].copy_from(demand[end..])
-    sweep_blocks(
-      edit blocks[full..],
-      edit accounts[end..],
-      first_id + end,
-      settings,
-      last_demand,
-      edit last_grants,
-      edit report,
-    )
-    grants[end..].copy_from(last_grants[..left])
+  var visits = @due.take(), report = Report {}
+  if @annex.places.size < ledgers.size {
+    lapped = serve_packed(edit rows, edit phases, book, demand, edit grants)
+    count_laps(lapped, rows, edit ledgers, book, edit visits)
   }
 
+  // This comes second, since the rows grant a stub nothing.
+  @annex.tick(first_id, settings, demand, edit grants, edit report)
+  annex_changes = report.class_changes.size
+
+  sort_and_dedup(edit visits)
+  for place in visits {
+    packed = packed_at(rows, phases, ledgers, place)
+    if packed.annex_slot() is not none { continue }
+
+    var subscriber = book.unpack(packed)
+    id = first_id + place
+    if subscriber.class != packed.due_class() {
+      report.class_changes.push(ClassChange { id, from: subscriber.class, to: packed.due_class() })
+      subscriber.class = packed.due_class()
+    }
+
+    announce(edit subscriber, id, settings.levels, edit report.notices)
+    @put(
+      edit rows,
+      edit phases,
+      edit ledgers,
+      place,
+      none,
+      subscriber,
+      packed.codes(),
+      book,
+      settings,
+    )
+  }
+
+  // Someone whose boost has ended may be packed again. That comes after the visits, which would
+  // take the next tick's class for this one's.
+  for change in report.class_changes[..annex_changes] {
+    if change.from is not :boosted { continue }
+    place = u16(change.id - first_id)
+    stub = packed_at(rows, phases, ledgers, place)
+    slot = stub.annex_slot() else panic("the annex reported them")
+    @put(
+      edit rows,
+      edit phases,
+      edit ledgers,
+      place,
+      slot,
+      @annex.get(slot),
+      stub.codes(),
+      book,
+      settings,
+    )
+  }
+
+  sort_by_id(edit report)
   report
 }
 
-simd fn sweep_blocks(
-  edit blocks: [Block],
-  edit accounts: [Account],
-  first_id: Size,
-  settings: Settings,
+// Returns the places of those who finished a lap.
+fn serve_packed(
+  edit rows: [Row],
+  edit phases: [Phase],
+  book: Codebook,
   demand: [u32],
   edit grants: [u32],
-  edit report: Report,
-) {
-  require demand.size == blocks.size * lanes, grants.size == demand.size
+) -> List<u32> {
+  var lapped = List<u32>()
+  full = demand.size / row_lanes
+  end = full * row_lanes
+  serve_rows(
+    edit rows[..full],
+    edit phases[..end],
+    book.tariffs,
+    book.has_fractions,
+    demand[..end],
+    edit grants[..end],
+    edit lapped,
+  )
 
-  // An account is seldom in the cache. So it's fetched when its lane is flagged, and used
-  // afterward.
-  var flagged = List<(Size, u32)>()
-  for index in 0..blocks.size {
-    blocks.prefetch(index + blocks_ahead)
-    edit block = blocks[index]
-    at = index * lanes
-
-    (classes, changed) = block.choose_classes()
-    if changed != 0 {
-      change_classes(
-        edit block,
-        edit accounts[at..],
-        first_id + at,
-        settings,
-        changed,
-        classes,
-        edit report,
-      )
-    }
-
-    reached = block.serve(demand[at..at + lanes], edit grants[at..at + lanes])
-    if reached != 0 {
-      each_lane(reached, k => accounts.prefetch(at + k))
-      flagged.push((index, reached))
-    }
-  }
-
-  for (index, reached) in flagged {
-    at = index * lanes
-    count_grants(
-      edit blocks[index],
-      edit accounts[at..],
-      first_id + at,
-      settings,
-      reached,
-      grants[at..],
-      edit report,
+  // The last few go through the same code, padded to a whole row.
+  left = demand.size - end
+  if left > 0 {
+    var last_demand = [u32(0); row_lanes], last_grants = [u32(0); row_lanes], lanes = List<u32>()
+    last_demand[..left].copy_from(demand[end..])
+    serve_rows(
+      edit rows[full..],
+      edit phases[end..],
+      book.tariffs,
+      book.has_fractions,
+      last_demand,
+      edit last_grants,
+      edit lanes,
     )
+    grants[end..].copy_from(last_grants[..left])
+    for lane in lanes { lapped.push(u32(end) + lane) }
   }
+
+  lapped
 }
 
-// Moves the lanes in `mask` to their new classes, and so to their new rates.
-fn change_classes(
-  edit block: Block,
-  edit accounts: [Account],
-  first_id: Size,
-  settings: Settings,
-  mask: u32,
-  classes: [ClassCode; lanes],
-  edit report: Report,
+// Adds to `visits` those whose lap has brought them to a level or their quota.
+fn count_laps(
+  lapped: [u32],
+  rows: [Row],
+  edit ledgers: [Ledger],
+  book: Codebook,
+  edit visits: List<Place>,
 ) {
-  each_lane(mask, k => {
-    var subscriber = accounts[k].subscriber(block.lane(k))
-    report.class_changes.push(ClassChange {
-      id: first_id + k,
-      from: subscriber.class,
-      to: class_of(classes[k]),
-    })
-
-    subscriber.class = class_of(classes[k])
-    store(subscriber, edit block, k, edit accounts[k], settings)
-  })
-}
-
-// Counts the grants of the lanes in `mask`, which have reached their checkpoints. That gives each
-// its notices, if any are due, and its next checkpoint.
-fn count_grants(
-  edit block: Block,
-  edit accounts: [Account],
-  first_id: Size,
-  settings: Settings,
-  mask: u32,
-  grants: [u32],
-  edit report: Report,
-) {
-  each_lane(mask, k => {
-    var subscriber = accounts[k].subscriber(block.lane(k))
-    subscriber.used += Int(grants[k])
-    announce(edit subscriber, first_id + k, settings.levels, edit report.notices)
-    store(subscriber, edit block, k, edit accounts[k], settings)
-  })
-}
-
-inline fn each_lane(mask: u32, visit: fn(Lane32)) {
-  var left = u64(mask)
-  while left != 0 {
-    decreases left
-
-    visit(masks.first_set_bit(left))
-    left = masks.clear_first_set_bit(left)
+  for place in lapped.first_items(ledgers_ahead) { ledgers.prefetch(place) }
+  for at, place in lapped {
+    if lapped.get(at + ledgers_ahead) is some(later) { ledgers.prefetch(later) }
+    cell = rows[place / row_lanes].cell(place % row_lanes)
+    if book.count_lap(cell, edit ledgers[place]) { visits.push(u16(place)) }
   }
 }

@@ -107,8 +107,8 @@ fn Carrier.charge(edit self, part: Str, start: MonotonicTime) {
 fn Carrier.note(edit self, number: Int) { @digest = @digest *% 1_000_003 +% u64.wrap(number) }
 
 fn Carrier.restore(edit self, count: Size) {
-  while @table.size() < count {
-    batch = List.filled_by(min(count - @table.size(), 1000), _ => @any_saved())
+  for done in 0..count by 1000 {
+    batch = List.filled_by(min(count - done, 1000), _ => @any_saved())
     for subscriber in batch { @refills.push(refill_of(subscriber.plan)) }
 
     start = Clock.monotonic()

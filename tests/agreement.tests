@@ -139,3 +139,63 @@ test "a long run at each scale has every notice and every change of class" {
   expect Set.of(notices.map(notice => notice.percent)).size == 4
   expect Set.of(changes.map(change => (change.from, change.to))).size == 6
 }
+
+// These plans are shared, and nearly all can be packed. They're fast enough to wrap a packed
+// subscriber's 28-bit meter every few ticks.
+fn shared_plan(number: Int) -> Plan {
+  var rng = random.new(number)
+  normal = Rate { speed: u32(rng.below(1_700_000_000)), burst: u32(rng.below(260_000_000)) }
+  slowed = Rate { speed: normal.speed / 3, burst: normal.burst / 3 }
+  Plan { normal, slowed, quota: if number % 5 == 0 { 1 << 56 } else { rng.below(1 << 30) } }
+}
+
+// Some arrive just short of the most usage that can be packed, and none has had a notice.
+fn any_saved(edit rng: Rng, plan: Plan, period: Int) -> Subscriber {
+  used = if rng.below(4) == 0 { (1 << 41) - rng.below(1 << 30) } else { rng.below(1 << 28) }
+  Subscriber { ..Subscriber(plan, period), carry: u16(rng.below(1000)), used }
+}
+
+fn Pair.run_shared_plans(edit self, edit rng: Rng, plans: Int, ticks: Size) {
+  for tick in 0..ticks {
+    for _ in 0..=@model.size / 20 {
+      plan = shared_plan(tick / 4 + rng.below(plans))
+      command: Command = match rng.below(6) {
+        0 => :add(any_saved(edit rng, plan, tick))
+        1 => :replace(any_saved(edit rng, plan, tick))
+        2 => :set_boost(none)
+        3 => :set_boost(Boost { rate: plan.normal, ticks: u32(1 + rng.below(5)) })
+        4 => :change_plan(plan)
+        else => :start_period(tick)
+      }
+
+      @apply(rng.below(@model.size), command)
+    }
+
+    _ = @tick(List.filled_by(@model.size, _ => u32(rng.below(1 << rng.between(20, 29)))))
+  }
+}
+
+test "they agree on shared plans" (seed: u64, count: u8) {
+  var rng = random.new(seed), pair = Pair(10, [50, 80, 95])
+  for id in 0..=count % 50 {
+    pair.apply(0, :add(any_saved(edit rng, shared_plan(id % 4), 0)))
+  }
+
+  pair.run_shared_plans(edit rng, plans: 4, ticks: 25)
+}
+
+test "they agree when there are more popular plans and periods than codes" {
+  var rng = random.new(1), pair = Pair(10, [50])
+  for id in 0..150 * 18 {
+    pair.apply(0, :add(any_saved(edit rng, shared_plan(id / 18), -(id / 18))))
+  }
+
+  pair.run_shared_plans(edit rng, plans: 150, ticks: 2)
+
+  // The first plans and periods lose all their users, and new ones take over their codes.
+  for id in 0..400 {
+    pair.apply(id, :replace(any_saved(edit rng, shared_plan(200 + id / 40), 200 + id / 40)))
+  }
+
+  pair.run_shared_plans(edit rng, plans: 150, ticks: 2)
+}

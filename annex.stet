@@ -1,0 +1,170 @@
+// The subscribers of one part who can't be packed, such as those with a boost or a plan of their
+// own. Vector code serves them in blocks, and scalar code visits only the few lanes that it flags.
+
+import masks { Lane32 }
+import ./account { Account, announce, rate_of, split }
+import ./block { Block, ClassCode, class_of, lanes }
+import ./report { ClassChange, Report }
+import ./subscriber { Percent, Subscriber, TickMs }
+
+// How far ahead of the vector code the blocks are fetched. This was found by timing.
+const blocks_ahead = 4
+
+// A subscriber's position in their part, and their position in its annex.
+pub type Place = u16
+pub type Slot = u16
+
+pub type Annex {
+  pub readonly places: List<Place> = [],  // By slot, and so in no order.
+  blocks: List<Block> = [],
+  accounts: List<Account> = [],
+}
+
+// `levels` has the warnings in order, and then 100.
+pub data Settings { tick_ms: TickMs, levels: List<Percent> }
+
+// Writes a subscriber to a lane and its account.
+fn store(
+  subscriber: Subscriber,
+  edit block: Block,
+  k: Lane32,
+  edit account: Account,
+  settings: Settings,
+) {
+  claim account.subscriber(block.lane(k)) == subscriber
+
+  (new_account, lane) = split(subscriber, settings.levels)
+  account = new_account
+  block.set_lane(k, lane, rate_of(subscriber), settings.tick_ms)
+}
+
+pub fn Annex.new() -> Annex { Annex {} }
+
+pub fn Annex.get(self, slot: Slot) -> Subscriber {
+  @accounts[slot].subscriber(@blocks[slot / lanes].lane(slot % lanes))
+}
+
+fn Annex.put(edit self, slot: Slot, subscriber: Subscriber, settings: Settings) {
+  tested claim @get(slot) == subscriber
+
+  store(subscriber, edit @blocks[slot / lanes], slot % lanes, edit @accounts[slot], settings)
+}
+
+// Writes a subscriber to the slot that they have, or else to a new one, and returns it.
+pub fn Annex.admit(
+  edit self,
+  place: Place,
+  held: Slot?,
+  subscriber: Subscriber,
+  settings: Settings,
+) -> Slot {
+  slot = held else u16(@places.size)
+  if held is none {
+    if slot % lanes == 0 { @blocks.push(Block()) }
+    @places.push(place)
+    @accounts.push(split(subscriber, []).0)
+  }
+
+  @put(slot, subscriber, settings)
+  slot
+}
+
+// Moves the last subscriber into the gap.
+pub fn Annex.remove(edit self, slot: Slot, settings: Settings) {
+  last = u16(@places.size - 1)
+  @put(slot, @get(last), settings)
+  @places.swap_remove(slot)
+  @accounts.pop()
+  if last % lanes == 0 { @blocks.pop() } else { @blocks[last / lanes].clear_lane(last % lanes) }
+}
+
+// Runs a tick. The slices are indexed by place, and what's added to the report is in no order of
+// id.
+pub simd fn Annex.tick(
+  edit self,
+  first_id: Size,
+  settings: Settings,
+  demand: [u32],
+  edit grants: [u32],
+  edit report: Report,
+) {
+  // An account is seldom in the cache. So it's fetched when its lane is flagged, and used
+  // afterward.
+  var flagged = List<(Size, u32)>()
+  var wanted = [u32(0); lanes], granted = [u32(0); lanes]
+  for index in 0..@blocks.size {
+    @blocks.prefetch(index + blocks_ahead)
+    (classes, changed) = @blocks[index].choose_classes()
+    if changed != 0 {
+      @change_classes(index, changed, classes, first_id, settings, edit report)
+    }
+
+    places = @places.chunk_up_to(index, lanes)
+    for k, place in places { wanted[k] = demand[place] }
+    reached = @blocks[index].serve(wanted, edit granted)
+    for k, place in places { grants[place] = granted[k] }
+
+    if reached != 0 {
+      each_lane(reached, k => @accounts.prefetch(index * lanes + k))
+      flagged.push((index, reached))
+    }
+  }
+
+  for (index, reached) in flagged {
+    @count_grants(index, reached, grants, first_id, settings, edit report)
+  }
+}
+
+// Moves the lanes in `mask` to their new classes, and so to their new rates.
+fn Annex.change_classes(
+  edit self,
+  index: Size,
+  mask: u32,
+  classes: [ClassCode; lanes],
+  first_id: Size,
+  settings: Settings,
+  edit report: Report,
+) {
+  each_lane(mask, k => {
+    slot = u16(index * lanes + k)
+    var subscriber = @get(slot)
+    report.class_changes.push(ClassChange {
+      id: first_id + @places[slot],
+      from: subscriber.class,
+      to: class_of(classes[k]),
+    })
+
+    subscriber.class = class_of(classes[k])
+    @put(slot, subscriber, settings)
+  })
+}
+
+// Counts the grants of the lanes in `mask`, which have reached their checkpoints. That gives each
+// its notices, if any are due, and its next checkpoint.
+fn Annex.count_grants(
+  edit self,
+  index: Size,
+  mask: u32,
+  grants: [u32],
+  first_id: Size,
+  settings: Settings,
+  edit report: Report,
+) {
+  each_lane(mask, k => {
+    slot = u16(index * lanes + k)
+    var subscriber = @get(slot)
+    subscriber.used += Int(grants[@places[slot]])
+    announce(edit subscriber, first_id + @places[slot], settings.levels, edit report.notices)
+    @put(slot, subscriber, settings)
+  })
+}
+
+inline fn each_lane(mask: u32, visit: fn(Lane32)) {
+  var left = u64(mask)
+  while left != 0 {
+    decreases left
+
+    visit(masks.first_set_bit(left))
+    left = masks.clear_first_set_bit(left)
+  }
+}
