@@ -4,8 +4,9 @@ pub module
 
 import parallel
 import ./annex { Settings, Slot }
+import ./catalog { no_code }
 import ./codebook { Codebook, Codes, Ledger, Packed }
-import ./sweep { Part, packed_at }
+import ./sweep { Part, packed_at, set_packed }
 import ./report
 import ./row { Phase, Row, row_lanes }
 import ./subscriber as subscribers
@@ -70,7 +71,7 @@ pub fn Allowances.add(edit self, subscriber: Subscriber) -> Size {
   require subscriber.used <= max_starting_usage
 
   tested claim result == (old self).size() and @size() == result + 1
-  tested claim @get(result) == subscriber
+  tested claim if (old self).is_consistent() { @get(result) == subscriber }
 
   id = @ledgers.size
   if id % row_lanes == 0 {
@@ -98,7 +99,7 @@ pub fn Allowances.get(self, id: Size) -> Subscriber {
 pub fn Allowances.replace(edit self, id: Size, subscriber: Subscriber) {
   require id < @size(), subscriber.used <= max_starting_usage
 
-  tested claim @get(id) == subscriber
+  tested claim if (old self).is_consistent() { @get(id) == subscriber }
 
   packed = @packed(id)
   @book.release_plan(packed.codes().plan)
@@ -111,7 +112,9 @@ pub fn Allowances.replace(edit self, id: Size, subscriber: Subscriber) {
 pub fn Allowances.set_boost(edit self, id: Size, boost: Boost?) {
   require id < @size()
 
-  tested claim @get(id) == Subscriber { ..(old self).get(id), boost }
+  tested claim if (old self).is_consistent() {
+    @get(id) == Subscriber { ..(old self).get(id), boost }
+  }
 
   packed = @packed(id)
   @put(id, packed.annex_slot(), Subscriber { ..@get(id), boost }, packed.codes())
@@ -121,7 +124,9 @@ pub fn Allowances.set_boost(edit self, id: Size, boost: Boost?) {
 pub fn Allowances.change_plan(edit self, id: Size, plan: Plan) {
   require id < @size()
 
-  tested claim @get(id) == Subscriber { ..(old self).get(id), plan }
+  tested claim if (old self).is_consistent() {
+    @get(id) == Subscriber { ..(old self).get(id), plan }
+  }
 
   packed = @packed(id)
   subscriber = Subscriber { ..@get(id), plan }
@@ -138,9 +143,25 @@ pub fn Allowances.start_period(edit self, id: Size, period: Int) -> Bool {
   spec before = (old self).get(id)
 
   tested claim result == (period > before.period)
-  tested claim @get(id)
-    == if result { Subscriber { ..before, period, used: 0, notified: 0 } } else { before }
+  tested claim if (old self).is_consistent() {
+    @get(id) == if result { Subscriber { ..before, period, used: 0, notified: 0 } } else { before }
+  }
 
+  packed = @packed(id)
+  if packed.annex_slot() is not none { return @start_period_unpacked(id, period) }
+  if period <= @book.period_of(packed) { return false }
+
+  renewed = @book.renew(packed, period) else return @start_period_unpacked(id, period)
+  @rows[id / row_lanes].set_cell(id % row_lanes, renewed.cell)
+  @ledgers[id] = renewed.ledger
+
+  // A quota of 0 is used up from the start, so its notices are due at once.
+  if renewed.is_changing_class() or renewed.due_class() is :slowed { @mark_due(id) }
+  true
+}
+
+// This is for someone in an annex, or a period that has no code yet.
+fn Allowances.start_period_unpacked(edit self, id: Size, period: Int) -> Bool {
   var subscriber = @get(id)
   if not subscriber.start_period(period) { return false }
 
@@ -179,16 +200,59 @@ pub fn Allowances.tick(edit self, demand: [u32], edit grants: [u32]) -> Report {
   report.join(reports)
 }
 
+// Says whether the stubs match the annexes, and the codes match the catalogs. Every method keeps
+// that true, and only claims and tests ask.
+fn Allowances.is_consistent(self) -> Bool {
+  if @rows.size != @size().ceil_div(row_lanes) or @phases.size != @rows.size * row_lanes {
+    return false
+  }
+
+  if @parts.size != @size().ceil_div(1 << @part_bits) { return false }
+
+  var stubs = 0, held = List<Codes>()
+  for id in 0..@size() {
+    packed = @packed(id)
+    held.push(packed.codes())
+    slot = packed.annex_slot() else {
+      if packed.codes().plan == no_code or packed.codes().period == no_code { return false }
+      continue
+    }
+
+    stubs += 1
+    if @parts[id >> @part_bits].annex.places.get(slot) != u16(id - @first_in_part(id)) {
+      return false
+    }
+
+    if not @book.describes(packed.codes(), @get(id)) { return false }
+  }
+
+  stubs == @parts.sum(part => part.annex.places.size) and @book.has_users(held)
+}
+
 inline fn Allowances.packed(self, id: Size) -> Packed { packed_at(@rows, @phases, @ledgers, id) }
 
 // `slot` is where the subscriber has been in their part's annex, if they have.
 inline fn Allowances.put(edit self, id: Size, slot: Slot?, subscriber: Subscriber, codes: Codes) {
   require id < @size()
 
-  tested claim @size() == (old self).size() and @get(id) == subscriber
-  tested claim every other in 0..@size() { other == id or @get(other) == (old self).get(other) }
+  if slot is none and @book.pack(subscriber, codes) is some(packed) {
+    is_due = @book.is_due(subscriber, packed)
+    set_packed(edit @rows, edit @phases, edit @ledgers, id, packed)
+    if is_due { @mark_due(id) }
+  } else {
+    @put_in_part(id, slot, subscriber, codes)
+  }
+}
 
-  first = id >> @part_bits << @part_bits
+fn Allowances.mark_due(edit self, id: Size) {
+  @parts[id >> @part_bits].mark_due(u16(id - @first_in_part(id)))
+}
+
+fn Allowances.first_in_part(self, id: Size) -> Size { id >> @part_bits << @part_bits }
+
+// This works for anyone, but it's slower, so it's only used where an annex is involved.
+fn Allowances.put_in_part(edit self, id: Size, slot: Slot?, subscriber: Subscriber, codes: Codes) {
+  first = @first_in_part(id)
   @parts[id >> @part_bits].put(
     edit @rows[first / row_lanes..],
     edit @phases[first..],

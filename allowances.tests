@@ -54,6 +54,13 @@ test "a quota of nothing is announced and slowed at the first tick" {
   expect table.get(0).class == :slowed
 }
 
+test "a quota of nothing is announced again in each period" {
+  var table = table_of(List.filled(2, Subscriber(Plan { ..basic, quota: 0 })))
+  _ = table.ask(0)
+  for id in 0..2 { expect table.start_period(id, 1) }
+  expect percents(table.ask(0).1) == [50, 80, 100, 50, 80, 100]
+}
+
 test "usage is exact far beyond 32 bits" {
   top = Rate { speed: 3_000_000_000, burst: 1_000_000_000 }
   var table = Allowances(1000, [])
@@ -143,4 +150,42 @@ test "the answers are the same however the work is divided" {
     expect divided.tick(demand, edit grants) == changes and grants == whole_grants
     for id in 0..count { expect divided.get(id) == whole.get(id) }
   }
+}
+
+type Command = add(u8) | replace(u8) | set_boost(Bool) | change_plan(u8) | start_period(u8) | tick
+
+test "a command leaves everyone else alone, and the table consistent" (
+  commands: List<(u8, Command)>,
+) {
+  var table = Allowances { ..Allowances(100, [50]), part_bits: 4 }
+  for quota in 0..20 {
+    _ = table.add(Subscriber(Plan { ..basic, quota: quota * 100 }))
+  }
+
+  for (choice, command) in commands {
+    before = List.filled_by(table.size(), id => table.get(id))
+    id = if command is :add(_) { table.size() } else { choice % table.size() }
+    match command {
+      :add(quota) => _ = table.add(Subscriber(Plan { ..basic, quota }))
+      :replace(period) => table.replace(id, Subscriber(before[0].plan, period))
+      :set_boost(is_on) =>
+        table.set_boost(id, if is_on { Boost { rate: turbo, ticks: 1 } } else { none })
+      :change_plan(other) => table.change_plan(id, before[other % before.size].plan)
+      :start_period(period) => _ = table.start_period(id, period)
+      :tick => _ = table.ask(300)
+    }
+
+    expect table.is_consistent() and table.size() == max(before.size, id + 1)
+    if command is not :tick {
+      for other, subscriber in before { expect other == id or table.get(other) == subscriber }
+    }
+  }
+}
+
+test "someone is packed again once their boost has ended" {
+  var table = table_of([Subscriber(basic)])
+  table.set_boost(0, Boost { rate: turbo, ticks: 1 })
+  expect table.packed(0).annex_slot() == 0
+  for _ in 0..2 { _ = table.ask(0) }
+  expect table.packed(0).annex_slot() is none
 }

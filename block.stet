@@ -14,17 +14,9 @@ type Refill = u32 where it <= 3_000_000_000
 // A SpeedClass as a number, since a loop that chooses between a variant's cases isn't vectorized.
 pub type ClassCode = u8 where it < 3
 
-pub table code_of(class: SpeedClass) -> ClassCode {
-  :normal  => 0
-  :slowed  => 1
-  :boosted => 2
-}
+pub fn code_of(class: SpeedClass) -> ClassCode { u8(Int(class)) }
 
-pub table class_of(code: ClassCode) -> SpeedClass {
-  0    => :normal
-  1    => :slowed
-  else => :boosted
-}
+pub fn class_of(code: ClassCode) -> SpeedClass { SpeedClass.all[code] }
 
 // A field is a row, with a lane for each subscriber. A lane that was never set is granted nothing
 // and never shows up in a mask, so the last block can be partly empty.

@@ -6,41 +6,45 @@ pub type Code = u8 where it < 128
 pub const no_code: Code = 0
 
 const max_entries = 127
-const index_bits = 10
+
+// The index is sparse, so that plans seldom collide, and has room at its end for any that do.
+const index_bits = 12
+const index_size = (1 << index_bits) + max_entries
 
 // A value has to come up several times among this many others without a code, to earn one.
 const max_candidates = 1024
 
-type Entry<T: Plain> { value: T, hash: u64, users: Int }
+type Entry<T: Plain> { value: T, users: Int }
 
 pub type Catalog<T: Plain + Key> {
-  entries: List<Entry<T>>,         // The first has the code 1.
-  index: [Code; 1 << index_bits],  // A hash table, which finds a plan faster than a Map does.
+  entries: [Entry<T>; 1 + max_entries],  // By code.
+  hashes: List<u64>,  // One for each code that has ever been given out, from 1 up.
+  index: [Code; index_size],  // A hash table, which finds a plan faster than a Map does.
   sightings: Map<T, Int>,
 }
 
-pub fn Catalog.new() -> Catalog<T> {
-  Catalog { entries: [], index: [no_code; 1 << index_bits], sightings: Map() }
+// `blank` only fills the unused entries, and can be any value.
+pub fn Catalog.new(blank: T) -> Catalog<T> {
+  entries = [Entry { value: blank, users: 0 }; 1 + max_entries]
+  Catalog { entries, hashes: [], index: [no_code; index_size], sightings: Map() }
 }
 
-pub inline fn Catalog.value(self, code: Code) -> T { @entries[Int(code) - 1].value }
+pub inline fn Catalog.value(self, code: Code) -> T { @entries[code].value }
 
 // Counts one more user of a value and returns its code, if it has one. The top bits of the hash
 // should depend on all of the value.
 pub inline fn Catalog.share(edit self, value: T, hash: u64) -> Code {
-  var slot = home_of(hash)
-  loop {
-    code = @index[slot]
-    if code == no_code { return no_code }
+  for code in @index[home_of(hash)..] {
+    if code == no_code { break }
 
-    edit entry = @entries[Int(code) - 1]
+    edit entry = @entries[code]
     if entry.value == value {
       entry.users += 1
       return code
     }
-
-    slot = (slot + 1) % @index.size
   }
+
+  no_code
 }
 
 // Takes a value that `share` didn't find. If it has come up often enough and a code is free, it
@@ -51,27 +55,32 @@ pub fn Catalog.propose(edit self, value: T, hash: u64) -> Code {
   sightings += 1
 
   // The bar rises as the codes run out, so that values with one user each can't take them all.
-  if sightings <= @entries.size / 8 { return no_code }
+  if sightings <= @hashes.size / 8 { return no_code }
   sightings = 0
 
-  entry = Entry { value, hash, users: 1 }
-  at = @entries.find_where(other => other.users == 0) else @entries.size
-  if at == max_entries { return no_code }
-  if at == @entries.size { @entries.push(entry) } else { @entries[at] = entry }
+  at = @entries[1..].find_where(entry => entry.users == 0) else return no_code
+  @entries[at + 1] = Entry { value, users: 1 }
+  if at == @hashes.size { @hashes.push(hash) } else { @hashes[at] = hash }
   @rebuild_index()
   u8(at + 1)
 }
 
 // Counts one user fewer. Once a code has none, it may be given to another value.
 pub inline fn Catalog.release(edit self, code: Code) {
-  if code != no_code { @entries[Int(code) - 1].users -= 1 }
+  if code != no_code { @entries[code].users -= 1 }
+}
+
+pub fn Catalog.has_users(self, held: [u8]) -> Bool {
+  var counts = [0; 1 + max_entries]
+  for code in held { counts[code] += 1 }
+  counts[1..] == @entries[1..].map(entry => entry.users)
 }
 
 fn Catalog.rebuild_index(edit self) {
   @index.fill(no_code)
-  for at, entry in @entries {
-    var slot = home_of(entry.hash)
-    while @index[slot] != no_code { slot = (slot + 1) % @index.size }
+  for at, hash in @hashes {
+    var slot = home_of(hash)
+    while @index[slot] != no_code { slot += 1 }
     @index[slot] = u8(at + 1)
   }
 }

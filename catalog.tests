@@ -1,4 +1,4 @@
-// Every value has the same hash, in the last slot, so searches collide and wrap around.
+// Every value has the same hash, in the last slot, so they all collide.
 fn Catalog.acquire(edit self, value: T) -> Code {
   code = @share(value, u64.max_value())
   if code == no_code { @propose(value, u64.max_value()) } else { code }
@@ -15,20 +15,20 @@ fn Catalog.insist(edit self, value: T) -> Code {
 }
 
 test "equal values share a code, and different ones don't" {
-  var catalog = Catalog<Int>()
+  var catalog = Catalog<Int>(blank: 0)
   expect [7, 9, 7].map(value => catalog.acquire(value)) == [1, 2, 1]
   expect catalog.value(1) == 7 and catalog.value(2) == 9
 }
 
 test "values with one user each leave room for a popular one that comes later" {
-  var catalog = Catalog<Int>()
+  var catalog = Catalog<Int>(blank: 0)
   expect List.filled_by(3000, value => catalog.acquire(value)).count(code => code != no_code) == 8
   expect catalog.sightings.size <= max_candidates
   expect catalog.insist(-1) == 9
 }
 
 test "a code is only given to another value once its last user has gone" {
-  var catalog = Catalog<Int>()
+  var catalog = Catalog<Int>(blank: 0)
   for value in 1..=127 { expect catalog.insist(value) == u8(value) }
   expect catalog.acquire(5) == 5
 

@@ -3,14 +3,15 @@
 import ./account { threshold }
 import ./catalog { Catalog, Code, no_code }
 import ./row { Cell, Phase, Tariffs, has_fraction, lap_bytes, phase_step, tariff_of }
-import ./subscriber { Percent, Plan, SpeedClass, Subscriber, TickMs }
+import ./subscriber { Percent, Plan, Rate, SpeedClass, Subscriber, TickMs }
 import ./block { class_of, code_of }
 
 // A ledger has room for one more lap than `pack` accepts, so that a tick can always count one.
 const lap_limit = (1 << 13) - 1
 const one_lap = 1 << 19
 
-const hash_factor: u64 = 0x9e37_79b9_7f4a_7c15
+const stopped = Rate { speed: 0, burst: 0 }
+const hash_factors: [u64; 3] = [0x9e37_79b9_7f4a_7c15, 0xbf58_476d_1ce4_e5b9, 0x94d0_49bb_1331_11eb]
 
 // Every subscriber is counted as a user of their codes, whether or not they're packed. So a tick
 // can pack and unpack them on any core, without editing a catalog.
@@ -44,6 +45,8 @@ pub inline fn Packed.codes(self) -> Codes {
 // The class that the vector code serves them in.
 pub fn Packed.due_class(self) -> SpeedClass { class_of(@cell.code() % 2) }
 
+pub inline fn Packed.is_changing_class(self) -> Bool { @ledger / 8 % 4 != u32(@cell.code() % 2) }
+
 fn notified_in(ledger: Ledger) -> Percent { u8(ledger / 32 % 128) }
 
 pub type Codebook {
@@ -51,8 +54,8 @@ pub type Codebook {
   pub readonly has_fractions: Bool = false,
   tick_ms: TickMs,
   next_levels: [Percent; 101],  // By the level notified. After 100 it's still 100.
-  plans: Catalog<Plan> = Catalog(),
-  periods: Catalog<Int> = Catalog(),
+  plans: Catalog<Plan> = Catalog(blank: Plan { normal: stopped, slowed: stopped, quota: 0 }),
+  periods: Catalog<Int> = Catalog(blank: 0),
 }
 
 // `levels` has the warnings in order, and then 100.
@@ -66,7 +69,8 @@ pub fn Codebook.new(tick_ms: TickMs, levels: [Percent]) -> Codebook {
 pub inline fn Codebook.acquire_plan(edit self, plan: Plan) -> Code {
   normal = u64(plan.normal.speed) | (u64(plan.normal.burst) << 32)
   slowed = u64(plan.slowed.speed) | (u64(plan.slowed.burst) << 32)
-  hash = (normal ^ slowed.rotate_left(21) ^ u64(plan.quota).rotate_left(7)) *% hash_factor
+  hash =
+    (normal *% hash_factors[0]) ^ (slowed *% hash_factors[1]) ^ (u64(plan.quota) *% hash_factors[2])
   code = @plans.share(plan, hash)
   if code == no_code { @propose_plan(plan, hash) } else { code }
 }
@@ -87,8 +91,10 @@ fn Codebook.propose_plan(edit self, plan: Plan, hash: u64) -> Code {
   code
 }
 
+fn period_hash(period: Int) -> u64 { u64.wrap(period) *% hash_factors[0] }
+
 pub inline fn Codebook.acquire_period(edit self, period: Int) -> Code {
-  hash = u64.wrap(period) *% hash_factor
+  hash = period_hash(period)
   code = @periods.share(period, hash)
   if code == no_code { @periods.propose(period, hash) } else { code }
 }
@@ -99,6 +105,17 @@ pub inline fn Codebook.acquire(edit self, subscriber: Subscriber) -> Codes {
 
 pub fn Codebook.release_plan(edit self, code: Code) { @plans.release(code) }
 pub fn Codebook.release_period(edit self, code: Code) { @periods.release(code) }
+
+pub fn Codebook.describes(self, codes: Codes, subscriber: Subscriber) -> Bool {
+  (codes.plan == no_code or @plans.value(codes.plan) == subscriber.plan)
+    and (codes.period == no_code or @periods.value(codes.period) == subscriber.period)
+}
+
+// Says whether these are exactly the users that the catalogs have counted.
+pub fn Codebook.has_users(self, held: [Codes]) -> Bool {
+  @plans.has_users(held.map(codes => codes.plan))
+    and @periods.has_users(held.map(codes => codes.period))
+}
 
 // The usage at which the next level is reached, or else the quota.
 inline fn Codebook.target(self, quota: Size, notified: Percent) -> Size {
@@ -119,7 +136,7 @@ pub inline fn Codebook.pack(self, subscriber: Subscriber, codes: Codes) -> Packe
     return none
   }
 
-  distance = start + subscriber.used
+  distance = u64(start + subscriber.used)
   code = codes.plan * 2 + u8(subscriber.used >= subscriber.plan.quota)
   Packed {
     cell: Cell(code, subscriber.credit, u32(distance % lap_bytes)),
@@ -149,11 +166,35 @@ pub inline fn Codebook.unpack(self, packed: Packed) -> Subscriber {
   }
 }
 
-// Says whether a level is behind the subscriber but not announced, as after a move to a smaller
-// quota.
-pub inline fn Codebook.is_overdue(self, subscriber: Subscriber) -> Bool {
-  subscriber.notified < 100
-    and subscriber.used >= @target(subscriber.plan.quota, subscriber.notified)
+// Says whether the next tick has something to report, whatever it grants. That's a change of class,
+// or a level that's behind the subscriber already, as after a move to a smaller quota.
+pub inline fn Codebook.is_due(self, subscriber: Subscriber, packed: Packed) -> Bool {
+  target = @target(subscriber.plan.quota, subscriber.notified)
+  packed.is_changing_class() | ((subscriber.notified < 100) & (subscriber.used >= target))
+}
+
+pub inline fn Codebook.period_of(self, packed: Packed) -> Int {
+  @periods.value(packed.codes().period)
+}
+
+// Moves a packed subscriber to a period, with no usage and no notices. A carrier may do this for
+// everyone between two ticks, so it doesn't unpack them.
+pub inline fn Codebook.renew(edit self, packed: Packed, period: Int) -> Packed? {
+  code = @periods.share(period, period_hash(period))
+  if code == no_code { return none }
+
+  codes = packed.codes()
+  @periods.release(codes.period)
+  quota = @plans.value(codes.plan).quota
+  Packed {
+    cell: Cell(
+      codes.plan * 2 + u8(quota == 0),
+      packed.cell.credit(),
+      u32(head_start(@target(quota, 0))),
+    ),
+    phase: packed.phase,
+    ledger: u32(code) * 4096 + packed.ledger % 32,
+  }
 }
 
 // Counts a lap that a cell has just finished. Returns true if its subscriber needs a closer look,

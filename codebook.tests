@@ -1,5 +1,5 @@
 import ./row { Count28 }
-import ./subscriber { Boost, Rate, Thousandths }
+import ./subscriber { Boost, Thousandths }
 
 const rate = Rate { speed: 1000, burst: 500 }
 const basic = Plan { normal: rate, slowed: rate, quota: 10 * lap_bytes }

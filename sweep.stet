@@ -30,7 +30,7 @@ pub inline fn packed_at(rows: [Row], phases: [Phase], ledgers: [Ledger], at: Siz
   Packed { cell: rows[at / row_lanes].cell(at % row_lanes), phase: phases[at], ledger: ledgers[at] }
 }
 
-inline fn set_packed(
+pub inline fn set_packed(
   edit rows: [Row],
   edit phases: [Phase],
   edit ledgers: [Ledger],
@@ -67,7 +67,7 @@ pub inline fn Part.put(
   }
 
   set_packed(edit rows, edit phases, edit ledgers, place, packed)
-  if subscriber.class != packed.due_class() or book.is_overdue(subscriber) { @mark_due(place) }
+  if book.is_due(subscriber, packed) { @mark_due(place) }
 }
 
 // Empties a slot of the annex, and corrects the stub of whoever is moved into it.
@@ -85,7 +85,7 @@ fn Part.vacate(
   set_packed(edit rows, edit phases, edit ledgers, moved, stub)
 }
 
-fn Part.mark_due(edit self, place: Place) {
+pub fn Part.mark_due(edit self, place: Place) {
   if @due.size >= max_due { sort_and_dedup(edit @due) }
   @due.push(place)
 }
