@@ -50,7 +50,7 @@ pub type Allowances {
 
   // A part of this many bits of the id is small enough for a core's own cache. The answers don't
   // depend on it.
-  part_bits: Int where 4 <= it <= 16 = 15,
+  part_bits: Int where 4 <= it <= 16 = 16,
   parts: List<Part> = [],
 }
 

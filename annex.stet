@@ -91,19 +91,15 @@ pub simd fn Annex.tick(
   // An account is seldom in the cache. So it's fetched when its lane is flagged, and used
   // afterward.
   var flagged = List<(Size, u32)>()
-  var wanted = [u32(0); lanes], granted = [u32(0); lanes]
+  for index in 0..blocks_ahead { @prefetch(index, demand, grants) }
   for index in 0..@blocks.size {
-    @blocks.prefetch(index + blocks_ahead)
+    @prefetch(index + blocks_ahead, demand, grants)
     (classes, changed) = @blocks[index].choose_classes()
     if changed != 0 {
       @change_classes(index, changed, classes, first_id, settings, edit report)
     }
 
-    places = @places.chunk_up_to(index, lanes)
-    for k, place in places { wanted[k] = demand[place] }
-    reached = @blocks[index].serve(wanted, edit granted)
-    for k, place in places { grants[place] = granted[k] }
-
+    reached = serve_at(edit @blocks[index], @places.chunk_up_to(index, lanes), demand, edit grants)
     if reached != 0 {
       each_lane(reached, k => @accounts.prefetch(index * lanes + k))
       flagged.push((index, reached))
@@ -113,6 +109,35 @@ pub simd fn Annex.tick(
   for (index, reached) in flagged {
     @count_grants(index, reached, grants, first_id, settings, edit report)
   }
+}
+
+// Fetches a block, and also its demand and grants if they lie together, as in a part with nobody
+// packed.
+inline fn Annex.prefetch(self, index: Size, demand: [u32], grants: [u32]) {
+  block = @blocks.get(index) else return
+  block.prefetch()
+  @places.prefetch((index + blocks_ahead) * lanes)
+  if @places.size == demand.size {
+    for k in [0, 16] {
+      demand.prefetch(index * lanes + k)
+      grants.prefetch(index * lanes + k)
+    }
+  }
+}
+
+inline fn serve_at(edit block: Block, places: [Place], demand: [u32], edit grants: [u32]) -> u32 {
+  // Where nobody is packed, the places are usually all in a row.
+  if places.size == lanes
+      and masks.bitmask_x32(k => u32(places[k]) != u32(places[0]) + u32(k)) == 0 {
+    first = Int(places[0])
+    return block.serve(demand[first..first + lanes], edit grants[first..first + lanes])
+  }
+
+  var wanted = [u32(0); lanes], granted = [u32(0); lanes]
+  for k, place in places { wanted[k] = demand[place] }
+  reached = block.serve(wanted, edit granted)
+  for k, place in places { grants[place] = granted[k] }
+  reached
 }
 
 // Moves the lanes in `mask` to their new classes, and so to their new rates.

@@ -47,6 +47,21 @@ pub data Lane {
 
 pub fn Block.new() -> Block { Block {} }
 
+// One prefetch only covers the first 512 bytes of an item, so this names each row.
+pub inline fn Block.prefetch(self) {
+  for k in [0, 16] {
+    @credit.prefetch(k)
+    @headroom.prefetch(k)
+    @boost_ticks.prefetch(k)
+    @refill.prefetch(k)
+    @burst.prefetch(k)
+  }
+
+  @carry.prefetch(0)
+  @refill_fraction.prefetch(0)
+  @class.prefetch(0)
+}
+
 pub fn Block.lane(self, k: Lane32) -> Lane {
   Lane {
     credit: @credit[k],

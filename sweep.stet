@@ -112,6 +112,11 @@ pub fn Part.tick(
     count_laps(lapped, rows, edit ledgers, book, edit visits)
   }
 
+  for place in visits.first_items(ledgers_ahead) {
+    phases.prefetch(place)
+    ledgers.prefetch(place)
+  }
+
   // This comes second, since the rows grant a stub nothing.
   @annex.tick(first_id, settings, demand, edit grants, edit report)
   annex_changes = report.class_changes.size
@@ -175,6 +180,8 @@ fn serve_packed(
   edit grants: [u32],
 ) -> List<u32> {
   var lapped = List<u32>()
+  lapped.reserve(rows.size / 16)
+
   full = demand.size / row_lanes
   end = full * row_lanes
   serve_rows(
