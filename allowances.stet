@@ -183,7 +183,7 @@ pub fn Allowances.tick(edit self, demand: [u32], edit grants: [u32]) -> Report {
   edit rows = @rows[..]
   edit phases = @phases[..]
   edit ledgers = @ledgers[..]
-  var reports = List.filled(parts.size, Report {})
+  var reports = List.filled(parts.size, report.PartReport {})
   parallel.each_index(parts.size, at => {
     reports[at] = parts[at].tick(
       edit rows.chunk_up_to(at, row_count),

@@ -4,14 +4,13 @@
 import masks { Lane32 }
 import ./account { Account, announce, rate_of, split }
 import ./block { Block, ClassCode, class_of, lanes }
-import ./report { ClassChange, Report }
+import ./report { Move, PartReport, Place }
 import ./subscriber { Percent, Subscriber, TickMs }
 
 // How far ahead of the vector code the blocks are fetched. This was found by timing.
 const blocks_ahead = 4
 
-// A subscriber's position in their part, and their position in its annex.
-pub type Place = u16
+// A subscriber's position in an annex.
 pub type Slot = u16
 
 pub type Annex {
@@ -82,11 +81,10 @@ pub fn Annex.remove(edit self, slot: Slot, settings: Settings) {
 // id.
 pub simd fn Annex.tick(
   edit self,
-  first_id: Size,
   settings: Settings,
   demand: [u32],
   edit grants: [u32],
-  edit report: Report,
+  edit report: PartReport,
 ) {
   // An account is seldom in the cache. So it's fetched when its lane is flagged, and used
   // afterward.
@@ -96,7 +94,7 @@ pub simd fn Annex.tick(
     @prefetch(index + blocks_ahead, demand, grants)
     (classes, changed) = @blocks[index].choose_classes()
     if changed != 0 {
-      @change_classes(index, changed, classes, first_id, settings, edit report)
+      @change_classes(index, changed, classes, settings, edit report)
     }
 
     reached = serve_at(edit @blocks[index], @places.chunk_up_to(index, lanes), demand, edit grants)
@@ -106,9 +104,7 @@ pub simd fn Annex.tick(
     }
   }
 
-  for (index, reached) in flagged {
-    @count_grants(index, reached, grants, first_id, settings, edit report)
-  }
+  for (index, reached) in flagged { @count_grants(index, reached, grants, settings, edit report) }
 }
 
 // Fetches a block, and also its demand and grants if they lie together, as in a part with nobody
@@ -146,15 +142,14 @@ fn Annex.change_classes(
   index: Size,
   mask: u32,
   classes: [ClassCode; lanes],
-  first_id: Size,
   settings: Settings,
-  edit report: Report,
+  edit report: PartReport,
 ) {
   each_lane(mask, k => {
     slot = u16(index * lanes + k)
     var subscriber = @get(slot)
-    report.class_changes.push(ClassChange {
-      id: first_id + @places[slot],
+    report.moves.push(Move {
+      place: @places[slot],
       from: subscriber.class,
       to: class_of(classes[k]),
     })
@@ -171,15 +166,15 @@ fn Annex.count_grants(
   index: Size,
   mask: u32,
   grants: [u32],
-  first_id: Size,
   settings: Settings,
-  edit report: Report,
+  edit report: PartReport,
 ) {
   each_lane(mask, k => {
     slot = u16(index * lanes + k)
     var subscriber = @get(slot)
     subscriber.used += Int(grants[@places[slot]])
-    announce(edit subscriber, first_id + @places[slot], settings.levels, edit report.notices)
+    id = report.first_id + @places[slot]
+    announce(edit subscriber, id, settings.levels, edit report.notices)
     @put(slot, subscriber, settings)
   })
 }

@@ -14,25 +14,31 @@ pub data ClassChange { id: Size, from: SpeedClass, to: SpeedClass }
 // Both lists are in order of id, and one subscriber's notices are in order of percent.
 pub data Report { notices: List<Notice> = [], class_changes: List<ClassChange> = [] }
 
-pub fn join(take reports: List<Report>) -> Report {
+// A subscriber's position in their part of the table.
+pub type Place = u16
+
+// A ClassChange in a quarter of the space. A new billing period can bring a million at once.
+pub data Move { place: Place, from: SpeedClass, to: SpeedClass }
+
+pub data PartReport { first_id: Size = 0, notices: List<Notice> = [], moves: List<Move> = [] }
+
+// Puts both lists in order of id. One subscriber's notices keep their order.
+pub fn PartReport.sort(edit self) {
+  if not @notices.is_sorted_by(notice => notice.id) { @notices.sort_by(notice => notice.id) }
+  if not @moves.is_sorted_by(move => move.place) { @moves.sort_by(move => move.place) }
+}
+
+pub fn join(take parts: List<PartReport>) -> Report {
   var joined = Report {}
-  joined.notices.reserve(reports.sum(report => report.notices.size))
-  joined.class_changes.reserve(reports.sum(report => report.class_changes.size))
-  for report in take reports {
-    joined.notices.extend(report.notices)
-    joined.class_changes.extend(report.class_changes)
+  joined.notices.reserve(parts.sum(part => part.notices.size))
+  joined.class_changes.reserve(parts.sum(part => part.moves.size))
+  for part in take parts {
+    joined.notices.extend(part.notices)
+    for move in part.moves {
+      id = part.first_id + move.place
+      joined.class_changes.push(ClassChange { id, from: move.from, to: move.to })
+    }
   }
 
   joined
-}
-
-// One subscriber's notices keep their order.
-pub fn sort_by_id(edit report: Report) {
-  if not report.notices.is_sorted_by(notice => notice.id) {
-    report.notices.sort_by(notice => notice.id)
-  }
-
-  if not report.class_changes.is_sorted_by(change => change.id) {
-    report.class_changes.sort_by(change => change.id)
-  }
 }

@@ -4,9 +4,9 @@
 // The rows, phases and ledgers that are passed in start at the part's first subscriber.
 
 import ./account { announce }
-import ./annex { Annex, Place, Settings, Slot }
+import ./annex { Annex, Settings, Slot }
 import ./codebook { Codebook, Codes, Ledger, Packed }
-import ./report { ClassChange, Report, sort_by_id }
+import ./report { Move, PartReport, Place }
 import ./row { Phase, Row, row_lanes, serve_rows }
 import ./subscriber { Subscriber }
 
@@ -105,8 +105,8 @@ pub fn Part.tick(
   settings: Settings,
   demand: [u32],
   edit grants: [u32],
-) -> Report {
-  var visits = @due.take(), report = Report {}
+) -> PartReport {
+  var visits = @due.take(), report = PartReport { first_id }
   if @annex.places.size < ledgers.size {
     lapped = serve_packed(edit rows, edit phases, book, demand, edit grants)
     count_laps(lapped, rows, edit ledgers, book, edit visits)
@@ -118,8 +118,8 @@ pub fn Part.tick(
   }
 
   // This comes second, since the rows grant a stub nothing.
-  @annex.tick(first_id, settings, demand, edit grants, edit report)
-  annex_changes = report.class_changes.size
+  @annex.tick(settings, demand, edit grants, edit report)
+  annex_moves = report.moves.size
 
   sort_and_dedup(edit visits)
   for place in visits {
@@ -127,13 +127,12 @@ pub fn Part.tick(
     if packed.annex_slot() is not none { continue }
 
     var subscriber = book.unpack(packed)
-    id = first_id + place
     if subscriber.class != packed.due_class() {
-      report.class_changes.push(ClassChange { id, from: subscriber.class, to: packed.due_class() })
+      report.moves.push(Move { place, from: subscriber.class, to: packed.due_class() })
       subscriber.class = packed.due_class()
     }
 
-    announce(edit subscriber, id, settings.levels, edit report.notices)
+    announce(edit subscriber, first_id + place, settings.levels, edit report.notices)
     @put(
       edit rows,
       edit phases,
@@ -149,9 +148,9 @@ pub fn Part.tick(
 
   // Someone whose boost has ended may be packed again. That comes after the visits, which would
   // take the next tick's class for this one's.
-  for change in report.class_changes[..annex_changes] {
-    if change.from is not :boosted { continue }
-    place = u16(change.id - first_id)
+  for move in report.moves[..annex_moves] {
+    if move.from is not :boosted { continue }
+    place = move.place
     stub = packed_at(rows, phases, ledgers, place)
     slot = stub.annex_slot() else panic("the annex reported them")
     @put(
@@ -167,7 +166,7 @@ pub fn Part.tick(
     )
   }
 
-  sort_by_id(edit report)
+  report.sort()
   report
 }
 
