@@ -70,8 +70,8 @@ pub fn Allowances.size(self) -> Size { @ledgers.size }
 pub fn Allowances.add(edit self, subscriber: Subscriber) -> Size {
   require subscriber.used <= max_starting_usage
 
-  tested claim result == (old self).size() and @size() == result + 1
-  tested claim if (old self).is_consistent() { @get(result) == subscriber }
+  claim result == (old self).size() and @size() == result + 1
+  claim if (old self).is_consistent() { @get(result) == subscriber }
 
   id = @ledgers.size
   if id % row_lanes == 0 {
@@ -99,7 +99,7 @@ pub fn Allowances.get(self, id: Size) -> Subscriber {
 pub fn Allowances.replace(edit self, id: Size, subscriber: Subscriber) {
   require id < @size(), subscriber.used <= max_starting_usage
 
-  tested claim if (old self).is_consistent() { @get(id) == subscriber }
+  claim if (old self).is_consistent() { @get(id) == subscriber }
 
   packed = @packed(id)
   @book.release_plan(packed.codes().plan)
@@ -112,9 +112,7 @@ pub fn Allowances.replace(edit self, id: Size, subscriber: Subscriber) {
 pub fn Allowances.set_boost(edit self, id: Size, boost: Boost?) {
   require id < @size()
 
-  tested claim if (old self).is_consistent() {
-    @get(id) == Subscriber { ..(old self).get(id), boost }
-  }
+  claim if (old self).is_consistent() { @get(id) == Subscriber { ..(old self).get(id), boost } }
 
   packed = @packed(id)
   @put(id, packed.annex_slot(), Subscriber { ..@get(id), boost }, packed.codes())

@@ -44,7 +44,7 @@ pub fn Annex.get(self, slot: Slot) -> Subscriber {
 }
 
 fn Annex.put(edit self, slot: Slot, subscriber: Subscriber, settings: Settings) {
-  tested claim @get(slot) == subscriber
+  claim @get(slot) == subscriber
 
   store(subscriber, edit @blocks[slot / lanes], slot % lanes, edit @accounts[slot], settings)
 }

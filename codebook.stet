@@ -27,7 +27,7 @@ pub data Packed { cell: Cell, phase: Phase, ledger: Ledger }
 // Stands in for someone who can't be packed, and is kept at `slot` in an annex. The cell's code is
 // 0, which is granted nothing, so its meter stands still and can hold other things.
 pub fn Packed.stub(slot: u16, codes: Codes) -> Packed {
-  tested claim result.annex_slot() == slot and result.codes() == codes
+  claim result.annex_slot() == slot and result.codes() == codes
 
   cell = Cell(code: 0, credit: 0, reading: u32(slot) * 128 + codes.plan)
   Packed { cell, phase: 0, ledger: u32(codes.period) * 4096 }

@@ -33,7 +33,7 @@ pub type Tariffs = [Tariff; 256]
 
 // Returns none if the rate is too large for a row, or its fraction is too fine.
 pub fn tariff_of(rate: Rate, tick_ms: TickMs, code: u8) -> Tariff? {
-  tested claim if result is some(tariff) {
+  claim if result is some(tariff) {
     earned(tariff) == rate.speed * tick_ms and tariff / (1 << 32) == rate.burst * 16 + code % 16
   }
 
@@ -56,7 +56,7 @@ spec fn earned(tariff: Tariff) -> Int {
 pub data Cell { bucket: u32, meter: u32 }
 
 pub fn Cell.new(code: u8, credit: Count28, reading: Count28) -> Cell {
-  tested claim result.code() == code and result.credit() == credit and result.reading() == reading
+  claim result.code() == code and result.credit() == credit and result.reading() == reading
 
   Cell { bucket: credit * 16 + u32(code % 16), meter: reading * 16 + u32(code / 16) }
 }
@@ -79,6 +79,28 @@ pub fn Row.set_cell(edit self, k: Lane16, cell: Cell) {
   @meters[k] = cell.meter
 }
 
+// Says that a lane was granted its demand or all its whole bytes, and kept the rest up to the
+// burst.
+spec fn is_served(
+  before: Cell,
+  after: Cell,
+  first_phase: Phase,
+  phase: Phase,
+  tariffs: Tariffs,
+  has_fractions: Bool,
+  demand: u32,
+  grant: u32,
+) -> Bool {
+  tariff = tariffs[before.code()]
+  burst = tariff / (1 << 36)
+  on_offer = min(before.credit(), burst) * 1000 + first_phase * phase_step + earned(tariff)
+  if has_fractions or not has_fraction(tariff) {
+    grant == min(demand, on_offer / 1000)
+      and phase * phase_step == on_offer % 1000
+      and after.credit() == min(on_offer / 1000 - grant, burst)
+  }
+}
+
 // Refills, spends and caps every bucket, and returns a mask of the lanes that finished a lap. If no
 // tariff has a fraction, the phases needn't be read.
 inline fn Row.serve(
@@ -90,6 +112,19 @@ inline fn Row.serve(
   edit grants: [u32],
 ) -> u16 {
   require phases.size == row_lanes, demand.size == row_lanes, grants.size == row_lanes
+
+  tested claim every k in 0..row_lanes {
+    is_served(
+      (old self).cell(k),
+      @cell(k),
+      old phases[k],
+      phases[k],
+      tariffs,
+      has_fractions,
+      demand[k],
+      grants[k],
+    )
+  }
 
   var buckets = @buckets, meters = @meters, codes = [u32(0); row_lanes]
   for k in 0..row_lanes { codes[k] = (meters[k] <<% 4) | (buckets[k] & 15) }
