@@ -10,6 +10,7 @@ const ticks = 20
 
 table Load | tick_ms: TickMs | title: Str {
   usual    | 10              | "a usual day"
+  uneven   | 10              | "a fraction in every refill"
   own      | 10              | "everyone on their own plan"
   extreme  | 999             | "up to the top speed"
   everyone | 10              | "everyone at their quota"
@@ -22,17 +23,18 @@ Mismatch is Shown {
 }
 
 fn any_subscriber(edit rng: Rng, load: Load) -> Subscriber {
+  is_shared = load is :usual | :uneven
   speed = if load is :extreme {
     rng.below(3_000_000_001)
-  } else if load is :usual {
-    125_000 * rng.between(1, 10).pow(3)
+  } else if is_shared {
+    125_000 * rng.between(1, 10).pow(3) + if load is :uneven { 37 } else { 0 }
   } else {
     rng.between(125_000, 125_000_000)
   }
 
   normal = Rate { speed: u32(speed), burst: u32(speed / 3) }
   slowed = Rate { speed: u32(speed / 50), burst: u32(speed / 150) }
-  quota = 1_000_000_000 * if load is :usual { 3.pow(rng.below(5)) } else { rng.between(1, 100) }
+  quota = 1_000_000_000 * if is_shared { 3.pow(rng.below(5)) } else { rng.between(1, 100) }
   var subscriber = Subscriber(Plan { normal, slowed, quota })
   subscriber.used = if load is :everyone { quota } else { rng.below(quota + quota / 20) }
   if rng.chance(0.01) {
