@@ -6,6 +6,8 @@
 //
 // A meter wraps around, and each time that it does is a lap, which scalar code counts.
 
+part proofs/row
+
 import masks { Lane16 }
 import ./subscriber { Rate, TickMs }
 
@@ -80,8 +82,8 @@ pub fn Row.set_cell(edit self, k: Lane16, cell: Cell) {
 }
 
 // Says that a lane was granted its demand or all its whole bytes, and kept the rest up to the
-// burst.
-spec fn is_served(
+// burst. Its meter has counted the grant, and it still has its code.
+pub spec fn is_served(
   before: Cell,
   after: Cell,
   first_phase: Phase,
@@ -91,6 +93,8 @@ spec fn is_served(
   demand: u32,
   grant: u32,
 ) -> Bool {
+  opaque
+
   tariff = tariffs[before.code()]
   burst = tariff / (1 << 36)
   on_offer = min(before.credit(), burst) * 1000 + first_phase * phase_step + earned(tariff)
@@ -98,7 +102,18 @@ spec fn is_served(
     grant == min(demand, on_offer / 1000)
       and phase * phase_step == on_offer % 1000
       and after.credit() == min(on_offer / 1000 - grant, burst)
+      and after.reading() == (before.reading() + grant) % lap_bytes
+      and grant < lap_bytes
+      and if tariff / (1 << 32) % 16 == before.code() % 16 { after.code() == before.code() }
   }
+}
+
+pub spec fn has_lapped(before: Cell, after: Cell) -> Bool { after.reading() < before.reading() }
+
+inline fn code_in(bucket: u32, meter: u32) -> u32 {
+  claim result == Cell { bucket, meter }.code()
+
+  ((meter <<% 4) | (bucket & 15)) & 255
 }
 
 // Refills, spends and caps every bucket, and returns a mask of the lanes that finished a lap. If no
@@ -113,7 +128,7 @@ inline fn Row.serve(
 ) -> u16 {
   require phases.size == row_lanes, demand.size == row_lanes, grants.size == row_lanes
 
-  tested claim every k in 0..row_lanes {
+  claim every k in 0..row_lanes {
     is_served(
       (old self).cell(k),
       @cell(k),
@@ -126,11 +141,16 @@ inline fn Row.serve(
     )
   }
 
+  claim every k in 0..64 {
+    has_bit(result, k) == (k < row_lanes and has_lapped((old self).cell(k), @cell(k)))
+  }
+
   var buckets = @buckets, meters = @meters, codes = [u32(0); row_lanes]
-  for k in 0..row_lanes { codes[k] = (meters[k] <<% 4) | (buckets[k] & 15) }
+  for k in 0..row_lanes { codes[k] = code_in(buckets[k], meters[k]) }
 
   var chosen: [Tariff; row_lanes] = [0; row_lanes]
   for k in 0..row_lanes { chosen[k] = tariffs[Int(codes[k] & 255)] }
+  prove every k in 0..row_lanes { chosen[k] == tariffs[@cell(k).code()] }
 
   var refills = [u32(0); row_lanes], full = [u32(0); row_lanes]
   for k in 0..row_lanes { refills[k] = u32.wrap(chosen[k]) }
@@ -151,11 +171,41 @@ inline fn Row.serve(
     }
   }
 
+  spec refilled = buckets
+  prove every k in 0..row_lanes {
+    is_refilled(@buckets[k], refilled[k], old phases[k], phases[k], chosen[k], has_fractions)
+  }
+
   var granted = [u32(0); row_lanes]
   for k in 0..row_lanes {
     granted[k] = min(demand[k], buckets[k] / 16)
     buckets[k] = min(buckets[k] - granted[k] * 16, full[k])
     meters[k] = meters[k] +% granted[k] * 16
+  }
+
+  prove every k in 0..row_lanes {
+    is_served(
+      @cell(k),
+      Cell { bucket: buckets[k], meter: meters[k] },
+      old phases[k],
+      phases[k],
+      tariffs,
+      has_fractions,
+      demand[k],
+      granted[k],
+    ) and meters[k] % 16 == @meters[k] % 16
+  } by {
+    lane_is_served(
+      @cell(k),
+      Cell { bucket: buckets[k], meter: meters[k] },
+      old phases[k],
+      phases[k],
+      tariffs,
+      has_fractions,
+      demand[k],
+      granted[k],
+      refilled[k],
+    )
   }
 
   lapped = masks.bitmask_x16(k => meters[k] < @meters[k])
@@ -164,6 +214,29 @@ inline fn Row.serve(
   for k in 0..row_lanes { grants[k] = granted[k] }
 
   lapped
+}
+
+pub spec fn cell_at(rows: [Row], at: Int) -> Cell {
+  require 0 <= at < rows.size * row_lanes
+
+  rows[at / row_lanes].cell(at % row_lanes)
+}
+
+// Says that `lapped` has just those of the first `count` lanes that finished a lap, each once.
+pub spec fn lists_laps(lapped: [u32], before: [Row], after: [Row], count: Int) -> Bool {
+  require count <= before.size * row_lanes, after.size == before.size
+
+  (every j in 0..lapped.size {
+    every i in 0..j { lapped[i] < lapped[j] }
+  })
+    and (every at in lapped {
+      at < count and has_lapped(cell_at(before, at), cell_at(after, at))
+    })
+    and every at in 0..count {
+      if has_lapped(cell_at(before, at), cell_at(after, at)) {
+        any listed in lapped { listed == at }
+      }
+    }
 }
 
 // Serves some rows, and lists the positions of the lanes that finished a lap.
@@ -179,7 +252,41 @@ pub simd fn serve_rows(
   require demand.size == rows.size * row_lanes
   require phases.size == demand.size, grants.size == demand.size
 
+  proved require lapped.is_empty()
+
+  claim every i in 0..demand.size {
+    is_served(
+      cell_at(old rows, i),
+      cell_at(rows, i),
+      old phases[i],
+      phases[i],
+      tariffs,
+      has_fractions,
+      demand[i],
+      grants[i],
+    )
+  }
+
+  claim lists_laps(lapped, old rows, rows, demand.size)
+
   for index in 0..rows.size {
+    invariant every later in index..rows.size { rows[later] == old rows[later] }
+    invariant every i in index * row_lanes..phases.size { phases[i] == old phases[i] }
+    invariant every i in 0..index * row_lanes {
+      is_served(
+        cell_at(old rows, i),
+        cell_at(rows, i),
+        old phases[i],
+        phases[i],
+        tariffs,
+        has_fractions,
+        demand[i],
+        grants[i],
+      )
+    }
+
+    invariant lists_laps(lapped, old rows, rows, index * row_lanes)
+
     at = index * row_lanes
     end = at + row_lanes
     ahead = at + rows_ahead * row_lanes
@@ -197,9 +304,17 @@ pub simd fn serve_rows(
         edit grants[at..end],
       )
     )
+    spec var from = 0
     while mask != 0 {
+      invariant 0 <= from <= row_lanes and lists_laps(lapped, old rows, rows, at + from)
+      invariant every k in 0..64 {
+        has_bit(mask, k)
+          == (from <= k < row_lanes and has_lapped((old rows[index]).cell(k), rows[index].cell(k)))
+      }
+
       decreases mask
 
+      spec from = masks.first_set_bit(mask) + 1
       lapped.push(u32(at + masks.first_set_bit(mask)))
       mask = masks.clear_first_set_bit(mask)
     }
