@@ -2,6 +2,7 @@
 // has to do, so the two must share no logic. Only tests and the benchmark use it.
 
 import ./report { ClassChange, Notice, Report }
+import ./rules { all_changes, all_notices, grant_for, is_tick, notices_for, served, told }
 import ./subscriber { Boost, Percent, Plan, Rate, SpeedClass, Subscriber, TickMs }
 
 fn due_class(subscriber: Subscriber) -> SpeedClass {
@@ -51,6 +52,9 @@ fn serve(edit subscriber: Subscriber, tick_ms: TickMs, demand: u32) -> u32 {
   claim subscriber.credit <= burst
   claim subscriber.used == old subscriber.used + result
 
+  claim result == grant_for(old subscriber, tick_ms, demand)
+  claim subscriber == served(old subscriber, tick_ms, demand)
+
   rate = due_rate(subscriber)
   subscriber.class = due_class(subscriber)
   if subscriber.boost is some(boost) {
@@ -88,8 +92,16 @@ fn announce(edit subscriber: Subscriber, levels: [Percent]) -> List<Percent> {
     }
   }
 
+  claim subscriber == told(old subscriber, levels)
+  claim every id: Size { are_notices(result, notices_for(old subscriber, id, levels)) }
+
   var reached = List<Percent>()
   for at, level in levels {
+    invariant subscriber == told(old subscriber, levels[..at])
+    invariant every id: Size {
+      are_notices(reached, notices_for(old subscriber, id, levels[..at]))
+    }
+
     invariant subscriber.notified == old subscriber.notified or reached.has(subscriber.notified)
     invariant subscriber.notified == old subscriber.notified
       or levels[..at].has(subscriber.notified)
@@ -102,6 +114,11 @@ fn announce(edit subscriber: Subscriber, levels: [Percent]) -> List<Percent> {
   }
 
   reached
+}
+
+spec fn are_notices(percents: [Percent], notices: [Notice]) -> Bool {
+  percents.size == notices.size
+    and every i in 0..percents.size { percents[i] == notices[i].percent }
 }
 
 spec fn has_reached(subscriber: Subscriber, level: Int) -> Bool {
@@ -118,15 +135,30 @@ pub fn tick(
 ) -> Report {
   require demand.size == subscribers.size, grants.size == subscribers.size
 
+  claim is_tick(old subscribers, subscribers, tick_ms, levels, demand, grants, result)
+
   var report = Report {}
   for id, edit subscriber in subscribers {
+    invariant every later in id..subscribers.size { subscribers[later] == old subscribers[later] }
+    invariant every done in 0..id {
+      grants[done] == grant_for(old subscribers[done], tick_ms, demand[done])
+        and subscribers[done] == told(served(old subscribers[done], tick_ms, demand[done]), levels)
+    }
+
+    invariant report.notices == all_notices(old subscribers, tick_ms, levels, demand, id)
+    invariant report.class_changes == all_changes(old subscribers, id)
+
     from = subscriber.class
     grants[id] = serve(edit subscriber, tick_ms, demand[id])
     if subscriber.class != from {
       report.class_changes.push(ClassChange { id, from, to: subscriber.class })
     }
 
-    for percent in announce(edit subscriber, levels) {
+    spec earlier = report.notices
+    spec due = notices_for(subscriber, id, levels)
+    for at, percent in announce(edit subscriber, levels) {
+      invariant report.notices == earlier + due[..at]
+
       report.notices.push(Notice { id, period: subscriber.period, percent, used: subscriber.used })
     }
   }

@@ -1,0 +1,150 @@
+// What a tick has to do, in exact arithmetic. proved.stet has the promises that follow from it.
+//
+// None of this is compiled. The SIMD table and the plain version are each proved to follow it, so
+// it must share no logic with either.
+
+import ./report { ClassChange, Notice, Report }
+import ./subscriber { Boost, Percent, Rate, SpeedClass, Subscriber, TickMs }
+
+// The class that the next tick runs in.
+pub spec fn class_for(subscriber: Subscriber) -> SpeedClass {
+  if subscriber.boost is not none { return :boosted }
+  if subscriber.used >= subscriber.plan.quota { :slowed } else { :normal }
+}
+
+pub spec fn rate_for(subscriber: Subscriber) -> Rate {
+  normal = subscriber.plan.normal
+  if subscriber.boost is some(boost) {
+    return Rate {
+      speed: max(boost.rate.speed, normal.speed),
+      burst: max(boost.rate.burst, normal.burst),
+    }
+  }
+
+  if subscriber.used >= subscriber.plan.quota { subscriber.plan.slowed } else { normal }
+}
+
+// The credit once it has been refilled, in thousandths of a byte.
+pub spec fn on_offer(subscriber: Subscriber, tick_ms: TickMs) -> Int {
+  claim result >= 0
+
+  rate = rate_for(subscriber)
+  min(subscriber.credit, rate.burst) * 1000 + subscriber.carry + rate.speed * tick_ms
+}
+
+pub spec fn grant_for(subscriber: Subscriber, tick_ms: TickMs, demand: u32) -> Int {
+  min(demand, on_offer(subscriber, tick_ms) / 1000)
+}
+
+// The subscriber after a tick's refill, spending and cap, but before its notices.
+pub spec fn served(subscriber: Subscriber, tick_ms: TickMs, demand: u32) -> Subscriber {
+  opaque
+
+  offer = on_offer(subscriber, tick_ms)
+  grant = grant_for(subscriber, tick_ms, demand)
+  Subscriber {
+    ..subscriber,
+    boost: if subscriber.boost is some(boost) and boost.ticks > 1 {
+      Boost { ..boost, ticks: boost.ticks - 1 }
+    } else {
+      none
+    },
+    class: class_for(subscriber),
+    credit: u32(min(offer / 1000 - grant, rate_for(subscriber).burst)),
+    carry: u16(offer % 1000),
+
+    // The code panics sooner than count past the largest Int.
+    used: min(subscriber.used + grant, Int.max_value()),
+  }
+}
+
+pub spec fn has_reached(subscriber: Subscriber, level: Int) -> Bool {
+  subscriber.used * 100 >= subscriber.plan.quota * level
+}
+
+// The highest level that the subscriber has reached, or has been told of in this period.
+pub spec fn top_level(subscriber: Subscriber, levels: [Percent]) -> Percent {
+  claim result >= subscriber.notified
+  claim result == subscriber.notified or (levels.has(result) and has_reached(subscriber, result))
+  claim every level in levels {
+    if has_reached(subscriber, level) { level <= result }
+  }
+
+  last = levels.last() else return subscriber.notified
+  earlier = top_level(subscriber, levels[..levels.size - 1])
+  if last > earlier and has_reached(subscriber, last) { last } else { earlier }
+}
+
+// The subscriber once they've had their notices.
+pub spec fn told(subscriber: Subscriber, levels: [Percent]) -> Subscriber {
+  Subscriber { ..subscriber, notified: top_level(subscriber, levels) }
+}
+
+pub spec fn notices_for(subscriber: Subscriber, id: Size, levels: [Percent]) -> [Notice] {
+  claim if top_level(subscriber, levels) == subscriber.notified { result.size == 0 }
+  claim every notice in result {
+    notice.id == id and notice.period == subscriber.period and notice.used == subscriber.used
+  }
+
+  percent = levels.last() else return []
+  lower = levels[..levels.size - 1]
+  earlier = notices_for(subscriber, id, lower)
+  if percent > top_level(subscriber, lower) and has_reached(subscriber, percent) {
+    earlier + [Notice { id, period: subscriber.period, percent, used: subscriber.used }]
+  } else {
+    earlier
+  }
+}
+
+pub spec fn changes_for(subscriber: Subscriber, id: Size) -> [ClassChange] {
+  to = class_for(subscriber)
+  if to == subscriber.class { [] } else { [ClassChange { id, from: subscriber.class, to }] }
+}
+
+// A tick's notices for the first `count` subscribers.
+pub spec fn all_notices(
+  before: [Subscriber],
+  tick_ms: TickMs,
+  levels: [Percent],
+  demand: [u32],
+  count: Size,
+) -> [Notice] {
+  require count <= before.size, count <= demand.size
+  decreases count
+
+  if count == 0 { return [] }
+  id = count - 1
+  all_notices(before, tick_ms, levels, demand, id)
+    + notices_for(served(before[id], tick_ms, demand[id]), id, levels)
+}
+
+pub spec fn all_changes(before: [Subscriber], count: Size) -> [ClassChange] {
+  require count <= before.size
+  decreases count
+
+  if count == 0 {
+    []
+  } else {
+    all_changes(before, count - 1) + changes_for(before[count - 1], count - 1)
+  }
+}
+
+// Says that these are a tick's states, grants and report. There's only one answer that it allows.
+pub spec fn is_tick(
+  before: [Subscriber],
+  after: [Subscriber],
+  tick_ms: TickMs,
+  levels: [Percent],
+  demand: [u32],
+  grants: [u32],
+  report: Report,
+) -> Bool {
+  before.size == after.size == demand.size == grants.size
+    and before.size <= 1 << 56
+    and (every id in 0..before.size {
+      grants[id] == grant_for(before[id], tick_ms, demand[id])
+        and after[id] == told(served(before[id], tick_ms, demand[id]), levels)
+    })
+    and report.notices == all_notices(before, tick_ms, levels, demand, before.size)
+    and report.class_changes == all_changes(before, before.size)
+}
