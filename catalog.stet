@@ -22,18 +22,44 @@ pub type Catalog<T: Plain + Key> {
   index: [Code; index_size],  // A hash table, which finds a plan faster than a Map does.
   sightings: Map<T, Int>,
 }
+  claim every code in @index { code <= @hashes.size }
 
 // `blank` only fills the unused entries, and can be any value.
 pub fn Catalog.new(blank: T) -> Catalog<T> {
+  claim every code: Code { result.users(code) == 0 and not result.has_given(code) }
+
   entries = [Entry { value: blank, users: 0 }; 1 + max_entries]
   Catalog { entries, hashes: [], index: [no_code; index_size], sightings: Map() }
 }
 
 pub inline fn Catalog.value(self, code: Code) -> T { @entries[code].value }
 
+pub spec fn Catalog.users(self, code: Code) -> Int { @entries[code].users }
+
+// Says whether a code has ever been given out.
+pub fn Catalog.has_given(self, code: Code) -> Bool { no_code < code <= @hashes.size }
+
+// Says that `code` has `change` more users than it had, and that no code which was in use has
+// changed its value.
+pub spec fn Catalog.has_counted(self, earlier: Catalog<T>, code: Code, change: Int) -> Bool {
+  every other: Code {
+    if other != no_code {
+      @users(other) == earlier.users(other) + (if other == code { change } else { 0 })
+        and (if earlier.users(other) > 0 { @value(other) == earlier.value(other) })
+        and if earlier.has_given(other) { @has_given(other) }
+    }
+  }
+}
+
 // Counts one more user of a value and returns its code, if it has one. The top bits of the hash
 // should depend on all of the value.
 pub inline fn Catalog.share(edit self, value: T, hash: u64) -> Code {
+  claim result == no_code or (@has_given(result) and @value(result) == value)
+  claim @has_counted(old self, result, 1)
+  claim every code: Code {
+    @value(code) == (old self).value(code) and @has_given(code) == (old self).has_given(code)
+  }
+
   for code in @index[home_of(hash)..] {
     if code == no_code { break }
 
@@ -50,6 +76,14 @@ pub inline fn Catalog.share(edit self, value: T, hash: u64) -> Code {
 // Takes a value that `share` didn't find. If it has come up often enough and a code is free, it
 // gets that code, with one user.
 pub fn Catalog.propose(edit self, value: T, hash: u64) -> Code {
+  claim result == no_code or (@has_given(result) and @value(result) == value)
+  claim @has_counted(old self, result, 1)
+  claim every code: Code {
+    if code != result {
+      @value(code) == (old self).value(code) and @has_given(code) == (old self).has_given(code)
+    }
+  }
+
   if @sightings.size >= max_candidates { @sightings.clear() }
   edit sightings = @sightings.get_or_insert(value, 0)
   sightings += 1
@@ -67,6 +101,8 @@ pub fn Catalog.propose(edit self, value: T, hash: u64) -> Code {
 
 // Counts one user fewer. Once a code has none, it may be given to another value.
 pub inline fn Catalog.release(edit self, code: Code) {
+  claim @has_counted(old self, code, -1)
+
   if code != no_code { @entries[code].users -= 1 }
 }
 
@@ -79,6 +115,8 @@ pub fn Catalog.has_users(self, held: [u8]) -> Bool {
 fn Catalog.rebuild_index(edit self) {
   @index.fill(no_code)
   for at, hash in @hashes {
+    invariant every code in @index { code <= @hashes.size }
+
     var slot = home_of(hash)
     while @index[slot] != no_code { slot += 1 }
     @index[slot] = u8(at + 1)

@@ -2,7 +2,7 @@
 
 import ./account { threshold }
 import ./catalog { Catalog, Code, no_code }
-import ./row { Cell, Phase, Tariffs, has_fraction, lap_bytes, phase_step, tariff_of }
+import ./row { Cell, Phase, Tariffs, has_fraction, is_tariff_of, lap_bytes, phase_step, tariff_of }
 import ./subscriber { Percent, Plan, Rate, SpeedClass, Subscriber, TickMs }
 import ./block { class_of, code_of }
 
@@ -52,21 +52,69 @@ fn notified_in(ledger: Ledger) -> Percent { u8(ledger / 32 % 128) }
 pub type Codebook {
   pub readonly tariffs: Tariffs = [0; 256],
   pub readonly has_fractions: Bool = false,
-  tick_ms: TickMs,
+  pub readonly tick_ms: TickMs,
   next_levels: [Percent; 101],  // By the level notified. After 100 it's still 100.
   plans: Catalog<Plan> = Catalog(blank: Plan { normal: stopped, slowed: stopped, quota: 0 }),
   periods: Catalog<Int> = Catalog(blank: 0),
 }
+  // The tariffs are the rates of the plans, and a stub's is nothing.
+  claim @tariffs[0] == 0
+  claim every code: Code {
+    if @plans.has_given(code) {
+      is_tariff_of(@tariffs[code * 2], @plans.value(code).normal, @tick_ms, code * 2)
+        and is_tariff_of(@tariffs[code * 2 + 1], @plans.value(code).slowed, @tick_ms, code * 2 + 1)
+    }
+  }
+  claim @has_fractions or every tariff in @tariffs { not has_fraction(tariff) }
+
+// Says that the next level is always a higher one, and skips none of `levels`.
+pub spec fn Codebook.has_levels(self, levels: [Percent]) -> Bool {
+  every notified in 0..=100 {
+    @next_levels[notified] >= min(notified + 1, 100) and every level in levels {
+      if level > notified { @next_levels[notified] <= level }
+    }
+  }
+}
+
+// Says that these codes have `change` more users than they had, and that whatever was in use means
+// what it did.
+pub spec fn Codebook.has_counted(self, earlier: Codebook, codes: Codes, change: Int) -> Bool {
+  @tick_ms == earlier.tick_ms
+    and @next_levels == earlier.next_levels
+    and @plans.has_counted(earlier.plans, codes.plan, change)
+    and @periods.has_counted(earlier.periods, codes.period, change)
+}
+
+pub spec fn only_plan(plan: Code) -> Codes { Codes { plan, period: no_code } }
+pub spec fn only_period(period: Code) -> Codes { Codes { plan: no_code, period } }
 
 // `levels` has the warnings in order, and then 100.
 pub fn Codebook.new(tick_ms: TickMs, levels: [Percent]) -> Codebook {
+  claim result.tick_ms == tick_ms
+  claim if levels.is_sorted() { result.has_levels(levels) }
+
   var next_levels: [Percent; 101] = [100; 101]
-  for level in reverse levels { next_levels[..level].fill(level) }
+  for at, level in reverse levels {
+    invariant every notified in 0..=100 { next_levels[notified] >= min(notified + 1, 100) }
+    invariant if levels.is_sorted() {
+      every notified in 0..=100 {
+        every done in at..levels.size {
+          if levels[done] > notified { next_levels[notified] <= levels[done] }
+        }
+      }
+    }
+
+    next_levels[..level].fill(level)
+  }
+
   Codebook { tick_ms, next_levels }
 }
 
 // Counts one more subscriber on a plan. It only gets a code if the vector code can serve its rates.
 pub inline fn Codebook.acquire_plan(edit self, plan: Plan) -> Code {
+  claim result == no_code or (@plans.has_given(result) and @plans.value(result) == plan)
+  claim @has_counted(old self, only_plan(result), 1)
+
   normal = u64(plan.normal.speed) | (u64(plan.normal.burst) << 32)
   slowed = u64(plan.slowed.speed) | (u64(plan.slowed.burst) << 32)
   hash =
@@ -76,6 +124,9 @@ pub inline fn Codebook.acquire_plan(edit self, plan: Plan) -> Code {
 }
 
 fn Codebook.propose_plan(edit self, plan: Plan, hash: u64) -> Code {
+  claim result == no_code or (@plans.has_given(result) and @plans.value(result) == plan)
+  claim @has_counted(old self, only_plan(result), 1)
+
   rates = [plan.normal, plan.slowed]
   if rates.any(rate => tariff_of(rate, @tick_ms, 0) is none) { return no_code }
 
@@ -94,20 +145,35 @@ fn Codebook.propose_plan(edit self, plan: Plan, hash: u64) -> Code {
 fn period_hash(period: Int) -> u64 { u64.wrap(period) *% hash_factors[0] }
 
 pub inline fn Codebook.acquire_period(edit self, period: Int) -> Code {
+  claim result == no_code or @periods.value(result) == period
+  claim @has_counted(old self, only_period(result), 1)
+
   hash = period_hash(period)
   code = @periods.share(period, hash)
   if code == no_code { @periods.propose(period, hash) } else { code }
 }
 
 pub inline fn Codebook.acquire(edit self, subscriber: Subscriber) -> Codes {
+  claim @describes(result, subscriber) and @has_counted(old self, result, 1)
+
   Codes { plan: @acquire_plan(subscriber.plan), period: @acquire_period(subscriber.period) }
 }
 
-pub fn Codebook.release_plan(edit self, code: Code) { @plans.release(code) }
-pub fn Codebook.release_period(edit self, code: Code) { @periods.release(code) }
+pub fn Codebook.release_plan(edit self, code: Code) {
+  claim @has_counted(old self, only_plan(code), -1)
+
+  @plans.release(code)
+}
+
+pub fn Codebook.release_period(edit self, code: Code) {
+  claim @has_counted(old self, only_period(code), -1)
+
+  @periods.release(code)
+}
 
 pub fn Codebook.describes(self, codes: Codes, subscriber: Subscriber) -> Bool {
-  (codes.plan == no_code or @plans.value(codes.plan) == subscriber.plan)
+  (codes.plan == no_code
+      or (@plans.has_given(codes.plan) and @plans.value(codes.plan) == subscriber.plan))
     and (codes.period == no_code or @periods.value(codes.period) == subscriber.period)
 }
 

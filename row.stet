@@ -35,9 +35,7 @@ pub type Tariffs = [Tariff; 256]
 
 // Returns none if the rate is too large for a row, or its fraction is too fine.
 pub fn tariff_of(rate: Rate, tick_ms: TickMs, code: u8) -> Tariff? {
-  claim if result is some(tariff) {
-    earned(tariff) == rate.speed * tick_ms and tariff / (1 << 32) == rate.burst * 16 + code % 16
-  }
+  claim if result is some(tariff) { is_tariff_of(tariff, rate, tick_ms, code) }
 
   thousandths = Int(rate.speed) * tick_ms
   refill = thousandths / 1000
@@ -45,6 +43,10 @@ pub fn tariff_of(rate: Rate, tick_ms: TickMs, code: u8) -> Tariff? {
 
   full_bucket = u64(rate.burst) * 16 + u64(code % 16)
   full_bucket * (1 << 32) + u64(refill * 256 + thousandths % 1000 / phase_step)
+}
+
+pub spec fn is_tariff_of(tariff: Tariff, rate: Rate, tick_ms: TickMs, code: Int) -> Bool {
+  earned(tariff) == rate.speed * tick_ms and tariff / (1 << 32) == rate.burst * 16 + code % 16
 }
 
 pub fn has_fraction(tariff: Tariff) -> Bool { tariff % 256 != 0 }
