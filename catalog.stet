@@ -39,14 +39,14 @@ pub spec fn Catalog.users(self, code: Code) -> Int { @entries[code].users }
 // Says whether a code has ever been given out.
 pub fn Catalog.has_given(self, code: Code) -> Bool { no_code < code <= @hashes.size }
 
-// Says that `code` has `change` more users than it had, and that no code which was in use has
-// changed its value.
-pub spec fn Catalog.has_counted(self, earlier: Catalog<T>, code: Code, change: Int) -> Bool {
-  every other: Code {
-    if other != no_code {
-      @users(other) == earlier.users(other) + (if other == code { change } else { 0 })
-        and (if earlier.users(other) > 0 { @value(other) == earlier.value(other) })
-        and if earlier.has_given(other) { @has_given(other) }
+// Says that one user has moved to another code, and that all other users' codes mean what they did.
+pub spec fn Catalog.has_moved(self, earlier: Catalog<T>, from: Code, to: Code) -> Bool {
+  every code: Code {
+    others = earlier.users(code) - Int(code == from)
+    if code != no_code {
+      @users(code) == others + Int(code == to)
+        and (if others > 0 { @value(code) == earlier.value(code) })
+        and if earlier.has_given(code) { @has_given(code) }
     }
   }
 }
@@ -55,7 +55,7 @@ pub spec fn Catalog.has_counted(self, earlier: Catalog<T>, code: Code, change: I
 // should depend on all of the value.
 pub inline fn Catalog.share(edit self, value: T, hash: u64) -> Code {
   claim result == no_code or (@has_given(result) and @value(result) == value)
-  claim @has_counted(old self, result, 1)
+  claim @has_moved(old self, no_code, result)
   claim every code: Code {
     @value(code) == (old self).value(code) and @has_given(code) == (old self).has_given(code)
   }
@@ -77,7 +77,7 @@ pub inline fn Catalog.share(edit self, value: T, hash: u64) -> Code {
 // gets that code, with one user.
 pub fn Catalog.propose(edit self, value: T, hash: u64) -> Code {
   claim result == no_code or (@has_given(result) and @value(result) == value)
-  claim @has_counted(old self, result, 1)
+  claim @has_moved(old self, no_code, result)
   claim every code: Code {
     if code != result {
       @value(code) == (old self).value(code) and @has_given(code) == (old self).has_given(code)
@@ -101,7 +101,7 @@ pub fn Catalog.propose(edit self, value: T, hash: u64) -> Code {
 
 // Counts one user fewer. Once a code has none, it may be given to another value.
 pub inline fn Catalog.release(edit self, code: Code) {
-  claim @has_counted(old self, code, -1)
+  claim @has_moved(old self, code, no_code)
 
   if code != no_code { @entries[code].users -= 1 }
 }

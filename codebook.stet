@@ -1,14 +1,20 @@
 // Packs a usual subscriber into 13 bytes, by giving codes to the plans and periods that they share.
 
+part proofs/codebook
+
 import ./account { threshold }
 import ./catalog { Catalog, Code, no_code }
-import ./row { Cell, Phase, Tariffs, has_fraction, is_tariff_of, lap_bytes, phase_step, tariff_of }
+import ./row {
+  Cell, Phase, Tariffs, has_fraction, has_lapped, is_served, is_tariff_of, lap_bytes, phase_step,
+  tariff_of,
+}
+import ./rules { class_for, grant_for, has_reached, served, top_level }
 import ./subscriber { Percent, Plan, Rate, SpeedClass, Subscriber, TickMs }
 import ./block { class_of, code_of }
 
 // A ledger has room for one more lap than `pack` accepts, so that a tick can always count one.
 const lap_limit = (1 << 13) - 1
-const one_lap = 1 << 19
+pub const one_lap = 1 << 19
 
 const stopped = Rate { speed: 0, burst: 0 }
 const hash_factors: [u64; 3] = [0x9e37_79b9_7f4a_7c15, 0xbf58_476d_1ce4_e5b9, 0x94d0_49bb_1331_11eb]
@@ -27,13 +33,19 @@ pub data Packed { cell: Cell, phase: Phase, ledger: Ledger }
 // Stands in for someone who can't be packed, and is kept at `slot` in an annex. The cell's code is
 // 0, which is granted nothing, so its meter stands still and can hold other things.
 pub fn Packed.stub(slot: u16, codes: Codes) -> Packed {
+  claim result.is_stub() and result.slot() == slot
   claim result.annex_slot() == slot and result.codes() == codes
 
   cell = Cell(code: 0, credit: 0, reading: u32(slot) * 128 + codes.plan)
   Packed { cell, phase: 0, ledger: u32(codes.period) * 4096 }
 }
 
+pub spec fn Packed.is_stub(self) -> Bool { @cell.code() == 0 }
+pub spec fn Packed.slot(self) -> Int { @cell.reading() / 128 }
+
 pub inline fn Packed.annex_slot(self) -> u16? {
+  claim if result is some(slot) { @is_stub() and slot == @slot() } else { not @is_stub() }
+
   if @cell.code() == 0 { u16(@cell.reading() / 128) } else { none }
 }
 
@@ -57,6 +69,7 @@ pub type Codebook {
   plans: Catalog<Plan> = Catalog(blank: Plan { normal: stopped, slowed: stopped, quota: 0 }),
   periods: Catalog<Int> = Catalog(blank: 0),
 }
+  claim every notified in 0..=100 { @next_levels[notified] >= min(notified + 1, 100) }
   // The tariffs are the rates of the plans, and a stub's is nothing.
   claim @tariffs[0] == 0
   claim every code: Code {
@@ -67,23 +80,24 @@ pub type Codebook {
   }
   claim @has_fractions or every tariff in @tariffs { not has_fraction(tariff) }
 
-// Says that the next level is always a higher one, and skips none of `levels`.
+// Says that the next level never skips one of `levels`.
 pub spec fn Codebook.has_levels(self, levels: [Percent]) -> Bool {
   every notified in 0..=100 {
-    @next_levels[notified] >= min(notified + 1, 100) and every level in levels {
+    every level in levels {
       if level > notified { @next_levels[notified] <= level }
     }
   }
 }
 
-// Says that these codes have `change` more users than they had, and that whatever was in use means
-// what it did.
-pub spec fn Codebook.has_counted(self, earlier: Codebook, codes: Codes, change: Int) -> Bool {
+// Says that one user has moved to other codes, and that all other users' codes mean what they did.
+pub spec fn Codebook.has_moved(self, earlier: Codebook, from: Codes, to: Codes) -> Bool {
   @tick_ms == earlier.tick_ms
     and @next_levels == earlier.next_levels
-    and @plans.has_counted(earlier.plans, codes.plan, change)
-    and @periods.has_counted(earlier.periods, codes.period, change)
+    and @plans.has_moved(earlier.plans, from.plan, to.plan)
+    and @periods.has_moved(earlier.periods, from.period, to.period)
 }
+
+pub const no_codes = Codes { plan: no_code, period: no_code }
 
 pub spec fn only_plan(plan: Code) -> Codes { Codes { plan, period: no_code } }
 pub spec fn only_period(period: Code) -> Codes { Codes { plan: no_code, period } }
@@ -113,7 +127,7 @@ pub fn Codebook.new(tick_ms: TickMs, levels: [Percent]) -> Codebook {
 // Counts one more subscriber on a plan. It only gets a code if the vector code can serve its rates.
 pub inline fn Codebook.acquire_plan(edit self, plan: Plan) -> Code {
   claim result == no_code or (@plans.has_given(result) and @plans.value(result) == plan)
-  claim @has_counted(old self, only_plan(result), 1)
+  claim @has_moved(old self, no_codes, only_plan(result))
 
   normal = u64(plan.normal.speed) | (u64(plan.normal.burst) << 32)
   slowed = u64(plan.slowed.speed) | (u64(plan.slowed.burst) << 32)
@@ -125,7 +139,7 @@ pub inline fn Codebook.acquire_plan(edit self, plan: Plan) -> Code {
 
 fn Codebook.propose_plan(edit self, plan: Plan, hash: u64) -> Code {
   claim result == no_code or (@plans.has_given(result) and @plans.value(result) == plan)
-  claim @has_counted(old self, only_plan(result), 1)
+  claim @has_moved(old self, no_codes, only_plan(result))
 
   rates = [plan.normal, plan.slowed]
   if rates.any(rate => tariff_of(rate, @tick_ms, 0) is none) { return no_code }
@@ -146,7 +160,7 @@ fn period_hash(period: Int) -> u64 { u64.wrap(period) *% hash_factors[0] }
 
 pub inline fn Codebook.acquire_period(edit self, period: Int) -> Code {
   claim result == no_code or @periods.value(result) == period
-  claim @has_counted(old self, only_period(result), 1)
+  claim @has_moved(old self, no_codes, only_period(result))
 
   hash = period_hash(period)
   code = @periods.share(period, hash)
@@ -154,19 +168,19 @@ pub inline fn Codebook.acquire_period(edit self, period: Int) -> Code {
 }
 
 pub inline fn Codebook.acquire(edit self, subscriber: Subscriber) -> Codes {
-  claim @describes(result, subscriber) and @has_counted(old self, result, 1)
+  claim @describes(result, subscriber) and @has_moved(old self, no_codes, result)
 
   Codes { plan: @acquire_plan(subscriber.plan), period: @acquire_period(subscriber.period) }
 }
 
 pub fn Codebook.release_plan(edit self, code: Code) {
-  claim @has_counted(old self, only_plan(code), -1)
+  claim @has_moved(old self, only_plan(code), no_codes)
 
   @plans.release(code)
 }
 
 pub fn Codebook.release_period(edit self, code: Code) {
-  claim @has_counted(old self, only_period(code), -1)
+  claim @has_moved(old self, only_period(code), no_codes)
 
   @periods.release(code)
 }
@@ -189,10 +203,43 @@ inline fn Codebook.target(self, quota: Size, notified: Percent) -> Size {
 }
 
 // The laps and the meter start from this, so that a lap ends exactly at the target.
-fn head_start(target: Size) -> Size { (lap_bytes - target % lap_bytes) % lap_bytes }
+fn head_start(target: Size) -> Size {
+  claim result < lap_bytes and result + target == target.ceil_div(lap_bytes) * lap_bytes
+
+  (lap_bytes - target % lap_bytes) % lap_bytes
+}
+
+// Says that these bytes stand for a subscriber, so that `unpack` can read them.
+pub spec fn Codebook.can_read(self, packed: Packed) -> Bool {
+  opaque
+
+  codes = packed.codes()
+  not packed.is_stub()
+    and @plans.has_given(codes.plan)
+    and codes.period != no_code
+    and packed.ledger % 8 < phase_step
+    and packed.ledger / 8 % 4 < 3
+    and packed.ledger / 32 % 128 <= 100
+    and packed.ledger / one_lap * lap_bytes + packed.cell.reading()
+      >= head_start(@target(@plans.value(codes.plan).quota, notified_in(packed.ledger)))
+}
+
+// Says that these bytes are ready for a tick: the cell has the code of the class that's due, and
+// the ledger has room for a lap.
+pub spec fn Codebook.is_ready(self, packed: Packed) -> Bool {
+  @can_read(packed)
+    and packed.ledger / one_lap < lap_limit
+    and packed.due_class() == class_for(@unpack(packed))
+}
 
 // Returns none for someone who has a boost, lacks a code, or has too much credit or usage.
 pub inline fn Codebook.pack(self, subscriber: Subscriber, codes: Codes) -> Packed? {
+  claim if @describes(codes, subscriber) and result is some(packed) {
+    @is_ready(packed) and @unpack(packed) == subscriber and packed.codes() == codes
+  }
+
+  claim if result is some(packed) { not packed.is_stub() }
+
   if subscriber.boost is not none or codes.plan == no_code or codes.period == no_code {
     return none
   }
@@ -235,24 +282,46 @@ pub inline fn Codebook.unpack(self, packed: Packed) -> Subscriber {
 // Says whether the next tick has something to report, whatever it grants. That's a change of class,
 // or a level that's behind the subscriber already, as after a move to a smaller quota.
 pub inline fn Codebook.is_due(self, subscriber: Subscriber, packed: Packed) -> Bool {
+  claim every levels: List<Percent> {
+    if @has_levels(levels) and not result { top_level(subscriber, levels) == subscriber.notified }
+  }
+
   target = @target(subscriber.plan.quota, subscriber.notified)
   packed.is_changing_class() | ((subscriber.notified < 100) & (subscriber.used >= target))
 }
 
 pub inline fn Codebook.period_of(self, packed: Packed) -> Int {
+  claim if @can_read(packed) { result == @unpack(packed).period }
+
   @periods.value(packed.codes().period)
 }
 
 // Moves a packed subscriber to a period, with no usage and no notices. A carrier may do this for
 // everyone between two ticks, so it doesn't unpack them.
 pub inline fn Codebook.renew(edit self, packed: Packed, period: Int) -> Packed? {
+  claim if (old self).can_read(packed) and result is some(renewed) {
+    @is_ready(renewed)
+      and @unpack(renewed)
+        == Subscriber { ..(old self).unpack(packed), period, used: 0, notified: 0 }
+  }
+
+  claim if (old self).can_read(packed)
+      and result is some(renewed)
+      and @is_due(@unpack(renewed), renewed) {
+    renewed.is_changing_class() or renewed.due_class() is :slowed
+  }
+
+  claim if (old self).can_read(packed) {
+    @has_moved(old self, packed.codes(), (result else packed).codes())
+  }
+
   code = @periods.share(period, period_hash(period))
   if code == no_code { return none }
 
   codes = packed.codes()
   @periods.release(codes.period)
   quota = @plans.value(codes.plan).quota
-  Packed {
+  renewed = Packed {
     cell: Cell(
       codes.plan * 2 + u8(quota == 0),
       packed.cell.credit(),
@@ -261,11 +330,31 @@ pub inline fn Codebook.renew(edit self, packed: Packed, period: Int) -> Packed? 
     phase: packed.phase,
     ledger: u32(code) * 4096 + packed.ledger % 32,
   }
+
+  prove renewed.ledger / 4096 % 128 == code
+  prove if not packed.is_stub() { renewed.codes().period == code }
+  prove if (old self).can_read(packed) {
+    renewed.codes() == Codes { plan: codes.plan, period: code }
+  }
+
+  renewed
+}
+
+// Says that the latest lap ended at the subscriber's target, or was the last that fits.
+pub spec fn Codebook.is_at_stop(self, cell: Cell, ledger: Ledger) -> Bool {
+  opaque
+
+  if ledger / 32 % 128 > 100 { return false }
+  target = @target(@plans.value(cell.code() / 2).quota, notified_in(ledger))
+  laps = ledger / one_lap
+  laps * lap_bytes - head_start(target) == target or laps == lap_limit
 }
 
 // Counts a lap that a cell has just finished. Returns true if its subscriber needs a closer look,
 // because the lap ended at their target or was the last that fits.
 pub inline fn Codebook.count_lap(self, cell: Cell, edit ledger: Ledger) -> Bool {
+  claim ledger == old ledger + one_lap and result == @is_at_stop(cell, ledger)
+
   ledger += one_lap
   laps = Int(ledger / one_lap)
   target = @target(@plans.value(cell.code() / 2).quota, notified_in(ledger))
