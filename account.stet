@@ -5,6 +5,7 @@
 
 import ./block { Lane, max_headroom }
 import ./report { Notice }
+import ./rules { notices_for, told }
 import ./subscriber { Boost, Percent, Plan, Rate, Subscriber, Usage }
 
 pub type Account {
@@ -33,8 +34,23 @@ pub fn Account.subscriber(self, lane: Lane) -> Subscriber {
   }
 }
 
+pub spec fn Account.used(self, lane: Lane) -> Int { @checkpoint - lane.headroom }
+
+// Says that the lane has the class that its usage calls for, and that neither the quota nor a level
+// that's still to come can be reached before the headroom runs out.
+pub spec fn Account.guards(self, lane: Lane, levels: [Percent]) -> Bool {
+  used = @used(lane)
+  used >= 0
+    and lane.unboosted_class == (if used >= @plan.quota { :slowed } else { :normal })
+    and (used >= @plan.quota or @checkpoint <= @plan.quota)
+    and every level in levels {
+      if level > @notified and lane.headroom > 0 { (@checkpoint - 1) * 100 < @plan.quota * level }
+    }
+}
+
 pub fn split(subscriber: Subscriber, levels: [Percent]) -> (Account, Lane) {
   claim result.0.subscriber(result.1) == subscriber
+  claim result.0.guards(result.1, levels)
 
   headroom = headroom_of(subscriber, levels)
   account = Account {
@@ -89,7 +105,13 @@ pub fn announce(
     subscriber.used * 100 >= subscriber.plan.quota * notices[i].percent
   }
 
-  for percent in levels {
+  claim subscriber == told(old subscriber, levels)
+  claim notices == old notices + notices_for(old subscriber, id, levels)
+
+  for at, percent in levels {
+    invariant subscriber == told(old subscriber, levels[..at])
+    invariant notices == old notices + notices_for(old subscriber, id, levels[..at])
+
     if percent > subscriber.notified
         and subscriber.used >= threshold(subscriber.plan.quota, percent) {
       subscriber.notified = percent

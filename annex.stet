@@ -1,11 +1,14 @@
 // The subscribers of one part who can't be packed, such as those with a boost or a plan of their
 // own. Vector code serves them in blocks, and scalar code visits only the few lanes that it flags.
 
+part proofs/annex
+
 import masks { Lane32 }
 import ./account { Account, announce, rate_of, split }
-import ./block { Block, ClassCode, class_of, lanes }
+import ./block { Block, ClassCode, Column, class_of, is_served, lanes }
 import ./report { Move, PartReport, Place }
-import ./subscriber { Percent, Subscriber, TickMs }
+import ./rules { class_for, grant_for, notices_for, rate_for, served, told, top_level }
+import ./subscriber { Percent, Subscriber, TickMs, nobody }
 
 // How far ahead of the vector code the blocks are fetched. This was found by timing.
 const blocks_ahead = 4
@@ -18,6 +21,8 @@ pub type Annex {
   blocks: List<Block> = [],
   accounts: List<Account> = [],
 }
+  claim @places.size <= 1 << 16
+  claim @accounts.size == @places.size and @blocks.size == @places.size.ceil_div(lanes)
 
 // `levels` has the warnings in order, and then 100.
 pub data Settings { tick_ms: TickMs, levels: List<Percent> }
@@ -31,20 +36,32 @@ fn store(
   settings: Settings,
 ) {
   claim account.subscriber(block.lane(k)) == subscriber
+  claim Entry { account, column: block.column(k) }.holds(subscriber, settings)
+  claim every other in 0..lanes {
+    other == k or block.column(other) == (old block).column(other)
+  }
 
   (new_account, lane) = split(subscriber, settings.levels)
   account = new_account
   block.set_lane(k, lane, rate_of(subscriber), settings.tick_ms)
 }
 
-pub fn Annex.new() -> Annex { Annex {} }
+pub fn Annex.new() -> Annex {
+  claim result.places.is_empty()
+
+  Annex {}
+}
 
 pub fn Annex.get(self, slot: Slot) -> Subscriber {
+  claim slot < @places.size and result == @subscriber(slot)
+
   @accounts[slot].subscriber(@blocks[slot / lanes].lane(slot % lanes))
 }
 
 fn Annex.put(edit self, slot: Slot, subscriber: Subscriber, settings: Settings) {
   claim @get(slot) == subscriber
+  claim @places == old @places and slot < @places.size and @entry(slot).holds(subscriber, settings)
+  claim every other in 0..@places.size { other == slot or @entry(other) == (old self).entry(other) }
 
   store(subscriber, edit @blocks[slot / lanes], slot % lanes, edit @accounts[slot], settings)
 }
@@ -57,6 +74,15 @@ pub fn Annex.admit(
   subscriber: Subscriber,
   settings: Settings,
 ) -> Slot {
+  claim result == (held else old @places.size) and result < @places.size
+  claim @places == if held is none { old @places + [place] } else { old @places }
+  claim @subscriber(result) == subscriber
+  claim every other in 0..old @places.size {
+    other == result or @subscriber(other) == (old self).subscriber(other)
+  }
+
+  claim if (old self).is_ready(settings) { @is_ready(settings) }
+
   slot = held else u16(@places.size)
   if held is none {
     if slot % lanes == 0 { @blocks.push(Block()) }
@@ -64,17 +90,28 @@ pub fn Annex.admit(
     @accounts.push(split(subscriber, []).0)
   }
 
+  prove every other in 0..old @places.size { @entry(other) == (old self).entry(other) }
   @put(slot, subscriber, settings)
   slot
 }
 
 // Moves the last subscriber into the gap.
 pub fn Annex.remove(edit self, slot: Slot, settings: Settings) {
+  claim @places.size == old @places.size - 1 and slot <= @places.size
+  claim every other in 0..@places.size {
+    source = if other == slot { @places.size } else { other }
+    @places[other] == old @places[source] and @subscriber(other) == (old self).subscriber(source)
+  }
+
+  claim if (old self).is_ready(settings) { @is_ready(settings) }
+
   last = u16(@places.size - 1)
   @put(slot, @get(last), settings)
+  spec filled = self
   @places.swap_remove(slot)
   @accounts.pop()
   if last % lanes == 0 { @blocks.pop() } else { @blocks[last / lanes].clear_lane(last % lanes) }
+  prove every other in 0..last { @entry(other) == filled.entry(other) }
 }
 
 // Runs a tick. The slices are indexed by place, and what's added to the report is in no order of

@@ -73,9 +73,38 @@ pub fn Block.lane(self, k: Lane32) -> Lane {
   }
 }
 
+// All that a block holds for one subscriber. `earned` is a tick's refill in thousandths of a byte.
+pub spec data Column { lane: Lane, earned: Int, burst: Credit }
+
+pub spec fn Block.column(self, k: Lane32) -> Column {
+  Column { lane: @lane(k), earned: @refill[k] * 1000 + @refill_fraction[k], burst: @burst[k] }
+}
+
+pub spec fn Lane.due_class(self) -> SpeedClass {
+  if @boost_ticks > 0 { :boosted } else { @unboosted_class }
+}
+
+// Says that a lane was granted its demand or all its whole bytes, and kept the rest up to the
+// burst.
+pub spec fn is_served(before: Column, after: Column, demand: u32, grant: u32) -> Bool {
+  (was, now) = (before.lane, after.lane)
+  on_offer = min(was.credit, before.burst) * 1000 + was.carry + before.earned
+  grant == min(demand, on_offer / 1000)
+    and now.carry == on_offer % 1000
+    and now.credit == min(on_offer / 1000 - grant, before.burst)
+    and now.headroom == was.headroom - (if grant < was.headroom { grant } else { 0 })
+    and now.boost_ticks == max(was.boost_ticks - 1, 0)
+    and now.class == was.class
+    and now.unboosted_class == was.unboosted_class
+    and after.earned == before.earned
+    and after.burst == before.burst
+}
+
 pub fn Block.set_lane(edit self, k: Lane32, lane: Lane, rate: Rate, tick_ms: TickMs) {
   claim @lane(k) == lane
   claim Int(@refill[k]) * 1000 + @refill_fraction[k] == rate.speed * tick_ms
+  claim @column(k) == Column { lane, earned: rate.speed * tick_ms, burst: rate.burst }
+  claim every other in 0..lanes { other == k or @column(other) == (old self).column(other) }
 
   @credit[k] = lane.credit
   @carry[k] = lane.carry
@@ -97,6 +126,11 @@ pub fn Block.clear_lane(edit self, k: Lane32) {
 // Returns each lane's class for this tick, and a mask of the lanes where that's a change. The
 // caller has to give those their new class and rate before it calls `serve`.
 pub inline fn Block.choose_classes(self) -> ([ClassCode; lanes], u32) {
+  claim every k in 0..lanes { class_of(result.0[k]) == @lane(k).due_class() }
+  claim every k in 0..64 {
+    has_bit(result.1, k) == (k < lanes and @lane(k).due_class() != @lane(k).class)
+  }
+
   var chosen = @unboosted_class
   for k in 0..lanes {
     chosen[k] = if @boost_ticks[k] > 0 { code_of(:boosted) } else { chosen[k] }
@@ -120,6 +154,14 @@ pub inline fn Block.serve(edit self, demand: [u32], edit grants: [u32]) -> u32 {
   claim every k in 0..lanes { @carry[k] == (old self).on_offer(k) % 1000 }
   claim every k in 0..lanes {
     @credit[k] == min((old self).on_offer(k) / 1000 - grants[k], old @burst[k])
+  }
+
+  claim every k in 0..lanes {
+    is_served((old self).column(k), @column(k), demand[k], grants[k])
+  }
+
+  claim every k in 0..64 {
+    has_bit(result, k) == (k < lanes and grants[k] >= (old self).lane(k).headroom)
   }
 
   var granted = [u32(0); lanes]

@@ -60,3 +60,9 @@ pub fn Subscriber.start_period(edit self, period: Int) -> Bool {
   @notified = 0
   true
 }
+
+// What proofs read from a record that makes no sense. No table has such a record.
+pub spec fn nobody() -> Subscriber {
+  stopped = Rate { speed: 0, burst: 0 }
+  Subscriber { plan: Plan { normal: stopped, slowed: stopped, quota: 0 } }
+}
