@@ -136,7 +136,8 @@ test "someone who takes over an id inherits nothing" {
 test "the answers are the same however the work is divided" {
   rate = Rate { speed: 100, burst: 0 }
   count = each(128, 141)
-  var whole = Allowances(1000, [50]), divided = Allowances { ..whole, part_bits: each(4, 5, 6) }
+  var whole = Allowances(1000, [50])
+  var divided = Allowances { ..whole, store: Store(part_bits: each(4, 5, 6)) }
   for id in 0..count {
     subscriber = Subscriber(Plan { normal: rate, slowed: rate, quota: id * 7 % 300 })
     expect divided.add(subscriber) == whole.add(subscriber)
@@ -157,7 +158,7 @@ type Command = add(u8) | replace(u8) | set_boost(Bool) | change_plan(u8) | start
 test "a command leaves everyone else alone, and the table consistent" (
   commands: List<(u8, Command)>,
 ) {
-  var table = Allowances { ..Allowances(100, [50]), part_bits: 4 }
+  var table = Allowances { ..Allowances(100, [50]), store: Store(part_bits: 4) }
   for quota in 0..20 {
     _ = table.add(Subscriber(Plan { ..basic, quota: quota * 100 }))
   }
@@ -185,7 +186,7 @@ test "a command leaves everyone else alone, and the table consistent" (
 test "someone is packed again once their boost has ended" {
   var table = table_of([Subscriber(basic)])
   table.set_boost(0, Boost { rate: turbo, ticks: 1 })
-  expect table.packed(0).annex_slot() == 0
+  expect table.store.packed(0).annex_slot() == 0
   for _ in 0..2 { _ = table.ask(0) }
-  expect table.packed(0).annex_slot() is none
+  expect table.store.packed(0).annex_slot() is none
 }
