@@ -97,12 +97,7 @@ pub fn Annex.admit(
 
 // Moves the last subscriber into the gap.
 pub fn Annex.remove(edit self, slot: Slot, settings: Settings) {
-  claim @places.size == old @places.size - 1 and slot <= @places.size
-  claim every other in 0..@places.size {
-    source = if other == slot { @places.size } else { other }
-    @places[other] == old @places[source] and @subscriber(other) == (old self).subscriber(source)
-  }
-
+  claim @has_removed(old self, slot)
   claim if (old self).is_ready(settings) { @is_ready(settings) }
 
   last = u16(@places.size - 1)

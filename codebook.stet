@@ -9,7 +9,7 @@ import ./row {
   tariff_of,
 }
 import ./rules { class_for, grant_for, has_reached, served, top_level }
-import ./subscriber { Percent, Plan, Rate, SpeedClass, Subscriber, TickMs }
+import ./subscriber { Percent, Plan, Rate, SpeedClass, Subscriber, TickMs, nobody }
 import ./block { class_of, code_of }
 
 // A ledger has room for one more lap than `pack` accepts, so that a tick can always count one.
@@ -41,7 +41,7 @@ pub fn Packed.stub(slot: u16, codes: Codes) -> Packed {
 }
 
 pub spec fn Packed.is_stub(self) -> Bool { @cell.code() == 0 }
-pub spec fn Packed.slot(self) -> Int { @cell.reading() / 128 }
+pub spec fn Packed.slot(self) -> Size { @cell.reading() / 128 }
 
 pub inline fn Packed.annex_slot(self) -> u16? {
   claim if result is some(slot) { @is_stub() and slot == @slot() } else { not @is_stub() }
@@ -222,6 +222,10 @@ pub spec fn Codebook.can_read(self, packed: Packed) -> Bool {
     and packed.ledger / 32 % 128 <= 100
     and packed.ledger / one_lap * lap_bytes + packed.cell.reading()
       >= head_start(@target(@plans.value(codes.plan).quota, notified_in(packed.ledger)))
+}
+
+pub spec fn Codebook.subscriber(self, packed: Packed) -> Subscriber {
+  if @can_read(packed) { @unpack(packed) } else { nobody() }
 }
 
 // Says that these bytes are ready for a tick: the cell has the code of the class that's due, and

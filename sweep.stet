@@ -3,12 +3,14 @@
 //
 // The rows, phases and ledgers that are passed in start at the part's first subscriber.
 
+part proofs/sweep
+
 import ./account { announce }
 import ./annex { Annex, Settings, Slot }
 import ./codebook { Codebook, Codes, Ledger, Packed }
 import ./report { Move, PartReport, Place }
-import ./row { Phase, Row, row_lanes, serve_rows }
-import ./subscriber { Subscriber }
+import ./row { Phase, Row, cell_at, row_lanes, serve_rows }
+import ./subscriber { Subscriber, nobody }
 
 // How far ahead of its use a ledger is fetched.
 const ledgers_ahead = 16
@@ -21,10 +23,14 @@ pub type Part {
 
   // The packed subscribers who may have a class change or a notice in the next tick, whatever
   // they're granted. It's in no order, and may have repeats.
-  due: List<Place> = [],
+  pub readonly due: List<Place> = [],
 }
 
-pub fn Part.new() -> Part { Part {} }
+pub fn Part.new() -> Part {
+  claim result.annex.places.is_empty()
+
+  Part {}
+}
 
 pub inline fn packed_at(rows: [Row], phases: [Phase], ledgers: [Ledger], at: Size) -> Packed {
   Packed { cell: rows[at / row_lanes].cell(at % row_lanes), phase: phases[at], ledger: ledgers[at] }
@@ -37,6 +43,11 @@ pub inline fn set_packed(
   at: Size,
   packed: Packed,
 ) {
+  claim if have_lanes(rows, phases, ledgers.size) {
+    packs_of(rows, phases, ledgers)
+      == packs_of(old rows, old phases, old ledgers).with_item_at(at, packed)
+  }
+
   rows[at / row_lanes].set_cell(at % row_lanes, packed.cell)
   phases[at] = packed.phase
   ledgers[at] = packed.ledger
@@ -56,6 +67,22 @@ pub inline fn Part.put(
   book: Codebook,
   settings: Settings,
 ) {
+  spec before = packs_of(old rows, old phases, old ledgers)
+
+  claim if have_lanes(rows, phases, ledgers.size)
+      and are_linked_around(old @annex.places, before, place, slot)
+      and book.describes(codes, subscriber) {
+    after = packs_of(rows, phases, ledgers)
+    place < after.size
+      and are_linked(@annex.places, after)
+      and @keeps_others(old self, before, after, place, book)
+      and @holds(place, after[place], book)
+      and @subscriber(after[place], book) == subscriber
+      and after[place].codes() == codes
+  }
+
+  claim if (old @annex).is_ready(settings) { @annex.is_ready(settings) }
+
   packed = book.pack(subscriber, codes) else {
     stub = Packed.stub(@annex.admit(place, slot, subscriber, settings), codes)
     set_packed(edit rows, edit phases, edit ledgers, place, stub)
@@ -79,6 +106,19 @@ fn Part.vacate(
   slot: Slot,
   settings: Settings,
 ) {
+  spec before = packs_of(old rows, old phases, old ledgers)
+
+  claim @annex.has_removed(old @annex, slot) and @due == old @due
+  claim if (old @annex).is_ready(settings) { @annex.is_ready(settings) }
+  claim if have_lanes(rows, phases, ledgers.size) {
+    packs_of(rows, phases, ledgers)
+      == if @annex.places.get(slot) is some(moved) {
+        before.with_item_at(moved, Packed.stub(slot, before[moved].codes()))
+      } else {
+        before
+      }
+  }
+
   @annex.remove(slot, settings)
   moved = @annex.places.get(slot) else return
   stub = Packed.stub(slot, packed_at(rows, phases, ledgers, moved).codes())
@@ -86,11 +126,19 @@ fn Part.vacate(
 }
 
 pub fn Part.mark_due(edit self, place: Place) {
+  claim identical(@annex, old @annex) and is_listed(@due, place)
+  claim every earlier in old @due { is_listed(@due, earlier) }
+
   if @due.size >= max_due { sort_and_dedup(edit @due) }
   @due.push(place)
 }
 
 fn sort_and_dedup(edit places: List<Place>) {
+  claim every place in old places { is_listed(places, place) }
+  claim every j in 0..places.size {
+    every i in 0..j { places[i] < places[j] }
+  }
+
   if not places.is_sorted() { places.sort_by_int(place => place) }
   places.dedup()
 }

@@ -40,3 +40,12 @@ pub spec fn Annex.subscriber(self, slot: Int) -> Subscriber {
 pub spec fn Annex.is_ready(self, settings: Settings) -> Bool {
   every slot in 0..@places.size { @entry(slot).is_ready(settings) }
 }
+
+pub spec fn Annex.has_removed(self, earlier: Annex, removed: Slot) -> Bool {
+  @places.size == earlier.places.size - 1
+    and removed <= @places.size
+    and every slot in 0..@places.size {
+      source = if slot == removed { @places.size } else { slot }
+      @places[slot] == earlier.places[source] and @subscriber(slot) == earlier.subscriber(source)
+    }
+}

@@ -1,0 +1,90 @@
+// How a part's stubs, annex and list of who is due have to agree.
+
+part of sweep
+
+pub spec fn have_lanes(rows: [Row], phases: [Phase], count: Int) -> Bool {
+  rows.size == count.ceil_div(row_lanes) and phases.size == rows.size * row_lanes
+}
+
+// Everyone's packed bytes, by position.
+pub spec fn packs_of(rows: [Row], phases: [Phase], ledgers: [Ledger]) -> [Packed] {
+  opaque
+
+  require have_lanes(rows, phases, ledgers.size)
+
+  claim result.size == ledgers.size
+  claim every at in 0..ledgers.size {
+    result[at] == Packed { cell: cell_at(rows, at), phase: phases[at], ledger: ledgers[at] }
+  }
+
+  range_list(0, ledgers.size)
+    .map(at => Packed { cell: cell_at(rows, at), phase: phases[at], ledger: ledgers[at] })
+}
+
+// Whom some packed bytes stand for.
+pub spec fn Part.subscriber(self, packed: Packed, book: Codebook) -> Subscriber {
+  if not packed.is_stub() { return book.subscriber(packed) }
+  if packed.slot() < @annex.places.size { @annex.subscriber(packed.slot()) } else { nobody() }
+}
+
+// Says that a subscriber's codes are right, and that the next tick can't overlook them.
+pub spec fn Part.holds(self, place: Int, packed: Packed, book: Codebook) -> Bool {
+  if packed.is_stub() {
+    return book.describes(packed.codes(), @subscriber(packed, book))
+  }
+
+  book.is_ready(packed) and (book.is_quiet(packed) or is_listed(@due, place))
+}
+
+pub spec fn is_listed(places: [Place], place: Int) -> Bool {
+  any listed in places { listed == place }
+}
+
+// Says that the stubs and the annex point at each other.
+pub spec fn are_linked(places: [Place], packs: [Packed]) -> Bool {
+  (every slot, place in places {
+    place < packs.size and packs[place].is_stub() and packs[place].slot() == slot
+  })
+    and every place, packed in packs {
+      if packed.is_stub() {
+        packed.slot() < places.size and places[packed.slot()] == place
+      }
+    }
+}
+
+// The same, where the bytes at `open` are about to be written, and their owner has the slot `held`.
+pub spec fn are_linked_around(places: [Place], packs: [Packed], open: Int, held: Slot?) -> Bool {
+  (if held is some(slot) { slot < places.size and places[slot] == open })
+    and (every slot, place in places {
+      if place == open {
+        held is some(own) and own == slot
+      } else {
+        place < packs.size and packs[place].is_stub() and packs[place].slot() == slot
+      }
+    })
+    and every place, packed in packs {
+      if place != open and packed.is_stub() {
+        packed.slot() < places.size and places[packed.slot()] == place
+      }
+    }
+}
+
+// Says that a write to one place has left everyone else as they were, though maybe in another slot.
+pub spec fn Part.keeps_others(
+  self,
+  earlier: Part,
+  before: [Packed],
+  after: [Packed],
+  written: Int,
+  book: Codebook,
+) -> Bool {
+  after.size == before.size
+    and (every place in earlier.due { is_listed(@due, place) })
+    and every place in 0..before.size {
+      (was, now) = (before[place], after[place])
+      if place != written {
+        @subscriber(now, book) == earlier.subscriber(was, book)
+          and if was.is_stub() { now.is_stub() and now.codes() == was.codes() } else { now == was }
+      }
+    }
+}
