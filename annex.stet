@@ -6,7 +6,7 @@ part proofs/annex
 import masks { Lane32 }
 import ./account { Account, announce, rate_of, split }
 import ./block { Block, ClassCode, Column, class_of, is_served, lanes }
-import ./report { Move, PartReport, Place }
+import ./report { Move, Notice, PartReport, Place, is_listed, moves_at, notices_to }
 import ./rules { class_for, grant_for, notices_for, rate_for, served, told, top_level }
 import ./subscriber { Percent, Subscriber, TickMs, nobody }
 
@@ -118,25 +118,77 @@ pub simd fn Annex.tick(
   edit grants: [u32],
   edit report: PartReport,
 ) {
+  spec before = old self
+
+  proved require @is_ready(settings)
+    and are_places(@places, demand.size)
+    and grants.size == demand.size
+  proved require report.notices.is_empty()
+    and report.moves.is_empty()
+    and report.first_id + demand.size <= max_size
+
+  claim @places == before.places and @is_ready(settings) and report.first_id == old report.first_id
+  claim every slot, place in @places {
+    was = before.subscriber(slot)
+    full = served(was, settings.tick_ms, demand[place])
+    grants[place] == grant_for(was, settings.tick_ms, demand[place])
+      and is_told(full, @subscriber(slot), report.first_id + place, settings, report.notices)
+      and moves_at(report.moves, place) == moves_for(was, place)
+  }
+
+  claim keeps_other_grants(@places, old grants, grants) and is_only_about(@places, report)
+
   // An account is seldom in the cache. So it's fetched when its lane is flagged, and used
   // afterward.
   var flagged = List<(Size, u32)>()
   for index in 0..blocks_ahead { @prefetch(index, demand, grants) }
   for index in 0..@blocks.size {
-    @prefetch(index + blocks_ahead, demand, grants)
-    (classes, changed) = @blocks[index].choose_classes()
-    if changed != 0 {
-      @change_classes(index, changed, classes, settings, edit report)
+    invariant @places == before.places
+      and @is_ready(settings)
+      and report.first_id == old report.first_id
+      and report.notices.is_empty()
+    invariant keeps_other_grants(@places, old grants, grants) and is_only_about(@places, report)
+    invariant every j in 0..flagged.size {
+      flagged[j].0 < index and every i in 0..j { flagged[i].0 < flagged[j].0 }
     }
 
-    reached = serve_at(edit @blocks[index], @places.chunk_up_to(index, lanes), demand, edit grants)
+    invariant every slot, place in @places {
+      (was, now) = (before.subscriber(slot), @subscriber(slot))
+      if slot / lanes < index {
+        has_run(was, now, settings, demand[place], grants[place], is_flagged(flagged, 0, slot))
+          and moves_at(report.moves, place) == moves_for(was, place)
+      } else {
+        now == was and moves_at(report.moves, place).is_empty()
+      }
+    }
+
+    @prefetch(index + blocks_ahead, demand, grants)
+    reached = @serve_block(index, settings, demand, edit grants, edit report.moves)
+    spec earlier = flagged
     if reached != 0 {
-      each_lane(reached, k => @accounts.prefetch(index * lanes + k))
+      @prefetch_accounts(index, reached)
       flagged.push((index, reached))
     }
+
+    proof flags_are_added(earlier, flagged, index, reached)
   }
 
-  for (index, reached) in flagged { @count_grants(index, reached, grants, settings, edit report) }
+  for at, (index, reached) in flagged {
+    invariant @places == before.places and @is_ready(settings) and is_only_about(@places, report)
+    invariant every slot, place in @places {
+      (was, now) = (before.subscriber(slot), @subscriber(slot))
+      id = report.first_id + place
+      if is_flagged(flagged, at, slot) {
+        has_run(was, now, settings, demand[place], grants[place], true)
+          and notices_to(report.notices, id).is_empty()
+      } else {
+        is_told(served(was, settings.tick_ms, demand[place]), now, id, settings, report.notices)
+      }
+    }
+
+    proof flags_are_taken(flagged, at)
+    @count_grants(index, reached, grants, report.first_id, settings, edit report.notices)
+  }
 }
 
 // Fetches a block, and also its demand and grants if they lie together, as in a part with nobody
@@ -153,18 +205,116 @@ inline fn Annex.prefetch(self, index: Size, demand: [u32], grants: [u32]) {
   }
 }
 
+inline fn Annex.prefetch_accounts(self, index: Size, mask: u32) {
+  var left = u64(mask)
+  while left != 0 {
+    decreases left
+
+    @accounts.prefetch(index * lanes + masks.first_set_bit(left))
+    left = masks.clear_first_set_bit(left)
+  }
+}
+
+// Returns a mask of the lanes whose grants are still to be counted.
+inline fn Annex.serve_block(
+  edit self,
+  index: Size,
+  settings: Settings,
+  demand: [u32],
+  edit grants: [u32],
+  edit moves: List<Move>,
+) -> u32 {
+  proved require @is_ready(settings)
+    and are_places(@places, demand.size)
+    and grants.size == demand.size
+    and index < @blocks.size
+
+  claim @places == old @places
+    and @is_ready(settings)
+    and (old self).adds_moves(index, old moves, moves)
+  claim keeps_other_grants(@places, old grants, grants)
+  claim every slot, place in @places {
+    (was, now) = ((old self).subscriber(slot), @subscriber(slot))
+    if slot / lanes == index {
+      has_run(was, now, settings, demand[place], grants[place], has_bit(result, slot % lanes))
+    } else {
+      now == was and grants[place] == old grants[place]
+    }
+  }
+
+  proof lanes_choose_by_the_rules(self, index, settings)
+  (classes, changed) = @blocks[index].choose_classes()
+  if changed != 0 {
+    @change_classes(index, changed, classes, settings, edit moves)
+  }
+
+  spec chosen = self
+  prove chosen.has_chosen(old self, index)
+  reached = serve_at(edit @blocks[index], @places.chunk_up_to(index, lanes), demand, edit grants)
+  prove every slot, place in @places {
+    if slot / lanes != index {
+      @entry(slot) == chosen.entry(slot) and grants[place] == old grants[place]
+    }
+  }
+
+  prove every slot, place in @places {
+    if slot / lanes == index {
+      @entry(slot).is_ready(settings)
+        and has_run(
+          (old self).subscriber(slot),
+          @subscriber(slot),
+          settings,
+          demand[place],
+          grants[place],
+          has_bit(reached, slot % lanes),
+        )
+    }
+  } by {
+    prove @places.chunk_up_to(index, lanes)[slot % lanes] == place
+    lane_follows_the_rules(
+      (old self).subscriber(slot),
+      chosen.entry(slot),
+      @entry(slot),
+      settings,
+      demand[place],
+      grants[place],
+    )
+  }
+
+  reached
+}
+
 inline fn serve_at(edit block: Block, places: [Place], demand: [u32], edit grants: [u32]) -> u32 {
+  proved require places.size <= lanes
+    and are_places(places, demand.size)
+    and grants.size == demand.size
+
+  claim every k, place in places {
+    is_served((old block).column(k), block.column(k), demand[place], grants[place])
+      and has_bit(result, k) == (grants[place] >= (old block).lane(k).headroom)
+  }
+
+  claim keeps_other_grants(places, old grants, grants)
+
   // Where nobody is packed, the places are usually all in a row.
   if places.size == lanes
       and masks.bitmask_x32(k => u32(places[k]) != u32(places[0]) + u32(k)) == 0 {
     first = Int(places[0])
+    prove every k in 0..lanes { places[k] == first + k }
+    prove every place in first..first + lanes { places[place - first] == place }
     return block.serve(demand[first..first + lanes], edit grants[first..first + lanes])
   }
 
   var wanted = [u32(0); lanes], granted = [u32(0); lanes]
   for k, place in places { wanted[k] = demand[place] }
   reached = block.serve(wanted, edit granted)
-  for k, place in places { grants[place] = granted[k] }
+  for k, place in places {
+    invariant every done in 0..k { grants[places[done]] == granted[done] }
+    invariant keeps_other_grants(places, old grants, grants)
+
+    grants[place] = granted[k]
+  }
+
   reached
 }
 
@@ -175,20 +325,46 @@ fn Annex.change_classes(
   mask: u32,
   classes: [ClassCode; lanes],
   settings: Settings,
-  edit report: PartReport,
+  edit moves: List<Move>,
 ) {
-  each_lane(mask, k => {
+  proved require @is_ready(settings) and are_distinct(@places)
+  proved require every slot in 0..@places.size {
+    if slot / lanes == index {
+      subscriber = @subscriber(slot)
+      class_of(classes[slot % lanes]) == class_for(subscriber)
+        and has_bit(mask, slot % lanes) == (class_for(subscriber) != subscriber.class)
+    }
+  }
+
+  claim @has_chosen(old self, index)
+    and @is_ready(settings)
+    and (old self).adds_moves(index, old moves, moves)
+
+  var left = u64(mask)
+  while left != 0 {
+    invariant @places == old @places and @is_ready(settings) and is_subset(left, mask)
+    invariant every move in moves { (old moves).has(move) or is_listed(@places, move.place) }
+    invariant every slot, place in @places {
+      was = (old self).subscriber(slot)
+      if is_in(index, mask, slot) and not is_in(index, left, slot) {
+        @subscriber(slot) == in_class(was)
+          and moves_at(moves, place) == moves_at(old moves, place) + moves_for(was, place)
+      } else {
+        @subscriber(slot) == was and moves_at(moves, place) == moves_at(old moves, place)
+      }
+    }
+
+    decreases left
+
+    k = masks.first_set_bit(left)
     slot = u16(index * lanes + k)
     var subscriber = @get(slot)
-    report.moves.push(Move {
-      place: @places[slot],
-      from: subscriber.class,
-      to: class_of(classes[k]),
-    })
-
+    prove slot / lanes == index and slot % lanes == k
+    moves.push(Move { place: @places[slot], from: subscriber.class, to: class_of(classes[k]) })
     subscriber.class = class_of(classes[k])
     @put(slot, subscriber, settings)
-  })
+    left = masks.clear_first_set_bit(left)
+  }
 }
 
 // Counts the grants of the lanes in `mask`, which have reached their checkpoints. That gives each
@@ -198,25 +374,42 @@ fn Annex.count_grants(
   index: Size,
   mask: u32,
   grants: [u32],
+  first_id: Size,
   settings: Settings,
-  edit report: PartReport,
+  edit notices: List<Notice>,
 ) {
-  each_lane(mask, k => {
-    slot = u16(index * lanes + k)
-    var subscriber = @get(slot)
-    subscriber.used += Int(grants[@places[slot]])
-    id = report.first_id + @places[slot]
-    announce(edit subscriber, id, settings.levels, edit report.notices)
-    @put(slot, subscriber, settings)
-  })
-}
+  proved require @is_ready(settings)
+    and are_places(@places, grants.size)
+    and first_id + grants.size <= max_size
 
-inline fn each_lane(mask: u32, visit: fn(Lane32)) {
+  claim @places == old @places and @is_ready(settings)
+  claim @has_counted(old self, index, mask, 0, grants, first_id, settings, old notices, notices)
+
   var left = u64(mask)
   while left != 0 {
+    invariant @places == old @places and @is_ready(settings) and is_subset(left, mask)
+    invariant @has_counted(
+      old self,
+      index,
+      mask,
+      left,
+      grants,
+      first_id,
+      settings,
+      old notices,
+      notices,
+    )
     decreases left
 
-    visit(masks.first_set_bit(left))
+    k = masks.first_set_bit(left)
+    slot = u16(index * lanes + k)
+    var subscriber = @get(slot)
+    prove slot / lanes == index and slot % lanes == k
+    subscriber.used += Int(grants[@places[slot]])
+    id = first_id + @places[slot]
+    proof notices_go_to_one(notices, subscriber, id, settings.levels)
+    announce(edit subscriber, id, settings.levels, edit notices)
+    @put(slot, subscriber, settings)
     left = masks.clear_first_set_bit(left)
   }
 }

@@ -17,10 +17,22 @@ pub data Report { notices: List<Notice> = [], class_changes: List<ClassChange> =
 // A subscriber's position in their part of the table.
 pub type Place = u16
 
+pub spec fn is_listed(places: [Place], place: Int) -> Bool {
+  any listed in places { listed == place }
+}
+
 // A ClassChange in a quarter of the space. A new billing period can bring a million at once.
 pub data Move { place: Place, from: SpeedClass, to: SpeedClass }
 
 pub data PartReport { first_id: Size = 0, notices: List<Notice> = [], moves: List<Move> = [] }
+
+pub spec fn notices_to(notices: [Notice], id: Int) -> [Notice] {
+  notices.filter(notice => notice.id == id)
+}
+
+pub spec fn moves_at(moves: [Move], place: Int) -> [Move] {
+  moves.filter(move => move.place == place)
+}
 
 // Puts both lists in order of id. One subscriber's notices keep their order.
 pub fn PartReport.sort(edit self) {

@@ -8,7 +8,7 @@ part proofs/sweep
 import ./account { announce }
 import ./annex { Annex, Settings, Slot }
 import ./codebook { Codebook, Codes, Ledger, Packed }
-import ./report { Move, PartReport, Place }
+import ./report { Move, PartReport, Place, is_listed }
 import ./row { Phase, Row, cell_at, row_lanes, serve_rows }
 import ./subscriber { Subscriber, nobody }
 

@@ -36,10 +36,6 @@ pub spec fn Part.holds(self, place: Int, packed: Packed, book: Codebook) -> Bool
   book.is_ready(packed) and (book.is_quiet(packed) or is_listed(@due, place))
 }
 
-pub spec fn is_listed(places: [Place], place: Int) -> Bool {
-  any listed in places { listed == place }
-}
-
 // Says that the stubs and the annex point at each other.
 pub spec fn are_linked(places: [Place], packs: [Packed]) -> Bool {
   (every slot, place in places {
