@@ -127,16 +127,9 @@ pub simd fn Annex.tick(
     and report.moves.is_empty()
     and report.first_id + demand.size <= max_size
 
-  claim @places == before.places and @is_ready(settings) and report.first_id == old report.first_id
-  claim every slot, place in @places {
-    was = before.subscriber(slot)
-    full = served(was, settings.tick_ms, demand[place])
-    grants[place] == grant_for(was, settings.tick_ms, demand[place])
-      and is_told(full, @subscriber(slot), report.first_id + place, settings, report.notices)
-      and moves_at(report.moves, place) == moves_for(was, place)
-  }
-
-  claim keeps_other_grants(@places, old grants, grants) and is_only_about(@places, report)
+  claim @has_ticked(before, settings, demand, grants, report)
+    and report.first_id == old report.first_id
+  claim keeps_other_grants(@places, old grants, grants)
 
   // An account is seldom in the cache. So it's fetched when its lane is flagged, and used
   // afterward.

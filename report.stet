@@ -1,5 +1,7 @@
 // What a tick has to tell its caller, apart from the grants.
 
+part proofs/report
+
 import ./subscriber { Percent, SpeedClass, Usage }
 
 // The subscriber at position `id` has reached `percent` of their quota, having used `used` bytes.
@@ -30,14 +32,53 @@ pub spec fn notices_to(notices: [Notice], id: Int) -> [Notice] {
   notices.filter(notice => notice.id == id)
 }
 
+// Says that each notice is for a higher level than those before it.
+pub spec fn go_up(notices: [Notice]) -> Bool {
+  every j in 0..notices.size {
+    every i in 0..j { notices[i].percent < notices[j].percent }
+  }
+}
+
 pub spec fn moves_at(moves: [Move], place: Int) -> [Move] {
   moves.filter(move => move.place == place)
 }
 
+pub spec fn PartReport.is_sorted(self) -> Bool {
+  @notices.sorted((a, b) => a.id < b.id) and @moves.sorted((a, b) => a.place < b.place)
+}
+
+// Says that it's only about the first `count` places.
+pub spec fn PartReport.is_within(self, count: Int) -> Bool {
+  (every notice in @notices { @first_id <= notice.id < @first_id + count })
+    and every move in @moves { move.place < count }
+}
+
 // Puts both lists in order of id. One subscriber's notices keep their order.
 pub fn PartReport.sort(edit self) {
-  if not @notices.is_sorted_by(notice => notice.id) { @notices.sort_by(notice => notice.id) }
-  if not @moves.is_sorted_by(move => move.place) { @moves.sort_by(move => move.place) }
+  claim @is_sorted() and @first_id == old @first_id
+  claim (every notice in @notices { (old @notices).has(notice) })
+    and every move in @moves { (old @moves).has(move) }
+  claim every id: Size {
+    if go_up(notices_to(old @notices, id)) {
+      notices_to(@notices, id) == notices_to(old @notices, id)
+    }
+  }
+
+  claim every place: Size {
+    if moves_at(old @moves, place).size <= 1 {
+      moves_at(@moves, place) == moves_at(old @moves, place)
+    }
+  }
+
+  if not @notices.is_sorted_by(notice => notice.id) {
+    @notices.sort_by(notice => notice.id)
+    proof sorting_keeps_notices(@notices, old @notices)
+  }
+
+  if not @moves.is_sorted_by(move => move.place) {
+    @moves.sort_by(move => move.place)
+    proof sorting_keeps_moves(@moves, old @moves)
+  }
 }
 
 pub fn join(take parts: List<PartReport>) -> Report {

@@ -3,7 +3,7 @@
 // None of this is compiled. The SIMD table and the plain version are each proved to follow it, so
 // it must share no logic with either.
 
-import ./report { ClassChange, Notice, Report }
+import ./report { ClassChange, Notice, Report, go_up }
 import ./subscriber { Boost, Percent, Rate, SpeedClass, Subscriber, TickMs }
 
 // The class that the next tick runs in.
@@ -85,6 +85,12 @@ pub spec fn notices_for(subscriber: Subscriber, id: Size, levels: [Percent]) -> 
   claim every notice in result {
     notice.id == id and notice.period == subscriber.period and notice.used == subscriber.used
   }
+
+  claim every notice in result {
+    subscriber.notified < notice.percent <= top_level(subscriber, levels)
+  }
+
+  claim go_up(result)
 
   percent = levels.last() else return []
   lower = levels[..levels.size - 1]

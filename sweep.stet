@@ -3,13 +3,14 @@
 //
 // The rows, phases and ledgers that are passed in start at the part's first subscriber.
 
-part proofs/sweep
+part proofs/sweep, proofs/sweep_tick
 
 import ./account { announce }
-import ./annex { Annex, Settings, Slot }
-import ./codebook { Codebook, Codes, Ledger, Packed }
-import ./report { Move, PartReport, Place, is_listed }
-import ./row { Phase, Row, cell_at, row_lanes, serve_rows }
+import ./annex { Annex, Settings, Slot, is_ticked, max_size, notices_go_to_one }
+import ./codebook { Codebook, Codes, Ledger, Packed, one_lap }
+import ./report { Move, PartReport, Place, is_listed, moves_at, notices_to }
+import ./row { Phase, Row, cell_at, has_lapped, is_served, lists_laps, row_lanes, serve_rows }
+import ./rules { grant_for, notices_for, served, told }
 import ./subscriber { Subscriber, nobody }
 
 // How far ahead of its use a ledger is fetched.
@@ -135,9 +136,7 @@ pub fn Part.mark_due(edit self, place: Place) {
 
 fn sort_and_dedup(edit places: List<Place>) {
   claim every place in old places { is_listed(places, place) }
-  claim every j in 0..places.size {
-    every i in 0..j { places[i] < places[j] }
-  }
+  claim is_rising(places)
 
   if not places.is_sorted() { places.sort_by_int(place => place) }
   places.dedup()
@@ -154,11 +153,46 @@ pub fn Part.tick(
   demand: [u32],
   edit grants: [u32],
 ) -> PartReport {
+  spec before = packs_of(old rows, old phases, old ledgers)
+
+  proved require have_lanes(rows, phases, ledgers.size) and @is_consistent(before, book, settings)
+  proved require demand.size == grants.size == ledgers.size and first_id + demand.size <= max_size
+  proved require is_book_for(book, settings)
+
+  claim @has_ticked(
+    old self,
+    before,
+    packs_of(rows, phases, ledgers),
+    first_id,
+    book,
+    settings,
+    demand,
+    grants,
+    result,
+  )
+  claim result.is_sorted()
+
   var visits = @due.take(), report = PartReport { first_id }
   if @annex.places.size < ledgers.size {
     lapped = serve_packed(edit rows, edit phases, book, demand, edit grants)
     count_laps(lapped, rows, edit ledgers, book, edit visits)
+    proof rows_are_swept(
+      old self,
+      before,
+      packs_of(rows, phases, ledgers),
+      book,
+      settings,
+      demand,
+      grants,
+      visits,
+    )
+  } else {
+    proof nobody_is_packed(@annex.places, before)
   }
+
+  spec swept = packs_of(rows, phases, ledgers)
+  prove are_swept(before, swept, book, demand, grants, visits)
+  prove are_linked(@annex.places, swept)
 
   for place in visits.first_items(ledgers_ahead) {
     phases.prefetch(place)
@@ -170,8 +204,63 @@ pub fn Part.tick(
   annex_moves = report.moves.size
 
   sort_and_dedup(edit visits)
-  for place in visits {
+  spec unvisited = Stage { part: self, packs: swept, report }
+  prove are_swept(before, swept, book, demand, grants, visits)
+  @visit_all(edit rows, edit phases, edit ledgers, visits, book, settings, edit report)
+  spec visited = Stage { part: self, packs: packs_of(rows, phases, ledgers), report }
+  proof stages_make_a_tick(
+    old self,
+    before,
+    unvisited,
+    visited,
+    visits,
+    book,
+    settings,
+    demand,
+    grants,
+  )
+
+  // This comes after the visits, which would take the next tick's class for this one's.
+  @repack(edit rows, edit phases, edit ledgers, report.moves[..annex_moves], book, settings)
+
+  report.sort()
+  report
+}
+
+// Gives some packed subscribers their changes of class and their notices, if any are due.
+inline fn Part.visit_all(
+  edit self,
+  edit rows: [Row],
+  edit phases: [Phase],
+  edit ledgers: [Ledger],
+  visits: [Place],
+  book: Codebook,
+  settings: Settings,
+  edit report: PartReport,
+) {
+  spec start = Stage {
+    part: old self,
+    packs: packs_of(old rows, old phases, old ledgers),
+    report: old report,
+  }
+
+  proved require have_lanes(rows, phases, ledgers.size) and is_rising(visits)
+  proved require start.is_sound(settings)
+    and every packed in start.packs { packed.is_stub() or book.can_read(packed) }
+
+  claim Stage { part: self, packs: packs_of(rows, phases, ledgers), report }.has_visited(
+    start, visits, book, settings,
+  )
+
+  for at, place in visits {
+    spec stage = Stage { part: self, packs: packs_of(rows, phases, ledgers), report }
+
+    invariant stage.has_visited(start, visits[..at], book, settings)
+
+    spec earlier = Stage { part: self, packs: packs_of(rows, phases, ledgers), report }
     packed = packed_at(rows, phases, ledgers, place)
+    prove packed == earlier.packs[place]
+    proof one_more_is_listed(visits, at)
     if packed.annex_slot() is not none { continue }
 
     var subscriber = book.unpack(packed)
@@ -180,7 +269,8 @@ pub fn Part.tick(
       subscriber.class = packed.due_class()
     }
 
-    announce(edit subscriber, first_id + place, settings.levels, edit report.notices)
+    announce(edit subscriber, report.first_id + place, settings.levels, edit report.notices)
+    prove book.can_read(packed) and book.describes(packed.codes(), subscriber)
     @put(
       edit rows,
       edit phases,
@@ -192,15 +282,43 @@ pub fn Part.tick(
       book,
       settings,
     )
+    proof one_more_is_visited(
+      start,
+      earlier,
+      Stage { part: self, packs: packs_of(rows, phases, ledgers), report },
+      visits,
+      at,
+      book,
+      settings,
+    )
   }
+}
 
-  // Someone whose boost has ended may be packed again. That comes after the visits, which would
-  // take the next tick's class for this one's.
-  for move in report.moves[..annex_moves] {
+// Packs those whose boosts have ended, if they can be packed.
+inline fn Part.repack(
+  edit self,
+  edit rows: [Row],
+  edit phases: [Phase],
+  edit ledgers: [Ledger],
+  annex_moves: [Move],
+  book: Codebook,
+  settings: Settings,
+) {
+  spec before = packs_of(old rows, old phases, old ledgers)
+
+  proved require have_lanes(rows, phases, ledgers.size) and @is_consistent(before, book, settings)
+
+  claim @keeps_everyone(old self, before, packs_of(rows, phases, ledgers), book, settings)
+
+  for move in annex_moves {
+    invariant @keeps_everyone(old self, before, packs_of(rows, phases, ledgers), book, settings)
+
     if move.from is not :boosted { continue }
     place = move.place
     stub = packed_at(rows, phases, ledgers, place)
     slot = stub.annex_slot() else panic("the annex reported them")
+    spec packs = packs_of(rows, phases, ledgers)
+    prove stub == packs[place] and are_linked_around(@annex.places, packs, place, slot)
     @put(
       edit rows,
       edit phases,
@@ -213,9 +331,6 @@ pub fn Part.tick(
       settings,
     )
   }
-
-  report.sort()
-  report
 }
 
 // Returns the places of those who finished a lap.
@@ -226,6 +341,23 @@ fn serve_packed(
   demand: [u32],
   edit grants: [u32],
 ) -> List<u32> {
+  proved require have_lanes(rows, phases, demand.size) and grants.size == demand.size
+
+  claim every at in 0..demand.size {
+    is_served(
+      cell_at(old rows, at),
+      cell_at(rows, at),
+      old phases[at],
+      phases[at],
+      book.tariffs,
+      book.has_fractions,
+      demand[at],
+      grants[at],
+    )
+  }
+
+  claim lists_laps(result, old rows, rows, demand.size)
+
   var lapped = List<u32>()
   lapped.reserve(rows.size / 16)
 
@@ -241,10 +373,18 @@ fn serve_packed(
     edit lapped,
   )
 
+  prove every at in 0..end {
+    cell_at(rows, at) == cell_at(rows[..full], at)
+      and cell_at(old rows, at) == cell_at((old rows)[..full], at)
+  }
+
+  prove lists_laps(lapped, old rows, rows, end)
+
   // The last few go through the same code, padded to a whole row.
   left = demand.size - end
   if left > 0 {
     var last_demand = [u32(0); row_lanes], last_grants = [u32(0); row_lanes], lanes = List<u32>()
+    spec first_rows = rows
     last_demand[..left].copy_from(demand[end..])
     serve_rows(
       edit rows[full..],
@@ -256,7 +396,25 @@ fn serve_packed(
       edit lanes,
     )
     grants[end..].copy_from(last_grants[..left])
-    for lane in lanes { lapped.push(u32(end) + lane) }
+    prove every at in 0..end { cell_at(rows, at) == cell_at(first_rows, at) }
+    prove every at in end..end + row_lanes {
+      cell_at(rows, at) == cell_at(rows[full..], at - end)
+        and cell_at(old rows, at) == cell_at(first_rows[full..], at - end)
+    }
+
+    prove every lane in lanes { lane < left }
+    spec first_laps = lapped
+    for done, lane in lanes {
+      invariant lapped.size == first_laps.size + done
+      invariant every i in 0..lapped.size {
+        lapped[i]
+          == if i < first_laps.size { first_laps[i] } else { end + lanes[i - first_laps.size] }
+      }
+
+      lapped.push(u32(end) + lane)
+    }
+
+    proof laps_are_joined(first_laps, lanes, lapped, old rows, rows, full, demand.size)
   }
 
   lapped
@@ -270,8 +428,19 @@ fn count_laps(
   book: Codebook,
   edit visits: List<Place>,
 ) {
+  proved require ledgers.size <= min(rows.size * row_lanes, 1 << 16)
+  proved require every j in 0..lapped.size {
+    every i in 0..j { lapped[i] < lapped[j] }
+  }
+
+  claim have_counted(lapped, rows, old ledgers, ledgers, book, visits)
+  claim every place in old visits { is_listed(visits, place) }
+
   for place in lapped.first_items(ledgers_ahead) { ledgers.prefetch(place) }
   for at, place in lapped {
+    invariant have_counted(lapped[..at], rows, old ledgers, ledgers, book, visits)
+    invariant every earlier in old visits { is_listed(visits, earlier) }
+
     if lapped.get(at + ledgers_ahead) is some(later) { ledgers.prefetch(later) }
     cell = rows[place / row_lanes].cell(place % row_lanes)
     if book.count_lap(cell, edit ledgers[place]) { visits.push(u16(place)) }

@@ -90,6 +90,48 @@ pub spec fn is_told(
     and notices_to(notices, id) == notices_for(before, id, settings.levels)
 }
 
+// Says that someone got the grant, the state and the reports that the rules call for.
+pub spec fn is_ticked(
+  before: Subscriber,
+  after: Subscriber,
+  place: Place,
+  settings: Settings,
+  demand: u32,
+  grant: u32,
+  report: PartReport,
+) -> Bool {
+  id = report.first_id + place
+  id <= max_size
+    and grant == grant_for(before, settings.tick_ms, demand)
+    and is_told(served(before, settings.tick_ms, demand), after, id, settings, report.notices)
+    and moves_at(report.moves, place) == moves_for(before, place)
+}
+
+pub spec fn Annex.has_ticked(
+  self,
+  earlier: Annex,
+  settings: Settings,
+  demand: [u32],
+  grants: [u32],
+  report: PartReport,
+) -> Bool {
+  @places == earlier.places
+    and @is_ready(settings)
+    and is_only_about(@places, report)
+    and every slot, place in @places {
+      place < demand.size == grants.size
+        and is_ticked(
+          earlier.subscriber(slot),
+          @subscriber(slot),
+          place,
+          settings,
+          demand[place],
+          grants[place],
+          report,
+        )
+    }
+}
+
 pub proof fn notices_go_to_one(
   earlier: [Notice],
   subscriber: Subscriber,

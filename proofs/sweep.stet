@@ -65,7 +65,12 @@ pub spec fn are_linked_around(places: [Place], packs: [Packed], open: Int, held:
     }
 }
 
-// Says that a write to one place has left everyone else as they were, though maybe in another slot.
+// Says that some packed bytes are the same, except that a stub may have another slot.
+spec fn is_kept(was: Packed, now: Packed) -> Bool {
+  if was.is_stub() { now.is_stub() and now.codes() == was.codes() } else { now == was }
+}
+
+// Says that a write to one place has left everyone else as they were.
 pub spec fn Part.keeps_others(
   self,
   earlier: Part,
@@ -79,8 +84,30 @@ pub spec fn Part.keeps_others(
     and every place in 0..before.size {
       (was, now) = (before[place], after[place])
       if place != written {
-        @subscriber(now, book) == earlier.subscriber(was, book)
-          and if was.is_stub() { now.is_stub() and now.codes() == was.codes() } else { now == was }
+        @subscriber(now, book) == earlier.subscriber(was, book) and is_kept(was, now)
       }
+    }
+}
+
+pub spec fn Part.is_consistent(self, packs: [Packed], book: Codebook, settings: Settings) -> Bool {
+  packs.size <= 1 << 16
+    and @annex.is_ready(settings)
+    and are_linked(@annex.places, packs)
+    and every place, packed in packs { @holds(place, packed, book) }
+}
+
+spec fn Part.keeps_everyone(
+  self,
+  earlier: Part,
+  before: [Packed],
+  after: [Packed],
+  book: Codebook,
+  settings: Settings,
+) -> Bool {
+  @is_consistent(after, book, settings)
+    and after.size == before.size
+    and every place in 0..before.size {
+      @subscriber(after[place], book) == earlier.subscriber(before[place], book)
+        and after[place].codes() == before[place].codes()
     }
 }
