@@ -3,12 +3,16 @@
 pub module
 
 import ./annex { Settings }
-import ./catalog { no_code }
 import ./codebook { Codebook, Codes }
 import ./report
-import ./row { row_lanes }
-import ./store { Store }
+import ./rules { is_tick }
+import ./store { Store, growing_keeps_everyone, recoding_keeps_others }
 import ./subscriber as subscribers
+import ./sweep { is_book_for }
+
+pub type Move = report.Move
+
+pub type PartReport = report.PartReport
 
 pub type Subscriber = subscribers.Subscriber
 pub type Plan = subscribers.Plan
@@ -38,6 +42,12 @@ pub const max_starting_usage = 1 << 62
 
 // A table of subscribers. Each one's id is their position, counting from 0.
 pub type Allowances { settings: Settings, book: Codebook, store: Store = Store() }
+  // The inner records always agree with each other.
+  claim @store.is_consistent(@book, @settings) and @book.counts(@store.codes())
+  claim is_book_for(@book, @settings) and @settings.levels.is_sorted()
+
+// Everyone's state, by id.
+pub spec fn Allowances.everyone(self) -> [Subscriber] { @store.subscribers(@book) }
 
 // Makes an empty table, in which each tick stands for `tick_ms` milliseconds. The warnings may be
 // in any order. The quota itself always gets a notice.
@@ -49,18 +59,24 @@ pub fn Allowances.new(tick_ms: TickMs, warnings: [Warning]) -> Allowances {
   Allowances { book: Codebook(tick_ms, levels), settings: Settings { tick_ms, levels } }
 }
 
-pub fn Allowances.size(self) -> Size { @store.size() }
+pub fn Allowances.size(self) -> Size {
+  claim result == @everyone().size
+
+  @store.size()
+}
 
 // Adds a new subscriber, or one that was saved from `get`, and returns their id.
 pub fn Allowances.add(edit self, subscriber: Subscriber) -> Size {
   require subscriber.used <= max_starting_usage
 
   claim result == (old self).size() and @size() == result + 1
-  claim if (old self).is_consistent() { @get(result) == subscriber }
+  claim @everyone() == (old self).everyone() + [subscriber]
 
   id = @size()
   codes = @book.acquire(subscriber)
+  proof recoding_keeps_others(@store, old @book, @book, id, codes, @settings)
   @store.grow()
+  proof growing_keeps_everyone(old @store, @store, @book, @settings)
   @store.put(id, none, subscriber, codes, @book, @settings)
   id
 }
@@ -69,6 +85,8 @@ pub fn Allowances.add(edit self, subscriber: Subscriber) -> Size {
 pub fn Allowances.get(self, id: Size) -> Subscriber {
   require id < @size()
 
+  claim result == @everyone()[id]
+
   @store.get(id, @book)
 }
 
@@ -76,12 +94,13 @@ pub fn Allowances.get(self, id: Size) -> Subscriber {
 pub fn Allowances.replace(edit self, id: Size, subscriber: Subscriber) {
   require id < @size(), subscriber.used <= max_starting_usage
 
-  claim if (old self).is_consistent() { @get(id) == subscriber }
+  claim @everyone() == (old self).everyone().with_item_at(id, subscriber)
 
   packed = @store.packed(id)
   @book.release_plan(packed.codes().plan)
   @book.release_period(packed.codes().period)
   codes = @book.acquire(subscriber)
+  proof recoding_keeps_others(@store, old @book, @book, id, codes, @settings)
   @store.put(id, packed.annex_slot(), subscriber, codes, @book, @settings)
 }
 
@@ -89,10 +108,13 @@ pub fn Allowances.replace(edit self, id: Size, subscriber: Subscriber) {
 pub fn Allowances.set_boost(edit self, id: Size, boost: Boost?) {
   require id < @size()
 
-  claim if (old self).is_consistent() { @get(id) == Subscriber { ..(old self).get(id), boost } }
+  spec before = (old self).everyone()
+
+  claim @everyone() == before.with_item_at(id, Subscriber { ..before[id], boost })
 
   packed = @store.packed(id)
   subscriber = Subscriber { ..@get(id), boost }
+  proof recoding_keeps_others(@store, @book, @book, id, packed.codes(), @settings)
   @store.put(id, packed.annex_slot(), subscriber, packed.codes(), @book, @settings)
 }
 
@@ -100,14 +122,15 @@ pub fn Allowances.set_boost(edit self, id: Size, boost: Boost?) {
 pub fn Allowances.change_plan(edit self, id: Size, plan: Plan) {
   require id < @size()
 
-  tested claim if (old self).is_consistent() {
-    @get(id) == Subscriber { ..(old self).get(id), plan }
-  }
+  spec before = (old self).everyone()
+
+  claim @everyone() == before.with_item_at(id, Subscriber { ..before[id], plan })
 
   packed = @store.packed(id)
   subscriber = Subscriber { ..@get(id), plan }
   @book.release_plan(packed.codes().plan)
   codes = Codes { ..packed.codes(), plan: @book.acquire_plan(plan) }
+  proof recoding_keeps_others(@store, old @book, @book, id, codes, @settings)
   @store.put(id, packed.annex_slot(), subscriber, codes, @book, @settings)
 }
 
@@ -116,30 +139,42 @@ pub fn Allowances.change_plan(edit self, id: Size, plan: Plan) {
 pub fn Allowances.start_period(edit self, id: Size, period: Int) -> Bool {
   require id < @size()
 
-  spec before = (old self).get(id)
-
-  tested claim result == (period > before.period)
-  tested claim if (old self).is_consistent() {
-    @get(id) == if result { Subscriber { ..before, period, used: 0, notified: 0 } } else { before }
-  }
+  claim has_started_period((old self).everyone(), @everyone(), id, period, result)
 
   packed = @store.packed(id)
   if packed.annex_slot() is not none { return @start_period_unpacked(id, period) }
   if period <= @book.period_of(packed) { return false }
 
   renewed = @book.renew(packed, period) else return @start_period_unpacked(id, period)
+  proof recoding_keeps_others(@store, old @book, @book, id, renewed.codes(), @settings)
   @store.put_renewed(id, renewed)
   true
 }
 
+spec fn has_started_period(
+  before: [Subscriber],
+  after: [Subscriber],
+  id: Size,
+  period: Int,
+  is_accepted: Bool,
+) -> Bool {
+  subscriber = before.get(id) else return false
+  renewed = Subscriber { ..subscriber, period, used: 0, notified: 0 }
+  is_accepted == (period > subscriber.period)
+    and after == if is_accepted { before.with_item_at(id, renewed) } else { before }
+}
+
 // This is for someone in an annex, or a period that has no code yet.
 fn Allowances.start_period_unpacked(edit self, id: Size, period: Int) -> Bool {
+  claim has_started_period((old self).everyone(), @everyone(), id, period, result)
+
   var subscriber = @get(id)
   if not subscriber.start_period(period) { return false }
 
   packed = @store.packed(id)
   @book.release_period(packed.codes().period)
   codes = Codes { ..packed.codes(), period: @book.acquire_period(period) }
+  proof recoding_keeps_others(@store, old @book, @book, id, codes, @settings)
   @store.put(id, packed.annex_slot(), subscriber, codes, @book, @settings)
   true
 }
@@ -149,36 +184,15 @@ fn Allowances.start_period_unpacked(edit self, id: Size, period: Int) -> Bool {
 pub fn Allowances.tick(edit self, demand: [u32], edit grants: [u32]) -> Report {
   require demand.size == @size(), grants.size == @size()
 
+  claim is_tick(
+    (old self).everyone(),
+    @everyone(),
+    @settings.tick_ms,
+    @settings.levels,
+    demand,
+    grants,
+    result,
+  )
+
   @store.tick(@book, @settings, demand, edit grants)
-}
-
-// Says whether the stubs match the annexes, and the codes match the catalogs. Every method keeps
-// that true, and only claims and tests ask.
-fn Allowances.is_consistent(self) -> Bool {
-  if @store.rows.size != @size().ceil_div(row_lanes)
-      or @store.phases.size != @store.rows.size * row_lanes {
-    return false
-  }
-
-  if @store.parts.size != @size().ceil_div(1 << @store.part_bits) { return false }
-
-  var stubs = 0, held = List<Codes>()
-  for id in 0..@size() {
-    packed = @store.packed(id)
-    held.push(packed.codes())
-    slot = packed.annex_slot() else {
-      if packed.codes().plan == no_code or packed.codes().period == no_code { return false }
-      continue
-    }
-
-    stubs += 1
-    if @store.parts[id >> @store.part_bits].annex.places.get(slot)
-        != u16(id % (1 << @store.part_bits)) {
-      return false
-    }
-
-    if not @book.describes(packed.codes(), @get(id)) { return false }
-  }
-
-  stubs == @store.parts.sum(part => part.annex.places.size) and @book.has_users(held)
 }

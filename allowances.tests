@@ -1,3 +1,6 @@
+import ./catalog { no_code }
+import ./row { row_lanes }
+
 const basic = Plan {
   normal: Rate { speed: 1000, burst: 500 },
   slowed: Rate { speed: 100, burst: 50 },
@@ -189,4 +192,34 @@ test "someone is packed again once their boost has ended" {
   expect table.store.packed(0).annex_slot() == 0
   for _ in 0..2 { _ = table.ask(0) }
   expect table.store.packed(0).annex_slot() is none
+}
+
+// Says whether the stubs match the annexes, and the codes match the catalogs.
+fn Allowances.is_consistent(self) -> Bool {
+  if @store.rows.size != @size().ceil_div(row_lanes)
+      or @store.phases.size != @store.rows.size * row_lanes {
+    return false
+  }
+
+  if @store.parts.size != @size().ceil_div(1 << @store.part_bits) { return false }
+
+  var stubs = 0, held = List<Codes>()
+  for id in 0..@size() {
+    packed = @store.packed(id)
+    held.push(packed.codes())
+    slot = packed.annex_slot() else {
+      if packed.codes().plan == no_code or packed.codes().period == no_code { return false }
+      continue
+    }
+
+    stubs += 1
+    if @store.parts[id >> @store.part_bits].annex.places.get(slot)
+        != u16(id % (1 << @store.part_bits)) {
+      return false
+    }
+
+    if not @book.describes(packed.codes(), @get(id)) { return false }
+  }
+
+  stubs == @store.parts.sum(part => part.annex.places.size) and @book.has_users(held)
 }

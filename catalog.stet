@@ -39,6 +39,11 @@ pub spec fn Catalog.users(self, code: Code) -> Int { @entries[code].users }
 // Says whether a code has ever been given out.
 pub fn Catalog.has_given(self, code: Code) -> Bool { no_code < code <= @hashes.size }
 
+// Says that these are exactly the users that it has counted.
+pub spec fn Catalog.counts(self, held: [Code]) -> Bool {
+  every code: Code { code == no_code or @users(code) == held.count_of(code) }
+}
+
 // Says that one user has moved to another code, and that all other users' codes mean what they did.
 pub spec fn Catalog.has_moved(self, earlier: Catalog<T>, from: Code, to: Code) -> Bool {
   every code: Code {
@@ -59,6 +64,8 @@ pub inline fn Catalog.share(edit self, value: T, hash: u64) -> Code {
   claim every code: Code {
     @value(code) == (old self).value(code) and @has_given(code) == (old self).has_given(code)
   }
+
+  claim if result == no_code { identical(self, old self) }
 
   for code in @index[home_of(hash)..] {
     if code == no_code { break }

@@ -89,6 +89,13 @@ pub spec fn Codebook.has_levels(self, levels: [Percent]) -> Bool {
   }
 }
 
+// Says that these are exactly the users that the catalogs have counted.
+pub spec fn Codebook.counts(self, held: [Codes]) -> Bool {
+  opaque
+
+  @plans.counts(held.map(codes => codes.plan)) and @periods.counts(held.map(codes => codes.period))
+}
+
 // Says that one user has moved to other codes, and that all other users' codes mean what they did.
 pub spec fn Codebook.has_moved(self, earlier: Codebook, from: Codes, to: Codes) -> Bool {
   @tick_ms == earlier.tick_ms
@@ -104,7 +111,7 @@ pub spec fn only_period(period: Code) -> Codes { Codes { plan: no_code, period }
 
 // `levels` has the warnings in order, and then 100.
 pub fn Codebook.new(tick_ms: TickMs, levels: [Percent]) -> Codebook {
-  claim result.tick_ms == tick_ms
+  claim result.tick_ms == tick_ms and result.counts([])
   claim if levels.is_sorted() { result.has_levels(levels) }
 
   var next_levels: [Percent; 101] = [100; 101]
@@ -300,21 +307,24 @@ pub inline fn Codebook.period_of(self, packed: Packed) -> Int {
   @periods.value(packed.codes().period)
 }
 
+// Says that someone has the phase that they had, and can only have news if they're slowed or
+// changing class.
+pub spec fn Codebook.is_renewal(self, renewed: Packed, earlier: Packed) -> Bool {
+  @is_ready(renewed)
+    and renewed.phase == earlier.phase
+    and (@is_quiet(renewed) or renewed.is_changing_class() or renewed.due_class() is :slowed)
+}
+
 // Moves a packed subscriber to a period, with no usage and no notices. A carrier may do this for
 // everyone between two ticks, so it doesn't unpack them.
 pub inline fn Codebook.renew(edit self, packed: Packed, period: Int) -> Packed? {
   claim if (old self).can_read(packed) and result is some(renewed) {
-    @is_ready(renewed)
+    @is_renewal(renewed, packed)
       and @unpack(renewed)
         == Subscriber { ..(old self).unpack(packed), period, used: 0, notified: 0 }
   }
 
-  claim if (old self).can_read(packed)
-      and result is some(renewed)
-      and @is_due(@unpack(renewed), renewed) {
-    renewed.is_changing_class() or renewed.due_class() is :slowed
-  }
-
+  claim if result is none { identical(self, old self) }
   claim if (old self).can_read(packed) {
     @has_moved(old self, packed.codes(), (result else packed).codes())
   }

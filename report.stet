@@ -55,20 +55,7 @@ pub spec fn PartReport.is_within(self, count: Int) -> Bool {
 
 // Puts both lists in order of id. One subscriber's notices keep their order.
 pub fn PartReport.sort(edit self) {
-  claim @is_sorted() and @first_id == old @first_id
-  claim (every notice in @notices { (old @notices).has(notice) })
-    and every move in @moves { (old @moves).has(move) }
-  claim every id: Size {
-    if go_up(notices_to(old @notices, id)) {
-      notices_to(@notices, id) == notices_to(old @notices, id)
-    }
-  }
-
-  claim every place: Size {
-    if moves_at(old @moves, place).size <= 1 {
-      moves_at(@moves, place) == moves_at(old @moves, place)
-    }
-  }
+  claim @is_sorted() and @reorders(old self)
 
   if not @notices.is_sorted_by(notice => notice.id) {
     @notices.sort_by(notice => notice.id)
@@ -82,12 +69,20 @@ pub fn PartReport.sort(edit self) {
 }
 
 pub fn join(take parts: List<PartReport>) -> Report {
+  claim result.is_join_of(parts)
+
   var joined = Report {}
   joined.notices.reserve(parts.sum(part => part.notices.size))
   joined.class_changes.reserve(parts.sum(part => part.moves.size))
-  for part in take parts {
+  for at, part in take parts {
+    invariant joined.notices == notices_in(old parts, at)
+    invariant joined.class_changes == changes_in(old parts, at)
+
     joined.notices.extend(part.notices)
-    for move in part.moves {
+    for done, move in part.moves {
+      invariant joined.class_changes
+        == changes_in(old parts, at) + as_changes(part.moves[..done], part.first_id)
+
       id = part.first_id + move.place
       joined.class_changes.push(ClassChange { id, from: move.from, to: move.to })
     }

@@ -6,7 +6,7 @@
 part proofs/sweep, proofs/sweep_tick
 
 import ./account { announce }
-import ./annex { Annex, Settings, Slot, is_ticked, max_size, notices_go_to_one }
+import ./annex { Annex, Settings, Slot, are_places, is_ticked, max_size, notices_go_to_one }
 import ./codebook { Codebook, Codes, Ledger, Packed, one_lap }
 import ./report { Move, PartReport, Place, is_listed, moves_at, notices_to }
 import ./row { Phase, Row, cell_at, has_lapped, is_served, lists_laps, row_lanes, serve_rows }
@@ -73,13 +73,7 @@ pub inline fn Part.put(
   claim if have_lanes(rows, phases, ledgers.size)
       and are_linked_around(old @annex.places, before, place, slot)
       and book.describes(codes, subscriber) {
-    after = packs_of(rows, phases, ledgers)
-    place < after.size
-      and are_linked(@annex.places, after)
-      and @keeps_others(old self, before, after, place, book)
-      and @holds(place, after[place], book)
-      and @subscriber(after[place], book) == subscriber
-      and after[place].codes() == codes
+    @has_put(old self, before, packs_of(rows, phases, ledgers), place, subscriber, codes, book)
   }
 
   claim if (old @annex).is_ready(settings) { @annex.is_ready(settings) }
@@ -127,8 +121,7 @@ fn Part.vacate(
 }
 
 pub fn Part.mark_due(edit self, place: Place) {
-  claim identical(@annex, old @annex) and is_listed(@due, place)
-  claim every earlier in old @due { is_listed(@due, earlier) }
+  claim @has_only_added_due(old self) and is_listed(@due, place)
 
   if @due.size >= max_due { sort_and_dedup(edit @due) }
   @due.push(place)
@@ -154,45 +147,36 @@ pub fn Part.tick(
   edit grants: [u32],
 ) -> PartReport {
   spec before = packs_of(old rows, old phases, old ledgers)
+  spec is_sound = (old self).is_consistent(before, book, settings)
 
-  proved require have_lanes(rows, phases, ledgers.size) and @is_consistent(before, book, settings)
-  proved require demand.size == grants.size == ledgers.size and first_id + demand.size <= max_size
-  proved require is_book_for(book, settings)
+  proved require demand.size == grants.size == ledgers.size and ledgers.size <= 1 << 16
+  proved require first_id + demand.size <= max_size
+  proved require have_lanes(rows, phases, ledgers.size) and is_book_for(book, settings)
+  proved require @annex.is_ready(settings) and are_places(@annex.places, demand.size)
 
-  claim @has_ticked(
-    old self,
-    before,
-    packs_of(rows, phases, ledgers),
-    first_id,
-    book,
-    settings,
-    demand,
-    grants,
-    result,
-  )
+  // `is_sound` can't be required too, since that isn't proved for passes that run out of order.
+  claim if is_sound {
+    after = packs_of(rows, phases, ledgers)
+    @has_ticked(old self, before, after, first_id, book, settings, demand, grants, result)
+  }
+
   claim result.is_sorted()
 
   var visits = @due.take(), report = PartReport { first_id }
   if @annex.places.size < ledgers.size {
     lapped = serve_packed(edit rows, edit phases, book, demand, edit grants)
     count_laps(lapped, rows, edit ledgers, book, edit visits)
-    proof rows_are_swept(
-      old self,
-      before,
-      packs_of(rows, phases, ledgers),
-      book,
-      settings,
-      demand,
-      grants,
-      visits,
-    )
+    proof if is_sound {
+      after = packs_of(rows, phases, ledgers)
+      rows_are_swept(old self, before, after, book, settings, demand, grants, visits)
+    }
   } else {
-    proof nobody_is_packed(@annex.places, before)
+    proof if is_sound { nobody_is_packed(@annex.places, before) }
   }
 
   spec swept = packs_of(rows, phases, ledgers)
-  prove are_swept(before, swept, book, demand, grants, visits)
-  prove are_linked(@annex.places, swept)
+  prove if is_sound { are_swept(before, swept, book, demand, grants, visits) }
+  prove if is_sound { are_linked(@annex.places, swept) }
 
   for place in visits.first_items(ledgers_ahead) {
     phases.prefetch(place)
@@ -205,25 +189,48 @@ pub fn Part.tick(
 
   sort_and_dedup(edit visits)
   spec unvisited = Stage { part: self, packs: swept, report }
-  prove are_swept(before, swept, book, demand, grants, visits)
+  prove if is_sound { are_swept(before, swept, book, demand, grants, visits) }
+  prove if is_sound { unvisited.can_be_visited(book, settings) }
   @visit_all(edit rows, edit phases, edit ledgers, visits, book, settings, edit report)
-  spec visited = Stage { part: self, packs: packs_of(rows, phases, ledgers), report }
-  proof stages_make_a_tick(
-    old self,
-    before,
-    unvisited,
-    visited,
-    visits,
-    book,
-    settings,
-    demand,
-    grants,
-  )
+  proof if is_sound {
+    visited = Stage { part: self, packs: packs_of(rows, phases, ledgers), report }
+    stages_make_a_tick(old self, before, unvisited, visited, visits, book, settings, demand, grants)
+  }
 
   // This comes after the visits, which would take the next tick's class for this one's.
   @repack(edit rows, edit phases, edit ledgers, report.moves[..annex_moves], book, settings)
 
+  spec unsorted = report
+  prove if is_sound {
+    @has_ticked(
+      old self,
+      before,
+      packs_of(rows, phases, ledgers),
+      first_id,
+      book,
+      settings,
+      demand,
+      grants,
+      report,
+    )
+  }
+
   report.sort()
+  proof if is_sound {
+    sorting_keeps_a_tick(
+      old self,
+      self,
+      before,
+      packs_of(rows, phases, ledgers),
+      book,
+      settings,
+      demand,
+      grants,
+      unsorted,
+      report,
+    )
+  }
+
   report
 }
 
@@ -238,26 +245,21 @@ inline fn Part.visit_all(
   settings: Settings,
   edit report: PartReport,
 ) {
-  spec start = Stage {
-    part: old self,
-    packs: packs_of(old rows, old phases, old ledgers),
-    report: old report,
-  }
+  spec start = stage_of(old self, old rows, old phases, old ledgers, old report)
+  spec is_sound = start.can_be_visited(book, settings)
 
   proved require have_lanes(rows, phases, ledgers.size) and is_rising(visits)
-  proved require start.is_sound(settings)
-    and every packed in start.packs { packed.is_stub() or book.can_read(packed) }
 
-  claim Stage { part: self, packs: packs_of(rows, phases, ledgers), report }.has_visited(
-    start, visits, book, settings,
-  )
+  claim if is_sound {
+    stage_of(self, rows, phases, ledgers, report).has_visited(start, visits, book, settings)
+  }
 
   for at, place in visits {
-    spec stage = Stage { part: self, packs: packs_of(rows, phases, ledgers), report }
+    invariant if is_sound {
+      stage_of(self, rows, phases, ledgers, report).has_visited(start, visits[..at], book, settings)
+    }
 
-    invariant stage.has_visited(start, visits[..at], book, settings)
-
-    spec earlier = Stage { part: self, packs: packs_of(rows, phases, ledgers), report }
+    spec earlier = stage_of(self, rows, phases, ledgers, report)
     packed = packed_at(rows, phases, ledgers, place)
     prove packed == earlier.packs[place]
     proof one_more_is_listed(visits, at)
@@ -270,7 +272,10 @@ inline fn Part.visit_all(
     }
 
     announce(edit subscriber, report.first_id + place, settings.levels, edit report.notices)
-    prove book.can_read(packed) and book.describes(packed.codes(), subscriber)
+    prove if is_sound {
+      book.can_read(packed) and book.describes(packed.codes(), subscriber)
+    }
+
     @put(
       edit rows,
       edit phases,
@@ -282,15 +287,10 @@ inline fn Part.visit_all(
       book,
       settings,
     )
-    proof one_more_is_visited(
-      start,
-      earlier,
-      Stage { part: self, packs: packs_of(rows, phases, ledgers), report },
-      visits,
-      at,
-      book,
-      settings,
-    )
+    proof if is_sound {
+      later = stage_of(self, rows, phases, ledgers, report)
+      one_more_is_visited(start, earlier, later, visits, at, book, settings)
+    }
   }
 }
 
@@ -305,20 +305,26 @@ inline fn Part.repack(
   settings: Settings,
 ) {
   spec before = packs_of(old rows, old phases, old ledgers)
+  spec is_sound = (old self).is_consistent(before, book, settings)
 
-  proved require have_lanes(rows, phases, ledgers.size) and @is_consistent(before, book, settings)
+  proved require have_lanes(rows, phases, ledgers.size)
 
-  claim @keeps_everyone(old self, before, packs_of(rows, phases, ledgers), book, settings)
+  claim if is_sound {
+    @keeps_everyone(old self, before, packs_of(rows, phases, ledgers), book, settings)
+  }
 
   for move in annex_moves {
-    invariant @keeps_everyone(old self, before, packs_of(rows, phases, ledgers), book, settings)
+    invariant if is_sound {
+      @keeps_everyone(old self, before, packs_of(rows, phases, ledgers), book, settings)
+    }
 
     if move.from is not :boosted { continue }
     place = move.place
     stub = packed_at(rows, phases, ledgers, place)
     slot = stub.annex_slot() else panic("the annex reported them")
     spec packs = packs_of(rows, phases, ledgers)
-    prove stub == packs[place] and are_linked_around(@annex.places, packs, place, slot)
+    prove stub == packs[place]
+      and if is_sound { are_linked_around(@annex.places, packs, place, slot) }
     @put(
       edit rows,
       edit phases,

@@ -100,3 +100,77 @@ pub proof fn quiet_means_no_news(book: Codebook, packed: Packed, levels: [Percen
   claim top_level(subscriber, levels) == subscriber.notified
   claim subscriber.class == packed.due_class()
 }
+
+// Says that some codes mean what they did.
+pub spec fn Codebook.keeps(self, earlier: Codebook, codes: Codes) -> Bool {
+  @next_levels == earlier.next_levels
+    and (codes.plan == no_code or @plans.value(codes.plan) == earlier.plans.value(codes.plan))
+    and (codes.period == no_code
+      or @periods.value(codes.period) == earlier.periods.value(codes.period))
+    and if earlier.plans.has_given(codes.plan) { @plans.has_given(codes.plan) }
+}
+
+pub proof fn held_codes_are_kept(
+  before: Codebook,
+  after: Codebook,
+  held: [Codes],
+  id: Size,
+  to: Codes,
+  other: Size,
+) {
+  require before.counts(held), after.has_moved(before, held.get(id) else no_codes, to)
+  require other < held.size, other != id
+
+  claim after.keeps(before, held[other])
+
+  unfold before.counts(held)
+  others_are_counted(held.map(codes => codes.plan), id, other)
+  others_are_counted(held.map(codes => codes.period), id, other)
+}
+
+proof fn others_are_counted(held: [Code], id: Size, other: Size) {
+  require other < held.size, other != id
+
+  claim held.count_of(held[other]) > Int(held.get(id) == held[other])
+
+  count_of_positive(held, held[other])
+  if id < held.size {
+    prove held.without(id)[if other < id { other } else { other - 1 }] == held[other]
+    count_of_positive(held.without(id), held[other])
+  }
+}
+
+pub proof fn kept_codes_read_the_same(before: Codebook, after: Codebook, packed: Packed) {
+  require after.keeps(before, packed.codes())
+
+  claim if before.is_ready(packed) {
+    after.is_ready(packed) and after.subscriber(packed) == before.subscriber(packed)
+  }
+
+  claim if before.is_quiet(packed) { after.is_quiet(packed) }
+
+  unfold before.can_read(packed)
+  unfold after.can_read(packed)
+}
+
+pub proof fn counts_follow_a_move(
+  before: Codebook,
+  after: Codebook,
+  held: [Codes],
+  id: Size,
+  to: Codes,
+) {
+  require before.counts(held), after.has_moved(before, held.get(id) else no_codes, to)
+
+  spec later = if id < held.size { held.with_item_at(id, to) } else { held + [to] }
+
+  claim after.counts(later)
+
+  unfold before.counts(held)
+  unfold after.counts(later)
+  if id < held.size {
+    prove later.map(codes => codes.plan) == held.map(codes => codes.plan).with_item_at(id, to.plan)
+    prove later.map(codes => codes.period)
+      == held.map(codes => codes.period).with_item_at(id, to.period)
+  }
+}

@@ -2,6 +2,21 @@
 
 part of report
 
+// Says that each subscriber has the notices and the move that they had.
+pub spec fn PartReport.reorders(self, earlier: PartReport) -> Bool {
+  @first_id == earlier.first_id
+    and (every notice in @notices { earlier.notices.has(notice) })
+    and (every move in @moves { earlier.moves.has(move) })
+    and (every id: Size {
+      own = notices_to(earlier.notices, id)
+      if go_up(own) { notices_to(@notices, id) == own }
+    })
+    and every place: Size {
+      own = moves_at(earlier.moves, place)
+      if own.size <= 1 { moves_at(@moves, place) == own }
+    }
+}
+
 spec fn go_up_for(notices: [Notice], id: Int) -> Bool {
   every j in 0..notices.size {
     every i in 0..j {
@@ -70,4 +85,33 @@ proof fn sorting_keeps_moves(sorted: [Move], original: [Move]) {
       (a, b) => a.place < b.place,
     )
   }
+}
+
+pub spec fn as_changes(moves: [Move], first_id: Size) -> [ClassChange] {
+  moves.map(move => ClassChange {
+    id: min(first_id + move.place, 1 << 56),
+    from: move.from,
+    to: move.to,
+  })
+}
+
+// The notices in the first `count` parts.
+pub spec fn notices_in(parts: [PartReport], count: Size) -> [Notice] {
+  require count <= parts.size
+  decreases count
+
+  if count == 0 { [] } else { notices_in(parts, count - 1) + parts[count - 1].notices }
+}
+
+pub spec fn changes_in(parts: [PartReport], count: Size) -> [ClassChange] {
+  require count <= parts.size
+  decreases count
+
+  if count == 0 { return [] }
+  last = parts[count - 1]
+  changes_in(parts, count - 1) + as_changes(last.moves, last.first_id)
+}
+
+pub spec fn Report.is_join_of(self, parts: [PartReport]) -> Bool {
+  @notices == notices_in(parts, parts.size) and @class_changes == changes_in(parts, parts.size)
 }

@@ -89,6 +89,28 @@ pub spec fn Part.keeps_others(
     }
 }
 
+pub spec fn Part.has_put(
+  self,
+  earlier: Part,
+  before: [Packed],
+  after: [Packed],
+  place: Int,
+  subscriber: Subscriber,
+  codes: Codes,
+  book: Codebook,
+) -> Bool {
+  0 <= place < after.size
+    and are_linked(@annex.places, after)
+    and @keeps_others(earlier, before, after, place, book)
+    and @holds(place, after[place], book)
+    and @subscriber(after[place], book) == subscriber
+    and after[place].codes() == codes
+}
+
+pub spec fn Part.has_only_added_due(self, earlier: Part) -> Bool {
+  identical(@annex, earlier.annex) and every place in earlier.due { is_listed(@due, place) }
+}
+
 pub spec fn Part.is_consistent(self, packs: [Packed], book: Codebook, settings: Settings) -> Bool {
   packs.size <= 1 << 16
     and @annex.is_ready(settings)

@@ -20,6 +20,8 @@ pub spec fn Part.has_ticked(
   grants: [u32],
   report: PartReport,
 ) -> Bool {
+  opaque
+
   before.size == after.size == demand.size == grants.size
     and @is_consistent(after, book, settings)
     and report.first_id == first_id
@@ -194,12 +196,28 @@ proof fn nobody_is_packed(places: [Place], packs: [Packed]) {
 // A part, partway through a tick.
 spec data Stage { part: Part, packs: List<Packed>, report: PartReport }
 
+spec fn stage_of(
+  part: Part,
+  rows: [Row],
+  phases: [Phase],
+  ledgers: [Ledger],
+  report: PartReport,
+) -> Stage {
+  require have_lanes(rows, phases, ledgers.size)
+
+  Stage { part, packs: packs_of(rows, phases, ledgers), report }
+}
+
 spec fn Stage.is_sound(self, settings: Settings) -> Bool {
   @part.annex.is_ready(settings)
     and are_linked(@part.annex.places, @packs)
     and @packs.size <= 1 << 16
     and @report.first_id + @packs.size <= max_size
     and @report.is_within(@packs.size)
+}
+
+spec fn Stage.can_be_visited(self, book: Codebook, settings: Settings) -> Bool {
+  @is_sound(settings) and every packed in @packs { packed.is_stub() or book.can_read(packed) }
 }
 
 spec fn moves_on_visit(packed: Packed, place: Place, book: Codebook) -> [Move] {
@@ -357,4 +375,29 @@ proof fn stages_make_a_tick(
       if not is_listed(visits, place) { codebook.quiet_means_no_news(book, swept, settings.levels) }
     }
   }
+}
+
+proof fn sorting_keeps_a_tick(
+  earlier: Part,
+  part: Part,
+  before: [Packed],
+  after: [Packed],
+  book: Codebook,
+  settings: Settings,
+  demand: [u32],
+  grants: [u32],
+  unsorted: PartReport,
+  sorted: PartReport,
+) {
+  spec first_id = unsorted.first_id
+
+  require part.has_ticked(
+    earlier, before, after, first_id, book, settings, demand, grants, unsorted,
+  )
+  require sorted.reorders(unsorted)
+
+  claim part.has_ticked(earlier, before, after, first_id, book, settings, demand, grants, sorted)
+
+  unfold part.has_ticked(earlier, before, after, first_id, book, settings, demand, grants, unsorted)
+  unfold part.has_ticked(earlier, before, after, first_id, book, settings, demand, grants, sorted)
 }
