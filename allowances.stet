@@ -45,13 +45,28 @@ pub type Allowances { settings: Settings, book: Codebook, store: Store = Store()
   // The inner records always agree with each other.
   claim @store.is_consistent(@book, @settings) and @book.counts(@store.codes())
   claim is_book_for(@book, @settings) and @settings.levels.is_sorted()
+  claim every method { @settings == old @settings }
 
 // Everyone's state, by id.
 pub spec fn Allowances.everyone(self) -> [Subscriber] { @store.subscribers(@book) }
 
+pub spec fn Allowances.tick_ms(self) -> TickMs { @settings.tick_ms }
+
+// The percentages that get a notice.
+pub spec fn Allowances.levels(self) -> [Percent] {
+  claim result.is_sorted()
+
+  @settings.levels
+}
+
 // Makes an empty table, in which each tick stands for `tick_ms` milliseconds. The warnings may be
 // in any order. The quota itself always gets a notice.
 pub fn Allowances.new(tick_ms: TickMs, warnings: [Warning]) -> Allowances {
+  claim result.everyone().is_empty() and result.tick_ms() == tick_ms
+  claim every level: Percent {
+    result.levels().has(level) == (level == 100 or any warning in warnings { warning == level })
+  }
+
   var levels = List<Percent>()
   for warning in warnings { levels.push(warning) }
   levels.sort()
@@ -86,7 +101,9 @@ pub fn Allowances.get(self, id: Size) -> Subscriber {
   require id < @size()
 
   claim result == @everyone()[id]
+  claim never panics
 
+  proof store.everyone_can_be_read(@store, id, @book, @settings)
   @store.get(id, @book)
 }
 
@@ -184,15 +201,8 @@ fn Allowances.start_period_unpacked(edit self, id: Size, period: Int) -> Bool {
 pub fn Allowances.tick(edit self, demand: [u32], edit grants: [u32]) -> Report {
   require demand.size == @size(), grants.size == @size()
 
-  claim is_tick(
-    (old self).everyone(),
-    @everyone(),
-    @settings.tick_ms,
-    @settings.levels,
-    demand,
-    grants,
-    result,
-  )
+  // rules.stet says what that is, and proved.stet what follows from it.
+  claim is_tick((old self).everyone(), @everyone(), @tick_ms(), @levels(), demand, grants, result)
 
   @store.tick(@book, @settings, demand, edit grants)
 }

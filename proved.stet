@@ -1,8 +1,14 @@
 // The promises of NOTES.md, from a subscriber's side. Each is proved from rules.stet, so a mistake
 // there can't hide behind code that shares it.
 
-import ./rules { class_for, grant_for, has_reached, notices_for, rate_for, served, told }
-import ./subscriber { Percent, Subscriber, TickMs }
+import ./allowances { Allowances }
+import ./plain
+import ./report { ClassChange, Notice, Report }
+import ./rules {
+  all_changes, all_notices, class_for, grant_for, has_reached, is_tick, notices_for, rate_for,
+  served, told,
+}
+import ./subscriber { Boost, Percent, Plan, Subscriber, TickMs }
 
 // All that's in a bucket, in thousandths of a byte.
 spec fn exact_credit(subscriber: Subscriber) -> Int { subscriber.credit * 1000 + subscriber.carry }
@@ -52,19 +58,188 @@ pub proof fn no_notice_is_early_or_missed(subscriber: Subscriber, id: Size, leve
   }
 }
 
-// Each notice is above all that were on record for the period, and goes on record itself.
-pub proof fn no_notice_is_a_repeat(subscriber: Subscriber, id: Size, levels: [Percent]) {
-  spec notices = notices_for(subscriber, id, levels)
+// A tick's notices are each subscriber's, and nothing else.
+proof fn notices_are_everyones(
+  before: [Subscriber],
+  tick_ms: TickMs,
+  levels: [Percent],
+  demand: [u32],
+  count: Size,
+) {
+  require count <= before.size == demand.size
+  decreases count
 
-  claim every notice in notices {
-    subscriber.notified < notice.percent <= told(subscriber, levels).notified
+  spec all = all_notices(before, tick_ms, levels, demand, count)
+
+  claim every notice in all {
+    id = notice.id
+    id < count and notices_for(served(before[id], tick_ms, demand[id]), id, levels).has(notice)
   }
 
-  claim every j in 0..notices.size {
-    every i in 0..j { notices[i].percent < notices[j].percent }
+  claim every id in 0..count {
+    every notice in notices_for(served(before[id], tick_ms, demand[id]), id, levels) {
+      all.has(notice)
+    }
   }
 
-  if levels.size > 0 {
-    no_notice_is_a_repeat(subscriber, id, levels[..levels.size - 1])
+  claim has_no_repeat(all)
+
+  if count > 0 {
+    notices_are_everyones(before, tick_ms, levels, demand, count - 1)
   }
+}
+
+spec fn has_no_repeat(notices: [Notice]) -> Bool {
+  every j in 0..notices.size {
+    every i in 0..j {
+      (a, b) = (notices[i], notices[j])
+      a.id != b.id or a.period != b.period or a.percent != b.percent
+    }
+  }
+}
+
+proof fn changes_are_everyones(before: [Subscriber], count: Size) {
+  require count <= before.size
+  decreases count
+
+  claim every change: ClassChange {
+    all_changes(before, count).has(change)
+      == (change.id < count
+        and change.from == before[change.id].class
+        and change.to == class_for(before[change.id])
+        and change.from != change.to)
+  }
+
+  if count > 0 { changes_are_everyones(before, count - 1) }
+}
+
+// The rest make real calls on a table, and are only here for their claims.
+
+pub fn checked_tick(edit table: Allowances, demand: [u32], edit grants: [u32]) -> Report {
+  spec before = (old table).everyone()
+
+  // Every change of class is reported, and nothing is reported for someone who hasn't changed.
+  claim every change: ClassChange {
+    result.class_changes.has(change)
+      == (change.id < before.size
+        and change.from == before[change.id].class
+        and change.to == table.everyone()[change.id].class
+        and change.from != change.to)
+  }
+
+  // A notice is true, is news, and goes on record.
+  claim has_no_repeat(result.notices) and table.everyone().size == before.size
+  claim every notice in result.notices {
+    table.everyone().get(notice.id) is some(now)
+      and notice.period == now.period
+      and notice.used == now.used
+      and table.levels().has(notice.percent)
+      and has_reached(now, notice.percent)
+      and before[notice.id].notified < notice.percent <= now.notified
+  }
+
+  // Nobody reaches a level without being told.
+  claim every id, now in table.everyone() {
+    every level in table.levels() {
+      if has_reached(now, level) and level > before[id].notified {
+        any notice in result.notices { notice.id == id and notice.percent == level }
+      }
+    }
+  }
+
+  // The record only rises, and only to a level that has been reached.
+  claim every id, now in table.everyone() {
+    now.period == before[id].period
+      and now.notified >= before[id].notified
+      and (now.notified == before[id].notified or has_reached(now, now.notified))
+  }
+
+  report = table.tick(demand, edit grants)
+  proof {
+    (tick_ms, levels) = (table.tick_ms(), table.levels())
+    changes_are_everyones(before, before.size)
+    notices_are_everyones(before, tick_ms, levels, demand, before.size)
+    prove every id, now in table.everyone() {
+      now.class == class_for(before[id]) and now.period == before[id].period
+    } by {
+      unfold served(before[id], tick_ms, demand[id])
+    }
+
+    prove every id, now in table.everyone() {
+      every level in levels {
+        if has_reached(now, level) and level > before[id].notified {
+          any notice in report.notices { notice.id == id and notice.percent == level }
+        }
+      }
+    } by {
+      no_notice_is_early_or_missed(served(before[id], tick_ms, demand[id]), id, levels)
+    }
+
+    prove every notice in report.notices {
+      levels.has(notice.percent) and has_reached(table.everyone()[notice.id], notice.percent)
+    } by {
+      id = notice.id
+      no_notice_is_early_or_missed(served(before[id], tick_ms, demand[id]), id, levels)
+    }
+  }
+
+  report
+}
+
+// Whatever can happen to a table, except that an id goes to someone else.
+pub type Event =
+  | tick(List<u32>)
+  | add(Subscriber)
+  | set_boost(Size, Boost?)
+  | change_plan(Size, Plan)
+  | start_period(Size, Int)
+
+// Through any history, nobody gets the same notice twice in a billing period.
+pub fn notices_over(edit table: Allowances, events: [Event]) -> List<Notice> {
+  claim has_no_repeat(result)
+
+  var issued = List<Notice>()
+  for event in events {
+    invariant has_no_repeat(issued)
+    invariant every notice in issued {
+      table.everyone().get(notice.id) is some(now)
+        and (notice.period < now.period
+          or (notice.period == now.period and notice.percent <= now.notified))
+    }
+
+    match event {
+      :tick(demand) => {
+        var grants = List.filled(demand.size, u32(0))
+        issued.extend(checked_tick(edit table, demand, edit grants).notices)
+      }
+      :add(subscriber) => _ = table.add(subscriber)
+      :set_boost(id, boost) => table.set_boost(id, boost)
+      :change_plan(id, plan) => table.change_plan(id, plan)
+      :start_period(id, period) => _ = table.start_period(id, period)
+    }
+  }
+
+  issued
+}
+
+// The SIMD version gives exactly the grants, reports and states that the plain version does.
+pub fn ticks_agree(
+  edit table: Allowances,
+  tick_ms: TickMs,
+  levels: [Percent],
+  demand: [u32],
+) -> Bool {
+  claim if tick_ms == table.tick_ms() and levels == table.levels() { result }
+
+  var model = saved(table)
+  var grants = List.filled(demand.size, u32(0)), plain_grants = List.filled(demand.size, u32(1))
+  report = table.tick(demand, edit grants)
+  plain_report = plain.tick(edit model, tick_ms, levels, demand, edit plain_grants)
+  grants == plain_grants and report == plain_report and saved(table) == model
+}
+
+fn saved(table: Allowances) -> List<Subscriber> {
+  claim result == table.everyone()
+
+  List.filled_by(table.size(), id => table.get(id))
 }

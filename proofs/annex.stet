@@ -41,6 +41,18 @@ pub spec fn Annex.is_ready(self, settings: Settings) -> Bool {
   every slot in 0..@places.size { @entry(slot).is_ready(settings) }
 }
 
+pub spec fn Annex.can_read(self, slot: Size) -> Bool {
+  slot < @places.size and @entry(slot).account.used(@entry(slot).column.lane) >= 0
+}
+
+pub proof fn get_cant_panic(annex: Annex, slot: Slot, settings: Settings) {
+  require annex.is_ready(settings), slot < annex.places.size
+
+  claim annex.can_read(slot) and annex.get(slot) returns _
+
+  unfold annex.entry(slot).is_ready(settings)
+}
+
 pub spec fn Annex.has_removed(self, earlier: Annex, removed: Slot) -> Bool {
   @places.size == earlier.places.size - 1
     and removed <= @places.size

@@ -174,3 +174,11 @@ pub proof fn counts_follow_a_move(
       == held.map(codes => codes.period).with_item_at(id, to.period)
   }
 }
+
+pub proof fn unpack_cant_panic(book: Codebook, packed: Packed) {
+  require book.can_read(packed)
+
+  claim book.unpack(packed) returns _
+
+  unfold book.can_read(packed)
+}

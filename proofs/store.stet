@@ -121,6 +121,22 @@ pub spec fn Store.is_consistent(self, book: Codebook, settings: Settings) -> Boo
     and every id in 0..@size() { @holds(id, book) }
 }
 
+pub proof fn everyone_can_be_read(store: Store, id: Size, book: Codebook, settings: Settings) {
+  require store.is_consistent(book, settings), id < store.size()
+
+  claim store.get(id, book) returns _
+  claim store.parts[store.part_of(id)].can_read(store.packs()[id], book)
+
+  unfold store.is_consistent(book, settings)
+  (at, packed) = (store.part_of(id), store.packs()[id])
+  prove store.holds(id, book) and store.packs_in(at)[id - store.start(at)] == packed
+  if packed.is_stub() {
+    annex.get_cant_panic(store.parts[at].annex, u16(packed.slot()), settings)
+  } else {
+    codebook.unpack_cant_panic(book, packed)
+  }
+}
+
 // Says that it's consistent but for one id, whose owner is about to be written.
 pub spec fn Store.awaits(self, id: Size, slot: Slot?, book: Codebook, settings: Settings) -> Bool {
   opaque

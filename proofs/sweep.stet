@@ -27,6 +27,10 @@ pub spec fn Part.subscriber(self, packed: Packed, book: Codebook) -> Subscriber 
   if packed.slot() < @annex.places.size { @annex.subscriber(packed.slot()) } else { nobody() }
 }
 
+pub spec fn Part.can_read(self, packed: Packed, book: Codebook) -> Bool {
+  if packed.is_stub() { @annex.can_read(packed.slot()) } else { book.can_read(packed) }
+}
+
 // Says that a subscriber's codes are right, and that the next tick can't overlook them.
 pub spec fn Part.holds(self, place: Int, packed: Packed, book: Codebook) -> Bool {
   if packed.is_stub() {
