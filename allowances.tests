@@ -194,6 +194,21 @@ test "someone is packed again once their boost has ended" {
   expect table.store.packed(0).annex_slot() is none
 }
 
+// Every claim would still hold if nobody were ever packed, but a tick would take twice as long.
+test "a usual subscriber stays packed through notices, plans, periods and replacement" {
+  var table = table_of([Subscriber(basic)])
+  for _ in 0..7 { _ = table.ask(9999) }
+  expect table.get(0).class == :slowed and table.store.packed(0).annex_slot() is none
+
+  match each(0..3) {
+    0 => table.change_plan(0, Plan { ..basic, quota: 5000 })
+    1 => expect table.start_period(0, 1)
+    else => table.replace(0, Subscriber(basic, period: 2))
+  }
+
+  expect table.store.packed(0).annex_slot() is none
+}
+
 // Says whether the stubs match the annexes, and the codes match the catalogs.
 fn Allowances.is_consistent(self) -> Bool {
   if @store.rows.size != @size().ceil_div(row_lanes)

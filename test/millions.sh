@@ -8,3 +8,10 @@ tmp/bench 2000003
 
 stet build bench/main.stet --no-avx512 -o tmp/bench-narrow
 tmp/bench-narrow 2000003
+
+# This one gives boosts, plans, periods and replacements between the ticks.
+stet build tests/churn.stet -o tmp/churn
+tmp/churn
+
+stet build tests/churn.stet --no-avx512 -o tmp/churn-narrow
+tmp/churn-narrow

@@ -1,0 +1,134 @@
+// Runs a large table beside the plain version, with every kind of command between the ticks, and
+// fails if they ever differ. test/millions.sh builds it, to get real vector instructions and
+// threads.
+
+import random { Rng }
+import ../allowances { Allowances, Boost, Plan, Rate, SpeedClass, Subscriber }
+import ../plain
+
+const count = 1_000_003
+const ticks = 30
+const tick_ms = 10
+const commands_per_tick = 50_000
+
+// The table's second part starts out with nobody packed, so that its annex is as full as can be.
+const part_size = 1 << 16
+
+type Problem = differ(Text) | too_quiet
+
+Problem is Shown {
+  fn text(self) -> Text {
+    match self {
+      :differ(what) => "the two versions differ in {what}"
+      :too_quiet => "the run didn't have every kind of notice and change of class"
+    }
+  }
+}
+
+type Pair {
+  table: Allowances = Allowances(tick_ms, [50, 80]),
+  model: List<Subscriber> = [],
+  percents_seen: Set<u8> = Set(),
+  changes_seen: Set<(SpeedClass, SpeedClass)> = Set(),
+}
+
+// Nearly all of these can be packed, and they're fast enough to wrap a meter in a few ticks.
+fn numbered_plan(number: Int) -> Plan {
+  var rng = random.new(number)
+  normal = Rate { speed: u32(rng.below(1_700_000_000)), burst: u32(rng.below(260_000_000)) }
+  slowed = Rate { speed: normal.speed / 3, burst: normal.burst / 3 }
+  quota = match number % 10 {
+    0 => 0
+    1 => 1 << 56
+    else => rng.below(1 << 30)
+  }
+
+  Plan { normal, slowed, quota }
+}
+
+// The popular plans change as the ticks go by, until there have been more of them than codes.
+fn any_plan(edit rng: Rng, tick: Int) -> Plan {
+  numbered_plan(if rng.chance(0.01) { rng.below(1 << 40) } else { 5 * tick + rng.below(40) })
+}
+
+fn any_boost(edit rng: Rng) -> Boost {
+  Boost { rate: numbered_plan(rng.below(100)).normal, ticks: u32(rng.between(1, 6)) }
+}
+
+// Some arrive just short of the most usage that can be packed.
+fn any_saved(edit rng: Rng, tick: Int) -> Subscriber {
+  used = if rng.chance(0.05) { (1 << 41) - rng.below(1 << 30) } else { rng.below(1 << 28) }
+  Subscriber { ..Subscriber(any_plan(edit rng, tick), tick), carry: u16(rng.below(1000)), used }
+}
+
+fn Pair.add(edit self, subscriber: Subscriber) {
+  if @table.add(subscriber) != @model.size { fail Problem.differ("a new id") }
+  @model.push(subscriber)
+}
+
+fn Pair.change_plan(edit self, id: Size, plan: Plan) {
+  @table.change_plan(id, plan)
+  @model[id].plan = plan
+}
+
+fn Pair.start_period(edit self, id: Size, period: Int) {
+  if @table.start_period(id, period) != @model[id].start_period(period) {
+    fail Problem.differ("whether subscriber {id} may start period {period}")
+  }
+}
+
+fn Pair.run_any_command(edit self, edit rng: Rng, tick: Int) {
+  id = rng.below(@model.size)
+  match rng.below(5) {
+    0 => @add(any_saved(edit rng, tick))
+    1 => {
+      @model[id] = any_saved(edit rng, tick)
+      @table.replace(id, @model[id])
+    }
+    2 => {
+      @model[id].boost = if rng.chance(0.7) { any_boost(edit rng) } else { none }
+      @table.set_boost(id, @model[id].boost)
+    }
+    3 => @change_plan(id, any_plan(edit rng, tick))
+    else => @start_period(id, tick - rng.below(5))
+  }
+}
+
+fn Pair.tick(edit self, edit rng: Rng, tick: Int) {
+  demand = List.filled_by(@model.size, _ => u32.wrap(rng.next()) >> rng.below(14))
+  var grants = List.filled(demand.size, u32(1)), expected = List.filled(demand.size, u32(2))
+  report = @table.tick(demand, edit grants)
+  if report != plain.tick(edit @model, tick_ms, [50, 80, 100], demand, edit expected) {
+    fail Problem.differ("the report of tick {tick}")
+  }
+
+  if grants != expected { fail Problem.differ("the grants of tick {tick}") }
+  for id, subscriber in @model {
+    if @table.get(id) != subscriber { fail Problem.differ("subscriber {id} after tick {tick}") }
+  }
+
+  for notice in report.notices { @percents_seen.add(notice.percent) }
+  for change in report.class_changes { @changes_seen.add((change.from, change.to)) }
+}
+
+fn main() {
+  var rng = random.new(1), pair = Pair {}
+  for id in 0..count {
+    boost = if id / part_size == 1 { any_boost(edit rng) } else { none }
+    pair.add(Subscriber { ..any_saved(edit rng, 0), boost })
+  }
+
+  for tick in 0..ticks {
+    pair.tick(edit rng, tick)
+    for _ in 0..commands_per_tick { pair.run_any_command(edit rng, tick) }
+
+    // A new month for everyone, and later a new price list, which frees the old plans' codes.
+    for id in 0..pair.model.size {
+      if tick == 10 { pair.start_period(id, tick) }
+      if tick == 20 { pair.change_plan(id, any_plan(edit rng, tick)) }
+    }
+  }
+
+  if pair.percents_seen.size != 3 or pair.changes_seen.size != 6 { fail Problem.too_quiet }
+  Console.print("{pair.model.size.with_commas()} subscribers agreed through {ticks} ticks")
+}
