@@ -108,10 +108,7 @@ pub fn announce(
   claim subscriber == told(old subscriber, levels)
   claim notices == old notices + notices_for(old subscriber, id, levels)
 
-  for at, percent in levels {
-    invariant subscriber == told(old subscriber, levels[..at])
-    invariant notices == old notices + notices_for(old subscriber, id, levels[..at])
-
+  for percent in levels {
     if percent > subscriber.notified
         and subscriber.used >= threshold(subscriber.plan.quota, percent) {
       subscriber.notified = percent

@@ -90,7 +90,6 @@ pub fn Annex.admit(
     @accounts.push(split(subscriber, []).0)
   }
 
-  prove every other in 0..old @places.size { @entry(other) == (old self).entry(other) }
   @put(slot, subscriber, settings)
   slot
 }
@@ -136,15 +135,6 @@ pub simd fn Annex.tick(
   var flagged = List<(Size, u32)>()
   for index in 0..blocks_ahead { @prefetch(index, demand, grants) }
   for index in 0..@blocks.size {
-    invariant @places == before.places
-      and @is_ready(settings)
-      and report.first_id == old report.first_id
-      and report.notices.is_empty()
-    invariant keeps_other_grants(@places, old grants, grants) and is_only_about(@places, report)
-    invariant every j in 0..flagged.size {
-      flagged[j].0 < index and every i in 0..j { flagged[i].0 < flagged[j].0 }
-    }
-
     invariant every slot, place in @places {
       (was, now) = (before.subscriber(slot), @subscriber(slot))
       if slot / lanes < index {
@@ -242,13 +232,7 @@ inline fn Annex.serve_block(
   }
 
   spec chosen = self
-  prove chosen.has_chosen(old self, index)
   reached = serve_at(edit @blocks[index], @places.chunk_up_to(index, lanes), demand, edit grants)
-  prove every slot, place in @places {
-    if slot / lanes != index {
-      @entry(slot) == chosen.entry(slot) and grants[place] == old grants[place]
-    }
-  }
 
   prove every slot, place in @places {
     if slot / lanes == index {
@@ -263,7 +247,6 @@ inline fn Annex.serve_block(
         )
     }
   } by {
-    prove @places.chunk_up_to(index, lanes)[slot % lanes] == place
     lane_follows_the_rules(
       (old self).subscriber(slot),
       chosen.entry(slot),
@@ -293,8 +276,6 @@ inline fn serve_at(edit block: Block, places: [Place], demand: [u32], edit grant
   if places.size == lanes
       and masks.bitmask_x32(k => u32(places[k]) != u32(places[0]) + u32(k)) == 0 {
     first = Int(places[0])
-    prove every k in 0..lanes { places[k] == first + k }
-    prove every place in first..first + lanes { places[place - first] == place }
     return block.serve(demand[first..first + lanes], edit grants[first..first + lanes])
   }
 
@@ -303,7 +284,6 @@ inline fn serve_at(edit block: Block, places: [Place], demand: [u32], edit grant
   reached = block.serve(wanted, edit granted)
   for k, place in places {
     invariant every done in 0..k { grants[places[done]] == granted[done] }
-    invariant keeps_other_grants(places, old grants, grants)
 
     grants[place] = granted[k]
   }

@@ -122,8 +122,6 @@ pub fn Catalog.has_users(self, held: [u8]) -> Bool {
 fn Catalog.rebuild_index(edit self) {
   @index.fill(no_code)
   for at, hash in @hashes {
-    invariant every code in @index { code <= @hashes.size }
-
     var slot = home_of(hash)
     while @index[slot] != no_code { slot += 1 }
     @index[slot] = u8(at + 1)

@@ -115,18 +115,7 @@ pub fn Codebook.new(tick_ms: TickMs, levels: [Percent]) -> Codebook {
   claim if levels.is_sorted() { result.has_levels(levels) }
 
   var next_levels: [Percent; 101] = [100; 101]
-  for at, level in reverse levels {
-    invariant every notified in 0..=100 { next_levels[notified] >= min(notified + 1, 100) }
-    invariant if levels.is_sorted() {
-      every notified in 0..=100 {
-        every done in at..levels.size {
-          if levels[done] > notified { next_levels[notified] <= levels[done] }
-        }
-      }
-    }
-
-    next_levels[..level].fill(level)
-  }
+  for level in reverse levels { next_levels[..level].fill(level) }
 
   Codebook { tick_ms, next_levels }
 }
@@ -346,10 +335,6 @@ pub inline fn Codebook.renew(edit self, packed: Packed, period: Int) -> Packed? 
   }
 
   prove renewed.ledger / 4096 % 128 == code
-  prove if not packed.is_stub() { renewed.codes().period == code }
-  prove if (old self).can_read(packed) {
-    renewed.codes() == Codes { plan: codes.plan, period: code }
-  }
 
   renewed
 }

@@ -96,16 +96,7 @@ fn announce(edit subscriber: Subscriber, levels: [Percent]) -> List<Percent> {
   claim every id: Size { are_notices(result, notices_for(old subscriber, id, levels)) }
 
   var reached = List<Percent>()
-  for at, level in levels {
-    invariant subscriber == told(old subscriber, levels[..at])
-    invariant every id: Size {
-      are_notices(reached, notices_for(old subscriber, id, levels[..at]))
-    }
-
-    invariant subscriber.notified == old subscriber.notified or reached.has(subscriber.notified)
-    invariant subscriber.notified == old subscriber.notified
-      or levels[..at].has(subscriber.notified)
-
+  for level in levels {
     is_reached = i128(subscriber.used) * 100 >= i128(subscriber.plan.quota) * i128(level)
     if is_reached and level > subscriber.notified {
       reached.push(level)
@@ -139,14 +130,7 @@ pub fn tick(
 
   var report = Report {}
   for id, edit subscriber in subscribers {
-    invariant every later in id..subscribers.size { subscribers[later] == old subscribers[later] }
-    invariant every done in 0..id {
-      grants[done] == grant_for(old subscribers[done], tick_ms, demand[done])
-        and subscribers[done] == told(served(old subscribers[done], tick_ms, demand[done]), levels)
-    }
-
     invariant report.notices == all_notices(old subscribers, tick_ms, levels, demand, id)
-    invariant report.class_changes == all_changes(old subscribers, id)
 
     from = subscriber.class
     grants[id] = serve(edit subscriber, tick_ms, demand[id])

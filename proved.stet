@@ -161,8 +161,6 @@ pub fn checked_tick(edit table: Allowances, demand: [u32], edit grants: [u32]) -
     notices_are_everyones(before, tick_ms, levels, demand, before.size)
     prove every id, now in table.everyone() {
       now.class == class_for(before[id]) and now.period == before[id].period
-    } by {
-      unfold served(before[id], tick_ms, demand[id])
     }
 
     prove every id, now in table.everyone() {
@@ -200,7 +198,6 @@ pub fn notices_over(edit table: Allowances, events: [Event]) -> List<Notice> {
 
   var issued = List<Notice>()
   for event in events {
-    invariant has_no_repeat(issued)
     invariant every notice in issued {
       table.everyone().get(notice.id) is some(now)
         and (notice.period < now.period

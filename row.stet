@@ -272,21 +272,6 @@ pub simd fn serve_rows(
   claim lists_laps(lapped, old rows, rows, demand.size)
 
   for index in 0..rows.size {
-    invariant every later in index..rows.size { rows[later] == old rows[later] }
-    invariant every i in index * row_lanes..phases.size { phases[i] == old phases[i] }
-    invariant every i in 0..index * row_lanes {
-      is_served(
-        cell_at(old rows, i),
-        cell_at(rows, i),
-        old phases[i],
-        phases[i],
-        tariffs,
-        has_fractions,
-        demand[i],
-        grants[i],
-      )
-    }
-
     invariant lists_laps(lapped, old rows, rows, index * row_lanes)
 
     at = index * row_lanes

@@ -153,7 +153,6 @@ fn Store.put_in_part(
   claim @has_put(old self, id, subscriber, codes, book, settings)
 
   proof chunks_are_a_part(self, @part_of(id))
-  proof unfold @awaits(id, slot, book, settings)
   (at, place) = (id >> @part_bits, @place_of(id))
   size = 1 << @part_bits
   @parts[at].put(
@@ -213,7 +212,6 @@ pub fn Store.tick(
       and are_places(part.annex.places, chunk(@ledgers, at, size).size)
   } by {
     part_is_consistent(self, at, book, settings)
-    chunks_are_a_part(self, at)
   }
 
   reports = tick_parts(
@@ -231,13 +229,8 @@ pub fn Store.tick(
 
   spec outcome = Outcome { store: self, grants, reports }
   prove every at in 0..@parts.size { outcome.has_ticked(old self, at, book, settings, demand) } by {
-    parts_divide_the_ids(self, at)
     chunks_are_a_part(old self, at)
     chunks_are_a_part(self, at)
-    (first, end) = (@start(at), @start(at + 1))
-    prove chunk(demand, at, size) == demand[first..end]
-      and chunk(grants, at, size) == grants[first..end]
-    unfold outcome.has_ticked(old self, at, book, settings, demand)
   }
 
   proof parts_make_a_tick(old self, outcome, book, settings, demand)

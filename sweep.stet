@@ -176,7 +176,6 @@ pub fn Part.tick(
 
   spec swept = packs_of(rows, phases, ledgers)
   prove if is_sound { are_swept(before, swept, book, demand, grants, visits) }
-  prove if is_sound { are_linked(@annex.places, swept) }
 
   for place in visits.first_items(ledgers_ahead) {
     phases.prefetch(place)
@@ -189,8 +188,6 @@ pub fn Part.tick(
 
   sort_and_dedup(edit visits)
   spec unvisited = Stage { part: self, packs: swept, report }
-  prove if is_sound { are_swept(before, swept, book, demand, grants, visits) }
-  prove if is_sound { unvisited.can_be_visited(book, settings) }
   @visit_all(edit rows, edit phases, edit ledgers, visits, book, settings, edit report)
   proof if is_sound {
     visited = Stage { part: self, packs: packs_of(rows, phases, ledgers), report }
@@ -379,13 +376,6 @@ fn serve_packed(
     edit lapped,
   )
 
-  prove every at in 0..end {
-    cell_at(rows, at) == cell_at(rows[..full], at)
-      and cell_at(old rows, at) == cell_at((old rows)[..full], at)
-  }
-
-  prove lists_laps(lapped, old rows, rows, end)
-
   // The last few go through the same code, padded to a whole row.
   left = demand.size - end
   if left > 0 {
@@ -402,7 +392,6 @@ fn serve_packed(
       edit lanes,
     )
     grants[end..].copy_from(last_grants[..left])
-    prove every at in 0..end { cell_at(rows, at) == cell_at(first_rows, at) }
     prove every at in end..end + row_lanes {
       cell_at(rows, at) == cell_at(rows[full..], at - end)
         and cell_at(old rows, at) == cell_at(first_rows[full..], at - end)
@@ -419,8 +408,6 @@ fn serve_packed(
 
       lapped.push(u32(end) + lane)
     }
-
-    proof laps_are_joined(first_laps, lanes, lapped, old rows, rows, full, demand.size)
   }
 
   lapped
@@ -445,7 +432,6 @@ fn count_laps(
   for place in lapped.first_items(ledgers_ahead) { ledgers.prefetch(place) }
   for at, place in lapped {
     invariant have_counted(lapped[..at], rows, old ledgers, ledgers, book, visits)
-    invariant every earlier in old visits { is_listed(visits, earlier) }
 
     if lapped.get(at + ledgers_ahead) is some(later) { ledgers.prefetch(later) }
     cell = rows[place / row_lanes].cell(place % row_lanes)

@@ -49,8 +49,6 @@ pub proof fn get_cant_panic(annex: Annex, slot: Slot, settings: Settings) {
   require annex.is_ready(settings), slot < annex.places.size
 
   claim annex.can_read(slot) and annex.get(slot) returns _
-
-  unfold annex.entry(slot).is_ready(settings)
 }
 
 pub spec fn Annex.has_removed(self, earlier: Annex, removed: Slot) -> Bool {
@@ -157,11 +155,7 @@ pub proof fn notices_go_to_one(
       == if other == id { notices_to(earlier, other) + due } else { notices_to(earlier, other) }
   } by {
     filter_join(earlier, due, notice => notice.id == other)
-    if other == id {
-      filter_all(due, notice => notice.id == other)
-    } else {
-      filter_none(due, notice => notice.id == other)
-    }
+    if other == id { filter_all(due, notice => notice.id == other) }
   }
 }
 
@@ -194,9 +188,6 @@ proof fn flags_are_added(earlier: [(Size, u32)], flagged: [(Size, u32)], index: 
         is_flagged(earlier, 0, slot)
       }
   }
-
-  prove every at in 0..earlier.size { flagged[at] == earlier[at] }
-  prove mask == 0 or flagged[earlier.size] == (index, mask)
 }
 
 proof fn flags_are_taken(flagged: [(Size, u32)], at: Size) {
@@ -307,9 +298,6 @@ proof fn lanes_choose_by_the_rules(annex: Annex, index: Size, settings: Settings
       lane.due_class() == class_for(annex.subscriber(slot))
         and lane.class == annex.subscriber(slot).class
     }
-  } by {
-    unfold annex.entry(slot).is_ready(settings)
-    unfold annex.entry(slot).subscriber()
   }
 }
 
@@ -333,11 +321,4 @@ proof fn lane_follows_the_rules(
     grant,
     grant >= before.column.lane.headroom,
   )
-
-  unfold before.is_ready(settings)
-  unfold before.subscriber()
-  unfold after.subscriber()
-  prove grant == grant_for(subscriber, settings.tick_ms, demand)
-  unfold served(subscriber, settings.tick_ms, demand)
-  unfold after.is_ready(settings)
 }

@@ -48,25 +48,15 @@ pub proof fn lane_follows_the_rules(
   claim after.due_class() == class_for(subscriber)
     and after.due_class() == served(subscriber, book.tick_ms, demand).class
 
-  unfold book.can_read(before)
   code = before.cell.code()
-  prove is_tariff_of(book.tariffs[code], rules.rate_for(subscriber), book.tick_ms, code) by {
-    cases code % 2 == 0
-  }
+  prove is_tariff_of(book.tariffs[code], rules.rate_for(subscriber), book.tick_ms, code)
 
-  unfold is_served(
-    before.cell, after.cell, before.phase, after.phase, book.tariffs, book.has_fractions, demand,
-    grant,
-  )
   prove after.cell.code() == code and after.codes() == before.codes()
   prove after.ledger % 8 == before.ledger % 8
     and after.ledger / 8 % 4 == before.ledger / 8 % 4
     and after.ledger / 32 % 128 == before.ledger / 32 % 128
   prove after.ledger / one_lap * lap_bytes + after.cell.reading()
     == before.ledger / one_lap * lap_bytes + before.cell.reading() + grant
-  prove grant == grant_for(subscriber, book.tick_ms, demand)
-  unfold book.can_read(after)
-  unfold served(subscriber, book.tick_ms, demand)
 }
 
 // Nobody reaches a level or their quota without finishing a lap at a stop.
@@ -85,8 +75,6 @@ pub proof fn quiet_until_a_stop(
   lane_follows_the_rules(book, before, after, demand, grant)
   was = book.unpack(before)
   now = book.unpack(after)
-  unfold served(was, book.tick_ms, demand)
-  unfold book.is_at_stop(after.cell, after.ledger)
   target = book.target(was.plan.quota, was.notified)
   prove target <= was.plan.quota and (was.notified < 100 or target == was.plan.quota)
   prove if was.used < target { now.used < target }
@@ -122,22 +110,6 @@ pub proof fn held_codes_are_kept(
   require other < held.size, other != id
 
   claim after.keeps(before, held[other])
-
-  unfold before.counts(held)
-  others_are_counted(held.map(codes => codes.plan), id, other)
-  others_are_counted(held.map(codes => codes.period), id, other)
-}
-
-proof fn others_are_counted(held: [Code], id: Size, other: Size) {
-  require other < held.size, other != id
-
-  claim held.count_of(held[other]) > Int(held.get(id) == held[other])
-
-  count_of_positive(held, held[other])
-  if id < held.size {
-    prove held.without(id)[if other < id { other } else { other - 1 }] == held[other]
-    count_of_positive(held.without(id), held[other])
-  }
 }
 
 pub proof fn kept_codes_read_the_same(before: Codebook, after: Codebook, packed: Packed) {
@@ -148,9 +120,6 @@ pub proof fn kept_codes_read_the_same(before: Codebook, after: Codebook, packed:
   }
 
   claim if before.is_quiet(packed) { after.is_quiet(packed) }
-
-  unfold before.can_read(packed)
-  unfold after.can_read(packed)
 }
 
 pub proof fn counts_follow_a_move(
@@ -165,20 +134,10 @@ pub proof fn counts_follow_a_move(
   spec later = if id < held.size { held.with_item_at(id, to) } else { held + [to] }
 
   claim after.counts(later)
-
-  unfold before.counts(held)
-  unfold after.counts(later)
-  if id < held.size {
-    prove later.map(codes => codes.plan) == held.map(codes => codes.plan).with_item_at(id, to.plan)
-    prove later.map(codes => codes.period)
-      == held.map(codes => codes.period).with_item_at(id, to.period)
-  }
 }
 
 pub proof fn unpack_cant_panic(book: Codebook, packed: Packed) {
   require book.can_read(packed)
 
   claim book.unpack(packed) returns _
-
-  unfold book.can_read(packed)
 }

@@ -39,6 +39,4 @@ proof fn lane_is_served(
 
   claim is_served(before, after, first_phase, phase, tariffs, has_fractions, demand, grant)
   claim after.meter % 16 == before.meter % 16
-
-  unfold is_served(before, after, first_phase, phase, tariffs, has_fractions, demand, grant)
 }

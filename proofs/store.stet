@@ -34,8 +34,6 @@ proof fn parts_divide_the_ids(store: Store, at: Size) {
   claim every id in 0..store.size() {
     (store.part_of(id) == at) == (store.start(at) <= id < store.start(at + 1))
   }
-
-  cases store.part_bits
 }
 
 // `chunk_up_to`, for any number.
@@ -73,10 +71,6 @@ proof fn chunks_are_a_part(store: Store, at: Size) {
     and packs_of(rows, phases, ledgers) == store.packs_in(at)
 
   parts_divide_the_ids(store, at)
-  prove size / row_lanes * row_lanes == size
-      and at * (size / row_lanes) * row_lanes == at * size by {
-    cases store.part_bits
-  }
 }
 
 pub spec fn Store.subscriber(self, id: Size, book: Codebook) -> Subscriber {
@@ -127,13 +121,9 @@ pub proof fn everyone_can_be_read(store: Store, id: Size, book: Codebook, settin
   claim store.get(id, book) returns _
   claim store.parts[store.part_of(id)].can_read(store.packs()[id], book)
 
-  unfold store.is_consistent(book, settings)
   (at, packed) = (store.part_of(id), store.packs()[id])
-  prove store.holds(id, book) and store.packs_in(at)[id - store.start(at)] == packed
   if packed.is_stub() {
     annex.get_cant_panic(store.parts[at].annex, u16(packed.slot()), settings)
-  } else {
-    codebook.unpack_cant_panic(book, packed)
   }
 }
 
@@ -258,8 +248,6 @@ proof fn write_in_place_is_enough(
   claim after.has_put(before, id, book.subscriber(packed), packed.codes(), book, settings)
 
   unfold before.awaits(id, none, book, settings)
-  prove not packed.is_stub()
-  prove after.packs_in(at) == before.packs_in(at).with_item_at(place, packed)
   write_to_part_is_enough(
     before,
     after,
@@ -306,29 +294,21 @@ pub proof fn growing_keeps_everyone(
 
   id = before.size()
   own = after.part_of(id)
-  unfold before.is_consistent(book, settings)
   prove every other in 0..id {
     after.holds(other, book) and after.subscriber(other, book) == before.subscriber(other, book)
-  } by {
-    prove after.part_of(other) == before.part_of(other)
   }
 
   prove own == after.parts.size - 1 and own <= before.parts.size <= own + 1 by {
     cases before.part_bits
   }
 
-  prove every at in 0..own { after.packs_in(at) == before.packs_in(at) } by {
-    prove after.start(at) == before.start(at) and after.start(at + 1) == before.start(at + 1)
-  }
+  prove every at in 0..own { after.packs_in(at) == before.packs_in(at) }
 
   if own < before.parts.size {
     prove before.start(own + 1) == id
-    prove after.packs_in(own) == before.packs_in(own) + [after.packs()[id]]
   } else {
     prove after.start(own) == id
   }
-
-  unfold after.awaits(id, none, book, settings)
 }
 
 // Codes that come and go for one id don't change what anyone else's bytes mean. The id may be a new

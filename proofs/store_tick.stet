@@ -9,12 +9,7 @@ proof fn part_is_consistent(store: Store, at: Size, book: Codebook, settings: Se
 
   unfold store.is_consistent(book, settings)
   parts_divide_the_ids(store, at)
-  prove every place, packed in store.packs_in(at) {
-    store.parts[at].holds(place, packed, book)
-  } by {
-    prove store.part_of(store.start(at) + place) == at
-      and store.holds(store.start(at) + place, book)
-  }
+  prove every place, packed in store.packs_in(at) { store.parts[at].holds(place, packed, book) }
 }
 
 // A store after a tick, with the grants and each part's report.
@@ -61,8 +56,6 @@ proof fn other_chunks_are_kept<T: Exact>(before: [T], after: [T], at: Size, size
 
   claim every other: Size {
     other == at or identical(chunk(after, other, size), chunk(before, other, size))
-  } by {
-    prove other * size + size <= at * size or at * size + size <= other * size
   }
 }
 
@@ -123,9 +116,7 @@ proof fn reports_add_up(
   (first, end, report) = (before.start(at), before.start(count), after.reports[at])
   reports_add_up(before, after, at, book, settings, demand)
   parts_divide_the_ids(before, at)
-  prove report.is_sorted() and report.first_id == first and report.is_within(end - first) by {
-    unfold after.has_ticked(before, at, book, settings, demand)
-  }
+  prove report.is_sorted() and report.first_id == first and report.is_within(end - first)
 
   prove every id in first..end { is_reported(everyone[id], id, settings, demand[id], report) } by {
     subscriber_is_ticked(before, after, id, book, settings, demand)
@@ -193,10 +184,7 @@ proof fn next_key_comes_next<T: Exact>(items: [T], key: fn(T) -> Int, next: Int)
     items.filter(item => key(item) < next) + items.filter(item => key(item) == next),
   )
 
-  if items.last() is some(last) {
-    next_key_comes_next(items[..items.size - 1], key, next)
-    if key(last) < next { filter_none(items, item => key(item) == next) }
-  }
+  if items.last() is some(last) { next_key_comes_next(items[..items.size - 1], key, next) }
 }
 
 proof fn parts_make_a_tick(
@@ -237,11 +225,7 @@ proof fn parts_make_a_tick(
 
   prove every at, part in after.store.parts {
     part.annex.is_ready(settings) and are_linked(part.annex.places, after.store.packs_in(at))
-  } by {
-    unfold after.has_ticked(before, at, book, settings, demand)
   }
 
-  unfold after.store.is_consistent(book, settings)
   reports_add_up(before, after, before.parts.size, book, settings, demand)
-  prove before.start(before.parts.size) == before.size()
 }

@@ -46,35 +46,6 @@ spec fn is_rising(places: [Place]) -> Bool {
   }
 }
 
-proof fn laps_are_joined(
-  first: [u32],
-  last: [u32],
-  joined: [u32],
-  before: [Row],
-  after: [Row],
-  full: Size,
-  count: Size,
-) {
-  spec end = full * row_lanes
-
-  require before.size == after.size == full + 1, end < count <= end + row_lanes
-  require lists_laps(first, before, after, end),
-    lists_laps(last, before[full..], after[full..], row_lanes)
-  require joined.size == first.size + last.size, every lane in last { end + lane < count }
-  require every i in 0..joined.size {
-    joined[i] == if i < first.size { first[i] } else { end + last[i - first.size] }
-  }
-
-  claim lists_laps(joined, before, after, count)
-
-  prove every i in 0..first.size { joined[i] == first[i] }
-  prove every i in 0..last.size { joined[first.size + i] == end + last[i] }
-  prove every at in end..count {
-    cell_at(after, at) == cell_at(after[full..], at - end)
-      and cell_at(before, at) == cell_at(before[full..], at - end)
-  }
-}
-
 // Says that each of these laps is in its ledger, and that those which ended at a stop get a visit.
 spec fn have_counted(
   lapped: [u32],
@@ -174,9 +145,7 @@ proof fn rows_are_swept(
     )
   } by {
     (was, now) = (before[place], after[place])
-    if was.is_stub() {
-      codebook.stub_stands_still(book, was, now, demand[place], grants[place])
-    } else {
+    if was.is_stub() {} else {
       codebook.lane_follows_the_rules(book, was, now, demand[place], grants[place])
       if not is_listed(visits, place) {
         codebook.quiet_until_a_stop(book, was, now, demand[place], grants[place])
@@ -397,7 +366,4 @@ proof fn sorting_keeps_a_tick(
   require sorted.reorders(unsorted)
 
   claim part.has_ticked(earlier, before, after, first_id, book, settings, demand, grants, sorted)
-
-  unfold part.has_ticked(earlier, before, after, first_id, book, settings, demand, grants, unsorted)
-  unfold part.has_ticked(earlier, before, after, first_id, book, settings, demand, grants, sorted)
 }
