@@ -10,10 +10,6 @@ import ./store { Store, growing_keeps_everyone, recoding_keeps_others }
 import ./subscriber as subscribers
 import ./sweep { is_book_for }
 
-pub type Move = report.Move
-
-pub type PartReport = report.PartReport
-
 pub type Subscriber = subscribers.Subscriber
 pub type Plan = subscribers.Plan
 pub type Rate = subscribers.Rate
@@ -201,7 +197,7 @@ fn Allowances.start_period_unpacked(edit self, id: Size, period: Int) -> Bool {
 pub fn Allowances.tick(edit self, demand: [u32], edit grants: [u32]) -> Report {
   require demand.size == @size(), grants.size == @size()
 
-  // rules.stet says what that is, and proved.stet what follows from it.
+  // rules.stet says what a tick is, and proved.stet what follows from it.
   claim is_tick((old self).everyone(), @everyone(), @tick_ms(), @levels(), demand, grants, result)
 
   @store.tick(@book, @settings, demand, edit grants)

@@ -69,7 +69,7 @@ pub fn PartReport.sort(edit self) {
 }
 
 pub fn join(take parts: List<PartReport>) -> Report {
-  claim result.is_join_of(parts)
+  claim is_join_of(result, parts)
 
   var joined = Report {}
   joined.notices.reserve(parts.sum(part => part.notices.size))

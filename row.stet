@@ -151,7 +151,7 @@ inline fn Row.serve(
   for k in 0..row_lanes { codes[k] = code_in(buckets[k], meters[k]) }
 
   var chosen: [Tariff; row_lanes] = [0; row_lanes]
-  for k in 0..row_lanes { chosen[k] = tariffs[Int(codes[k] & 255)] }
+  for k in 0..row_lanes { chosen[k] = tariffs[Int(codes[k])] }
   prove every k in 0..row_lanes { chosen[k] == tariffs[@cell(k).code()] }
 
   var refills = [u32(0); row_lanes], full = [u32(0); row_lanes]

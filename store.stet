@@ -7,8 +7,8 @@ import parallel
 import ./annex { Settings, Slot, are_places, is_ticked, moves_for }
 import ./codebook { Codebook, Codes, Ledger, Packed, no_codes }
 import ./report {
-  PartReport, Place, Report, as_changes, changes_in, is_listed, join, moves_at, notices_in,
-  notices_to,
+  PartReport, Place, Report, as_changes, changes_in, is_join_of, is_listed, join, moves_at,
+  notices_in, notices_to,
 }
 import ./row { Phase, Row, row_lanes }
 import ./rules { all_changes, all_notices, is_tick, notices_for, served }

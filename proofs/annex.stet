@@ -1,4 +1,4 @@
-// The terms for an annex's claims.
+// The terms for an annex's claims, and why its tick follows the rules.
 
 part of annex
 

@@ -1,4 +1,4 @@
-// What the vector code and the lap counter do to one packed subscriber.
+// What a tick does to one packed subscriber, and why other people's commands leave them alone.
 
 part of codebook
 

@@ -1,4 +1,4 @@
-// Why sorting a report leaves each subscriber's part of it alone.
+// Why sorting a report leaves each subscriber's part of it alone, and what joining reports gives.
 
 part of report
 
@@ -64,6 +64,7 @@ pub spec fn changes_in(parts: [PartReport], count: Size) -> [ClassChange] {
   changes_in(parts, count - 1) + as_changes(last.moves, last.first_id)
 }
 
-pub spec fn Report.is_join_of(self, parts: [PartReport]) -> Bool {
-  @notices == notices_in(parts, parts.size) and @class_changes == changes_in(parts, parts.size)
+pub spec fn is_join_of(joined: Report, parts: [PartReport]) -> Bool {
+  joined.notices == notices_in(parts, parts.size)
+    and joined.class_changes == changes_in(parts, parts.size)
 }

@@ -199,7 +199,7 @@ proof fn parts_make_a_tick(
 
   claim after.store.is_consistent(book, settings) and after.store.codes() == before.codes()
   claim every joined: Report {
-    if joined.is_join_of(after.reports) {
+    if is_join_of(joined, after.reports) {
       is_tick(
         before.subscribers(book),
         after.store.subscribers(book),
