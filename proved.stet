@@ -127,6 +127,11 @@ pub fn checked_tick(edit table: Allowances, demand: [u32], edit grants: [u32]) -
         and change.from != change.to)
   }
 
+  // Only someone who has used their whole quota is slowed.
+  claim every id, now in table.everyone() {
+    if now.class == :slowed { before[id].used >= before[id].plan.quota }
+  }
+
   // A notice is true, is news, and goes on record.
   claim has_no_repeat(result.notices) and table.everyone().size == before.size
   claim every notice in result.notices {
