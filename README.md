@@ -85,20 +85,29 @@ There the table takes about 150 MB. With everyone on a plan of their own, it tak
 The last is the worst case, in which the report alone takes over a gigabyte.
 
 ## What's proved, and what's tested
-**Proved of the code that you run:**
-- For unpacked subscribers, the vector code grants each their demand, or all the whole bytes of their refilled credit if that's less. It keeps the fraction exactly, and caps the rest at the burst.
-- Splitting a speed into bytes and a fraction for one tick loses nothing.
-- The step that gives notices only gives one for a level that has been reached, and that's above the highest on record for the period. It then puts that level on record.
-- After `add`, `replace` or `set_boost`, `get` returns that subscriber with exactly the change that was asked for, if the table's inner records agreed with each other before. That they always do is only tested.
+rules.stet says what a tick has to do, in exact arithmetic. The claims in allowances.stet tie each call to that, and proved.stet derives the promises. A reader can skip the other claims, and the lemmas in proofs/.
 
-**Proved of the plain version** (plain.stet), for one subscriber:
-- No grant is above the demand or the credit, and credit is only lost to the cap.
-- Through any series of ticks, boosts, plans and periods, no level is announced twice in a period. Given the levels in order, none is announced early or missed.
-- Only someone who is out of quota and has no boost gets less than their plan's normal rate.
+**Proved of the code that you run,** for any table, and for packed and unpacked subscribers alike:
+- A tick gives exactly the plain version's grants, reports and states (plain.stet).
+- Nobody is granted more than they asked for, or more than they have. Demand is only refused once no whole byte is left.
+- Each tick adds exactly the speed times the tick's length. Credit is only lost to the cap, which never takes a fraction.
+- Only someone who has used their whole quota is slowed, and a boost never makes anyone slower.
+- Every change of class is reported, and none is reported that didn't happen.
+- A tick announces each level that someone has reached, unless it or a higher one is on record for the period. It announces no other.
+- Through any series of ticks, new subscribers, boosts, plans and periods, nobody gets the same notice twice in a period. After `replace`, the id is someone else's, so that starts again.
+- `add`, `replace`, `set_boost`, `change_plan` and `start_period` make exactly the change that was asked for, and leave everyone else as they were. `start_period` accepts any later period, and refuses the rest.
+- `get` returns all of a subscriber's state, and never panics on an id that exists.
+- A new table's inner records agree with each other, and every call keeps them so.
+
+**Where the proofs stop:**
+- Apart from `get`'s, they're about calls that return, so they don't rule out a panic. The prover also supposes that the helpers which a claim calls to read a record return.
+- They're about the source code, with a tick's parts run in order. That vector instructions and threads give the same answers is up to the compiler.
+- They believe the usage, class and notices that you give to `add` and `replace`.
+- They say nothing about time or memory.
 
 **Only tested:**
-- The grants, fractions and caps of packed subscribers, who are nearly everyone.
-- That `change_plan` and `start_period` make exactly the change that was asked for, and that no command touches anyone else.
-- That a whole SIMD tick gives exactly the plain version's grants, reports and states. That includes choosing the class and its rate, finding who is due a notice, and reporting changes of class. tests/ compares the two on generated histories, and test/millions.sh does so for two million subscribers, with the real vector instructions and threads.
+- That valid commands and ticks don't panic. tests/ runs generated histories beside the plain version, with extreme values and with more plans than codes.
+- The built code. test/millions.sh compares it with the plain version, with threads, and both with and without AVX-512 if the machine has that. It runs two million subscribers through ticks alone, and one million with every kind of command between the ticks.
+- That usual subscribers are packed, and are packed again after a boost.
 
 **Checked at run time:** the ranges, ids and sizes that you pass in, some inner indexes, and that a count of bytes doesn't overflow.
