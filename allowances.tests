@@ -81,6 +81,17 @@ test "a table that's rebuilt from saved subscribers repeats no notice" {
   for _ in 0..6 { expect restored.ask(9999) == table.ask(9999) }
 }
 
+test "someone who was saved can be restored, however much they've used" {
+  var table = table_of([Subscriber { plan: basic, used: 1 << 62 }])
+  _ = table.ask(9999)
+  saved = table.get(0)
+  expect saved.used == (1 << 62) + 10
+
+  expect table_of([saved]).get(0) == saved
+  table.replace(0, saved)
+  expect table.get(0) == saved
+}
+
 fn moves(changes: Report) -> List<(SpeedClass, SpeedClass)> {
   changes.class_changes.map(change => (change.from, change.to))
 }
