@@ -51,6 +51,7 @@ pub spec fn Account.guards(self, lane: Lane, levels: [Percent]) -> Bool {
 pub fn split(subscriber: Subscriber, levels: [Percent]) -> (Account, Lane) {
   claim result.0.subscriber(result.1) == subscriber
   claim result.0.guards(result.1, levels)
+  claim never panics
 
   headroom = headroom_of(subscriber, levels)
   account = Account {

@@ -63,6 +63,8 @@ pub fn Allowances.new(tick_ms: TickMs, warnings: [Warning]) -> Allowances {
     result.levels().has(level) == (level == 100 or any warning in warnings { warning == level })
   }
 
+  claim never panics
+
   var levels = List<Percent>()
   for warning in warnings { levels.push(warning) }
   levels.sort()
@@ -82,6 +84,7 @@ pub fn Allowances.add(edit self, subscriber: Subscriber) -> Size {
 
   claim result == (old self).size() and @size() == result + 1
   claim @everyone() == (old self).everyone() + [subscriber]
+  claim never panics
 
   id = @size()
   codes = @book.acquire(subscriber)
@@ -108,7 +111,10 @@ pub fn Allowances.replace(edit self, id: Size, subscriber: Subscriber) {
   require id < @size(), subscriber.used <= max_starting_usage
 
   claim @everyone() == (old self).everyone().with_item_at(id, subscriber)
+  claim never panics
 
+  proof store.everyone_can_be_read(@store, id, @book, @settings)
+  proof codebook.held_codes_have_users(@book, @store.codes(), id)
   packed = @store.packed(id)
   @book.release_plan(packed.codes().plan)
   @book.release_period(packed.codes().period)
@@ -124,7 +130,9 @@ pub fn Allowances.set_boost(edit self, id: Size, boost: Boost?) {
   spec before = (old self).everyone()
 
   claim @everyone() == before.with_item_at(id, Subscriber { ..before[id], boost })
+  claim never panics
 
+  proof store.everyone_can_be_read(@store, id, @book, @settings)
   packed = @store.packed(id)
   subscriber = Subscriber { ..@get(id), boost }
   proof recoding_keeps_others(@store, @book, @book, id, packed.codes(), @settings)
@@ -138,7 +146,10 @@ pub fn Allowances.change_plan(edit self, id: Size, plan: Plan) {
   spec before = (old self).everyone()
 
   claim @everyone() == before.with_item_at(id, Subscriber { ..before[id], plan })
+  claim never panics
 
+  proof store.everyone_can_be_read(@store, id, @book, @settings)
+  proof codebook.held_codes_have_users(@book, @store.codes(), id)
   packed = @store.packed(id)
   subscriber = Subscriber { ..@get(id), plan }
   @book.release_plan(packed.codes().plan)
@@ -153,7 +164,10 @@ pub fn Allowances.start_period(edit self, id: Size, period: Int) -> Bool {
   require id < @size()
 
   claim has_started_period((old self).everyone(), @everyone(), id, period, result)
+  claim never panics
 
+  proof store.everyone_can_be_read(@store, id, @book, @settings)
+  proof codebook.held_codes_have_users(@book, @store.codes(), id)
   packed = @store.packed(id)
   if packed.annex_slot() is not none { return @start_period_unpacked(id, period) }
   if period <= @book.period_of(packed) { return false }
@@ -179,11 +193,16 @@ spec fn has_started_period(
 
 // This is for someone in an annex, or a period that has no code yet.
 fn Allowances.start_period_unpacked(edit self, id: Size, period: Int) -> Bool {
+  proved require id < @size()
+
   claim has_started_period((old self).everyone(), @everyone(), id, period, result)
+  claim never panics
 
   var subscriber = @get(id)
   if not subscriber.start_period(period) { return false }
 
+  proof store.everyone_can_be_read(@store, id, @book, @settings)
+  proof codebook.held_codes_have_users(@book, @store.codes(), id)
   packed = @store.packed(id)
   @book.release_period(packed.codes().period)
   codes = Codes { ..packed.codes(), period: @book.acquire_period(period) }

@@ -23,6 +23,13 @@ pub type Annex {
 }
   claim @places.size <= 1 << 16
   claim @accounts.size == @places.size and @blocks.size == @places.size.ceil_div(lanes)
+  // Nobody's usage is negative, and the last block's empty lanes never show up in a mask.
+  claim every slot in 0..@places.size {
+    @accounts[slot].used(@blocks[slot / lanes].lane(slot % lanes)) >= 0
+  }
+  claim every index, block in @blocks {
+    every k in 0..lanes { index * lanes + k < @places.size or block.lane(k).is_idle() }
+  }
 
 // `levels` has the warnings in order, and then 100.
 pub data Settings { tick_ms: TickMs, levels: List<Percent> }
@@ -53,12 +60,17 @@ pub fn Annex.new() -> Annex {
 }
 
 pub fn Annex.get(self, slot: Slot) -> Subscriber {
-  claim slot < @places.size and result == @subscriber(slot)
+  require slot < @places.size
+
+  claim never panics
+  claim result == @subscriber(slot)
 
   @accounts[slot].subscriber(@blocks[slot / lanes].lane(slot % lanes))
 }
 
 fn Annex.put(edit self, slot: Slot, subscriber: Subscriber, settings: Settings) {
+  require slot < @places.size
+
   claim @get(slot) == subscriber
   claim @places == old @places and slot < @places.size and @entry(slot).holds(subscriber, settings)
   claim every other in 0..@places.size { other == slot or @entry(other) == (old self).entry(other) }
@@ -74,6 +86,9 @@ pub fn Annex.admit(
   subscriber: Subscriber,
   settings: Settings,
 ) -> Slot {
+  require if held is some(slot) { slot < @places.size } else { @places.size < 1 << 16 }
+
+  claim never panics
   claim result == (held else old @places.size) and result < @places.size
   claim @places == if held is none { old @places + [place] } else { old @places }
   claim @subscriber(result) == subscriber
@@ -90,12 +105,15 @@ pub fn Annex.admit(
     @accounts.push(split(subscriber, []).0)
   }
 
-  @put(slot, subscriber, settings)
+  store(subscriber, edit @blocks[slot / lanes], slot % lanes, edit @accounts[slot], settings)
   slot
 }
 
 // Moves the last subscriber into the gap.
 pub fn Annex.remove(edit self, slot: Slot, settings: Settings) {
+  require slot < @places.size
+
+  claim never panics
   claim @has_removed(old self, slot)
   claim if (old self).is_ready(settings) { @is_ready(settings) }
 
@@ -129,12 +147,14 @@ pub simd fn Annex.tick(
   claim @has_ticked(before, settings, demand, grants, report)
     and report.first_id == old report.first_id
   claim keeps_other_grants(@places, old grants, grants)
+  claim never panics
 
   // An account is seldom in the cache. So it's fetched when its lane is flagged, and used
   // afterward.
   var flagged = List<(Size, u32)>()
   for index in 0..blocks_ahead { @prefetch(index, demand, grants) }
   for index in 0..@blocks.size {
+    invariant every flag in flagged { @has_lanes(flag.0, flag.1) }
     invariant every slot, place in @places {
       (was, now) = (before.subscriber(slot), @subscriber(slot))
       if slot / lanes < index {
@@ -212,6 +232,8 @@ inline fn Annex.serve_block(
     and grants.size == demand.size
     and index < @blocks.size
 
+  claim never panics
+  claim @has_lanes(index, result)
   claim @places == old @places
     and @is_ready(settings)
     and (old self).adds_moves(index, old moves, moves)
@@ -270,7 +292,12 @@ inline fn serve_at(edit block: Block, places: [Place], demand: [u32], edit grant
       and has_bit(result, k) == (grants[place] >= (old block).lane(k).headroom)
   }
 
+  claim every k in places.size..lanes {
+    if (old block).lane(k).is_idle() { block.lane(k).is_idle() and not has_bit(result, k) }
+  }
+
   claim keeps_other_grants(places, old grants, grants)
+  claim never panics
 
   // Where nobody is packed, the places are usually all in a row.
   if places.size == lanes
@@ -300,7 +327,7 @@ fn Annex.change_classes(
   settings: Settings,
   edit moves: List<Move>,
 ) {
-  proved require @is_ready(settings) and are_distinct(@places)
+  proved require @is_ready(settings) and are_distinct(@places) and @has_lanes(index, mask)
   proved require every slot in 0..@places.size {
     if slot / lanes == index {
       subscriber = @subscriber(slot)
@@ -309,6 +336,7 @@ fn Annex.change_classes(
     }
   }
 
+  claim never panics
   claim @has_chosen(old self, index)
     and @is_ready(settings)
     and (old self).adds_moves(index, old moves, moves)
@@ -354,7 +382,9 @@ fn Annex.count_grants(
   proved require @is_ready(settings)
     and are_places(@places, grants.size)
     and first_id + grants.size <= max_size
+    and @has_lanes(index, mask)
 
+  claim never panics
   claim @places == old @places and @is_ready(settings)
   claim @has_counted(old self, index, mask, 0, grants, first_id, settings, old notices, notices)
 

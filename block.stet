@@ -45,7 +45,11 @@ pub data Lane {
   class: SpeedClass,
 }
 
-pub fn Block.new() -> Block { Block {} }
+pub fn Block.new() -> Block {
+  claim every k in 0..lanes { result.lane(k).is_idle() }
+
+  Block {}
+}
 
 // One prefetch only covers the first 512 bytes of an item, so this names each row.
 pub inline fn Block.prefetch(self) {
@@ -82,6 +86,11 @@ pub spec fn Block.column(self, k: Lane32) -> Column {
 
 pub spec fn Lane.due_class(self) -> SpeedClass {
   if @boost_ticks > 0 { :boosted } else { @unboosted_class }
+}
+
+// Says that a lane shows up in no mask while it's granted nothing.
+pub spec fn Lane.is_idle(self) -> Bool {
+  @headroom > 0 and @due_class() == @class and @boost_ticks == 0
 }
 
 // Says that a lane was granted its demand or all its whole bytes, and kept the rest up to the

@@ -22,7 +22,10 @@ pub type Catalog<T: Plain + Key> {
   index: [Code; index_size],  // A hash table, which finds a plan faster than a Map does.
   sightings: Map<T, Int>,
 }
-  claim every code in @index { code <= @hashes.size }
+  claim @hashes.size <= max_entries and every code in @index { code <= @hashes.size }
+  // A code that was never given out has no users, so the first free one is at most the next.
+  claim every code: Code { code <= @hashes.size or @entries[code].users == 0 }
+  claim every _, count in @sightings { 0 <= count <= max_entries / 8 }
 
 // `blank` only fills the unused entries, and can be any value.
 pub fn Catalog.new(blank: T) -> Catalog<T> {
@@ -91,6 +94,8 @@ pub fn Catalog.propose(edit self, value: T, hash: u64) -> Code {
     }
   }
 
+  claim never panics
+
   if @sightings.size >= max_candidates { @sightings.clear() }
   edit sightings = @sightings.get_or_insert(value, 0)
   sightings += 1
@@ -108,6 +113,8 @@ pub fn Catalog.propose(edit self, value: T, hash: u64) -> Code {
 
 // Counts one user fewer. Once a code has none, it may be given to another value.
 pub inline fn Catalog.release(edit self, code: Code) {
+  proved require code == no_code or @users(code) > 0
+
   claim @has_moved(old self, code, no_code)
 
   if code != no_code { @entries[code].users -= 1 }
@@ -120,8 +127,13 @@ pub fn Catalog.has_users(self, held: [u8]) -> Bool {
 }
 
 fn Catalog.rebuild_index(edit self) {
+  claim never panics
+
   @index.fill(no_code)
   for at, hash in @hashes {
+    // Each earlier entry has pushed the end of the last run on by one slot at most.
+    invariant every free in (1 << index_bits) + at..index_size { @index[free] == no_code }
+
     var slot = home_of(hash)
     while @index[slot] != no_code { slot += 1 }
     @index[slot] = u8(at + 1)

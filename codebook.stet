@@ -104,6 +104,12 @@ pub spec fn Codebook.has_moved(self, earlier: Codebook, from: Codes, to: Codes) 
     and @periods.has_moved(earlier.periods, from.period, to.period)
 }
 
+// Says that someone is counted as a user of these codes, and so can give them up.
+pub spec fn Codebook.has_user(self, codes: Codes) -> Bool {
+  (codes.plan == no_code or @plans.users(codes.plan) > 0)
+    and (codes.period == no_code or @periods.users(codes.period) > 0)
+}
+
 pub const no_codes = Codes { plan: no_code, period: no_code }
 
 pub spec fn only_plan(plan: Code) -> Codes { Codes { plan, period: no_code } }
@@ -170,12 +176,16 @@ pub inline fn Codebook.acquire(edit self, subscriber: Subscriber) -> Codes {
 }
 
 pub fn Codebook.release_plan(edit self, code: Code) {
+  proved require @has_user(only_plan(code))
+
   claim @has_moved(old self, only_plan(code), no_codes)
 
   @plans.release(code)
 }
 
 pub fn Codebook.release_period(edit self, code: Code) {
+  proved require @has_user(only_period(code))
+
   claim @has_moved(old self, only_period(code), no_codes)
 
   @periods.release(code)
@@ -307,6 +317,8 @@ pub spec fn Codebook.is_renewal(self, renewed: Packed, earlier: Packed) -> Bool 
 // Moves a packed subscriber to a period, with no usage and no notices. A carrier may do this for
 // everyone between two ticks, so it doesn't unpack them.
 pub inline fn Codebook.renew(edit self, packed: Packed, period: Int) -> Packed? {
+  proved require @has_user(packed.codes())
+
   claim if (old self).can_read(packed) and result is some(renewed) {
     @is_renewal(renewed, packed)
       and @unpack(renewed)

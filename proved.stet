@@ -1,7 +1,7 @@
 // The promises of NOTES.md, from a subscriber's side. Each is proved from rules.stet, so a mistake
 // there can't hide behind code that shares it.
 
-import ./allowances { Allowances }
+import ./allowances { Allowances, Warning }
 import ./plain
 import ./report { ClassChange, Notice, Report }
 import ./rules {
@@ -238,6 +238,16 @@ pub fn ticks_agree(
   report = table.tick(demand, edit grants)
   plain_report = plain.tick(edit model, tick_ms, levels, demand, edit plain_grants)
   grants == plain_grants and report == plain_report and saved(table) == model
+}
+
+// Whatever a table has come to hold, a new one takes it all back after a restart.
+pub fn restored(table: Allowances, tick_ms: TickMs, warnings: [Warning]) -> Allowances {
+  claim result.everyone() == table.everyone()
+  claim never panics
+
+  var again = Allowances(tick_ms, warnings)
+  for id in 0..table.size() { _ = again.add(table.get(id)) }
+  again
 }
 
 fn saved(table: Allowances) -> List<Subscriber> {

@@ -151,8 +151,10 @@ fn Store.put_in_part(
     and book.describes(codes, subscriber)
 
   claim @has_put(old self, id, subscriber, codes, book, settings)
+  claim never panics
 
   proof chunks_are_a_part(self, @part_of(id))
+  proof annex_has_room(self, id, slot, book, settings)
   (at, place) = (id >> @part_bits, @place_of(id))
   size = 1 << @part_bits
   @parts[at].put(

@@ -344,8 +344,9 @@ fn serve_packed(
   demand: [u32],
   edit grants: [u32],
 ) -> List<u32> {
-  proved require have_lanes(rows, phases, demand.size) and grants.size == demand.size
+  proved require have_lanes(rows, phases, demand.size) and grants.size == demand.size <= 1 << 16
 
+  claim never panics
   claim every at in 0..demand.size {
     is_served(
       cell_at(old rows, at),

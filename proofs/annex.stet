@@ -164,6 +164,13 @@ spec fn is_in(index: Int, mask: u64, slot: Int) -> Bool {
   slot / lanes == index and has_bit(mask, slot % lanes)
 }
 
+// Says that a mask of the block at `index` has no empty lane.
+spec fn Annex.has_lanes(self, index: Int, mask: u32) -> Bool {
+  every k in 0..lanes {
+    if has_bit(mask, k) { index * lanes + k < @places.size }
+  }
+}
+
 spec fn is_subset(part: u64, mask: u32) -> Bool {
   every k in 0..64 {
     if has_bit(part, k) { k < lanes and has_bit(mask, k) }

@@ -141,3 +141,9 @@ pub proof fn unpack_cant_panic(book: Codebook, packed: Packed) {
 
   claim book.unpack(packed) returns _
 }
+
+pub proof fn held_codes_have_users(book: Codebook, held: [Codes], id: Size) {
+  require book.counts(held), id < held.size
+
+  claim book.has_user(held[id])
+}

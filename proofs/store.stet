@@ -354,3 +354,19 @@ pub proof fn recoding_keeps_others(
     unfold store.awaits(id, slot, after, settings)
   }
 }
+
+proof fn annex_has_room(store: Store, id: Size, slot: Slot?, book: Codebook, settings: Settings) {
+  require store.awaits(id, slot, book, settings), id < store.size()
+
+  spec at = store.part_of(id)
+
+  claim if slot is none { store.parts[at].annex.places.size < 1 << 16 }
+
+  parts_divide_the_ids(store, at)
+  sweep.newcomer_has_room(
+    store.parts[at].annex.places,
+    store.packs_in(at),
+    id - store.start(at),
+    slot,
+  )
+}

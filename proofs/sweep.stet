@@ -137,3 +137,12 @@ spec fn Part.keeps_everyone(
         and after[place].codes() == before[place].codes()
     }
 }
+
+// An annex can't be full while someone in its part is outside it.
+pub proof fn newcomer_has_room(places: [Place], packs: [Packed], open: Int, held: Slot?) {
+  require are_linked_around(places, packs, open, held), 0 <= open < packs.size <= 1 << 16
+
+  claim if held is none { places.size < packs.size } by {
+    pigeonhole_in_range(places + [u16(open)], listed => Int(listed), 0, packs.size)
+  }
+}

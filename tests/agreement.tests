@@ -65,22 +65,16 @@ test "they agree on extreme values" (
   steps: List<Step>,
 ) {
   var pair = Pair(tick_ms, warnings)
-  for _ in 0..=copies % 40 { pair.apply(0, :add(admissible(first))) }
+  for _ in 0..=copies % 40 { pair.apply(0, :add(first)) }
   for step in steps {
     match step {
       :tick(bytes) => _ = pair.tick(List.filled_by(pair.model.size, id => bytes >> (id % 32)))
-      :command(id, :add(new)) => pair.apply(id, :add(admissible(new)))
-      :command(id, :replace(new)) => pair.apply(id % pair.model.size, :replace(admissible(new)))
+      :command(id, :add(new)) => pair.apply(id, :add(new))
       :command(id, command) => pair.apply(id % pair.model.size, command)
     }
   }
 
   _ = pair.tick(List.filled(pair.model.size, u32.max_value()))
-}
-
-// The table refuses anyone who arrives with more usage than this.
-fn admissible(subscriber: Subscriber) -> Subscriber {
-  Subscriber { ..subscriber, used: min(subscriber.used, allowances.max_starting_usage) }
 }
 
 // Here all the numbers are of one scale, so that buckets fill and empty and levels are crossed. At
