@@ -16,10 +16,10 @@
 ## Other rules
 - A new subscriber starts with a full bucket.
 - The grant that reaches the quota isn't cut short. Its notice comes in that tick, and the slowdown in the next.
-- Every granted byte counts as used. Demand that isn't granted is forgotten, and not queued.
+- Every granted byte counts as used, until the count stops at 2^63 - 1, far above any quota. Demand that isn't granted is forgotten, and not queued.
 - A level is reached at its percentage of the quota, rounded up to a whole byte. One grant that passes several levels gets a notice for each.
 - A quota of 0 is used up from the start. For an unlimited plan, give the largest quota, which is 2^56 bytes.
 - A boosted subscriber gets the higher of the boost's and the plan's normal speed, and likewise for the burst. A new boost replaces the old one, and its ticks pass whether or not there's demand.
 - A change of plan keeps the period's usage and notices. If the new quota puts a level behind the subscriber, the next tick announces it.
 - A new period leaves the bucket and any boost as they are.
-- `add` and `replace` take a subscriber's class and notices as given, and refuse a usage above 2^62 bytes.
+- `add` and `replace` take a subscriber's class and notices as given, and accept anything that `get` can return.

@@ -129,7 +129,8 @@ fn headroom_of(subscriber: Subscriber, levels: [Percent]) -> u32 {
     }
   }
 
-  var headroom = Int(max_headroom)
+  // The checkpoint has to fit in an Int.
+  var headroom = min(Int(max_headroom), Int.max_value() - subscriber.used)
 
   // After a move to a larger quota, its notice may be spent while the slowdown is still to come.
   if subscriber.used < subscriber.plan.quota {

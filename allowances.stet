@@ -32,10 +32,6 @@ pub type Usage = subscribers.Usage
 // A percentage of the quota at which to warn.
 pub type Warning = u8 where 1 <= it <= 99
 
-// The most usage that a subscriber can arrive with. From there, the count has room for another 48
-// years at the top speed.
-pub const max_starting_usage = 1 << 62
-
 // A table of subscribers. Each one's id is their position, counting from 0.
 pub type Allowances { settings: Settings, book: Codebook, store: Store = Store() }
   // The inner records always agree with each other.
@@ -80,8 +76,6 @@ pub fn Allowances.size(self) -> Size {
 
 // Adds a new subscriber, or one that was saved from `get`, and returns their id.
 pub fn Allowances.add(edit self, subscriber: Subscriber) -> Size {
-  require subscriber.used <= max_starting_usage
-
   claim result == (old self).size() and @size() == result + 1
   claim @everyone() == (old self).everyone() + [subscriber]
   claim never panics
@@ -108,7 +102,7 @@ pub fn Allowances.get(self, id: Size) -> Subscriber {
 
 // Gives an id to someone else, as when a subscriber has left. Nothing of the earlier one is kept.
 pub fn Allowances.replace(edit self, id: Size, subscriber: Subscriber) {
-  require id < @size(), subscriber.used <= max_starting_usage
+  require id < @size()
 
   claim @everyone() == (old self).everyone().with_item_at(id, subscriber)
   claim never panics

@@ -92,6 +92,15 @@ test "someone who was saved can be restored, however much they've used" {
   expect table.get(0) == saved
 }
 
+test "the usage stops at the largest Int, and its owner is still served and told" {
+  var table = table_of([Subscriber { plan: basic, used: Int.max_value() - 15 }])
+  expect percents(table.ask(9999).1) == [50, 80, 100]
+  expect table.get(0).used == Int.max_value() - 5
+  for _ in 0..2 {
+    expect table.ask(9999) == ([10], Report {}) and table.get(0).used == Int.max_value()
+  }
+}
+
 fn moves(changes: Report) -> List<(SpeedClass, SpeedClass)> {
   changes.class_changes.map(change => (change.from, change.to))
 }

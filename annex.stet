@@ -408,7 +408,7 @@ fn Annex.count_grants(
     slot = u16(index * lanes + k)
     var subscriber = @get(slot)
     prove slot / lanes == index and slot % lanes == k
-    subscriber.used += Int(grants[@places[slot]])
+    subscriber.used = subscriber.used.saturating_add(Int(grants[@places[slot]]))
     id = first_id + @places[slot]
     proof notices_go_to_one(notices, subscriber, id, settings.levels)
     announce(edit subscriber, id, settings.levels, edit notices)

@@ -50,7 +50,7 @@ fn serve(edit subscriber: Subscriber, tick_ms: TickMs, demand: u32) -> u32 {
   }
 
   claim subscriber.credit <= burst
-  claim subscriber.used == old subscriber.used + result
+  claim subscriber.used == min(old subscriber.used + result, Int.max_value())
 
   claim result == grant_for(old subscriber, tick_ms, demand)
   claim subscriber == served(old subscriber, tick_ms, demand)
@@ -70,7 +70,7 @@ fn serve(edit subscriber: Subscriber, tick_ms: TickMs, demand: u32) -> u32 {
   grant = min(Int(demand), available)
   subscriber.carry = u16(thousandths % 1000)
   subscriber.credit = u32(min(available - grant, Int(rate.burst)))
-  subscriber.used += grant
+  subscriber.used = subscriber.used.saturating_add(grant)
   u32(grant)
 }
 

@@ -53,7 +53,7 @@ pub spec fn served(subscriber: Subscriber, tick_ms: TickMs, demand: u32) -> Subs
     credit: u32(min(offer / 1000 - grant, rate_for(subscriber).burst)),
     carry: u16(offer % 1000),
 
-    // The code panics sooner than count past the largest Int.
+    // The count stops at the largest Int, which is far above any quota.
     used: min(subscriber.used + grant, Int.max_value()),
   }
 }
