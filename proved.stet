@@ -8,7 +8,7 @@ import ./rules {
   all_changes, all_notices, class_for, grant_for, has_reached, is_tick, notices_for, rate_for,
   served, told,
 }
-import ./subscriber { Boost, Percent, Plan, Subscriber, TickMs }
+import ./subscriber { Boost, Percent, Plan, Rate, Subscriber, TickMs }
 
 // All that's in a bucket, in thousandths of a byte.
 spec fn exact_credit(subscriber: Subscriber) -> Int { subscriber.credit * 1000 + subscriber.carry }
@@ -25,9 +25,9 @@ pub proof fn credit_is_conserved(before: Subscriber, tick_ms: TickMs, demand: u3
   // Demand is only refused once no whole byte is left.
   claim grant == demand or after.credit == 0
 
-  // The cap is the only way to lose credit, and it only takes whole bytes.
+  // The cap is the only way to lose credit, and it only takes whole bytes above the burst.
   claim lost % 1000 == 0 and after.credit <= rate.burst
-  claim if before.credit <= rate.burst and after.credit < rate.burst { lost == 0 }
+  claim if after.credit < rate.burst { lost == max(before.credit - rate.burst, 0) * 1000 }
 }
 
 pub proof fn only_heavy_users_are_slowed(subscriber: Subscriber) {
@@ -36,6 +36,43 @@ pub proof fn only_heavy_users_are_slowed(subscriber: Subscriber) {
   claim class_for(subscriber) != :slowed
   claim rate_for(subscriber).speed >= subscriber.plan.normal.speed
   claim rate_for(subscriber).burst >= subscriber.plan.normal.burst
+}
+
+// Nobody gets more than they've paid for, whatever is in their bucket.
+pub proof fn grants_keep_to_the_plan(before: Subscriber, tick_ms: TickMs, demand: u32) {
+  require before.boost is none
+
+  spec grant = grant_for(before, tick_ms, demand)
+
+  claim grant <= most_at(before.plan.normal, tick_ms)
+  claim if before.used >= before.plan.quota {
+    grant <= most_at(before.plan.slowed, tick_ms)
+      and served(before, tick_ms, demand).class == :slowed
+  }
+}
+
+// A full bucket and one refill, rounded up.
+spec fn most_at(rate: Rate, tick_ms: TickMs) -> Int {
+  rate.burst + (rate.speed * tick_ms + 999) / 1000
+}
+
+pub proof fn boost_helps_and_ends(
+  unboosted: Subscriber,
+  boost: Boost,
+  tick_ms: TickMs,
+  demand: u32,
+) {
+  require unboosted.boost is none
+
+  spec boosted = Subscriber { ..unboosted, boost }
+  spec grant = grant_for(boosted, tick_ms, demand)
+
+  // They get at least what they'd get without it, and at least its refill if they ask for that.
+  claim grant >= grant_for(unboosted, tick_ms, demand)
+  claim grant >= min(demand, boost.rate.speed * tick_ms / 1000)
+
+  // Each tick takes exactly one of its ticks.
+  claim (served(boosted, tick_ms, demand).boost?.ticks else 0) == boost.ticks - 1
 }
 
 pub proof fn no_notice_is_early_or_missed(subscriber: Subscriber, id: Size, levels: [Percent]) {
