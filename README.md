@@ -59,6 +59,8 @@ Most subscribers are *packed* into 13 bytes, of which a tick reads 8, or 9 if a 
 - a burst above 251 MB, a refill above 16 MB a tick, or over 2 TB of usage
 - a speed that isn't a multiple of 5, when `tick_ms` isn't either
 
+A plan that was refused in that way is only tried again by `change_plan` or `replace`. So if more than 127 plans were in use during a move to a new price list, call `change_plan` once more for everyone afterward, with the plan that they have. That packs nearly all of them again.
+
 The times below are for ten million subscribers, on four cores of a shared Intel Xeon. A tick mostly waits for memory, so they vary by a third or more with the machine's other work.
 
     stet build bench/busy_hour.stet -o tmp/busy_hour && tmp/busy_hour
@@ -91,23 +93,25 @@ rules.stet says what a tick has to do, in exact arithmetic. The claims in allowa
 - A tick gives exactly the plain version's grants, reports and states (plain.stet).
 - Nobody is granted more than they asked for, or more than they have. Demand is only refused once no whole byte is left.
 - Each tick adds exactly the speed times the tick's length. Credit is only lost to the cap, which never takes a fraction.
-- Only someone who has used their whole quota is slowed, and a boost never makes anyone slower.
+- Only someone who has used their whole quota is slowed. Without a boost, a grant is at most the plan's burst and one refill, and at the slowed rate once the quota is used up.
+- In each tick of a boost, its owner is granted at least what they would be with no boost. Each tick takes exactly one of its ticks.
 - Every change of class is reported, and none is reported that didn't happen.
 - A tick announces each level that someone has reached, unless it or a higher one is on record for the period. It announces no other.
 - Through any series of ticks, new subscribers, boosts, plans and periods, nobody gets the same notice twice in a period. After `replace`, the id is someone else's, so that starts again.
 - `add`, `replace`, `set_boost`, `change_plan` and `start_period` make exactly the change that was asked for, and leave everyone else as they were. `start_period` accepts any later period, and refuses the rest.
-- `get` returns all of a subscriber's state, and never panics on an id that exists.
+- `get` returns all of a subscriber's state, and a new table takes everyone back just as they were.
+- No call other than `tick` panics, given an id that exists.
 - A new table's inner records agree with each other, and every call keeps them so.
 
 **Where the proofs stop:**
-- Apart from `get`'s, they're about calls that return, so they don't rule out a panic. The prover also supposes that the helpers which a claim calls to read a record return.
+- Those about a tick don't rule out a panic. Its two vector passes are proved not to panic, but counting laps, visiting packed subscribers, repacking and joining the reports are only tested. The prover also supposes that the helpers which a claim calls to read a record return.
 - They're about the source code, with a tick's parts run in order. That vector instructions and threads give the same answers is up to the compiler.
 - They believe the usage, class and notices that you give to `add` and `replace`.
 - They say nothing about time or memory.
 
 **Only tested:**
-- That valid commands and ticks don't panic. tests/ runs generated histories beside the plain version, with extreme values and with more plans than codes.
-- The built code. test/millions.sh compares it with the plain version, with threads, and both with and without AVX-512 if the machine has that. It runs two million subscribers through ticks alone, and one million with every kind of command between the ticks.
+- That a whole tick doesn't panic. tests/ runs generated histories beside the plain version, with extreme values and with more plans than codes.
+- The built code. test/millions.sh compares it with the plain version, with threads, and both with and without AVX-512 if the machine has that. It runs two million subscribers through ticks alone, and one million with every kind of command between the ticks. test/extremes.sh does the same for small tables, with numbers at their limits.
 - That usual subscribers are packed, and are packed again after a boost.
 
-**Checked at run time:** the ranges, ids and sizes that you pass in, some inner indexes, and that a count of bytes doesn't overflow.
+**Checked at run time:** the ranges, ids and sizes that you pass in, and some inner indexes and counts.
