@@ -197,6 +197,7 @@ inline fn Row.serve(
       granted[k],
     ) and meters[k] % 16 == @meters[k] % 16
   } by {
+    // This is why the code in each word's low bits does no harm to the arithmetic.
     lane_is_served(
       @cell(k),
       Cell { bucket: buckets[k], meter: meters[k] },

@@ -381,7 +381,6 @@ fn serve_packed(
   left = demand.size - end
   if left > 0 {
     var last_demand = [u32(0); row_lanes], last_grants = [u32(0); row_lanes], lanes = List<u32>()
-    spec first_rows = rows
     last_demand[..left].copy_from(demand[end..])
     serve_rows(
       edit rows[full..],
@@ -393,10 +392,6 @@ fn serve_packed(
       edit lanes,
     )
     grants[end..].copy_from(last_grants[..left])
-    prove every at in end..end + row_lanes {
-      cell_at(rows, at) == cell_at(rows[full..], at - end)
-        and cell_at(old rows, at) == cell_at(first_rows[full..], at - end)
-    }
 
     prove every lane in lanes { lane < left }
     spec first_laps = lapped

@@ -247,7 +247,6 @@ proof fn write_in_place_is_enough(
 
   claim after.has_put(before, id, book.subscriber(packed), packed.codes(), book, settings)
 
-  unfold before.awaits(id, none, book, settings)
   write_to_part_is_enough(
     before,
     after,
@@ -303,12 +302,6 @@ pub proof fn growing_keeps_everyone(
   }
 
   prove every at in 0..own { after.packs_in(at) == before.packs_in(at) }
-
-  if own < before.parts.size {
-    prove before.start(own + 1) == id
-  } else {
-    prove after.start(own) == id
-  }
 }
 
 // Codes that come and go for one id don't change what anyone else's bytes mean. The id may be a new
@@ -362,7 +355,6 @@ proof fn annex_has_room(store: Store, id: Size, slot: Slot?, book: Codebook, set
 
   claim if slot is none { store.parts[at].annex.places.size < 1 << 16 }
 
-  parts_divide_the_ids(store, at)
   sweep.newcomer_has_room(
     store.parts[at].annex.places,
     store.packs_in(at),
