@@ -59,7 +59,7 @@ Most subscribers are *packed* into 13 bytes, of which a tick reads 8, or 9 if a 
 - a burst above 251 MB, a refill above 16 MB a tick, or over 2 TB of usage
 - a speed that isn't a multiple of 5, when `tick_ms` isn't either
 
-A plan that was refused in that way is only tried again by `change_plan` or `replace`. So if more than 127 plans were in use during a move to a new price list, call `change_plan` once more for everyone afterward, with the plan that they have. That packs nearly all of them again.
+If a plan came when 127 others were in use, its subscribers stay unpacked until their next `change_plan` or `replace`. So if more than 127 plans were in use during a move to a new price list, call `change_plan` once more for everyone afterward, with the plan that they have. That packs nearly all of them again.
 
 The times below are for ten million subscribers, on four cores of a shared Intel Xeon. A tick mostly waits for memory, so they vary by a third or more with the machine's other work.
 
