@@ -100,6 +100,11 @@ pub fn Allowances.get(self, id: Size) -> Subscriber {
   @store.get(id, @book)
 }
 
+// This is for tests and benchmarks, since no answer depends on it.
+internal fn Allowances.is_kept_packed(self, id: Size) -> Bool {
+  @store.packed(id).annex_slot() is none
+}
+
 // Gives an id to someone else, as when a subscriber has left. Nothing of the earlier one is kept.
 pub fn Allowances.replace(edit self, id: Size, subscriber: Subscriber) {
   require id < @size()

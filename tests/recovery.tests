@@ -1,0 +1,118 @@
+// A table whose subscribers have moved to other plans or periods packs them again by itself.
+
+import random { Rng }
+import ../allowances { Allowances, ClassChange, Notice, Plan, Rate, Report, Subscriber }
+
+const count = 20_000
+const ticks_to_recover = 10_000
+
+fn numbered_plan(number: Size) -> Plan {
+  normal = Rate { speed: u32(2000 + number % 1000 * 5), burst: 1000 }
+  Plan { normal, slowed: Rate { speed: 100, burst: 100 }, quota: 50_000 + number }
+}
+
+fn table_of(size: Size, subscriber: fn(Size) -> Subscriber) -> Allowances {
+  var table = Allowances(10, [50])
+  for id in 0..size { _ = table.add(subscriber(id)) }
+  table
+}
+
+fn on_old_plans() -> Allowances { table_of(count, id => Subscriber(numbered_plan(id % 100))) }
+
+fn any_new_plan(edit rng: Rng) -> Plan { numbered_plan(100 + rng.below(100)) }
+
+fn idle(edit table: Allowances, ticks: Size) {
+  var demand = List.filled(table.size(), u32(0)), grants = copy demand
+  for _ in 0..ticks { _ = table.tick(demand, edit grants) }
+}
+
+fn count_packed(table: Allowances, from: Size = 0) -> Int {
+  var packed = 0
+  for id in from..table.size() { packed += Int(table.is_kept_packed(id)) }
+  packed
+}
+
+test "a table recovers from a new price list" {
+  var rng = random.new(1), table = on_old_plans()
+  for id in 0..count { table.change_plan(id, any_new_plan(edit rng)) }
+  idle(edit table, ticks_to_recover)
+  expect count_packed(table) >= 19_800
+}
+
+test "it recovers when five stay on each old plan, and still serves them by it" {
+  var rng = random.new(2), table = on_old_plans()
+  for id in 500..count { table.change_plan(id, any_new_plan(edit rng)) }
+  idle(edit table, ticks_to_recover)
+  expect count_packed(table, from: 500) >= 19_305
+
+  var grants = List.filled(count, u32(0))
+  _ = table.tick(List.filled(count, u32(9999)), edit grants)
+  for id in 0..500 {
+    plan = numbered_plan(id % 100)
+    expect table.get(id).plan == plan and grants[id] == plan.normal.burst + plan.normal.speed / 100
+  }
+}
+
+test "it recovers from a move that takes 30 rounds" {
+  var rng = random.new(3), table = on_old_plans()
+  for round in 0..30 {
+    for id in count * round / 30..count * (round + 1) / 30 {
+      table.change_plan(id, any_new_plan(edit rng))
+      expect table.start_period(id, 1 + round)
+    }
+
+    idle(edit table, if round < 29 { 50 } else { ticks_to_recover })
+  }
+
+  expect count_packed(table) >= 19_800
+}
+
+test "it recovers from a move to later periods" {
+  var rng = random.new(4), table = table_of(count, id => Subscriber(numbered_plan(0), id % 100))
+  for id in 0..count { expect table.start_period(id, 100 + rng.below(100)) }
+  idle(edit table, ticks_to_recover)
+  expect count_packed(table) >= 19_800
+}
+
+test "someone who is busy all through a recovery sees nothing of it" {
+  var rng = random.new(1), table = on_old_plans()
+  drawn = List.filled_by(count, _ => any_new_plan(edit rng))
+  last = Set.of(drawn).keys()[99]
+  watched_plan = Plan {
+    normal: Rate { speed: 1005, burst: 1000 },
+    slowed: Rate { speed: 105, burst: 100 },
+    quota: 100_000,
+  }
+
+  for id, plan in drawn {
+    table.change_plan(id, if plan == last { watched_plan } else { plan })
+  }
+
+  id = drawn.find(last) else panic("it was drawn")
+  table.replace(id, Subscriber { plan: watched_plan })
+  expect not table.is_kept_packed(id)
+
+  var demand = List.filled(count, u32(0)), grants = copy demand, news = List<(Int, Report)>()
+  demand[id] = 1000
+  for tick in 1..=ticks_to_recover {
+    report = table.tick(demand, edit grants)
+    if report != Report {} { news.push((tick, report)) }
+  }
+
+  expect news == [
+    (4976, Report { notices: [Notice { id, period: 0, percent: 50, used: 50_008 }] }),
+    (9951, Report { notices: [Notice { id, period: 0, percent: 100, used: 100_007 }] }),
+    (9952, Report { class_changes: [ClassChange { id, from: :normal, to: :slowed }] }),
+  ]
+  expect table.get(id)
+    == Subscriber { plan: watched_plan, class: :slowed, used: 100_059, notified: 100 }
+  expect table.is_kept_packed(id)
+}
+
+test "those who brought too much credit from their old plan are packed once it's capped" {
+  roomy = Plan { ..numbered_plan(0), normal: Rate { speed: 2000, burst: 1_000_000_000 } }
+  var table = table_of(count, _ => Subscriber(roomy))
+  for id in 0..count { table.change_plan(id, numbered_plan(1)) }
+  idle(edit table, ticks_to_recover)
+  expect count_packed(table) >= 19_800
+}
