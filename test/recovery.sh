@@ -1,0 +1,6 @@
+#!/bin/sh
+# Checks that tables with drawn histories pack their subscribers again, with the same answers.
+set -e
+
+stet build tests/histories.stet -o tmp/histories
+tmp/histories

@@ -1,0 +1,163 @@
+// Draws tables with a past of price lists and periods, and fails unless each ends up as packed as
+// README.md promises. Some of their subscribers also run in the plain version, to compare answers.
+// test/recovery.sh builds it, since each table takes many thousands of ticks.
+
+import random { Rng }
+import ../allowances { Allowances, Boost, Plan, Rate, Subscriber }
+import ../plain
+
+const tick_ms = 10
+const ticks_to_recover = 10_000
+const sample_size = 100
+
+type Problem = differ(Int) | unpacked(Int, Int, Int)
+
+Problem is Shown {
+  fn text(self) -> Text {
+    match self {
+      :differ(seed) => "history {seed} differs from the plain version"
+      :unpacked(seed, packed, promised) => "history {seed} has {packed} of {promised} packed"
+    }
+  }
+}
+
+// `sample` has the plain version of evenly spaced subscribers.
+type History { seed: Int, rng: Rng, table: Allowances, sample: List<Subscriber> = [] }
+
+// One in 16 has a burst that's too large to pack.
+fn numbered_plan(number: Size) -> Plan {
+  burst = u32(if number % 16 == 15 { 1_000_000_000 } else { 1000 })
+  normal = Rate { speed: u32(2000 + number % 1000 * 5), burst }
+  Plan { normal, slowed: Rate { speed: 105, burst: 100 }, quota: 100_000 + number }
+}
+
+// Gives `size` subscribers one of `kinds` numbers each, from `first` up. Each number gets at least
+// 100 of them, and often just that many.
+fn common_numbers(edit rng: Rng, size: Size, first: Size, kinds: Size) -> List<Int> {
+  (popular, shift) = (if rng.chance(0.3) { 1 } else { 1 + rng.below(kinds) }, rng.below(kinds))
+  var numbers = List.filled_by(size, at => {
+    first + if at < kinds * 100 { at / 100 } else { (shift + rng.below(popular)) % kinds }
+  })
+
+  if rng.chance(0.5) { rng.shuffle(edit numbers) }
+  numbers
+}
+
+// Puts `rare` subscribers with rare numbers before the rest. They keep the last era's numbers in
+// use.
+fn any_numbers(edit rng: Rng, size: Size, rare: Size, era: Size, max_kinds: Size) -> List<Int> {
+  sharers = [1, 5, 10][rng.below(3)]
+  kinds = if rng.chance(0.6) { max_kinds } else { 1 + rng.below(max_kinds) }
+  List.filled_by(rare, at => era * size + at / sharers)
+    + common_numbers(edit rng, size - rare, (era + 1) * size, kinds)
+}
+
+// Gives everyone a new plan and period. Returns their ids, with the rare ones first.
+fn History.start_era(edit self, size: Size, era: Size, max_kinds: Size) -> List<Int> {
+  rare = [0, 600, size / 20][@rng.below(3)]
+  plans = any_numbers(edit @rng, size, rare, era, max_kinds)
+  periods = any_numbers(edit @rng, size, rare, era, max_kinds)
+  var ranks = List.filled_by(size, id => id)
+  match @rng.below(3) {
+    0 => ranks.reverse()
+    1 => @rng.shuffle(edit ranks)
+    else => {}
+  }
+
+  for id, rank in ranks {
+    (plan, period) = (numbered_plan(plans[rank]), periods[rank])
+    if id == @table.size() {
+      _ = @table.add(Subscriber(plan, period))
+    } else {
+      @table.change_plan(id, plan)
+      _ = @table.start_period(id, period)
+    }
+  }
+
+  @sample = List.filled_by(sample_size, at => @table.get(at * @spacing()))
+  List.filled_by(size, id => id).sorted_by(id => ranks[id])
+}
+
+fn History.spacing(self) -> Size { @table.size() / sample_size }
+
+// Runs a command that leaves someone's plan and period as they are.
+fn History.disturb(edit self, id: Size) {
+  subscriber = @table.get(id)
+  match @rng.below(3) {
+    0 => @table.replace(id, subscriber)
+    1 => @table.change_plan(id, subscriber.plan)
+    else => {
+      boost = Boost { rate: Rate { speed: 9000, burst: 9000 }, ticks: u32(1 + @rng.below(200)) }
+      @table.set_boost(id, boost)
+      if id % @spacing() == 0 { @sample[id / @spacing()].boost = boost }
+    }
+  }
+}
+
+// Between the ticks, commands go to some of `disturbed`, and half of them to its first 600.
+fn History.run(edit self, ticks: Size, disturbed: [Int]) {
+  var demand = List.filled(@table.size(), u32(0)), grants = copy demand
+  var expected = List.filled(sample_size, u32(0))
+  for _ in 0..ticks {
+    if not disturbed.is_empty() {
+      for reach in [600, 600, disturbed.size, disturbed.size] {
+        @disturb(disturbed[@rng.below(reach)])
+      }
+    }
+
+    wanted = List.filled_by(sample_size, _ => u32(@rng.below(40)))
+    for at, bytes in wanted { demand[at * @spacing()] = bytes }
+    _ = @table.tick(demand, edit grants)
+    _ = plain.tick(edit @sample, tick_ms, [50, 100], wanted, edit expected)
+    for at, subscriber in @sample {
+      id = at * @spacing()
+      if grants[id] != expected[at] or @table.get(id) != subscriber { fail Problem.differ(@seed) }
+    }
+  }
+}
+
+fn History.check_promise(self) {
+  everyone = List.filled_by(@table.size(), id => @table.get(id))
+  var plans = Map<Plan, Int>(), periods = Map<Int, Int>()
+  for subscriber in everyone {
+    plans.increment(subscriber.plan)
+    periods.increment(subscriber.period)
+  }
+
+  var promised = 0, packed = 0
+  for id, subscriber in everyone {
+    if plans[subscriber.plan] < 100 or periods[subscriber.period] < 100 { continue }
+    if subscriber.boost is not none or subscriber.plan.normal.burst > 251_000_000 { continue }
+    promised += 1
+    packed += Int(@table.is_kept_packed(id))
+  }
+
+  if packed * 100 < promised * 99 { fail Problem.unpacked(@seed, packed, promised) }
+}
+
+fn try_history(seed: Int, size: Size) {
+  var history = History { seed, rng: random.new(seed), table: Allowances(tick_ms, [50]) }
+
+  // An earlier era may have too many common numbers, and may end partway through a recovery.
+  eras = history.rng.below(4)
+  for era in 0..eras {
+    _ = history.start_era(size, era, max_kinds: [120, 180][history.rng.below(2)])
+    history.run(history.rng.below(10_000), [])
+  }
+
+  ids = history.start_era(size, eras, max_kinds: 120)
+  history.run(ticks_to_recover, if seed % 2 == 0 { ids } else { [] })
+  history.check_promise()
+}
+
+fn main() -> u8 {
+  var failures = 0
+  for seed in 0..44 {
+    try_history(seed, size: if seed < 40 { 20_000 } else { 200_000 }) catch problem {
+      Log.line("{problem}")
+      failures += 1
+    }
+  }
+
+  u8(failures > 0)
+}
