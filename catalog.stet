@@ -16,11 +16,20 @@ const max_candidates = 1024
 
 type Entry<T: Plain> { value: T, users: Int }
 
+// Some codes to take back, and the values that are to get them. There are no fewer codes than
+// heirs.
+pub data Handover<T: Plain + Key> { codes: List<Code> = [], heirs: Set<T> = Set() }
+
 pub type Catalog<T: Plain + Key> {
   entries: [Entry<T>; 1 + max_entries],  // By code.
   hashes: List<u64>,  // One for each code that has ever been given out, from 1 up.
   index: [Code; index_size],  // A hash table, which finds a plan faster than a Map does.
   sightings: Map<T, Int>,
+
+  // A retired code is left out of the index, so it gets no new users until it has a new value.
+  retired: [Bool; 1 + max_entries] = [false; 1 + max_entries],
+  heirs: Set<T> = Set(),  // This is empty except during a handover.
+  spare_codes: Int = 0,   // How many codes can go to other values while there are heirs.
 }
   claim @hashes.size <= max_entries and every code in @index { code <= @hashes.size }
   // A code that was never given out has no users, so the first free one is at most the next.
@@ -83,8 +92,8 @@ pub inline fn Catalog.share(edit self, value: T, hash: u64) -> Code {
   no_code
 }
 
-// Takes a value that `share` didn't find. If it has come up often enough and a code is free, it
-// gets that code, with one user.
+// Takes a value that `share` didn't find. If it's an heir or has come up often enough, and a code
+// is free, it gets that code, with one user.
 pub fn Catalog.propose(edit self, value: T, hash: u64) -> Code {
   claim result == no_code or (@has_given(result) and @value(result) == value)
   claim @has_moved(old self, no_code, result)
@@ -96,16 +105,25 @@ pub fn Catalog.propose(edit self, value: T, hash: u64) -> Code {
 
   claim never panics
 
-  if @sightings.size >= max_candidates { @sightings.clear() }
-  edit sightings = @sightings.get_or_insert(value, 0)
-  sightings += 1
+  is_heir = not @heirs.is_empty() and @heirs.has(value)
+  if not is_heir {
+    if @sightings.size >= max_candidates { @sightings.clear() }
+    edit sightings = @sightings.get_or_insert(value, 0)
+    sightings += 1
 
-  // The bar rises as the codes run out, so that values with one user each can't take them all.
-  if sightings <= @hashes.size / 8 { return no_code }
-  sightings = 0
+    // The bar rises as the codes run out, so that values with one user each can't take them all.
+    if sightings <= @hashes.size / 8 { return no_code }
+    sightings = 0
+  }
 
   at = @entries[1..].find_where(entry => entry.users == 0) else return no_code
+  if not is_heir and not @heirs.is_empty() {
+    if @spare_codes <= 0 { return no_code }
+    @spare_codes -= 1
+  }
+
   @entries[at + 1] = Entry { value, users: 1 }
+  @retired[at + 1] = false
   if at == @hashes.size { @hashes.push(hash) } else { @hashes[at] = hash }
   @rebuild_index()
   u8(at + 1)
@@ -118,6 +136,31 @@ pub inline fn Catalog.release(edit self, code: Code) {
   claim @has_moved(old self, code, no_code)
 
   if code != no_code { @entries[code].users -= 1 }
+}
+
+// Retires some codes, and keeps enough of them for the heirs. Each still means what it did until
+// the caller has released all of its users.
+pub fn Catalog.start_handover(edit self, take handover: Handover<T>) {
+  claim @entries == old @entries and @hashes == old @hashes
+
+  for code in handover.codes { @retired[code] = true }
+  @spare_codes = handover.codes.size - handover.heirs.size
+  @heirs = handover.heirs
+  @rebuild_index()
+}
+
+pub fn Catalog.end_handover(edit self) { @heirs = Set() }
+
+pub inline fn Catalog.is_retired(self, code: Code) -> Bool { @retired[code] }
+
+// Says whether a value has a code to share, or is an heir.
+pub fn Catalog.expects(self, value: T, hash: u64) -> Bool {
+  for code in @index[home_of(hash)..] {
+    if code == no_code { break }
+    if @value(code) == value { return true }
+  }
+
+  @heirs.has(value)
 }
 
 pub fn Catalog.has_users(self, held: [u8]) -> Bool {
@@ -134,6 +177,7 @@ fn Catalog.rebuild_index(edit self) {
     // Each earlier entry has pushed the end of the last run on by one slot at most.
     invariant every free in (1 << index_bits) + at..index_size { @index[free] == no_code }
 
+    if @retired[at + 1] { continue }
     var slot = home_of(hash)
     while @index[slot] != no_code { slot += 1 }
     @index[slot] = u8(at + 1)

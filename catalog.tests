@@ -39,3 +39,31 @@ test "a code is only given to another value once its last user has gone" {
   expect catalog.insist(1000) == 5 and catalog.value(5) == 1000
   expect catalog.insist(5) == no_code
 }
+
+fn full_catalog() -> Catalog<Int> {
+  var catalog = Catalog<Int>(blank: 0)
+  for value in 1..=127 { _ = catalog.insist(value) }
+  catalog
+}
+
+test "a retired code gets no new users, and goes to an heir once its last has gone" {
+  var catalog = full_catalog()
+  catalog.start_handover(Handover { codes: [5], heirs: Set.of([1000]) })
+  expect catalog.insist(5) == no_code and catalog.insist(1000) == no_code
+  expect catalog.value(5) == 5 and catalog.acquire(6) == 6
+
+  catalog.release(5)
+  expect catalog.insist(5) == no_code
+  expect [1000, 1000].map(value => catalog.acquire(value)) == [5, 5]
+}
+
+test "other values only get the codes that the heirs can spare, until the handover ends" {
+  var catalog = full_catalog()
+  catalog.start_handover(Handover { codes: [5, 6], heirs: Set.of([1000]) })
+  catalog.release(5)
+  catalog.release(6)
+  expect catalog.insist(2000) == 5 and catalog.insist(3000) == no_code
+
+  catalog.end_handover()
+  expect catalog.insist(3000) == 6
+}

@@ -3,7 +3,7 @@
 part proofs/codebook
 
 import ./account { threshold }
-import ./catalog { Catalog, Code, no_code }
+import ./catalog { Catalog, Code, Handover, no_code }
 import ./row {
   Cell, Phase, Tariffs, has_fraction, has_lapped, is_served, is_tariff_of, lap_bytes, phase_step,
   tariff_of,
@@ -126,15 +126,18 @@ pub fn Codebook.new(tick_ms: TickMs, levels: [Percent]) -> Codebook {
   Codebook { tick_ms, next_levels }
 }
 
+inline fn plan_hash(plan: Plan) -> u64 {
+  normal = u64(plan.normal.speed) | (u64(plan.normal.burst) << 32)
+  slowed = u64(plan.slowed.speed) | (u64(plan.slowed.burst) << 32)
+  (normal *% hash_factors[0]) ^ (slowed *% hash_factors[1]) ^ (u64(plan.quota) *% hash_factors[2])
+}
+
 // Counts one more subscriber on a plan. It only gets a code if the vector code can serve its rates.
 pub inline fn Codebook.acquire_plan(edit self, plan: Plan) -> Code {
   claim result == no_code or (@plans.has_given(result) and @plans.value(result) == plan)
   claim @has_moved(old self, no_codes, only_plan(result))
 
-  normal = u64(plan.normal.speed) | (u64(plan.normal.burst) << 32)
-  slowed = u64(plan.slowed.speed) | (u64(plan.slowed.burst) << 32)
-  hash =
-    (normal *% hash_factors[0]) ^ (slowed *% hash_factors[1]) ^ (u64(plan.quota) *% hash_factors[2])
+  hash = plan_hash(plan)
   code = @plans.share(plan, hash)
   if code == no_code { @propose_plan(plan, hash) } else { code }
 }
@@ -189,6 +192,44 @@ pub fn Codebook.release_period(edit self, code: Code) {
   claim @has_moved(old self, only_period(code), no_codes)
 
   @periods.release(code)
+}
+
+pub fn Codebook.start_handover(edit self, take plans: Handover<Plan>, take periods: Handover<Int>) {
+  claim @has_moved(old self, no_codes, no_codes)
+
+  @plans.start_handover(plans)
+  @periods.start_handover(periods)
+}
+
+pub fn Codebook.end_handover(edit self) {
+  claim @has_moved(old self, no_codes, no_codes)
+
+  @plans.end_handover()
+  @periods.end_handover()
+}
+
+pub inline fn Codebook.has_retired(self, codes: Codes) -> Bool {
+  @plans.is_retired(codes.plan) or @periods.is_retired(codes.period)
+}
+
+// Takes back someone's retired codes, and gives them any that they lack and can have. Unlike
+// `acquire`, it doesn't count as a sighting, or rare values would come to fill the spare codes.
+pub fn Codebook.recode(edit self, held: Codes, subscriber: Subscriber) -> Codes {
+  proved require @has_user(held)
+
+  claim @describes(result, subscriber) and @has_moved(old self, held, result)
+
+  @release_plan(held.plan)
+  @release_period(held.period)
+  (plan, period) = (subscriber.plan, subscriber.period)
+  Codes {
+    plan: if @plans.expects(plan, plan_hash(plan)) { @acquire_plan(plan) } else { no_code },
+    period: if @periods.expects(period, period_hash(period)) {
+      @acquire_period(period)
+    } else {
+      no_code
+    },
+  }
 }
 
 pub fn Codebook.describes(self, codes: Codes, subscriber: Subscriber) -> Bool {

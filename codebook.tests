@@ -64,3 +64,12 @@ test "fractions are noticed in either rate" {
   )
   expect book.has_fractions
 }
+
+test "recoding gives codes to heirs, and never to a rare plan or period" {
+  var book = new_codebook()
+  subscriber = Subscriber(basic, period: 7)
+  for _ in 0..50 { expect book.recode(no_codes, subscriber) == no_codes }
+
+  book.start_handover(Handover { codes: [1], heirs: Set.of([basic]) }, Handover {})
+  expect book.recode(no_codes, subscriber) == Codes { plan: 1, period: no_code }
+}
