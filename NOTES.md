@@ -10,6 +10,7 @@ None.
 4. Only someone who has used their whole quota is slowed, and a boost never makes anyone slower than their plan's normal rate.
 5. Every change of speed class is reported, and nothing is reported for someone who hasn't changed.
 6. The SIMD version gives exactly the grants, reports and states that the plain version does.
+7. Recovery never shows in an answer: packing or unpacking someone changes no grant, report or state.
 
 ## Other rules
 - A new subscriber starts with a full bucket.

@@ -4,6 +4,7 @@ pub module
 
 import ./annex { Settings }
 import ./codebook { Codebook, Codes }
+import ./recovery { Recovery }
 import ./report
 import ./rules { is_tick }
 import ./store { Store, growing_keeps_everyone, recoding_keeps_others }
@@ -33,7 +34,12 @@ pub type Usage = subscribers.Usage
 pub type Warning = u8 where 1 <= it <= 99
 
 // A table of subscribers. Each one's id is their position, counting from 0.
-pub type Allowances { settings: Settings, book: Codebook, store: Store = Store() }
+pub type Allowances {
+  settings: Settings,
+  book: Codebook,
+  store: Store = Store(),
+  recovery: Recovery = Recovery(),
+}
   // The inner records always agree with each other.
   claim @store.is_consistent(@book, @settings) and @book.counts(@store.codes())
   claim is_book_for(@book, @settings) and @settings.levels.is_sorted()
@@ -80,6 +86,7 @@ pub fn Allowances.add(edit self, subscriber: Subscriber) -> Size {
   claim @everyone() == (old self).everyone() + [subscriber]
   claim never panics
 
+  @recovery.note_command()
   id = @size()
   codes = @book.acquire(subscriber)
   proof recoding_keeps_others(@store, old @book, @book, id, codes, @settings)
@@ -112,6 +119,7 @@ pub fn Allowances.replace(edit self, id: Size, subscriber: Subscriber) {
   claim @everyone() == (old self).everyone().with_item_at(id, subscriber)
   claim never panics
 
+  @recovery.note_command()
   proof store.everyone_can_be_read(@store, id, @book, @settings)
   proof codebook.held_codes_have_users(@book, @store.codes(), id)
   packed = @store.packed(id)
@@ -131,6 +139,7 @@ pub fn Allowances.set_boost(edit self, id: Size, boost: Boost?) {
   claim @everyone() == before.with_item_at(id, Subscriber { ..before[id], boost })
   claim never panics
 
+  @recovery.note_command()
   proof store.everyone_can_be_read(@store, id, @book, @settings)
   packed = @store.packed(id)
   subscriber = Subscriber { ..@get(id), boost }
@@ -147,6 +156,7 @@ pub fn Allowances.change_plan(edit self, id: Size, plan: Plan) {
   claim @everyone() == before.with_item_at(id, Subscriber { ..before[id], plan })
   claim never panics
 
+  @recovery.note_command()
   proof store.everyone_can_be_read(@store, id, @book, @settings)
   proof codebook.held_codes_have_users(@book, @store.codes(), id)
   packed = @store.packed(id)
@@ -165,6 +175,7 @@ pub fn Allowances.start_period(edit self, id: Size, period: Int) -> Bool {
   claim has_started_period((old self).everyone(), @everyone(), id, period, result)
   claim never panics
 
+  @recovery.note_command()
   proof store.everyone_can_be_read(@store, id, @book, @settings)
   proof codebook.held_codes_have_users(@book, @store.codes(), id)
   packed = @store.packed(id)
@@ -218,5 +229,36 @@ pub fn Allowances.tick(edit self, demand: [u32], edit grants: [u32]) -> Report {
   // rules.stet says what a tick is, and proved.stet what follows from it.
   claim is_tick((old self).everyone(), @everyone(), @tick_ms(), @levels(), demand, grants, result)
 
-  @store.tick(@book, @settings, demand, edit grants)
+  changes = @store.tick(@book, @settings, demand, edit grants)
+  @recover()
+  changes
+}
+
+// Does one tick's share of packing those who were left unpacked.
+fn Allowances.recover(edit self) {
+  claim @everyone() == (old self).everyone()
+
+  (start, end) = @recovery.advance(@store, edit @book)
+  for id in reverse start..end {
+    invariant @everyone() == (old self).everyone()
+
+    packed = @store.packed(id)
+    if packed.annex_slot() is not none or @book.has_retired(packed.codes()) { @recode(id) }
+  }
+}
+
+// Brings someone's codes up to date, and packs or unpacks them to suit.
+fn Allowances.recode(edit self, id: Size) {
+  require id < @size()
+
+  claim @everyone() == (old self).everyone()
+  claim never panics
+
+  proof store.everyone_can_be_read(@store, id, @book, @settings)
+  proof codebook.held_codes_have_users(@book, @store.codes(), id)
+  packed = @store.packed(id)
+  subscriber = @get(id)
+  codes = @book.recode(packed.codes(), subscriber)
+  proof recoding_keeps_others(@store, old @book, @book, id, codes, @settings)
+  @store.put(id, packed.annex_slot(), subscriber, codes, @book, @settings)
 }

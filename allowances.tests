@@ -1,3 +1,4 @@
+import random
 import ./catalog { no_code }
 import ./row { row_lanes }
 
@@ -227,6 +228,40 @@ test "a usual subscriber stays packed through notices, plans, periods and replac
   }
 
   expect table.store.packed(0).annex_slot() is none
+}
+
+// Here a pass takes 3 ticks, so two rounds take 18.
+test "a move at any point of a round is recovered from within two, amid other commands" {
+  var rng = random.new(1)
+  var table = Allowances {
+    ..Allowances(100, [50]),
+    store: Store(part_bits: 10),
+    recovery: Recovery(pass_ticks: 3),
+  }
+
+  for id in 0..13_000 {
+    _ = table.add(Subscriber(Plan { ..basic, quota: id % 120 }, id % 120))
+  }
+
+  for move, ticks in [each(0..19), 18] {
+    // The first 240, and then 480, stay where they are.
+    for id in 240 * (move + 1)..table.size() {
+      number = 120 * (move + 1) + id % 120
+      table.replace(id, Subscriber(Plan { ..basic, quota: number }, number))
+    }
+
+    for _ in 0..ticks {
+      _ = table.ask(50)
+      expect table.is_consistent()
+
+      (stayer, mover) = (rng.below(480), 480 + rng.below(12_000))
+      table.replace(stayer, table.get(stayer))
+      table.set_boost(rng.below(480), Boost { rate: turbo, ticks: 2 })
+      _ = table.add(table.get(mover))
+    }
+  }
+
+  for id in 480..table.size() { expect table.is_kept_packed(id) }
 }
 
 // Says whether the stubs match the annexes, and the codes match the catalogs.

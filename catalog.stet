@@ -5,7 +5,7 @@ pub type Code = u8 where it < 128
 // What a value gets if it's rare, or if every code is in use.
 pub const no_code: Code = 0
 
-const max_entries = 127
+pub const max_entries = 127
 
 // The index is sparse, so that plans seldom collide, and has room at its end for any that do.
 const index_bits = 12
@@ -46,7 +46,7 @@ pub fn Catalog.new(blank: T) -> Catalog<T> {
 
 pub inline fn Catalog.value(self, code: Code) -> T { @entries[code].value }
 
-pub spec fn Catalog.users(self, code: Code) -> Int { @entries[code].users }
+pub fn Catalog.users(self, code: Code) -> Int { @entries[code].users }
 
 // Says whether a code has ever been given out.
 pub fn Catalog.has_given(self, code: Code) -> Bool { no_code < code <= @hashes.size }

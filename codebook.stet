@@ -66,8 +66,9 @@ pub type Codebook {
   pub readonly has_fractions: Bool = false,
   pub readonly tick_ms: TickMs,
   next_levels: [Percent; 101],  // By the level notified. After 100 it's still 100.
-  plans: Catalog<Plan> = Catalog(blank: Plan { normal: stopped, slowed: stopped, quota: 0 }),
-  periods: Catalog<Int> = Catalog(blank: 0),
+  pub readonly plans: Catalog<Plan> =
+    Catalog(blank: Plan { normal: stopped, slowed: stopped, quota: 0 }),
+  pub readonly periods: Catalog<Int> = Catalog(blank: 0),
 }
   claim every notified in 0..=100 { @next_levels[notified] >= min(notified + 1, 100) }
   // The tariffs are the rates of the plans, and a stub's is nothing.
@@ -126,6 +127,10 @@ pub fn Codebook.new(tick_ms: TickMs, levels: [Percent]) -> Codebook {
   Codebook { tick_ms, next_levels }
 }
 
+pub fn Codebook.can_serve(self, plan: Plan) -> Bool {
+  [plan.normal, plan.slowed].all(rate => tariff_of(rate, @tick_ms, 0) is not none)
+}
+
 inline fn plan_hash(plan: Plan) -> u64 {
   normal = u64(plan.normal.speed) | (u64(plan.normal.burst) << 32)
   slowed = u64(plan.slowed.speed) | (u64(plan.slowed.burst) << 32)
@@ -146,13 +151,12 @@ fn Codebook.propose_plan(edit self, plan: Plan, hash: u64) -> Code {
   claim result == no_code or (@plans.has_given(result) and @plans.value(result) == plan)
   claim @has_moved(old self, no_codes, only_plan(result))
 
-  rates = [plan.normal, plan.slowed]
-  if rates.any(rate => tariff_of(rate, @tick_ms, 0) is none) { return no_code }
+  if not @can_serve(plan) { return no_code }
 
   code = @plans.propose(plan, hash)
   if code == no_code { return no_code }
 
-  for is_slowed, rate in rates {
+  for is_slowed, rate in [plan.normal, plan.slowed] {
     cell_code = code * 2 + u8(is_slowed)
     @tariffs[cell_code] = tariff_of(rate, @tick_ms, cell_code) else panic("it had one above")
   }

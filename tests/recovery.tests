@@ -116,3 +116,27 @@ test "those who brought too much credit from their old plan are packed once it's
   idle(edit table, ticks_to_recover)
   expect count_packed(table) >= 19_800
 }
+
+test "no tick packs more than a thousandth of the table" {
+  var rng = random.new(5), table = on_old_plans()
+  for id in 500..count { table.change_plan(id, any_new_plan(edit rng)) }
+
+  var packed = count_packed(table)
+  for _ in 0..ticks_to_recover {
+    idle(edit table, 1)
+    earlier = replace(edit packed, count_packed(table))
+    expect (packed - earlier).abs() <= count / 1000
+  }
+
+  expect packed >= 19_305
+}
+
+test "a table that would gain little is left as it is" {
+  var rng = random.new(6), table = on_old_plans()
+  plans = each(300, 1 << 40)
+  for id in 500..count { table.change_plan(id, numbered_plan(100 + rng.below(plans))) }
+
+  before = List.filled_by(count, id => table.is_kept_packed(id))
+  idle(edit table, ticks_to_recover)
+  expect List.filled_by(count, id => table.is_kept_packed(id)) == before
+}
