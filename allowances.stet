@@ -234,7 +234,7 @@ pub fn Allowances.tick(edit self, demand: [u32], edit grants: [u32]) -> Report {
   changes
 }
 
-// Does one tick's share of packing those who were left unpacked.
+// Does one tick's share of packing those who were left unpacked, and of freeing their room.
 fn Allowances.recover(edit self) {
   claim @everyone() == (old self).everyone()
 
@@ -245,6 +245,8 @@ fn Allowances.recover(edit self) {
     packed = @store.packed(id)
     if packed.annex_slot() is not none or @book.has_retired(packed.codes()) { @recode(id) }
   }
+
+  if @recovery.part_to_trim(@store) is some(at) { @store.trim(at) }
 }
 
 // Brings someone's codes up to date, and packs or unpacks them to suit.

@@ -20,6 +20,7 @@ pub type Annex {
   pub readonly places: List<Place> = [],  // By slot, and so in no order.
   blocks: List<Block> = [],
   accounts: List<Account> = [],
+  peak: Size = 0,  // The largest size that it has fallen from, since it was last trimmed.
 }
   claim @places.size <= 1 << 16
   claim @accounts.size == @places.size and @blocks.size == @places.size.ceil_div(lanes)
@@ -117,6 +118,7 @@ pub fn Annex.remove(edit self, slot: Slot, settings: Settings) {
   claim @has_removed(old self, slot)
   claim if (old self).is_ready(settings) { @is_ready(settings) }
 
+  @peak = max(@peak, @places.size)
   last = u16(@places.size - 1)
   @put(slot, @get(last), settings)
   spec filled = self
@@ -124,6 +126,17 @@ pub fn Annex.remove(edit self, slot: Slot, settings: Settings) {
   @accounts.pop()
   if last % lanes == 0 { @blocks.pop() } else { @blocks[last / lanes].clear_lane(last % lanes) }
   prove every other in 0..last { @entry(other) == filled.entry(other) }
+}
+
+// Frees the room of those who have left, once that's most of it and more than a block.
+pub fn Annex.trim(edit self) {
+  claim identical(self, Annex { ..old self, peak: @peak })
+
+  if @peak <= 2 * @places.size + lanes { return }
+  @places.shrink_to_fit()
+  @blocks.shrink_to_fit()
+  @accounts.shrink_to_fit()
+  @peak = 0
 }
 
 // Runs a tick. The slices are indexed by place, and what's added to the report is in no order of

@@ -16,7 +16,8 @@ pub type Recovery {
   pass_ticks: PassTicks,
   stage: Stage = :resting,
   left: Size = 0,  // A pass counts down, since an annex gives up its last slot most cheaply.
-  age: Size = 0,  // The ticks since the last round began.
+  ticks: Size = 0,
+  round_start: Size = 0,    // The tick in which the last round began.
   is_wanted: Bool = false,  // There has been a command since then.
 }
 
@@ -30,7 +31,7 @@ pub inline fn Recovery.note_command(edit self) { @is_wanted = true }
 pub fn Recovery.advance(edit self, store: Store, edit book: Codebook) -> (Size, Size) {
   claim book.has_moved(old book, no_codes, no_codes)
 
-  @age += 1
+  @ticks += 1
   if @left == 0 {
     @stage = @next_stage(store, edit book)
     if @stage is not :resting { @left = store.size() }
@@ -50,13 +51,20 @@ pub fn Recovery.advance(edit self, store: Store, edit book: Codebook) -> (Size, 
   (@left, end)
 }
 
+// The parts take turns, one in each tick. They wait while a handover is emptying their annexes, so
+// that those who are about to leave aren't copied first.
+pub fn Recovery.part_to_trim(self, store: Store) -> Size? {
+  if @stage is :retiring | :packing or store.parts.is_empty() { return none }
+  @ticks % store.parts.size
+}
+
 fn Recovery.next_stage(edit self, store: Store, edit book: Codebook) -> Stage {
   claim book.has_moved(old book, no_codes, no_codes)
 
   match @stage {
     :resting => {
-      if not @is_wanted or @age < 3 * Int(@pass_ticks) { return :resting }
-      (@is_wanted, @age) = (false, 0)
+      if not @is_wanted or @ticks - @round_start < 3 * Int(@pass_ticks) { return :resting }
+      (@is_wanted, @round_start) = (false, @ticks)
       :counting(Census.start(store, book) else return :resting)
     }
     :counting(census) => {

@@ -186,6 +186,21 @@ fn Store.put_in_part(
   }
 }
 
+// Frees the room that one part's annex no longer needs.
+pub fn Store.trim(edit self, at: Size) {
+  claim every book: Codebook {
+    every settings: Settings {
+      if (old self).is_consistent(book, settings) {
+        @is_consistent(book, settings) and @subscribers(book) == (old self).subscribers(book)
+      }
+    }
+  }
+
+  claim @codes() == (old self).codes()
+
+  @parts[at].trim()
+}
+
 pub fn Store.tick(
   edit self,
   book: Codebook,

@@ -120,6 +120,8 @@ fn Part.vacate(
   set_packed(edit rows, edit phases, edit ledgers, moved, stub)
 }
 
+pub fn Part.trim(edit self) { @annex.trim() }
+
 pub fn Part.mark_due(edit self, place: Place) {
   claim @has_only_added_due(old self) and is_listed(@due, place)
 

@@ -1,13 +1,20 @@
 // Moves a table from 100 plans to 100 others, with five subscribers left on each old one, and
-// prints its tick times and memory as it recovers. It fails unless 99 in 100 end up packed.
+// prints its tick times and memory as it recovers. It fails unless 99 in 100 end up packed, and
+// their room is freed.
 //
-//     price_list [SUBSCRIBERS]
+//     price_list [SUBSCRIBERS [paced]]
+//
+// With `paced` it waits for the clock between ticks, as a carrier's program would. The runtime only
+// returns freed memory to the system in a program that sometimes waits.
 
-import io
 import random
+import runtime
 import ../allowances { Allowances, Plan, Rate, Subscriber }
 
+const tick_ms = 10
 const stayers = 500
+
+type Network { table: Allowances, demand: List<u32>, grants: List<u32>, is_paced: Bool }
 
 fn numbered_plan(number: Size) -> Plan {
   speed = u32(125_000 * (1 + number))
@@ -18,12 +25,10 @@ fn numbered_plan(number: Size) -> Plan {
   }
 }
 
-// What the whole process holds, which only Linux tells.
-fn memory() -> Text {
-  status = io.read_text("/proc/self/status") catch _ { return "?" }
-  line = status.lines().first_where(line => line.starts_with("VmRSS:")) else return "?"
-  kilobytes = line.words().get(1)?.to_int() else return "?"
-  "{kilobytes * 1024 / 1_000_000}"
+fn bytes_allocated() -> Int { runtime.read(:memory) else panic("a native build knows it") }
+
+fn bytes_resident() -> Int {
+  runtime.read(:resident) else panic("a native build knows it")
 }
 
 fn count_packed(table: Allowances) -> Int {
@@ -36,42 +41,53 @@ fn in_ms(time: Duration) -> Text {
   "{(time.float_seconds() * 1000.0).to_fixed(2).pad_start(6)} ms"
 }
 
-fn measure(title: Str, edit table: Allowances, ticks: Size, demand: [u32], edit grants: [u32]) {
-  times = List
-    .filled_by(ticks, _ => {
-      start = Clock.monotonic()
-      _ = table.tick(demand, edit grants)
-      Clock.monotonic() - start
-    })
-    .sorted()
+fn in_mb(bytes: Int) -> Text { "{bytes / 1_000_000} MB".pad_start(7) }
 
-  speed = "median {in_ms(times[ticks / 2])}  slowest {in_ms(times[ticks - 1])}"
-  room = "{memory().pad_start(4)} MB  {count_packed(table).with_commas().pad_start(10)} packed"
-  Console.print("{title.pad_end(16)}  {speed}  {room}")
+fn Network.time_tick(edit self) -> Duration {
+  start = Clock.monotonic()
+  _ = @table.tick(@demand, edit @grants)
+  time = Clock.monotonic() - start
+  spare = Duration.from_ms(tick_ms) - time
+  if @is_paced and spare > 0s { _ = Timer.sleep(spare) }
+  time
+}
+
+fn Network.measure(edit self, title: Str) {
+  times = List.filled_by(1000, _ => @time_tick()).sorted()
+  speed = "median {in_ms(times[500])}  slowest {in_ms(times[999])}"
+  room = "allocated {in_mb(bytes_allocated())}  resident {in_mb(bytes_resident())}"
+  Console.print("{title.pad_end(15)}  {speed}  {room}  {count_packed(@table).with_commas()} packed")
+}
+
+fn recovers(count: Size, is_paced: Bool) -> Bool {
+  var rng = random.new(1), table = Allowances(tick_ms, [50, 80])
+  for _ in 0..count { _ = table.add(Subscriber(numbered_plan(rng.below(100)))) }
+
+  demand = List.filled_by(count, _ => u32(if rng.below(3) == 0 { rng.below(20_000) } else { 0 }))
+  var network = Network { table, demand, grants: List.filled(count, u32(0)), is_paced }
+  network.measure("before the move")
+  bytes_before = bytes_allocated()
+
+  for id in stayers..count {
+    network.table.change_plan(id, numbered_plan(100 + rng.below(100)))
+  }
+
+  for done in 1..=10 { network.measure("to tick {done},000") }
+
+  count_packed(network.table) * 100 >= (count - stayers) * 99
+    and bytes_allocated() <= bytes_before + bytes_before / 4
 }
 
 fn main() -> u8 {
-  count = match Env.args() {
-    [] => 10_000_000
-    [word] if word.to_int() is some(number) and Size.of(number) is some(size) => size
-    else => {
-      Log.line("usage: price_list [SUBSCRIBERS]")
-      return 2
-    }
+  args = Env.args()
+  count = if args.size > 0 { args[0].to_int() } else { 10_000_000 }
+  is_paced = args.size == 2 and args[1] == "paced"
+  if (args.size < 2 or is_paced) and count is some(size) and stayers <= size <= 1 << 56 {
+    if recovers(size, is_paced) { return 0 }
+    Log.line("the table didn't recover")
+    return 1
   }
 
-  var rng = random.new(1), table = Allowances(10, [50, 80])
-  for _ in 0..count { _ = table.add(Subscriber(numbered_plan(rng.below(100)))) }
-  demand = List.filled_by(count, _ => u32(if rng.below(3) == 0 { rng.below(20_000) } else { 0 }))
-  var grants = List.filled(count, u32(0))
-  measure("before the move", edit table, 1000, demand, edit grants)
-
-  for id in stayers..count { table.change_plan(id, numbered_plan(100 + rng.below(100))) }
-  for done in 1..=10 {
-    measure("to tick {done},000", edit table, 1000, demand, edit grants)
-  }
-
-  if count_packed(table) * 100 >= (count - stayers) * 99 { return 0 }
-  Log.line("the table didn't recover")
-  1
+  Log.line("usage: price_list [SUBSCRIBERS [paced]]")
+  2
 }

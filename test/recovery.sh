@@ -5,6 +5,6 @@ set -e
 stet build tests/histories.stet -o tmp/histories
 tmp/histories
 
-# This one is for the threads and the many parts of a large table.
+# This one is for a large table's threads and many parts, and checks that their room is freed.
 stet build bench/price_list.stet -o tmp/price_list
 tmp/price_list 1000003
