@@ -243,7 +243,10 @@ fn Allowances.recover(edit self) {
     invariant @everyone() == (old self).everyone()
 
     packed = @store.packed(id)
-    if packed.annex_slot() is not none or @book.has_retired(packed.codes()) { @recode(id) }
+    if @book.has_retired(packed.codes())
+        or (packed.annex_slot() is not none and @book.can_help(packed.codes(), @get(id))) {
+      @recode(id)
+    }
   }
 
   if @recovery.part_to_trim(@store) is some(at) { @store.trim(at) }

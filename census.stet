@@ -12,14 +12,18 @@ const common_users = 100
 const rare_users = 10
 
 pub type Census {
-  // These count the values of those who have no code for them.
+  // These count the values of those who could have a code for them, and don't.
   plans: Tally<Plan> = Tally(),
   periods: Tally<Int> = Tally(),
-  packable: Int = 0,  // These lack nothing, but once had too much credit.
+  packable: Int = 0,   // These lack nothing, but once had too much credit.
+  unchecked: Int = 0,  // How many have been counted since `is_hopeless` last looked.
 }
 
-// What a handover would do. `gained` is at least how many users would get a code that they lack,
-// and `left` at least how many would have none.
+// A code, all the users of its value, and how many of those lack the code.
+data Holder { code: Code, users: Int, lacking: Int }
+
+// How many would gain a code from a handover, and how many would be left with none. Both may be a
+// little high.
 data Forecast<T: Plain + Key> { handover: Handover<T>, gained: Int, left: Int }
 
 // Returns none if it's plain without counting that there's little to gain.
@@ -31,34 +35,41 @@ pub fn Census.start(store: Store, book: Codebook) -> Census? {
 
 pub fn Census.count(edit self, id: Size, store: Store, book: Codebook) {
   (subscriber, codes) = (store.get(id, book), store.packed(id).codes())
-  if codes.plan == no_code { @plans.add(subscriber.plan) }
+  if codes.plan == no_code and book.can_serve(subscriber.plan) { @plans.add(subscriber.plan) }
   if codes.period == no_code { @periods.add(subscriber.period) }
   @packable += Int(book.pack(subscriber, codes) is not none)
+  @unchecked += 1
 }
 
-// Says that clearly more than a twentieth of the table has rare values, so that counting can stop.
-pub fn Census.is_hopeless(self, store: Store) -> Bool {
-  max(@plans.least_outside(max_entries), @periods.least_outside(max_entries)) > store.size() / 16
+// Says that too many would be left however the codes were shared out, so that counting can stop.
+pub fn Census.is_hopeless(edit self, store: Store) -> Bool {
+  // Finding out takes a sort, which is too slow for every tick.
+  if @unchecked <= store.size() / 64 { return false }
+  @unchecked = 0
+
+  left = max(@plans.least_outside(max_entries), @periods.least_outside(max_entries))
+  is_too_many_left(left, store)
 }
 
 // Returns none if the table is best left as it is.
 pub fn Census.decide(self, store: Store, book: Codebook) -> (Handover<Plan>, Handover<Int>)? {
-  plans = forecast(book.plans, @plans, plan => book.can_serve(plan))
-  periods = forecast(book.periods, @periods, _ => true)
+  plans = forecast(book.plans, @plans)
+  periods = forecast(book.periods, @periods)
   if is_too_many_left(max(plans.left, periods.left), store) { return none }
   if not is_worth_packing(plans.gained + periods.gained + @packable, store) { return none }
   (plans.handover, periods.handover)
 }
 
-// Under 1 for each 200 who are packed isn't worth it, as one more plan can bring the first
-// fraction, which slows every row. Those who are packed by a rare value's code don't count.
+// A few are left unpacked, since their plan could be the first with a fraction, which slows every
+// row. They have to stay well under 1 in 100 of those with common values, so this leaves out as
+// many as could be packed with rare ones.
 fn is_worth_packing(count: Int, store: Store) -> Bool {
   packed = store.size() - store.unpacked_count() - 2 * max_entries * rare_users
   count > 0 and count * 200 >= packed
 }
 
 // An annex is fastest when it has its whole part in order, so packing only some can slow a tick.
-fn is_too_many_left(count: Int, store: Store) -> Bool { count > store.size() / 8 }
+fn is_too_many_left(count: Int, store: Store) -> Bool { count > store.size() / 10 }
 
 // Says that many lack a code, though every code is well used.
 fn is_crowded<T: Plain + Key>(catalog: Catalog<T>, store: Store) -> Bool {
@@ -70,13 +81,9 @@ fn is_crowded<T: Plain + Key>(catalog: Catalog<T>, store: Store) -> Bool {
 fn all_codes() -> List<Code> { List.filled_by(max_entries, at => Code(at + 1)) }
 
 // Gives the least used codes to the most used values that have none.
-fn forecast<T: Plain + Key>(
-  catalog: Catalog<T>,
-  tally: Tally<T>,
-  can_have_code: fn(T) -> Bool,
-) -> Forecast<T> {
-  var wanting = tally.counts.filter((value, count) => {
-    count > rare_users and count + tally.missed >= common_users and can_have_code(value)
+fn forecast<T: Plain + Key>(catalog: Catalog<T>, tally: Tally<T>) -> Forecast<T> {
+  var wanting = tally.counts.filter((_, count) => {
+    count > rare_users and count + tally.missed >= common_users
   })
 
   // Some of a value's users may have come before its code did.
@@ -100,20 +107,15 @@ fn forecast<T: Plain + Key>(
       found += count
       evicted += holder.users - holder.lacking
     } else if holder.users == 0 {
-      handover.codes.push(holder.code)
+      handover.codes.push(holder.code)  // This one is spare.
     } else {
       found += holder.lacking
     }
   }
 
-  unservable =
-    tally.counts.map((value, count) => if can_have_code(value) { 0 } else { count }).sum()
   Forecast {
     handover,
     gained: found + max_entries * tally.missed,
-    left: tally.total - unservable - found + evicted,
+    left: tally.total - found + evicted,
   }
 }
-
-// A code, all the users of its value, and how many of those lack the code.
-data Holder { code: Code, users: Int, lacking: Int }

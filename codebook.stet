@@ -216,6 +216,14 @@ pub inline fn Codebook.has_retired(self, codes: Codes) -> Bool {
   @plans.is_retired(codes.plan) or @periods.is_retired(codes.period)
 }
 
+// Says whether someone who is unpacked could now be packed, or could have a code that they lack.
+pub fn Codebook.can_help(self, codes: Codes, subscriber: Subscriber) -> Bool {
+  (plan, period) = (subscriber.plan, subscriber.period)
+  (codes.plan == no_code and @plans.expects(plan, plan_hash(plan)))
+    or (codes.period == no_code and @periods.expects(period, period_hash(period)))
+    or @pack(subscriber, codes) is not none
+}
+
 // Takes back someone's retired codes, and gives them any that they lack and can have. Unlike
 // `acquire`, it doesn't count as a sighting, or rare values would come to fill the spare codes.
 pub fn Codebook.recode(edit self, held: Codes, subscriber: Subscriber) -> Codes {

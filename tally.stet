@@ -23,4 +23,6 @@ pub fn Tally.add(edit self, value: T) {
 }
 
 // However `kinds` values are chosen, the others have come up at least this often in all.
-pub fn Tally.least_outside(self, kinds: Size) -> Int { @missed * (max_values - kinds) }
+pub fn Tally.least_outside(self, kinds: Size) -> Int {
+  @total - @counts.values().sorted().last_items(kinds).sum() - kinds * @missed
+}

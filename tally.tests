@@ -3,7 +3,9 @@ import random
 test "a few values are counted exactly" (values: List<u8>) {
   var tally = Tally<u8>()
   for value in values { tally.add(value) }
-  expect tally.total == values.size and tally.missed == 0 and tally.least_outside(1) == 0
+  expect tally.total == values.size and tally.missed == 0
+  most = values.map(value => values.count(other => other == value)).max() else 0
+  expect tally.least_outside(1) == values.size - most
   for value in values {
     expect tally.counts[value] == values.count(other => other == value)
   }
@@ -22,6 +24,6 @@ test "120 values that come up 100 times stand out from 500,000 rare sightings, i
 
   for value in values { tally.add(value) }
   expect tally.missed <= 61 and tally.counts.size < max_values
-  expect 0 < tally.least_outside(120) <= 500_000
+  expect 490_000 < tally.least_outside(120) <= 500_000
   for value in -120..0 { expect 100 - tally.missed <= tally.counts[value] <= 100 }
 }

@@ -1,7 +1,7 @@
 // A table whose subscribers have moved to other plans or periods packs them again by itself.
 
 import random { Rng }
-import ../allowances { Allowances, ClassChange, Notice, Plan, Rate, Report, Subscriber }
+import ../allowances { Allowances, Boost, ClassChange, Notice, Plan, Rate, Report, Subscriber }
 
 const count = 20_000
 const ticks_to_recover = 10_000
@@ -139,4 +139,28 @@ test "a table that would gain little is left as it is" {
   before = List.filled_by(count, id => table.is_kept_packed(id))
   idle(edit table, ticks_to_recover)
   expect List.filled_by(count, id => table.is_kept_packed(id)) == before
+}
+
+test "a hundred on a plan that can be packed are found among many who can't be" {
+  roomy = Plan { ..numbered_plan(0), normal: Rate { speed: 2000, burst: 1_000_000_000 } }
+  var table = table_of(count, id => Subscriber(numbered_plan(id % 127)))
+
+  // Seven stay on each old plan, so they hold every code.
+  for id in 0..count - 7 * 127 {
+    table.change_plan(id, if id < 100 { numbered_plan(500) } else { roomy })
+  }
+
+  idle(edit table, ticks_to_recover)
+  for id in 0..100 { expect table.is_kept_packed(id) }
+}
+
+test "those whose boosts outlast a recovery are packed as soon as they end" {
+  var rng = random.new(7), table = on_old_plans()
+  for id in 0..count {
+    table.change_plan(id, any_new_plan(edit rng))
+    table.set_boost(id, Boost { rate: Rate { speed: 9000, burst: 9000 }, ticks: 9999 })
+  }
+
+  idle(edit table, ticks_to_recover)
+  expect count_packed(table) >= 19_800
 }
