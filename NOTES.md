@@ -1,7 +1,7 @@
 # Notes
 
 ## Open questions about the spec
-None.
+- **Should a table with far more than 127 common plans recover in part?** Here it's left as it is if over a tenth of its subscribers would still lack a plan's code, or a period's, since packing only some can make a tick slower. The alternative is to pack the most popular anyway, for the memory.
 
 ## Rules that must always hold
 1. Nobody is granted more than they asked for, or more than the credit that they have.
@@ -25,3 +25,5 @@ None.
 - A larger quota brings no notice back in the same period. A second slowdown is still reported, as a change of class.
 - A new period leaves the bucket and any boost as they are.
 - `add` and `replace` take a subscriber's class and notices as given, and accept anything that `get` can return.
+- Recovery may unpack those on a little-used plan or period number, to make way for a common one that has more than twice as many subscribers.
+- Recovery is skipped if it would add less than about 1 in 200 to those who are packed.

@@ -55,11 +55,9 @@ Speeds are in bytes per second. So that a bucket fits in 32 bits, a speed can be
 ## Speed
 Most subscribers are *packed* into 13 bytes, of which a tick reads 8, or 9 if a shared plan's refill has a fraction of a byte. The rest are kept *unpacked*, in about 90 bytes, and take twice as long in a tick. The table chooses by itself, and the answers are the same. Someone is unpacked if they have:
 - a boost
-- a plan or a period number that few others share, or that comes when 127 others are in use
+- a plan or a period number that few others share, or that came when 127 others were in use, until the table [recovers](#recovery)
 - a burst above 251 MB, a refill above 16 MB a tick, or over 2 TB of usage
 - a speed that isn't a multiple of 5, when `tick_ms` isn't either
-
-If a plan came when 127 others were in use, its subscribers stay unpacked until their next `change_plan` or `replace`. So if more than 127 plans were in use during a move to a new price list, call `change_plan` once more for everyone afterward, with the plan that they have. That packs nearly all of them again.
 
 The times below are for ten million subscribers, on four cores of a shared Intel Xeon. A tick mostly waits for memory, so they vary by a third or more with the machine's other work.
 
@@ -86,11 +84,34 @@ There the table takes about 150 MB. With everyone on a plan of their own, it tak
 
 The last is the worst case, in which the report alone takes over a gigabyte.
 
+## Recovery
+A change of price list can leave most subscribers unpacked, since the old and new plans are in use together. The same goes for period numbers. The table packs them again by itself, a little in each tick, and frees the room that they took. That takes 4,500 to about 9,000 ticks from the last command, which is 45 to 90 seconds at 10 ms. Commands can go on meanwhile.
+
+Call a plan or a period number *common* if 100 or more subscribers share it, and *rare* if ten or fewer do. Take a table of 20,000 to ten million subscribers in which:
+- each plan and each period number is common or rare
+- at most 120 plans and 120 period numbers are common
+- at most a twentieth of the subscribers have a rare one
+
+Within 10,000 ticks of the last command, at least 99 in 100 of those whose plan and period number are both common are packed, not counting anyone who is unpacked for another of the reasons above. Other tables may recover too, but that isn't promised. While commands go on, the table looks for something to recover every 4,500 ticks, which takes up to about 1% of their time.
+
+Here ten million move from 100 plans to 100 others, and five stay on each old one. The machine was about twice as fast as for the times above.
+
+    stet build bench/price_list.stet -o tmp/price_list && tmp/price_list 10000000 paced
+
+| | Median tick | The program's memory | Packed |
+|-|-:|-:|-:|
+| Before the move | 2.1 ms | 217 MB | 9,999,424 |
+| Just after it | 5.5 ms | 837 MB | 2,700,542 |
+| While they're being packed | 4.4 ms, falling to 2.4 | 837 MB | |
+| After recovery | 1.9 ms | 216 MB | 9,999,725 |
+
+Stet's runtime returns freed memory to the system within seconds if the program waits between ticks. In one that never waits, it keeps that memory for reuse.
+
 ## What's proved, and what's tested
 rules.stet says what a tick has to do, in exact arithmetic. The claims in allowances.stet tie each call to that, and proved.stet derives the promises. A reader can skip the other claims, and the lemmas in proofs/.
 
 **Proved of the code that you run,** for any table, and for packed and unpacked subscribers alike:
-- A tick gives exactly the plain version's grants, reports and states (plain.stet).
+- A tick gives exactly the plain version's grants, reports and states (plain.stet), so recovery never shows in an answer.
 - Nobody is granted more than they asked for, or more than they have. Demand is only refused once no whole byte is left.
 - Each tick adds exactly the speed times the tick's length. Credit is only lost to the cap, which never takes a fraction.
 - Only someone who has used their whole quota is slowed. Without a boost, a grant is at most the plan's burst and one refill, and at the slowed rate once the quota is used up.
@@ -104,7 +125,7 @@ rules.stet says what a tick has to do, in exact arithmetic. The claims in allowa
 - A new table's inner records agree with each other, and every call keeps them so.
 
 **Where the proofs stop:**
-- Those about a tick don't rule out a panic. Its two vector passes are proved not to panic, but counting laps, visiting packed subscribers, repacking and joining the reports are only tested. The prover also supposes that the helpers which a claim calls to read a record return.
+- Those about a tick don't rule out a panic. Its two vector passes are proved not to panic, but counting laps, visiting packed subscribers, repacking, joining the reports and most of recovery are only tested. The prover also supposes that the helpers which a claim calls to read a record return.
 - They're about the source code, with a tick's parts run in order. That vector instructions and threads give the same answers is up to the compiler.
 - They believe the usage, class and notices that you give to `add` and `replace`.
 - They say nothing about time or memory.
@@ -113,5 +134,6 @@ rules.stet says what a tick has to do, in exact arithmetic. The claims in allowa
 - That a whole tick doesn't panic. tests/ runs generated histories beside the plain version, with extreme values and with more plans than codes.
 - The built code. test/millions.sh compares it with the plain version, with threads, and both with and without AVX-512 if the machine has that. It runs two million subscribers through ticks alone, and one million with every kind of command between the ticks. test/extremes.sh does the same for small tables, with numbers at their limits.
 - That usual subscribers are packed, and are packed again after a boost.
+- That a table recovers in time, a little in each tick, and frees its room. test/recovery.sh tries 44 drawn histories, and a change of price list for a million subscribers. Ten million were only run by hand.
 
 **Checked at run time:** the ranges, ids and sizes that you pass in, and some inner indexes and counts.
