@@ -85,7 +85,7 @@ There the table takes about 150 MB. With everyone on a plan of their own, it tak
 The last is the worst case, in which the report alone takes over a gigabyte.
 
 ## Recovery
-A change of price list can leave most subscribers unpacked, since the old and new plans are in use together. The same goes for period numbers. The table packs them again by itself, a little in each tick, and frees the room that they took. That takes 4,500 to about 9,000 ticks from the last command, which is 45 to 90 seconds at 10 ms. Commands can go on meanwhile.
+A change of price list can leave most subscribers unpacked, since the old and new plans are in use together. The same goes for period numbers. The table packs them again by itself, a little in each tick, and frees the room that they took. That takes at most about 9,000 ticks from the last command, which is 90 seconds at 10 ms. Commands can go on meanwhile.
 
 Call a plan or a period number *common* if 100 or more subscribers share it, and *rare* if ten or fewer do. Take a table of 20,000 to ten million subscribers in which:
 - each plan and each period number is common or rare
