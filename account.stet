@@ -7,6 +7,7 @@ import ./block { Lane, max_headroom }
 import ./report { Notice }
 import ./rules { notices_for, told }
 import ./subscriber { Boost, Percent, Plan, Rate, Subscriber, Usage }
+import ./top_up { TopUp }
 
 pub type Account {
   plan: Plan,
@@ -16,8 +17,13 @@ pub type Account {
   notified: Percent,
 }
 
-// Puts the two parts of a subscriber back together.
-pub fn Account.subscriber(self, lane: Lane) -> Subscriber {
+// Makes an account that fits any lane, for a slot that's about to be written.
+pub fn Account.vacant(plan: Plan) -> Account {
+  Account { plan, boost_rate: plan.normal, period: 0, checkpoint: max_headroom, notified: 0 }
+}
+
+// Puts the parts of a subscriber back together.
+pub fn Account.subscriber(self, lane: Lane, take top_ups: List<TopUp>) -> Subscriber {
   Subscriber {
     plan: @plan,
     boost: if lane.boost_ticks > 0 {
@@ -31,6 +37,7 @@ pub fn Account.subscriber(self, lane: Lane) -> Subscriber {
     period: @period,
     used: @checkpoint - Int(lane.headroom),
     notified: @notified,
+    top_ups,
   }
 }
 
@@ -49,7 +56,7 @@ pub spec fn Account.guards(self, lane: Lane, levels: [Percent]) -> Bool {
 }
 
 pub fn split(subscriber: Subscriber, levels: [Percent]) -> (Account, Lane) {
-  claim result.0.subscriber(result.1) == subscriber
+  claim result.0.subscriber(result.1, subscriber.top_ups) == subscriber
   claim result.0.guards(result.1, levels)
   claim never panics
 

@@ -8,13 +8,15 @@ import ./recovery { Recovery }
 import ./report
 import ./rules { is_tick }
 import ./store { Store, growing_keeps_everyone, recoding_keeps_others }
-import ./subscriber as subscribers
+import ./subscriber as subscribers { has_added_top_up }
 import ./sweep { is_book_for }
+import ./top_up { are_in_order, have_own_numbers }
 
 pub type Subscriber = subscribers.Subscriber
 pub type Plan = subscribers.Plan
 pub type Rate = subscribers.Rate
 pub type Boost = subscribers.Boost
+pub type TopUp = top_up.TopUp
 pub type SpeedClass = subscribers.SpeedClass
 
 pub type Report = report.Report
@@ -29,6 +31,7 @@ pub type BoostTicks = subscribers.BoostTicks
 pub type Thousandths = subscribers.Thousandths
 pub type Percent = subscribers.Percent
 pub type Usage = subscribers.Usage
+pub type TopUpBytes = top_up.TopUpBytes
 
 // A percentage of the quota at which to warn.
 pub type Warning = u8 where 1 <= it <= 99
@@ -43,6 +46,7 @@ pub type Allowances {
   // The inner records always agree with each other.
   claim @store.is_consistent(@book, @settings) and @book.counts(@store.codes())
   claim is_book_for(@book, @settings) and @settings.levels.is_sorted()
+  claim every subscriber in @store.subscribers(@book) { are_in_order(subscriber.top_ups) }
   claim every method { @settings == old @settings }
 
 // Everyone's state, by id.
@@ -80,8 +84,20 @@ pub fn Allowances.size(self) -> Size {
   @store.size()
 }
 
-// Adds a new subscriber, or one that was saved from `get`, and returns their id.
+// Adds a new subscriber, or one that was saved from `get`, and returns their id. Their top-ups may
+// be in any order, but two with one number are a panic.
 pub fn Allowances.add(edit self, subscriber: Subscriber) -> Size {
+  claim result == (old self).size() and @size() == result + 1
+  claim @everyone() == (old self).everyone() + [subscriber.in_order()]
+  claim never panics except [checked]
+
+  if subscriber.top_ups.size > 1 { return @add_in_order(checked(subscriber)) }
+  @add_in_order(subscriber)
+}
+
+inline fn Allowances.add_in_order(edit self, subscriber: Subscriber) -> Size {
+  proved require are_in_order(subscriber.top_ups)
+
   claim result == (old self).size() and @size() == result + 1
   claim @everyone() == (old self).everyone() + [subscriber]
   claim never panics
@@ -94,6 +110,14 @@ pub fn Allowances.add(edit self, subscriber: Subscriber) -> Size {
   proof growing_keeps_everyone(old @store, @store, @book, @settings)
   @store.put(id, none, subscriber, codes, @book, @settings)
   id
+}
+
+// This isn't a `require`, since that would give every caller of `add` a warning about its cost.
+fn checked(subscriber: Subscriber) -> Subscriber {
+  claim result == subscriber.in_order() and are_in_order(result.top_ups)
+
+  if subscriber.repeats_a_top_up() { panic("two top-ups have the same number") }
+  subscriber.in_order()
 }
 
 // Returns a copy of all of a subscriber's state.
@@ -116,18 +140,19 @@ internal fn Allowances.is_kept_packed(self, id: Size) -> Bool {
 pub fn Allowances.replace(edit self, id: Size, subscriber: Subscriber) {
   require id < @size()
 
-  claim @everyone() == (old self).everyone().with_item_at(id, subscriber)
-  claim never panics
+  claim @everyone() == (old self).everyone().with_item_at(id, subscriber.in_order())
+  claim never panics except [checked]
 
+  newcomer = checked(subscriber)
   @recovery.note_command()
   proof store.everyone_can_be_read(@store, id, @book, @settings)
   proof codebook.held_codes_have_users(@book, @store.codes(), id)
   packed = @store.packed(id)
   @book.release_plan(packed.codes().plan)
   @book.release_period(packed.codes().period)
-  codes = @book.acquire(subscriber)
+  codes = @book.acquire(newcomer)
   proof recoding_keeps_others(@store, old @book, @book, id, codes, @settings)
-  @store.put(id, packed.annex_slot(), subscriber, codes, @book, @settings)
+  @store.put(id, packed.annex_slot(), newcomer, codes, @book, @settings)
 }
 
 // Starts a boost at the next tick, in place of any other. `none` ends the one that's running.
@@ -139,10 +164,47 @@ pub fn Allowances.set_boost(edit self, id: Size, boost: Boost?) {
   claim @everyone() == before.with_item_at(id, Subscriber { ..before[id], boost })
   claim never panics
 
+  @rewrite(id, Subscriber { ..@get(id), boost })
+}
+
+// Gives a subscriber `size` more bytes, to spend after their quota from the next tick until the end
+// of `last_period`. Returns false and does nothing if that period has passed, or if they hold a
+// top-up with this number, so it's safe to repeat.
+pub fn Allowances.add_top_up(
+  edit self,
+  id: Size,
+  number: Int,
+  size: TopUpBytes,
+  last_period: Int,
+) -> Bool {
+  require id < @size()
+
+  spec before = (old self).everyone()
+  spec added = TopUp { number, size, last_period, left: size }
+
+  claim @everyone().get(id) is some(now)
+    and has_added_top_up(before[id], now, added, result)
+    and @everyone() == before.with_item_at(id, now)
+  claim never panics
+
+  var subscriber = @get(id)
+  if not subscriber.add_top_up(number, size, last_period) { return false }
+  @rewrite(id, subscriber)
+  true
+}
+
+// Writes someone back who has the plan and the period that they had, and so keeps their codes.
+fn Allowances.rewrite(edit self, id: Size, subscriber: Subscriber) {
+  proved require id < @size() and are_in_order(subscriber.top_ups)
+  proved require subscriber.plan == @everyone()[id].plan
+    and subscriber.period == @everyone()[id].period
+
+  claim @everyone() == (old self).everyone().with_item_at(id, subscriber)
+  claim never panics
+
   @recovery.note_command()
   proof store.everyone_can_be_read(@store, id, @book, @settings)
   packed = @store.packed(id)
-  subscriber = Subscriber { ..@get(id), boost }
   proof recoding_keeps_others(@store, @book, @book, id, packed.codes(), @settings)
   @store.put(id, packed.annex_slot(), subscriber, packed.codes(), @book, @settings)
 }

@@ -177,7 +177,14 @@ test "the answers are the same however the work is divided" {
   }
 }
 
-type Command = add(u8) | replace(u8) | set_boost(Bool) | change_plan(u8) | start_period(u8) | tick
+type Command =
+  | add(u8)
+  | replace(u8)
+  | set_boost(Bool)
+  | change_plan(u8)
+  | start_period(u8)
+  | add_top_up(u8)
+  | tick
 
 test "a command leaves everyone else alone, and the table consistent" (
   commands: List<(u8, Command)>,
@@ -197,6 +204,7 @@ test "a command leaves everyone else alone, and the table consistent" (
         table.set_boost(id, if is_on { Boost { rate: turbo, ticks: 1 } } else { none })
       :change_plan(other) => table.change_plan(id, before[other % before.size].plan)
       :start_period(period) => _ = table.start_period(id, period)
+      :add_top_up(number) => _ = table.add_top_up(id, number, 500, last_period: number % 3)
       :tick => _ = table.ask(300)
     }
 

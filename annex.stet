@@ -1,5 +1,6 @@
-// The subscribers of one part who can't be packed, such as those with a boost or a plan of their
-// own. Vector code serves them in blocks, and scalar code visits only the few lanes that it flags.
+// The subscribers of one part who can't be packed, such as those with a boost, a top-up or a plan
+// of their own. Vector code serves them in blocks, and scalar code visits only the few lanes that
+// it flags.
 
 part proofs/annex
 
@@ -9,6 +10,7 @@ import ./block { Block, ClassCode, Column, class_of, is_served, lanes }
 import ./report { Move, Notice, PartReport, Place, is_listed, moves_at, notices_to }
 import ./rules { class_for, grant_for, notices_for, rate_for, served, told, top_level }
 import ./subscriber { Percent, Subscriber, TickMs, nobody }
+import ./top_up { TopUp }
 
 // How far ahead of the vector code the blocks are fetched. This was found by timing.
 const blocks_ahead = 4
@@ -20,10 +22,12 @@ pub type Annex {
   pub readonly places: List<Place> = [],  // By slot, and so in no order.
   blocks: List<Block> = [],
   accounts: List<Account> = [],
+  top_ups: Map<Slot, List<TopUp>> = Map(),  // Only those who hold some take room here.
   peak: Size = 0,  // The largest size that it has fallen from, since it was last trimmed.
 }
   claim @places.size <= 1 << 16
   claim @accounts.size == @places.size and @blocks.size == @places.size.ceil_div(lanes)
+  claim every slot, _ in @top_ups { slot < @places.size }
   // Nobody's usage is negative, and the last block's empty lanes never show up in a mask.
   claim every slot in 0..@places.size {
     @accounts[slot].used(@blocks[slot / lanes].lane(slot % lanes)) >= 0
@@ -34,25 +38,6 @@ pub type Annex {
 
 // `levels` has the warnings in order, and then 100.
 pub data Settings { tick_ms: TickMs, levels: List<Percent> }
-
-// Writes a subscriber to a lane and its account.
-fn store(
-  subscriber: Subscriber,
-  edit block: Block,
-  k: Lane32,
-  edit account: Account,
-  settings: Settings,
-) {
-  claim account.subscriber(block.lane(k)) == subscriber
-  claim Entry { account, column: block.column(k) }.holds(subscriber, settings)
-  claim every other in 0..lanes {
-    other == k or block.column(other) == (old block).column(other)
-  }
-
-  (new_account, lane) = split(subscriber, settings.levels)
-  account = new_account
-  block.set_lane(k, lane, rate_of(subscriber), settings.tick_ms)
-}
 
 pub fn Annex.new() -> Annex {
   claim result.places.is_empty()
@@ -66,7 +51,7 @@ pub fn Annex.get(self, slot: Slot) -> Subscriber {
   claim never panics
   claim result == @subscriber(slot)
 
-  @accounts[slot].subscriber(@blocks[slot / lanes].lane(slot % lanes))
+  @accounts[slot].subscriber(@blocks[slot / lanes].lane(slot % lanes), @top_ups.get(slot) else [])
 }
 
 fn Annex.put(edit self, slot: Slot, subscriber: Subscriber, settings: Settings) {
@@ -76,7 +61,14 @@ fn Annex.put(edit self, slot: Slot, subscriber: Subscriber, settings: Settings) 
   claim @places == old @places and slot < @places.size and @entry(slot).holds(subscriber, settings)
   claim every other in 0..@places.size { other == slot or @entry(other) == (old self).entry(other) }
 
-  store(subscriber, edit @blocks[slot / lanes], slot % lanes, edit @accounts[slot], settings)
+  (account, lane) = split(subscriber, settings.levels)
+  @accounts[slot] = account
+  @blocks[slot / lanes].set_lane(slot % lanes, lane, rate_of(subscriber), settings.tick_ms)
+  if subscriber.top_ups.is_empty() {
+    @top_ups.swap_remove(slot)
+  } else {
+    @top_ups[slot] = subscriber.top_ups
+  }
 }
 
 // Writes a subscriber to the slot that they have, or else to a new one, and returns it.
@@ -103,10 +95,10 @@ pub fn Annex.admit(
   if held is none {
     if slot % lanes == 0 { @blocks.push(Block()) }
     @places.push(place)
-    @accounts.push(split(subscriber, []).0)
+    @accounts.push(Account.vacant(subscriber.plan))
   }
 
-  store(subscriber, edit @blocks[slot / lanes], slot % lanes, edit @accounts[slot], settings)
+  @put(slot, subscriber, settings)
   slot
 }
 
@@ -124,6 +116,7 @@ pub fn Annex.remove(edit self, slot: Slot, settings: Settings) {
   spec filled = self
   @places.swap_remove(slot)
   @accounts.pop()
+  @top_ups.swap_remove(last)
   if last % lanes == 0 { @blocks.pop() } else { @blocks[last / lanes].clear_lane(last % lanes) }
   prove every other in 0..last { @entry(other) == filled.entry(other) }
 }
@@ -136,6 +129,7 @@ pub fn Annex.trim(edit self) {
   @places.shrink_to_fit()
   @blocks.shrink_to_fit()
   @accounts.shrink_to_fit()
+  @top_ups.shrink_to_fit()
   @peak = 0
 }
 

@@ -295,7 +295,8 @@ pub spec fn Codebook.is_ready(self, packed: Packed) -> Bool {
     and packed.due_class() == class_for(@unpack(packed))
 }
 
-// Returns none for someone who has a boost, lacks a code, or has too much credit or usage.
+// Returns none for someone who has a boost or a top-up, lacks a code, or has too much credit or
+// usage.
 pub inline fn Codebook.pack(self, subscriber: Subscriber, codes: Codes) -> Packed? {
   claim if @describes(codes, subscriber) and result is some(packed) {
     @is_ready(packed) and @unpack(packed) == subscriber and packed.codes() == codes
@@ -303,9 +304,8 @@ pub inline fn Codebook.pack(self, subscriber: Subscriber, codes: Codes) -> Packe
 
   claim if result is some(packed) { not packed.is_stub() }
 
-  if subscriber.boost is not none or codes.plan == no_code or codes.period == no_code {
-    return none
-  }
+  if subscriber.boost is not none or not subscriber.top_ups.is_empty() { return none }
+  if codes.plan == no_code or codes.period == no_code { return none }
 
   start = head_start(@target(subscriber.plan.quota, subscriber.notified))
   if subscriber.credit >= lap_bytes or subscriber.used >= lap_limit * lap_bytes - start {

@@ -1,4 +1,6 @@
-// One subscriber as a plain value: what they've bought, and where they stand.
+// One subscriber as a value: what they've bought, and where they stand.
+
+import ./top_up { TopUp, TopUpBytes, are_in_order, have_own_numbers, rank }
 
 // A full bucket and the longest tick's refill have to fit in a 32-bit lane together. That's where
 // these three limits come from. The top speed is 24 Gbit/s.
@@ -35,8 +37,9 @@ pub data Subscriber {
   credit: Credit = 0,
   carry: Thousandths = 0,  // What the refills so far have left over.
   period: Int = 0,
-  used: Usage = 0,        // The bytes granted in this period.
-  notified: Percent = 0,  // The highest level announced in this period, or 0.
+  used: Usage = 0,            // The bytes granted in this period that no top-up paid for.
+  notified: Percent = 0,      // The highest level announced in this period, or 0.
+  top_ups: List<TopUp> = [],  // A table keeps these in the order in which they're spent.
 }
 
 // Makes a subscriber who has a full bucket, and has used nothing.
@@ -59,6 +62,56 @@ pub fn Subscriber.start_period(edit self, period: Int) -> Bool {
   @used = 0
   @notified = 0
   true
+}
+
+// Says whether two of their top-ups have one number. A table doesn't take such a subscriber.
+pub inline fn Subscriber.repeats_a_top_up(self) -> Bool {
+  claim result == not have_own_numbers(@top_ups)
+
+  @top_ups.size > 1 and Set.of(@top_ups.map(top_up => top_up.number)).size < @top_ups.size
+}
+
+// Returns a copy that has its top-ups in the order in which they're spent.
+pub fn Subscriber.in_order(self) -> Subscriber {
+  claim result == Subscriber { ..self, top_ups: result.top_ups }
+  claim is_permutation(result.top_ups, @top_ups)
+  claim if have_own_numbers(@top_ups) { are_in_order(result.top_ups) }
+  claim if are_in_order(@top_ups) { result == self }
+
+  Subscriber { ..self, top_ups: @top_ups.sorted_by(rank) }
+}
+
+// Returns false and does nothing if its last period has passed, or its number is already held.
+internal fn Subscriber.add_top_up(
+  edit self,
+  number: Int,
+  size: TopUpBytes,
+  last_period: Int,
+) -> Bool {
+  claim has_added_top_up(old self, self, TopUp { number, size, last_period, left: size }, result)
+  claim if are_in_order(old @top_ups) { are_in_order(@top_ups) }
+
+  if last_period < @period or @top_ups.any(held => held.number == number) { return false }
+  added = TopUp { number, size, last_period, left: size }
+  at = @top_ups.find_where(held => rank(added) < rank(held)) else @top_ups.size
+  @top_ups.insert(at, added)
+  true
+}
+
+pub spec fn has_added_top_up(
+  before: Subscriber,
+  after: Subscriber,
+  added: TopUp,
+  is_accepted: Bool,
+) -> Bool {
+  is_new = every held in before.top_ups { held.number != added.number }
+  is_accepted == (is_new and added.last_period >= before.period)
+    and if is_accepted {
+      after == Subscriber { ..before, top_ups: after.top_ups }
+        and is_permutation(after.top_ups, before.top_ups + [added])
+    } else {
+      after == before
+    }
 }
 
 // What proofs read from a record that makes no sense. No table has such a record.

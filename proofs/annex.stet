@@ -3,18 +3,26 @@
 part of annex
 
 // All that an annex holds for one subscriber.
-spec data Entry { account: Account, column: Column }
+spec data Entry { account: Account, column: Column, top_ups: List<TopUp> }
 
 spec fn Annex.entry(self, slot: Int) -> Entry {
   require 0 <= slot < @places.size
 
-  Entry { account: @accounts[slot], column: @blocks[slot / lanes].column(slot % lanes) }
+  Entry {
+    account: @accounts[slot],
+    column: @blocks[slot / lanes].column(slot % lanes),
+    top_ups: @top_ups.get(u16(slot)) else [],
+  }
 }
 
 spec fn Entry.subscriber(self) -> Subscriber {
   opaque
 
-  if @account.used(@column.lane) >= 0 { @account.subscriber(@column.lane) } else { nobody() }
+  if @account.used(@column.lane) >= 0 {
+    @account.subscriber(@column.lane, @top_ups)
+  } else {
+    nobody()
+  }
 }
 
 // Says that the lane has its subscriber's rate, unless the next tick changes their class first.

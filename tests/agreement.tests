@@ -1,7 +1,9 @@
 // Runs the SIMD table beside the plain version, and compares every grant, report and state.
 
 import random { Rng }
-import ../allowances { Allowances, Boost, Percent, Plan, Rate, Report, Subscriber, TickMs, Warning }
+import ../allowances {
+  Allowances, Boost, Percent, Plan, Rate, Report, Subscriber, TickMs, TopUpBytes, Warning,
+}
 import ../plain
 
 type Pair { table: Allowances, model: List<Subscriber>, tick_ms: TickMs, levels: List<Percent> }
@@ -12,6 +14,7 @@ type Command =
   | set_boost(Boost?)
   | change_plan(Plan)
   | start_period(Int)
+  | add_top_up(Int, TopUpBytes, Int)
 
 fn Pair.new(tick_ms: TickMs, warnings: [Warning]) -> Pair {
   var levels = List<Percent>()
@@ -22,15 +25,24 @@ fn Pair.new(tick_ms: TickMs, warnings: [Warning]) -> Pair {
   Pair { table: Allowances(tick_ms, warnings), model: [], tick_ms, levels }
 }
 
+// A table refuses two top-ups of one number, which test/refusals.sh checks. This keeps the first.
+fn in_range(take subscriber: Subscriber) -> Subscriber {
+  var numbers = Set<Int>()
+  subscriber.top_ups.retain(top_up => numbers.add(top_up.number))
+  subscriber
+}
+
 fn Pair.apply(edit self, id: Size, command: Command) {
   match command {
-    :add(subscriber) => {
+    :add(drawn) => {
+      subscriber = in_range(drawn)
       expect @table.add(subscriber) == @model.size
-      @model.push(subscriber)
+      @model.push(subscriber.in_order())
     }
-    :replace(subscriber) => {
+    :replace(drawn) => {
+      subscriber = in_range(drawn)
       @table.replace(id, subscriber)
-      @model[id] = subscriber
+      @model[id] = subscriber.in_order()
     }
     :set_boost(boost) => {
       @table.set_boost(id, boost)
@@ -42,6 +54,10 @@ fn Pair.apply(edit self, id: Size, command: Command) {
     }
     :start_period(period) =>
       expect @table.start_period(id, period) == @model[id].start_period(period)
+    :add_top_up(number, size, last_period) => {
+      is_accepted = @model[id].add_top_up(number, size, last_period)
+      expect @table.add_top_up(id, number, size, last_period) == is_accepted
+    }
   }
 }
 

@@ -1,0 +1,29 @@
+// Gives a table a state that's out of range, which should be a panic. test/refusals.sh runs it.
+//
+//     refusals add | replace | overfull
+
+import ../allowances { Allowances, Plan, Rate, Subscriber, TopUp }
+
+const rate = Rate { speed: 100, burst: 0 }
+const plan = Plan { normal: rate, slowed: rate, quota: 250 }
+
+fn holder_of(numbers: [Int], left: Size) -> Subscriber {
+  top_ups = List.filled_by(numbers.size, at => TopUp {
+    number: numbers[at],
+    size: 5,
+    last_period: at,
+    left,
+  })
+
+  Subscriber { plan, top_ups }
+}
+
+fn main() {
+  var table = Allowances(1000, [50])
+  id = table.add(holder_of([1, 2, 3], left: 5))
+  for word in Env.args() {
+    if word == "add" { _ = table.add(holder_of([1, 2, 1], left: 5)) }
+    if word == "replace" { table.replace(id, holder_of([1, 1], left: 5)) }
+    if word == "overfull" { _ = table.add(holder_of([1], left: 6)) }
+  }
+}
