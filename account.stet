@@ -1,11 +1,12 @@
 // The part of a subscriber that a tick seldom needs, and the scalar code for when it does.
 //
 // A quota needs 64 bits, which the vector code avoids by counting down a 32-bit headroom instead.
-// That runs out at a checkpoint: the next level or the quota, or 4 GiB on if those are further.
+// That runs out at a checkpoint: the next level or the end of the quota or the top-up that's being
+// spent, or 4 GiB on if those are further.
 
 import ./block { Lane, max_headroom }
 import ./report { Notice }
-import ./rules { notices_for, told }
+import ./rules { bytes_in, counted, is_out_of_data, notices_for, spent, told }
 import ./subscriber { Boost, Percent, Plan, Rate, Subscriber, Usage }
 import ./top_up { TopUp }
 
@@ -13,17 +14,34 @@ pub type Account {
   plan: Plan,
   boost_rate: Rate,  // This means nothing once the lane's boost has run out.
   period: Int,
-  checkpoint: Usage,  // The bytes used, plus the lane's headroom.
   notified: Percent,
+
+  // These are from when the account was written, and so are its owner's top-ups. Whatever the
+  // lane's headroom has lost since then is still to be counted.
+  first_headroom: u32,
+  used: Usage,
 }
 
 // Makes an account that fits any lane, for a slot that's about to be written.
 pub fn Account.vacant(plan: Plan) -> Account {
-  Account { plan, boost_rate: plan.normal, period: 0, checkpoint: max_headroom, notified: 0 }
+  Account {
+    plan,
+    boost_rate: plan.normal,
+    period: 0,
+    notified: 0,
+    first_headroom: max_headroom,
+    used: 0,
+  }
 }
 
 // Puts the parts of a subscriber back together.
 pub fn Account.subscriber(self, lane: Lane, take top_ups: List<TopUp>) -> Subscriber {
+  var subscriber = @uncounted(lane, top_ups)
+  count(edit subscriber, @first_headroom - lane.headroom)
+  subscriber
+}
+
+inline fn Account.uncounted(self, lane: Lane, take top_ups: List<TopUp>) -> Subscriber {
   Subscriber {
     plan: @plan,
     boost: if lane.boost_ticks > 0 {
@@ -35,29 +53,36 @@ pub fn Account.subscriber(self, lane: Lane, take top_ups: List<TopUp>) -> Subscr
     credit: lane.credit,
     carry: lane.carry,
     period: @period,
-    used: @checkpoint - Int(lane.headroom),
+    used: @used,
     notified: @notified,
     top_ups,
   }
 }
 
-pub spec fn Account.used(self, lane: Lane) -> Int { @checkpoint - lane.headroom }
+pub spec fn Account.fits(self, lane: Lane) -> Bool { lane.headroom <= @first_headroom }
 
-// Says that the lane has the class that its usage calls for, and that neither the quota nor a level
-// that's still to come can be reached before the headroom runs out.
-pub spec fn Account.guards(self, lane: Lane, levels: [Percent]) -> Bool {
-  used = @used(lane)
-  used >= 0
-    and lane.unboosted_class == (if used >= @plan.quota { :slowed } else { :normal })
-    and (used >= @plan.quota or @checkpoint <= @plan.quota)
-    and every level in levels {
-      if level > @notified and lane.headroom > 0 { (@checkpoint - 1) * 100 < @plan.quota * level }
+// Says that the lane has the class that its owner's data calls for, and that they can neither run
+// out nor have any news before the headroom does.
+pub spec fn Account.guards(self, lane: Lane, top_ups: List<TopUp>, levels: [Percent]) -> Bool {
+  if not @fits(lane) { return false }
+  subscriber = counted(@uncounted(lane, top_ups), @first_headroom - lane.headroom)
+  lane.unboosted_class == (if is_out_of_data(subscriber) { :slowed } else { :normal })
+    and is_calm_for(subscriber, lane.headroom, levels)
+}
+
+// Says that someone who is granted fewer bytes than this gets no notice, and doesn't run out.
+pub spec fn is_calm_for(subscriber: Subscriber, headroom: u32, levels: [Percent]) -> Bool {
+  every bytes: u32 {
+    later = counted(subscriber, bytes)
+    if bytes < headroom {
+      told(later, levels) == later and is_out_of_data(later) == is_out_of_data(subscriber)
     }
+  }
 }
 
 pub fn split(subscriber: Subscriber, levels: [Percent]) -> (Account, Lane) {
   claim result.0.subscriber(result.1, subscriber.top_ups) == subscriber
-  claim result.0.guards(result.1, levels)
+  claim result.0.guards(result.1, subscriber.top_ups, levels)
   claim never panics
 
   headroom = headroom_of(subscriber, levels)
@@ -65,20 +90,46 @@ pub fn split(subscriber: Subscriber, levels: [Percent]) -> (Account, Lane) {
     plan: subscriber.plan,
     boost_rate: subscriber.boost?.rate else subscriber.plan.normal,
     period: subscriber.period,
-    checkpoint: subscriber.used + Int(headroom),
     notified: subscriber.notified,
+    first_headroom: headroom,
+    used: subscriber.used,
   }
 
+  is_out =
+    subscriber.used >= subscriber.plan.quota and subscriber.top_ups.all(top_up => top_up.left == 0)
   lane = Lane {
     credit: subscriber.credit,
     carry: subscriber.carry,
     headroom,
     boost_ticks: subscriber.boost?.ticks else 0,
-    unboosted_class: if subscriber.used >= subscriber.plan.quota { :slowed } else { :normal },
+    unboosted_class: if is_out { :slowed } else { :normal },
     class: subscriber.class,
   }
 
   (account, lane)
+}
+
+// Counts some granted bytes, as usage or against top-ups.
+pub inline fn count(edit subscriber: Subscriber, bytes: u32) {
+  claim subscriber == counted(old subscriber, bytes)
+
+  beyond = max(Int(bytes) - max(subscriber.plan.quota - subscriber.used, 0), 0)
+  paid = if subscriber.top_ups.is_empty() { 0 } else { spend(edit subscriber.top_ups, u32(beyond)) }
+  subscriber.used = subscriber.used.saturating_add(Int(bytes) - paid)
+}
+
+// Returns how many of the bytes the top-ups could pay for.
+fn spend(edit top_ups: [TopUp], bytes: u32) -> Int {
+  claim top_ups == spent(old top_ups, bytes) and result == min(bytes, bytes_in(old top_ups))
+
+  var paid = 0
+  for edit top_up in top_ups {
+    share = min(Int(bytes) - paid, top_up.left)
+    top_up.left -= share
+    paid += share
+  }
+
+  paid
 }
 
 // Returns the first byte count that reaches a level.
@@ -136,12 +187,15 @@ fn headroom_of(subscriber: Subscriber, levels: [Percent]) -> u32 {
     }
   }
 
-  // The checkpoint has to fit in an Int.
-  var headroom = min(Int(max_headroom), Int.max_value() - subscriber.used)
+  claim is_calm_for(subscriber, result, levels)
+
+  var headroom = Int(max_headroom)
 
   // After a move to a larger quota, its notice may be spent while the slowdown is still to come.
   if subscriber.used < subscriber.plan.quota {
     headroom = min(headroom, subscriber.plan.quota - subscriber.used)
+  } else if subscriber.top_ups.first_where(top_up => top_up.left > 0) is some(payer) {
+    headroom = min(headroom, payer.left)
   }
 
   for level in levels {

@@ -5,7 +5,7 @@
 part proofs/annex
 
 import masks { Lane32 }
-import ./account { Account, announce, rate_of, split }
+import ./account { Account, announce, count, rate_of, split }
 import ./block { Block, ClassCode, Column, class_of, is_served, lanes }
 import ./report { Move, Notice, PartReport, Place, is_listed, moves_at, notices_to }
 import ./rules { class_for, grant_for, notices_for, rate_for, served, told, top_level }
@@ -28,9 +28,9 @@ pub type Annex {
   claim @places.size <= 1 << 16
   claim @accounts.size == @places.size and @blocks.size == @places.size.ceil_div(lanes)
   claim every slot, _ in @top_ups { slot < @places.size }
-  // Nobody's usage is negative, and the last block's empty lanes never show up in a mask.
+  // Each account fits its lane, and the last block's empty lanes never show up in a mask.
   claim every slot in 0..@places.size {
-    @accounts[slot].used(@blocks[slot / lanes].lane(slot % lanes)) >= 0
+    @accounts[slot].fits(@blocks[slot / lanes].lane(slot % lanes))
   }
   claim every index, block in @blocks {
     every k in 0..lanes { index * lanes + k < @places.size or block.lane(k).is_idle() }
@@ -415,7 +415,7 @@ fn Annex.count_grants(
     slot = u16(index * lanes + k)
     var subscriber = @get(slot)
     prove slot / lanes == index and slot % lanes == k
-    subscriber.used = subscriber.used.saturating_add(Int(grants[@places[slot]]))
+    count(edit subscriber, grants[@places[slot]])
     id = first_id + @places[slot]
     proof notices_go_to_one(notices, subscriber, id, settings.levels)
     announce(edit subscriber, id, settings.levels, edit notices)

@@ -2,12 +2,18 @@
 // has to do, so the two must share no logic. Only tests and the benchmark use it.
 
 import ./report { ClassChange, Notice, Report }
-import ./rules { all_changes, all_notices, grant_for, is_tick, notices_for, served, told }
+import ./rules {
+  all_changes, all_notices, bytes_in, counted, grant_for, is_tick, notices_for, served, told,
+}
 import ./subscriber { Boost, Percent, Plan, Rate, SpeedClass, Subscriber, TickMs }
+
+fn has_data(subscriber: Subscriber) -> Bool {
+  subscriber.used < subscriber.plan.quota or subscriber.top_ups.any(top_up => top_up.left > 0)
+}
 
 fn due_class(subscriber: Subscriber) -> SpeedClass {
   if subscriber.boost is not none { return :boosted }
-  if subscriber.used >= subscriber.plan.quota { :slowed } else { :normal }
+  if has_data(subscriber) { :normal } else { :slowed }
 }
 
 fn due_rate(subscriber: Subscriber) -> Rate {
@@ -26,7 +32,7 @@ fn due_rate(subscriber: Subscriber) -> Rate {
     }
   }
 
-  if subscriber.used >= plan.quota { plan.slowed } else { plan.normal }
+  if has_data(subscriber) { plan.normal } else { plan.slowed }
 }
 
 // All that's in a bucket, in thousandths of a byte.
@@ -36,6 +42,7 @@ spec fn exact_credit(subscriber: Subscriber) -> Int { subscriber.credit * 1000 +
 fn serve(edit subscriber: Subscriber, tick_ms: TickMs, demand: u32) -> u32 {
   spec earned = due_rate(old subscriber).speed * tick_ms
   spec burst = due_rate(old subscriber).burst
+  spec held = bytes_in(old subscriber.top_ups)
 
   claim result <= demand
   claim result * 1000 + exact_credit(subscriber) <= exact_credit(old subscriber) + earned
@@ -50,7 +57,8 @@ fn serve(edit subscriber: Subscriber, tick_ms: TickMs, demand: u32) -> u32 {
   }
 
   claim subscriber.credit <= burst
-  claim subscriber.used == min(old subscriber.used + result, Int.max_value())
+  claim subscriber.used
+    == min(old subscriber.used + result - (held - bytes_in(subscriber.top_ups)), Int.max_value())
 
   claim result == grant_for(old subscriber, tick_ms, demand)
   claim subscriber == served(old subscriber, tick_ms, demand)
@@ -70,8 +78,23 @@ fn serve(edit subscriber: Subscriber, tick_ms: TickMs, demand: u32) -> u32 {
   grant = min(Int(demand), available)
   subscriber.carry = u16(thousandths % 1000)
   subscriber.credit = u32(min(available - grant, Int(rate.burst)))
-  subscriber.used = subscriber.used.saturating_add(grant)
+  count(edit subscriber, u32(grant))
   u32(grant)
+}
+
+// Counts a grant against the quota, then against each top-up in turn, and then as more usage.
+fn count(edit subscriber: Subscriber, grant: u32) {
+  claim subscriber == counted(old subscriber, grant)
+
+  within_quota = min(Int(grant), max(subscriber.plan.quota - subscriber.used, 0))
+  var unpaid = Int(grant) - within_quota
+  for edit top_up in subscriber.top_ups {
+    share = min(unpaid, top_up.left)
+    top_up.left -= share
+    unpaid -= share
+  }
+
+  subscriber.used = subscriber.used.saturating_add(within_quota + unpaid)
 }
 
 // Returns the levels that the subscriber has newly reached, and remembers that they've been told.
@@ -116,7 +139,8 @@ spec fn has_reached(subscriber: Subscriber, level: Int) -> Bool {
   subscriber.used * 100 >= subscriber.plan.quota * level
 }
 
-// Runs one tick for everyone. `levels` has the warnings in order, and then 100.
+// Runs one tick for everyone. `levels` has the warnings in order, and then 100. Each
+// subscriber's top-ups are listed in order of spending.
 pub fn tick(
   edit subscribers: [Subscriber],
   tick_ms: TickMs,

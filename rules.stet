@@ -5,11 +5,18 @@
 
 import ./report { ClassChange, Notice, Report, go_up }
 import ./subscriber { Boost, Percent, Rate, SpeedClass, Subscriber, TickMs }
+import ./top_up { TopUp }
+
+// Says that the quota is used up, and that no top-up has a byte left.
+pub spec fn is_out_of_data(subscriber: Subscriber) -> Bool {
+  subscriber.used >= subscriber.plan.quota
+    and every top_up in subscriber.top_ups { top_up.left == 0 }
+}
 
 // The class that the next tick runs in.
 pub spec fn class_for(subscriber: Subscriber) -> SpeedClass {
   if subscriber.boost is not none { return :boosted }
-  if subscriber.used >= subscriber.plan.quota { :slowed } else { :normal }
+  if is_out_of_data(subscriber) { :slowed } else { :normal }
 }
 
 pub spec fn rate_for(subscriber: Subscriber) -> Rate {
@@ -21,7 +28,7 @@ pub spec fn rate_for(subscriber: Subscriber) -> Rate {
     }
   }
 
-  if subscriber.used >= subscriber.plan.quota { subscriber.plan.slowed } else { normal }
+  if is_out_of_data(subscriber) { subscriber.plan.slowed } else { normal }
 }
 
 // The credit once it has been refilled, in thousandths of a byte.
@@ -36,6 +43,49 @@ pub spec fn grant_for(subscriber: Subscriber, tick_ms: TickMs, demand: u32) -> I
   min(demand, on_offer(subscriber, tick_ms) / 1000)
 }
 
+pub spec fn bytes_in(top_ups: [TopUp]) -> Int {
+  claim result >= 0
+
+  top_ups.sum(top_up => top_up.left)
+}
+
+// Each top-up pays for as many of the bytes as it can, once those before it have.
+pub spec fn left_after(top_ups: [TopUp], at: Int, bytes: Int) -> Size {
+  require 0 <= at < top_ups.size
+
+  max(top_ups[at].left - max(bytes - bytes_in(top_ups[..at]), 0), 0)
+}
+
+pub spec fn spent(top_ups: [TopUp], bytes: Int) -> [TopUp] {
+  opaque
+
+  claim result.size == top_ups.size
+  claim every at, top_up in top_ups {
+    result[at] == TopUp { ..top_up, left: left_after(top_ups, at, bytes) }
+  }
+
+  range_list(0, top_ups.size)
+    .map(at => TopUp { ..top_ups[at], left: left_after(top_ups, at, bytes) })
+}
+
+// How many of some granted bytes the quota has no room for.
+pub spec fn beyond_quota(subscriber: Subscriber, bytes: u32) -> Int {
+  max(bytes - max(subscriber.plan.quota - subscriber.used, 0), 0)
+}
+
+// The subscriber once some granted bytes have been counted, as usage or against their top-ups.
+pub spec fn counted(subscriber: Subscriber, bytes: u32) -> Subscriber {
+  beyond = beyond_quota(subscriber, bytes)
+  paid = min(beyond, bytes_in(subscriber.top_ups))
+  Subscriber {
+    ..subscriber,
+    top_ups: spent(subscriber.top_ups, beyond),
+
+    // The count stops at the largest Int, which is far above any quota.
+    used: min(subscriber.used + bytes - paid, Int.max_value()),
+  }
+}
+
 // The subscriber after a tick's refill, spending and cap, but before its notices.
 pub spec fn served(subscriber: Subscriber, tick_ms: TickMs, demand: u32) -> Subscriber {
   opaque
@@ -43,7 +93,7 @@ pub spec fn served(subscriber: Subscriber, tick_ms: TickMs, demand: u32) -> Subs
   offer = on_offer(subscriber, tick_ms)
   grant = grant_for(subscriber, tick_ms, demand)
   Subscriber {
-    ..subscriber,
+    ..counted(subscriber, u32(grant)),
     boost: if subscriber.boost is some(boost) and boost.ticks > 1 {
       Boost { ..boost, ticks: boost.ticks - 1 }
     } else {
@@ -52,9 +102,6 @@ pub spec fn served(subscriber: Subscriber, tick_ms: TickMs, demand: u32) -> Subs
     class: class_for(subscriber),
     credit: u32(min(offer / 1000 - grant, rate_for(subscriber).burst)),
     carry: u16(offer % 1000),
-
-    // The count stops at the largest Int, which is far above any quota.
-    used: min(subscriber.used + grant, Int.max_value()),
   }
 }
 

@@ -18,18 +18,14 @@ spec fn Annex.entry(self, slot: Int) -> Entry {
 spec fn Entry.subscriber(self) -> Subscriber {
   opaque
 
-  if @account.used(@column.lane) >= 0 {
-    @account.subscriber(@column.lane, @top_ups)
-  } else {
-    nobody()
-  }
+  if @account.fits(@column.lane) { @account.subscriber(@column.lane, @top_ups) } else { nobody() }
 }
 
 // Says that the lane has its subscriber's rate, unless the next tick changes their class first.
 spec fn Entry.is_ready(self, settings: Settings) -> Bool {
   opaque
 
-  if not @account.guards(@column.lane, settings.levels) { return false }
+  if not @account.guards(@column.lane, @top_ups, settings.levels) { return false }
   rate = rate_for(@subscriber())
   @column.lane.class != @column.lane.due_class()
     or (@column.earned == rate.speed * settings.tick_ms and @column.burst == rate.burst)
@@ -50,7 +46,7 @@ pub spec fn Annex.is_ready(self, settings: Settings) -> Bool {
 }
 
 pub spec fn Annex.can_read(self, slot: Size) -> Bool {
-  slot < @places.size and @entry(slot).account.used(@entry(slot).column.lane) >= 0
+  slot < @places.size and @entry(slot).account.fits(@entry(slot).column.lane)
 }
 
 pub proof fn get_cant_panic(annex: Annex, slot: Slot, settings: Settings) {
@@ -225,7 +221,7 @@ spec fn in_class(subscriber: Subscriber) -> Subscriber {
 }
 
 spec fn with_grant(subscriber: Subscriber, grant: u32) -> Subscriber {
-  Subscriber { ..subscriber, used: min(subscriber.used + grant, Int.max_value()) }
+  rules.counted(subscriber, grant)
 }
 
 // Says that one block's subscribers have been moved to this tick's classes.

@@ -106,13 +106,14 @@ fn any_plan(edit rng: Rng, scale: Int) -> Plan {
 }
 
 fn any_command(edit rng: Rng, scale: Int, period: Int) -> Command {
-  match rng.below(8) {
+  match rng.below(11) {
     0 => :add(Subscriber(any_plan(edit rng, scale)))
     1 => :replace(Subscriber(any_plan(edit rng, scale)))
     2 => :set_boost(none)
     3 | 4 => :set_boost(Boost { rate: any_rate(edit rng, scale), ticks: u32(1 + rng.below(5)) })
     5 => :change_plan(any_plan(edit rng, scale))
-    else => :start_period(period)
+    6 | 7 => :start_period(period)
+    else => :add_top_up(rng.below(4), 1 + rng.below(5 * scale), period + rng.below(3) - 1)
   }
 }
 
@@ -169,12 +170,13 @@ fn Pair.run_shared_plans(edit self, edit rng: Rng, plans: Int, ticks: Size) {
   for tick in 0..ticks {
     for _ in 0..=@model.size / 20 {
       plan = shared_plan(tick / 4 + rng.below(plans))
-      command: Command = match rng.below(6) {
+      command: Command = match rng.below(7) {
         0 => :add(any_saved(edit rng, plan, tick))
         1 => :replace(any_saved(edit rng, plan, tick))
         2 => :set_boost(none)
         3 => :set_boost(Boost { rate: plan.normal, ticks: u32(1 + rng.below(5)) })
         4 => :change_plan(plan)
+        5 => :add_top_up(rng.below(4), 1 + rng.below(1 << 28), tick + rng.below(8))
         else => :start_period(tick)
       }
 

@@ -1,6 +1,8 @@
 // The cases of the ticket that asked for top-ups, and their edges.
 
-import ../allowances { Allowances, Boost, Plan, Rate, Subscriber, TopUp, TopUpBytes }
+import ../allowances {
+  Allowances, Boost, ClassChange, Notice, Plan, Rate, Report, Subscriber, TopUp, TopUpBytes,
+}
 
 fn plan_with(quota: Size) -> Plan {
   Plan { normal: Rate { speed: 100, burst: 0 }, slowed: Rate { speed: 10, burst: 0 }, quota }
@@ -60,4 +62,68 @@ test "a top-up is refused if its period has passed or its number is held" {
 
   // Someone else may have the same number.
   expect table.add_top_up(1, number: 1, size: 5, last_period: 4)
+}
+
+// Runs a tick for a table of one, and returns the grant and the report.
+fn ask(edit table: Allowances, bytes: u32 = 1000) -> (u32, Report) {
+  var grants = [u32(0)]
+  report = table.tick([bytes], edit grants)
+  (grants[0], report)
+}
+
+// Returns the usage, and the bytes left in each top-up.
+fn balance(table: Allowances) -> (Int, List<Int>) {
+  subscriber = table.get(0)
+  (subscriber.used, subscriber.top_ups.map(top_up => Int(top_up.left)))
+}
+
+fn quota_notices(percents: [u8], used: Int, period: Int = 0) -> List<Notice> {
+  percents.map(percent => Notice { id: 0, period, percent, used })
+}
+
+test "case 7: boosted bytes are paid for too, and a larger quota is spent first" {
+  var table = table_of([Subscriber(plan_with(250))])
+  expect table.add_top_up(0, number: 1, size: 1000, last_period: 0)
+  table.set_boost(0, one_fast_tick)
+  boosted = ClassChange { id: 0, from: :normal, to: :boosted }
+  expect ask(edit table)
+    == (400, Report { notices: quota_notices([50, 100], 250), class_changes: [boosted] })
+  expect balance(table) == (250, [850])
+
+  table.change_plan(0, plan_with(400))
+  unboosted = ClassChange { id: 0, from: :boosted, to: :normal }
+  expect ask(edit table) == (100, Report { class_changes: [unboosted] })
+  expect balance(table) == (350, [850])
+  expect ask(edit table) == (100, Report {})
+  expect balance(table) == (400, [800])
+}
+
+test "a top-up is exact far beyond 32 bits, even once the usage count has stopped" {
+  top = Rate { speed: 3_000_000_000, burst: 0 }
+  plan = Plan { ..plan_with(0), normal: top }
+  var table = table_of([Subscriber { plan, used: Int.max_value(), notified: 100 }])
+  expect table.add_top_up(0, number: 1, size: 1 << 56, last_period: 0)
+  for ticks in 1..=5 {
+    expect ask(edit table, u32.max_value()) == (top.speed, Report {})
+    expect balance(table) == (Int.max_value(), [(1 << 56) - ticks * top.speed])
+  }
+}
+
+test "top-ups may add up to more than an Int can hold" {
+  var table = table_of([Subscriber(plan_with(0))])
+  for number in 0..300 {
+    expect table.add_top_up(0, number, size: 1 << 56, last_period: 0)
+  }
+
+  for _ in 0..2 { expect ask(edit table).0 == 100 }
+  expect balance(table) == (0, [(1 << 56) - 200] + List.filled(299, 1 << 56))
+}
+
+test "a top-up ends a slowdown, but adds no credit" {
+  plan = Plan { ..plan_with(0), normal: Rate { speed: 100, burst: 500 } }
+  var table = table_of([Subscriber(plan)])
+  expect ask(edit table).0 == 10
+  expect table.add_top_up(0, number: 1, size: 150, last_period: 0)
+  expect List.filled_by(3, _ => ask(edit table).0) == [100, 100, 10]
+  expect balance(table) == (70, [0])
 }
