@@ -5,8 +5,11 @@
 // spent, or 4 GiB on if those are further.
 
 import ./block { Lane, max_headroom }
-import ./report { Notice }
-import ./rules { bytes_in, counted, is_out_of_data, notices_for, spent, told }
+import ./report { Notice, TopUpNotice }
+import ./rules {
+  announced, bytes_in, counted, is_out_of_data, notices_for, spent, told, top_level,
+  top_up_notices_for,
+}
 import ./subscriber { Boost, Percent, Plan, Rate, Subscriber, Usage }
 import ./top_up { TopUp }
 
@@ -139,7 +142,7 @@ pub fn threshold(quota: Size, level: Percent) -> Size {
   (quota * Int(level) + 99) / 100
 }
 
-// Adds a notice for each level that the subscriber has newly reached.
+// Adds a notice for each level of the quota that the subscriber has newly reached.
 pub fn announce(
   edit subscriber: Subscriber,
   id: Size,
@@ -164,7 +167,7 @@ pub fn announce(
     subscriber.used * 100 >= subscriber.plan.quota * notices[i].percent
   }
 
-  claim subscriber == told(old subscriber, levels)
+  claim subscriber.notified == top_level(old subscriber, levels)
   claim notices == old notices + notices_for(old subscriber, id, levels)
 
   for percent in levels {
@@ -174,6 +177,39 @@ pub fn announce(
       notices.push(Notice { id, period: subscriber.period, percent, used: subscriber.used })
     }
   }
+}
+
+// Returns how many more bytes a top-up has to pay for to reach a level.
+fn bytes_to_level(top_up: TopUp, level: Percent) -> Int {
+  threshold(top_up.size, level) - (top_up.size - top_up.left)
+}
+
+// Returns a notice for each level that a top-up has newly reached.
+pub fn announce_top_ups(edit top_ups: [TopUp], id: Size, levels: [Percent]) -> List<TopUpNotice> {
+  claim top_ups == announced(old top_ups, levels)
+  claim result == top_up_notices_for(old top_ups, id, levels)
+
+  var notices = List<TopUpNotice>()
+  for edit top_up in top_ups {
+    for percent in levels {
+      if percent > top_up.notified and bytes_to_level(top_up, percent) <= 0 {
+        top_up.notified = percent
+        notices.push(TopUpNotice { id, number: top_up.number, percent, left: top_up.left })
+      }
+    }
+  }
+
+  notices
+}
+
+// Returns how many more bytes a top-up has to pay for to get a notice, or `limit` if that's less.
+fn bytes_to_notice(top_up: TopUp, levels: [Percent], limit: Int) -> Int {
+  var bytes = limit
+  for level in levels {
+    if level > top_up.notified { bytes = min(bytes, bytes_to_level(top_up, level)) }
+  }
+
+  bytes
 }
 
 fn headroom_of(subscriber: Subscriber, levels: [Percent]) -> u32 {
@@ -189,13 +225,16 @@ fn headroom_of(subscriber: Subscriber, levels: [Percent]) -> u32 {
 
   claim is_calm_for(subscriber, result, levels)
 
+  // A top-up that was restored may have a notice due, even if it isn't being spent.
+  if subscriber.top_ups.any(top_up => bytes_to_notice(top_up, levels, limit: 1) <= 0) { return 0 }
+
   var headroom = Int(max_headroom)
 
   // After a move to a larger quota, its notice may be spent while the slowdown is still to come.
   if subscriber.used < subscriber.plan.quota {
     headroom = min(headroom, subscriber.plan.quota - subscriber.used)
   } else if subscriber.top_ups.first_where(top_up => top_up.left > 0) is some(payer) {
-    headroom = min(headroom, payer.left)
+    headroom = bytes_to_notice(payer, levels, limit: min(headroom, payer.left))
   }
 
   for level in levels {

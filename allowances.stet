@@ -22,6 +22,7 @@ pub type SpeedClass = subscribers.SpeedClass
 pub type Report = report.Report
 pub type Notice = report.Notice
 pub type ClassChange = report.ClassChange
+pub type TopUpNotice = report.TopUpNotice
 
 // Numbers with ranges.
 pub type BytesPerSecond = subscribers.BytesPerSecond

@@ -5,9 +5,9 @@
 part proofs/annex
 
 import masks { Lane32 }
-import ./account { Account, announce, count, rate_of, split }
+import ./account { Account, announce, announce_top_ups, count, rate_of, split }
 import ./block { Block, ClassCode, Column, class_of, is_served, lanes }
-import ./report { Move, Notice, PartReport, Place, is_listed, moves_at, notices_to }
+import ./report { Move, Notice, PartReport, Place, TopUpNews, is_listed, moves_at, notices_to }
 import ./rules { class_for, grant_for, notices_for, rate_for, served, told, top_level }
 import ./subscriber { Percent, Subscriber, TickMs, nobody }
 import ./top_up { TopUp }
@@ -197,7 +197,15 @@ pub simd fn Annex.tick(
     }
 
     proof flags_are_taken(flagged, at)
-    @count_grants(index, reached, grants, report.first_id, settings, edit report.notices)
+    @count_grants(
+      index,
+      reached,
+      grants,
+      report.first_id,
+      settings,
+      edit report.notices,
+      edit report.news,
+    )
   }
 }
 
@@ -385,6 +393,7 @@ fn Annex.count_grants(
   first_id: Size,
   settings: Settings,
   edit notices: List<Notice>,
+  edit news: List<TopUpNews>,
 ) {
   proved require @is_ready(settings)
     and are_places(@places, grants.size)
@@ -419,6 +428,11 @@ fn Annex.count_grants(
     id = first_id + @places[slot]
     proof notices_go_to_one(notices, subscriber, id, settings.levels)
     announce(edit subscriber, id, settings.levels, edit notices)
+    top_up_notices = announce_top_ups(edit subscriber.top_ups, id, settings.levels)
+    if not top_up_notices.is_empty() {
+      news.push(TopUpNews { place: @places[slot], notices: top_up_notices })
+    }
+
     @put(slot, subscriber, settings)
     left = masks.clear_first_set_bit(left)
   }

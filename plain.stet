@@ -1,11 +1,13 @@
 // The plain version of a tick, which takes one subscriber at a time. It says what the SIMD version
 // has to do, so the two must share no logic. Only tests and the benchmark use it.
 
-import ./report { ClassChange, Notice, Report }
+import ./report { ClassChange, Notice, Report, TopUpNotice }
 import ./rules {
-  all_changes, all_notices, bytes_in, counted, grant_for, is_tick, notices_for, served, told,
+  all_changes, all_notices, all_top_up_notices, announced, bytes_in, counted, grant_for, is_tick,
+  notices_for, served, top_level, top_up_notices_for,
 }
 import ./subscriber { Boost, Percent, Plan, Rate, SpeedClass, Subscriber, TickMs }
+import ./top_up { TopUp }
 
 fn has_data(subscriber: Subscriber) -> Bool {
   subscriber.used < subscriber.plan.quota or subscriber.top_ups.any(top_up => top_up.left > 0)
@@ -115,7 +117,7 @@ fn announce(edit subscriber: Subscriber, levels: [Percent]) -> List<Percent> {
     }
   }
 
-  claim subscriber == told(old subscriber, levels)
+  claim subscriber.notified == top_level(old subscriber, levels)
   claim every id: Size { are_notices(result, notices_for(old subscriber, id, levels)) }
 
   var reached = List<Percent>()
@@ -139,6 +141,26 @@ spec fn has_reached(subscriber: Subscriber, level: Int) -> Bool {
   subscriber.used * 100 >= subscriber.plan.quota * level
 }
 
+// Returns a notice for each level that a top-up has newly reached, and remembers that it's
+// announced.
+fn announce_top_ups(edit top_ups: [TopUp], id: Size, levels: [Percent]) -> List<TopUpNotice> {
+  claim top_ups == announced(old top_ups, levels)
+  claim result == top_up_notices_for(old top_ups, id, levels)
+
+  var notices = List<TopUpNotice>()
+  for edit top_up in top_ups {
+    for percent in levels {
+      is_reached = (top_up.size - top_up.left) * 100 >= top_up.size * percent
+      if is_reached and percent > top_up.notified {
+        notices.push(TopUpNotice { id, number: top_up.number, percent, left: top_up.left })
+        top_up.notified = percent
+      }
+    }
+  }
+
+  notices
+}
+
 // Runs one tick for everyone. `levels` has the warnings in order, and then 100. Each
 // subscriber's top-ups are listed in order of spending.
 pub fn tick(
@@ -155,6 +177,8 @@ pub fn tick(
   var report = Report {}
   for id, edit subscriber in subscribers {
     invariant report.notices == all_notices(old subscribers, tick_ms, levels, demand, id)
+    invariant report.top_up_notices
+      == all_top_up_notices(old subscribers, tick_ms, levels, demand, id)
 
     from = subscriber.class
     grants[id] = serve(edit subscriber, tick_ms, demand[id])
@@ -169,6 +193,8 @@ pub fn tick(
 
       report.notices.push(Notice { id, period: subscriber.period, percent, used: subscriber.used })
     }
+
+    report.top_up_notices.append(announce_top_ups(edit subscriber.top_ups, id, levels))
   }
 
   report

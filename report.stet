@@ -13,8 +13,16 @@ pub fn Notice.is_quota(self) -> Bool { @percent == 100 }
 // This tick ran in the class `to`, and the one before it in `from`.
 pub data ClassChange { id: Size, from: SpeedClass, to: SpeedClass }
 
-// Both lists are in order of id, and one subscriber's notices are in order of percent.
-pub data Report { notices: List<Notice> = [], class_changes: List<ClassChange> = [] }
+// The subscriber's top-up `number` is `percent` spent, and has `left` bytes after this tick.
+pub data TopUpNotice { id: Size, number: Int, percent: Percent, left: Size }
+
+// Each list is in order of id. Within that, top-ups are in order of spending, and then notices are
+// in order of percent.
+pub data Report {
+  notices: List<Notice> = [],
+  class_changes: List<ClassChange> = [],
+  top_up_notices: List<TopUpNotice> = [],
+}
 
 // A subscriber's position in their part of the table.
 pub type Place = u16
@@ -26,7 +34,15 @@ pub spec fn is_listed(places: [Place], place: Int) -> Bool {
 // A ClassChange in a quarter of the space. A new billing period can bring a million at once.
 pub data Move { place: Place, from: SpeedClass, to: SpeedClass }
 
-pub data PartReport { first_id: Size = 0, notices: List<Notice> = [], moves: List<Move> = [] }
+// All that a tick has to say about one subscriber's top-ups.
+pub data TopUpNews { place: Place, notices: List<TopUpNotice> }
+
+pub data PartReport {
+  first_id: Size = 0,
+  notices: List<Notice> = [],
+  moves: List<Move> = [],
+  news: List<TopUpNews> = [],
+}
 
 pub spec fn notices_to(notices: [Notice], id: Int) -> [Notice] {
   notices.filter(notice => notice.id == id)
@@ -53,7 +69,7 @@ pub spec fn PartReport.is_within(self, count: Int) -> Bool {
     and every move in @moves { move.place < count }
 }
 
-// Puts both lists in order of id. One subscriber's notices keep their order.
+// Puts each list in order of id. One subscriber's notices keep their order.
 pub fn PartReport.sort(edit self) {
   claim @is_sorted() and @reorders(old self)
 
@@ -66,6 +82,8 @@ pub fn PartReport.sort(edit self) {
     @moves.sort_by(move => move.place)
     proof sorting_keeps_moves(@moves, old @moves)
   }
+
+  @news.sort_by(item => item.place)
 }
 
 pub fn join(take parts: List<PartReport>) -> Report {
@@ -79,6 +97,7 @@ pub fn join(take parts: List<PartReport>) -> Report {
     invariant joined.class_changes == changes_in(old parts, at)
 
     joined.notices.extend(part.notices)
+    joined.top_up_notices.append(part.news.flat_map(item => item.notices))
     for done, move in part.moves {
       invariant joined.class_changes
         == changes_in(old parts, at) + as_changes(part.moves[..done], part.first_id)

@@ -3,7 +3,7 @@
 // None of this is compiled. The SIMD table and the plain version are each proved to follow it, so
 // it must share no logic with either.
 
-import ./report { ClassChange, Notice, Report, go_up }
+import ./report { ClassChange, Notice, Report, TopUpNotice, go_up }
 import ./subscriber { Boost, Percent, Rate, SpeedClass, Subscriber, TickMs }
 import ./top_up { TopUp }
 
@@ -122,9 +122,34 @@ pub spec fn top_level(subscriber: Subscriber, levels: [Percent]) -> Percent {
   if last > earlier and has_reached(subscriber, last) { last } else { earlier }
 }
 
+pub spec fn is_spent_to(top_up: TopUp, level: Int) -> Bool {
+  (top_up.size - top_up.left) * 100 >= top_up.size * level
+}
+
+// The highest level that a top-up has reached, or that has been announced for it.
+pub spec fn spent_level(top_up: TopUp, levels: [Percent]) -> Percent {
+  claim result >= top_up.notified
+  claim result == top_up.notified or (levels.has(result) and is_spent_to(top_up, result))
+  claim every level in levels {
+    if is_spent_to(top_up, level) { level <= result }
+  }
+
+  last = levels.last() else return top_up.notified
+  earlier = spent_level(top_up, levels[..levels.size - 1])
+  if last > earlier and is_spent_to(top_up, last) { last } else { earlier }
+}
+
+pub spec fn announced(top_ups: [TopUp], levels: [Percent]) -> [TopUp] {
+  top_ups.map(top_up => TopUp { ..top_up, notified: spent_level(top_up, levels) })
+}
+
 // The subscriber once they've had their notices.
 pub spec fn told(subscriber: Subscriber, levels: [Percent]) -> Subscriber {
-  Subscriber { ..subscriber, notified: top_level(subscriber, levels) }
+  Subscriber {
+    ..subscriber,
+    notified: top_level(subscriber, levels),
+    top_ups: announced(subscriber.top_ups, levels),
+  }
 }
 
 pub spec fn notices_for(subscriber: Subscriber, id: Size, levels: [Percent]) -> [Notice] {
@@ -147,6 +172,23 @@ pub spec fn notices_for(subscriber: Subscriber, id: Size, levels: [Percent]) -> 
   } else {
     earlier
   }
+}
+
+pub spec fn notices_of(top_up: TopUp, id: Size, levels: [Percent]) -> [TopUpNotice] {
+  claim if spent_level(top_up, levels) == top_up.notified { result.size == 0 }
+
+  percent = levels.last() else return []
+  lower = levels[..levels.size - 1]
+  earlier = notices_of(top_up, id, lower)
+  if percent > spent_level(top_up, lower) and is_spent_to(top_up, percent) {
+    earlier + [TopUpNotice { id, number: top_up.number, percent, left: top_up.left }]
+  } else {
+    earlier
+  }
+}
+
+pub spec fn top_up_notices_for(top_ups: [TopUp], id: Size, levels: [Percent]) -> [TopUpNotice] {
+  top_ups.flat_map(top_up => notices_of(top_up, id, levels))
 }
 
 pub spec fn changes_for(subscriber: Subscriber, id: Size) -> [ClassChange] {
@@ -182,6 +224,22 @@ pub spec fn all_changes(before: [Subscriber], count: Size) -> [ClassChange] {
   }
 }
 
+pub spec fn all_top_up_notices(
+  before: [Subscriber],
+  tick_ms: TickMs,
+  levels: [Percent],
+  demand: [u32],
+  count: Size,
+) -> [TopUpNotice] {
+  require count <= before.size, count <= demand.size
+  decreases count
+
+  if count == 0 { return [] }
+  id = count - 1
+  all_top_up_notices(before, tick_ms, levels, demand, id)
+    + top_up_notices_for(served(before[id], tick_ms, demand[id]).top_ups, id, levels)
+}
+
 // Says that these are a tick's states, grants and report. There's only one answer that it allows.
 pub spec fn is_tick(
   before: [Subscriber],
@@ -200,4 +258,5 @@ pub spec fn is_tick(
     })
     and report.notices == all_notices(before, tick_ms, levels, demand, before.size)
     and report.class_changes == all_changes(before, before.size)
+    and report.top_up_notices == all_top_up_notices(before, tick_ms, levels, demand, before.size)
 }

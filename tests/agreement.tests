@@ -148,6 +148,8 @@ test "a long run at each scale has every notice and every change of class" {
   notices = reports.flat_map(report => report.notices)
   changes = reports.flat_map(report => report.class_changes)
   expect Set.of(notices.map(notice => notice.percent)).size == 4
+  top_up_notices = reports.flat_map(report => report.top_up_notices)
+  expect Set.of(top_up_notices.map(notice => notice.percent)).size == 4
   expect Set.of(changes.map(change => (change.from, change.to))).size == 6
 }
 

@@ -2,6 +2,7 @@
 
 import ../allowances {
   Allowances, Boost, ClassChange, Notice, Plan, Rate, Report, Subscriber, TopUp, TopUpBytes,
+  TopUpNotice,
 }
 
 fn plan_with(quota: Size) -> Plan {
@@ -81,6 +82,37 @@ fn quota_notices(percents: [u8], used: Int, period: Int = 0) -> List<Notice> {
   percents.map(percent => Notice { id: 0, period, percent, used })
 }
 
+fn top_up_notices(number: Int, percents: [u8], left: Size, id: Size = 0) -> List<TopUpNotice> {
+  percents.map(percent => TopUpNotice { id, number, percent, left })
+}
+
+const slowdown = ClassChange { id: 0, from: :normal, to: :slowed }
+
+test "case 1: a top-up is spent after the quota, and then its owner is slowed" {
+  var table = table_of([Subscriber(plan_with(250))])
+  expect table.add_top_up(0, number: 1, size: 200, last_period: 0)
+  expect ask(edit table) == (100, Report {})
+  expect ask(edit table) == (100, Report { notices: quota_notices([50], 200) })
+  expect ask(edit table) == (100, Report { notices: quota_notices([100], 250) })
+  expect ask(edit table) == (100, Report { top_up_notices: top_up_notices(1, [50], 50) })
+  expect ask(edit table) == (100, Report { top_up_notices: top_up_notices(1, [100], 0) })
+  expect ask(edit table) == (10, Report { class_changes: [slowdown] })
+  expect balance(table) == (310, [0])
+}
+
+test "case 3: one grant is split among top-ups, by last period and then by number" {
+  var table = table_of([Subscriber(plan_with(0))])
+  expect table.add_top_up(0, number: 5, size: 41, last_period: 2)
+  expect table.add_top_up(0, number: 9, size: 30, last_period: 1)
+  expect table.add_top_up(0, number: 3, size: 50, last_period: 2)
+  emptied = top_up_notices(9, [50, 100], 0) + top_up_notices(3, [50, 100], 0)
+  expect ask(edit table)
+    == (100, Report { notices: quota_notices([50, 100], 0), top_up_notices: emptied })
+  expect balance(table) == (0, [0, 0, 21])
+  expect ask(edit table, 1) == (1, Report { top_up_notices: top_up_notices(5, [50], 20) })
+  expect balance(table) == (0, [0, 0, 20])
+}
+
 test "case 7: boosted bytes are paid for too, and a larger quota is spent first" {
   var table = table_of([Subscriber(plan_with(250))])
   expect table.add_top_up(0, number: 1, size: 1000, last_period: 0)
@@ -126,4 +158,20 @@ test "a top-up ends a slowdown, but adds no credit" {
   expect table.add_top_up(0, number: 1, size: 150, last_period: 0)
   expect List.filled_by(3, _ => ask(edit table).0) == [100, 100, 10]
   expect balance(table) == (70, [0])
+}
+
+test "a restored top-up's overdue levels are announced once, even if it isn't being spent" {
+  half = TopUp { number: 2, size: 10, last_period: 0, left: 5 }
+  empty = TopUp { number: 3, size: 10, last_period: 0, left: 0, notified: 60 }
+  var table = table_of([holder_of([unspent(1, 10, 0), half, empty])])
+  overdue = top_up_notices(2, [50], 5) + top_up_notices(3, [100], 0)
+  expect ask(edit table, 0) == (0, Report { top_up_notices: overdue })
+  expect ask(edit table, 0) == (0, Report {})
+}
+
+test "a restored top-up whose notices are all spent still runs out" {
+  early = TopUp { ..unspent(1, 200, 0), notified: 100 }
+  var table = table_of([Subscriber { plan: plan_with(0), notified: 100, top_ups: [early] }])
+  for _ in 0..2 { expect ask(edit table) == (100, Report {}) }
+  expect ask(edit table) == (10, Report { class_changes: [slowdown] })
 }
