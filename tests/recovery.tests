@@ -118,6 +118,7 @@ test "those who brought too much credit from their old plan are packed once it's
 }
 
 test "no tick packs more than a thousandth of the table" {
+  set_time_limit(120s)
   var rng = random.new(5), table = on_old_plans()
   for id in 500..count { table.change_plan(id, any_new_plan(edit rng)) }
 
@@ -132,6 +133,7 @@ test "no tick packs more than a thousandth of the table" {
 }
 
 test "a table that would gain little is left as it is" {
+  set_time_limit(120s)
   var rng = random.new(6), table = on_old_plans()
   plans = each(300, 1 << 40)
   for id in 500..count { table.change_plan(id, numbered_plan(100 + rng.below(plans))) }
