@@ -5,10 +5,10 @@
 // spent, or 4 GiB on if those are further.
 
 import ./block { Lane, max_headroom }
-import ./report { Notice, TopUpNotice }
+import ./report { Expiry, Notice, TopUpNotice }
 import ./rules {
-  announced, bytes_in, counted, is_out_of_data, notices_for, spent, told, top_level,
-  top_up_notices_for,
+  announced, bytes_in, counted, expiries_for, is_out_of_data, notices_for, spent, told, top_level,
+  top_up_notices_for, unexpired,
 }
 import ./subscriber { Boost, Percent, Plan, Rate, Subscriber, Usage }
 import ./top_up { TopUp }
@@ -73,12 +73,15 @@ pub spec fn Account.guards(self, lane: Lane, top_ups: List<TopUp>, levels: [Perc
     and is_calm_for(subscriber, lane.headroom, levels)
 }
 
-// Says that someone who is granted fewer bytes than this gets no notice, and doesn't run out.
+// Says that someone who is granted fewer bytes than this gets no notice, loses no top-up and
+// doesn't run out.
 pub spec fn is_calm_for(subscriber: Subscriber, headroom: u32, levels: [Percent]) -> Bool {
   every bytes: u32 {
     later = counted(subscriber, bytes)
     if bytes < headroom {
-      told(later, levels) == later and is_out_of_data(later) == is_out_of_data(subscriber)
+      told(later, levels) == later
+        and is_out_of_data(later) == is_out_of_data(subscriber)
+        and every top_up in subscriber.top_ups { top_up.last_period >= subscriber.period }
     }
   }
 }
@@ -98,8 +101,8 @@ pub fn split(subscriber: Subscriber, levels: [Percent]) -> (Account, Lane) {
     used: subscriber.used,
   }
 
-  is_out =
-    subscriber.used >= subscriber.plan.quota and subscriber.top_ups.all(top_up => top_up.left == 0)
+  is_out = subscriber.used >= subscriber.plan.quota
+    and subscriber.top_ups.all(top_up => top_up.left == 0 or top_up.has_expired(subscriber.period))
   lane = Lane {
     credit: subscriber.credit,
     carry: subscriber.carry,
@@ -110,6 +113,17 @@ pub fn split(subscriber: Subscriber, levels: [Percent]) -> (Account, Lane) {
   }
 
   (account, lane)
+}
+
+// Drops the top-ups whose last period has passed, and returns what was lost with them.
+pub fn expire(edit subscriber: Subscriber, id: Size) -> List<Expiry> {
+  claim subscriber == Subscriber { ..old subscriber, top_ups: unexpired(old subscriber) }
+  claim result == expiries_for(old subscriber, id)
+
+  period = subscriber.period
+  wasted = subscriber.top_ups.filter(top_up => top_up.has_expired(period) and top_up.left > 0)
+  subscriber.top_ups.retain(top_up => not top_up.has_expired(period))
+  wasted.map(top_up => Expiry { id, number: top_up.number, lost: top_up.left })
 }
 
 // Counts some granted bytes, as usage or against top-ups.
@@ -226,7 +240,11 @@ fn headroom_of(subscriber: Subscriber, levels: [Percent]) -> u32 {
   claim is_calm_for(subscriber, result, levels)
 
   // A top-up that was restored may have a notice due, even if it isn't being spent.
-  if subscriber.top_ups.any(top_up => bytes_to_notice(top_up, levels, limit: 1) <= 0) { return 0 }
+  for top_up in subscriber.top_ups {
+    if top_up.has_expired(subscriber.period) or bytes_to_notice(top_up, levels, limit: 1) <= 0 {
+      return 0
+    }
+  }
 
   var headroom = Int(max_headroom)
 

@@ -23,6 +23,7 @@ pub type Report = report.Report
 pub type Notice = report.Notice
 pub type ClassChange = report.ClassChange
 pub type TopUpNotice = report.TopUpNotice
+pub type Expiry = report.Expiry
 
 // Numbers with ranges.
 pub type BytesPerSecond = subscribers.BytesPerSecond

@@ -5,7 +5,7 @@
 part proofs/annex
 
 import masks { Lane32 }
-import ./account { Account, announce, announce_top_ups, count, rate_of, split }
+import ./account { Account, announce, announce_top_ups, count, expire, rate_of, split }
 import ./block { Block, ClassCode, Column, class_of, is_served, lanes }
 import ./report { Move, Notice, PartReport, Place, TopUpNews, is_listed, moves_at, notices_to }
 import ./rules { class_for, grant_for, notices_for, rate_for, served, told, top_level }
@@ -384,7 +384,7 @@ fn Annex.change_classes(
 }
 
 // Counts the grants of the lanes in `mask`, which have reached their checkpoints. That gives each
-// its notices, if any are due, and its next checkpoint.
+// its expiries and notices, if any are due, and its next checkpoint.
 fn Annex.count_grants(
   edit self,
   index: Size,
@@ -424,13 +424,15 @@ fn Annex.count_grants(
     slot = u16(index * lanes + k)
     var subscriber = @get(slot)
     prove slot / lanes == index and slot % lanes == k
-    count(edit subscriber, grants[@places[slot]])
     id = first_id + @places[slot]
+    held = subscriber.top_ups.size
+    expiries = expire(edit subscriber, id)
+    count(edit subscriber, grants[@places[slot]])
     proof notices_go_to_one(notices, subscriber, id, settings.levels)
     announce(edit subscriber, id, settings.levels, edit notices)
     top_up_notices = announce_top_ups(edit subscriber.top_ups, id, settings.levels)
-    if not top_up_notices.is_empty() {
-      news.push(TopUpNews { place: @places[slot], notices: top_up_notices })
+    if subscriber.top_ups.size < held or not top_up_notices.is_empty() {
+      news.push(TopUpNews { place: @places[slot], notices: top_up_notices, expiries })
     }
 
     @put(slot, subscriber, settings)

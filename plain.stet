@@ -1,16 +1,17 @@
 // The plain version of a tick, which takes one subscriber at a time. It says what the SIMD version
 // has to do, so the two must share no logic. Only tests and the benchmark use it.
 
-import ./report { ClassChange, Notice, Report, TopUpNotice }
+import ./report { ClassChange, Expiry, Notice, Report, TopUpNotice }
 import ./rules {
-  all_changes, all_notices, all_top_up_notices, announced, bytes_in, counted, grant_for, is_tick,
-  notices_for, served, top_level, top_up_notices_for,
+  all_changes, all_expiries, all_notices, all_top_up_notices, announced, bytes_in, counted,
+  expiries_for, grant_for, is_tick, notices_for, served, top_level, top_up_notices_for,
 }
 import ./subscriber { Boost, Percent, Plan, Rate, SpeedClass, Subscriber, TickMs }
 import ./top_up { TopUp }
 
 fn has_data(subscriber: Subscriber) -> Bool {
-  subscriber.used < subscriber.plan.quota or subscriber.top_ups.any(top_up => top_up.left > 0)
+  subscriber.used < subscriber.plan.quota
+    or subscriber.top_ups.any(top_up => top_up.left > 0 and top_up.last_period >= subscriber.period)
 }
 
 fn due_class(subscriber: Subscriber) -> SpeedClass {
@@ -40,11 +41,11 @@ fn due_rate(subscriber: Subscriber) -> Rate {
 // All that's in a bucket, in thousandths of a byte.
 spec fn exact_credit(subscriber: Subscriber) -> Int { subscriber.credit * 1000 + subscriber.carry }
 
-// Refills, spends and caps one bucket, and returns the grant.
+// Drops expired top-ups, refills, spends and caps one bucket, and returns the grant.
 fn serve(edit subscriber: Subscriber, tick_ms: TickMs, demand: u32) -> u32 {
   spec earned = due_rate(old subscriber).speed * tick_ms
   spec burst = due_rate(old subscriber).burst
-  spec held = bytes_in(old subscriber.top_ups)
+  spec held = bytes_in(rules.unexpired(old subscriber))
 
   claim result <= demand
   claim result * 1000 + exact_credit(subscriber) <= exact_credit(old subscriber) + earned
@@ -64,6 +65,9 @@ fn serve(edit subscriber: Subscriber, tick_ms: TickMs, demand: u32) -> u32 {
 
   claim result == grant_for(old subscriber, tick_ms, demand)
   claim subscriber == served(old subscriber, tick_ms, demand)
+
+  period = subscriber.period
+  subscriber.top_ups.retain(top_up => top_up.last_period >= period)
 
   rate = due_rate(subscriber)
   subscriber.class = due_class(subscriber)
@@ -161,6 +165,19 @@ fn announce_top_ups(edit top_ups: [TopUp], id: Size, levels: [Percent]) -> List<
   notices
 }
 
+fn losses(subscriber: Subscriber, id: Size) -> List<Expiry> {
+  claim result == expiries_for(subscriber, id)
+
+  var expiries = List<Expiry>()
+  for top_up in subscriber.top_ups {
+    if subscriber.period > top_up.last_period and top_up.left > 0 {
+      expiries.push(Expiry { id, number: top_up.number, lost: top_up.left })
+    }
+  }
+
+  expiries
+}
+
 // Runs one tick for everyone. `levels` has the warnings in order, and then 100. Each
 // subscriber's top-ups are listed in order of spending.
 pub fn tick(
@@ -179,7 +196,9 @@ pub fn tick(
     invariant report.notices == all_notices(old subscribers, tick_ms, levels, demand, id)
     invariant report.top_up_notices
       == all_top_up_notices(old subscribers, tick_ms, levels, demand, id)
+    invariant report.expiries == all_expiries(old subscribers, id)
 
+    report.expiries.append(losses(subscriber, id))
     from = subscriber.class
     grants[id] = serve(edit subscriber, tick_ms, demand[id])
     if subscriber.class != from {

@@ -16,12 +16,16 @@ pub data ClassChange { id: Size, from: SpeedClass, to: SpeedClass }
 // The subscriber's top-up `number` is `percent` spent, and has `left` bytes after this tick.
 pub data TopUpNotice { id: Size, number: Int, percent: Percent, left: Size }
 
+// The subscriber's top-up `number` was dropped with `lost` bytes unspent, which is at least 1.
+pub data Expiry { id: Size, number: Int, lost: Size }
+
 // Each list is in order of id. Within that, top-ups are in order of spending, and then notices are
 // in order of percent.
 pub data Report {
   notices: List<Notice> = [],
   class_changes: List<ClassChange> = [],
   top_up_notices: List<TopUpNotice> = [],
+  expiries: List<Expiry> = [],
 }
 
 // A subscriber's position in their part of the table.
@@ -34,8 +38,9 @@ pub spec fn is_listed(places: [Place], place: Int) -> Bool {
 // A ClassChange in a quarter of the space. A new billing period can bring a million at once.
 pub data Move { place: Place, from: SpeedClass, to: SpeedClass }
 
-// All that a tick has to say about one subscriber's top-ups.
-pub data TopUpNews { place: Place, notices: List<TopUpNotice> }
+// All that a tick has to say about one subscriber's top-ups. Both lists are empty if it only
+// dropped some that had no bytes left.
+pub data TopUpNews { place: Place, notices: List<TopUpNotice>, expiries: List<Expiry> }
 
 pub data PartReport {
   first_id: Size = 0,
@@ -98,6 +103,7 @@ pub fn join(take parts: List<PartReport>) -> Report {
 
     joined.notices.extend(part.notices)
     joined.top_up_notices.append(part.news.flat_map(item => item.notices))
+    joined.expiries.append(part.news.flat_map(item => item.expiries))
     for done, move in part.moves {
       invariant joined.class_changes
         == changes_in(old parts, at) + as_changes(part.moves[..done], part.first_id)

@@ -3,14 +3,20 @@
 // None of this is compiled. The SIMD table and the plain version are each proved to follow it, so
 // it must share no logic with either.
 
-import ./report { ClassChange, Notice, Report, TopUpNotice, go_up }
+import ./report { ClassChange, Expiry, Notice, Report, TopUpNotice, go_up }
 import ./subscriber { Boost, Percent, Rate, SpeedClass, Subscriber, TickMs }
 import ./top_up { TopUp }
 
-// Says that the quota is used up, and that no top-up has a byte left.
+// The top-ups whose last period hasn't passed. The next tick drops the rest.
+pub spec fn unexpired(subscriber: Subscriber) -> [TopUp] {
+  subscriber.top_ups.filter(top_up => top_up.last_period >= subscriber.period)
+}
+
+// Says that the quota is used up, and that no top-up that may still be used has a byte left.
 pub spec fn is_out_of_data(subscriber: Subscriber) -> Bool {
-  subscriber.used >= subscriber.plan.quota
-    and every top_up in subscriber.top_ups { top_up.left == 0 }
+  subscriber.used >= subscriber.plan.quota and every top_up in subscriber.top_ups {
+    top_up.left == 0 or top_up.last_period < subscriber.period
+  }
 }
 
 // The class that the next tick runs in.
@@ -86,14 +92,14 @@ pub spec fn counted(subscriber: Subscriber, bytes: u32) -> Subscriber {
   }
 }
 
-// The subscriber after a tick's refill, spending and cap, but before its notices.
+// The subscriber after a tick's expiries, refill, spending and cap, but before its notices.
 pub spec fn served(subscriber: Subscriber, tick_ms: TickMs, demand: u32) -> Subscriber {
   opaque
 
   offer = on_offer(subscriber, tick_ms)
   grant = grant_for(subscriber, tick_ms, demand)
   Subscriber {
-    ..counted(subscriber, u32(grant)),
+    ..counted(Subscriber { ..subscriber, top_ups: unexpired(subscriber) }, u32(grant)),
     boost: if subscriber.boost is some(boost) and boost.ticks > 1 {
       Boost { ..boost, ticks: boost.ticks - 1 }
     } else {
@@ -191,6 +197,12 @@ pub spec fn top_up_notices_for(top_ups: [TopUp], id: Size, levels: [Percent]) ->
   top_ups.flat_map(top_up => notices_of(top_up, id, levels))
 }
 
+pub spec fn expiries_for(subscriber: Subscriber, id: Size) -> [Expiry] {
+  subscriber.top_ups
+    .filter(top_up => top_up.last_period < subscriber.period and top_up.left > 0)
+    .map(top_up => Expiry { id, number: top_up.number, lost: top_up.left })
+}
+
 pub spec fn changes_for(subscriber: Subscriber, id: Size) -> [ClassChange] {
   to = class_for(subscriber)
   if to == subscriber.class { [] } else { [ClassChange { id, from: subscriber.class, to }] }
@@ -240,6 +252,14 @@ pub spec fn all_top_up_notices(
     + top_up_notices_for(served(before[id], tick_ms, demand[id]).top_ups, id, levels)
 }
 
+pub spec fn all_expiries(before: [Subscriber], count: Size) -> [Expiry] {
+  require count <= before.size
+  decreases count
+
+  if count == 0 { return [] }
+  all_expiries(before, count - 1) + expiries_for(before[count - 1], count - 1)
+}
+
 // Says that these are a tick's states, grants and report. There's only one answer that it allows.
 pub spec fn is_tick(
   before: [Subscriber],
@@ -259,4 +279,5 @@ pub spec fn is_tick(
     and report.notices == all_notices(before, tick_ms, levels, demand, before.size)
     and report.class_changes == all_changes(before, before.size)
     and report.top_up_notices == all_top_up_notices(before, tick_ms, levels, demand, before.size)
+    and report.expiries == all_expiries(before, before.size)
 }

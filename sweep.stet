@@ -186,7 +186,10 @@ pub fn Part.tick(
 
   // This comes second, since the rows grant a stub nothing.
   @annex.tick(settings, demand, edit grants, edit report)
-  annex_moves = report.moves.size
+  var leavers = report.news.map(item => item.place)
+  for move in report.moves {
+    if move.from is :boosted { leavers.push(move.place) }
+  }
 
   sort_and_dedup(edit visits)
   spec unvisited = Stage { part: self, packs: swept, report }
@@ -197,7 +200,7 @@ pub fn Part.tick(
   }
 
   // This comes after the visits, which would take the next tick's class for this one's.
-  @repack(edit rows, edit phases, edit ledgers, report.moves[..annex_moves], book, settings)
+  @repack(edit rows, edit phases, edit ledgers, leavers, book, settings)
 
   spec unsorted = report
   prove if is_sound {
@@ -293,13 +296,13 @@ inline fn Part.visit_all(
   }
 }
 
-// Packs those whose boosts have ended, if they can be packed.
+// Packs those whose boosts have ended or whose top-ups may be gone, if they can be packed.
 inline fn Part.repack(
   edit self,
   edit rows: [Row],
   edit phases: [Phase],
   edit ledgers: [Ledger],
-  annex_moves: [Move],
+  leavers: [Place],
   book: Codebook,
   settings: Settings,
 ) {
@@ -312,15 +315,13 @@ inline fn Part.repack(
     @keeps_everyone(old self, before, packs_of(rows, phases, ledgers), book, settings)
   }
 
-  for move in annex_moves {
+  for place in leavers {
     invariant if is_sound {
       @keeps_everyone(old self, before, packs_of(rows, phases, ledgers), book, settings)
     }
 
-    if move.from is not :boosted { continue }
-    place = move.place
     stub = packed_at(rows, phases, ledgers, place)
-    slot = stub.annex_slot() else panic("the annex reported them")
+    slot = stub.annex_slot() else continue  // They were listed for both reasons.
     spec packs = packs_of(rows, phases, ledgers)
     prove stub == packs[place]
       and if is_sound { are_linked_around(@annex.places, packs, place, slot) }

@@ -12,6 +12,8 @@ pub data TopUp {
   notified: Percent = 0,  // The highest level announced in its life, or 0.
 } where left <= size
 
+pub fn TopUp.has_expired(self, period: Int) -> Bool { @last_period < period }
+
 pub spec fn is_spent_before(a: TopUp, b: TopUp) -> Bool {
   a.last_period < b.last_period or (a.last_period == b.last_period and a.number < b.number)
 }

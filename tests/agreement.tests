@@ -150,6 +150,7 @@ test "a long run at each scale has every notice and every change of class" {
   expect Set.of(notices.map(notice => notice.percent)).size == 4
   top_up_notices = reports.flat_map(report => report.top_up_notices)
   expect Set.of(top_up_notices.map(notice => notice.percent)).size == 4
+  expect reports.any(report => not report.expiries.is_empty())
   expect Set.of(changes.map(change => (change.from, change.to))).size == 6
 }
 

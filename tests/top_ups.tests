@@ -1,7 +1,7 @@
 // The cases of the ticket that asked for top-ups, and their edges.
 
 import ../allowances {
-  Allowances, Boost, ClassChange, Notice, Plan, Rate, Report, Subscriber, TopUp, TopUpBytes,
+  Allowances, Boost, ClassChange, Expiry, Notice, Plan, Rate, Report, Subscriber, TopUp, TopUpBytes,
   TopUpNotice,
 }
 
@@ -87,6 +87,7 @@ fn top_up_notices(number: Int, percents: [u8], left: Size, id: Size = 0) -> List
 }
 
 const slowdown = ClassChange { id: 0, from: :normal, to: :slowed }
+const speedup = ClassChange { id: 0, from: :slowed, to: :normal }
 
 test "case 1: a top-up is spent after the quota, and then its owner is slowed" {
   var table = table_of([Subscriber(plan_with(250))])
@@ -100,6 +101,29 @@ test "case 1: a top-up is spent after the quota, and then its owner is slowed" {
   expect balance(table) == (310, [0])
 }
 
+test "case 2: a top-up doesn't pay for earlier bytes, and can't be given twice" {
+  var table = table_of([Subscriber(plan_with(250))])
+  expect ask(edit table) == (100, Report {})
+  expect ask(edit table) == (100, Report { notices: quota_notices([50], 200) })
+  expect ask(edit table) == (100, Report { notices: quota_notices([100], 300) })
+  expect ask(edit table) == (10, Report { class_changes: [slowdown] })
+  expect ask(edit table) == (10, Report {})
+  expect balance(table) == (320, [])
+
+  expect table.add_top_up(0, number: 7, size: 150, last_period: 0)
+  expect ask(edit table)
+    == (100, Report { class_changes: [speedup], top_up_notices: top_up_notices(7, [50], 50) })
+  expect ask(edit table) == (100, Report { top_up_notices: top_up_notices(7, [100], 0) })
+  expect ask(edit table) == (10, Report { class_changes: [slowdown] })
+  expect balance(table) == (380, [0])
+  expect not table.add_top_up(0, number: 7, size: 150, last_period: 0)
+
+  expect table.start_period(0, 1)
+  expect ask(edit table) == (100, Report { class_changes: [speedup] })
+  expect not table.add_top_up(0, number: 7, size: 150, last_period: 0)
+  expect balance(table) == (100, [])
+}
+
 test "case 3: one grant is split among top-ups, by last period and then by number" {
   var table = table_of([Subscriber(plan_with(0))])
   expect table.add_top_up(0, number: 5, size: 41, last_period: 2)
@@ -111,6 +135,61 @@ test "case 3: one grant is split among top-ups, by last period and then by numbe
   expect balance(table) == (0, [0, 0, 21])
   expect ask(edit table, 1) == (1, Report { top_up_notices: top_up_notices(5, [50], 20) })
   expect balance(table) == (0, [0, 0, 20])
+}
+
+// Returns each tick's grant and report, and the state after each tick and each command.
+fn through_three_periods(is_restored: Bool) -> (List<(u32, Report)>, List<Subscriber>) {
+  var table = table_of([Subscriber(plan_with(250))])
+  var ticks = List<(u32, Report)>(), states = List<Subscriber>()
+  for step in 0..11 {
+    match step {
+      0 => expect table.add_top_up(0, number: 1, size: 300, last_period: 1)
+      5 => expect table.start_period(0, 1)
+      9 => expect table.start_period(0, 2)
+      else => ticks.push(ask(edit table))
+    }
+
+    states.push(table.get(0))
+    if is_restored { table = table_of([table.get(0)]) }
+  }
+
+  (ticks, states)
+}
+
+test "case 4: a top-up outlasts a period with no second notice, and then expires" {
+  (ticks, states) = through_three_periods(is_restored: false)
+  expect ticks.all(tick => tick.0 == 100)
+  expect ticks.map(tick => tick.1) == [
+    Report {},
+    Report { notices: quota_notices([50], 200) },
+    Report { notices: quota_notices([100], 250) },
+    Report { top_up_notices: top_up_notices(1, [50], 150) },
+    Report {},
+    Report { notices: quota_notices([50], 200, period: 1) },
+    Report { notices: quota_notices([100], 250, period: 1) },
+    Report { expiries: [Expiry { id: 0, number: 1, lost: 100 }] },
+  ]
+
+  expect states[9].top_ups == [TopUp { ..unspent(1, 300, 1), left: 100, notified: 50 }]
+  expect states[10].top_ups == []
+}
+
+test "case 5: restoring after every step changes nothing" {
+  expect through_three_periods(is_restored: true) == through_three_periods(is_restored: false)
+}
+
+test "case 6: a top-up is dropped before the class is chosen" {
+  var table = table_of([Subscriber(plan_with(0))])
+  expect table.add_top_up(0, number: 1, size: 500, last_period: 0)
+  expect ask(edit table) == (100, Report { notices: quota_notices([50, 100], 0) })
+  for period in 1..=2 { expect table.start_period(0, period) }
+  expected = Report {
+    notices: quota_notices([50, 100], 10, period: 2),
+    class_changes: [slowdown],
+    expiries: [Expiry { id: 0, number: 1, lost: 400 }],
+  }
+
+  expect ask(edit table) == (10, expected)
 }
 
 test "case 7: boosted bytes are paid for too, and a larger quota is spent first" {
@@ -174,4 +253,41 @@ test "a restored top-up whose notices are all spent still runs out" {
   var table = table_of([Subscriber { plan: plan_with(0), notified: 100, top_ups: [early] }])
   for _ in 0..2 { expect ask(edit table) == (100, Report {}) }
   expect ask(edit table) == (10, Report { class_changes: [slowdown] })
+}
+
+test "an expired top-up's number is held until a tick drops it" {
+  var table = table_of([holder_of([unspent(1, 5, 0)])])
+  expect table.start_period(0, 1)
+  expect not table.add_top_up(0, number: 1, size: 5, last_period: 1)
+  expect ask(edit table, 0) == (0, Report { expiries: [Expiry { id: 0, number: 1, lost: 5 }] })
+  expect table.add_top_up(0, number: 1, size: 5, last_period: 1)
+}
+
+test "both lists are in order of id, and then of spending" {
+  var table = table_of(List.filled(3, Subscriber(plan_with(0)))), grants = [u32(0); 3]
+  for id in [2, 0, 1] {
+    for (number, last_period) in [(1, 3), (2, 2), (3, 1), (4, 0)] {
+      expect table.add_top_up(id, number, size: 5, last_period)
+    }
+
+    expect table.start_period(id, 2)
+  }
+
+  report = table.tick([10; 3], edit grants)
+  expect report.expiries
+    == [0, 1, 2].flat_map(id => [4, 3].map(number => Expiry { id, number, lost: 5 }))
+  expect report.top_up_notices == [0, 1, 2].flat_map(
+    id => top_up_notices(2, [50, 100], 0, id) + top_up_notices(1, [50, 100], 0, id)
+  )
+}
+
+test "someone is packed by the tick that drops their last top-up, even as a boost ends" {
+  last = TopUp { ..unspent(2, 5, 1), left: each(0, 5), notified: 100 }
+  var table = table_of([holder_of([unspent(1, 5, 0), last])])
+  table.set_boost(0, each(none, one_fast_tick))
+  for period in 1..=2 {
+    expect table.start_period(0, period)
+    _ = ask(edit table, 0)
+    expect table.is_kept_packed(0) == (period == 2)
+  }
 }
