@@ -20,7 +20,7 @@ Problem is Shown {
   fn text(self) -> Text {
     match self {
       :differ(what) => "the two versions differ in {what}"
-      :too_quiet => "the run didn't have every kind of notice and change of class"
+      :too_quiet => "the run didn't have every kind of notice, expiry and change of class"
     }
   }
 }
@@ -30,6 +30,8 @@ type Pair {
   model: List<Subscriber> = [],
   percents_seen: Set<u8> = Set(),
   changes_seen: Set<(SpeedClass, SpeedClass)> = Set(),
+  top_up_percents_seen: Set<u8> = Set(),
+  expiries_seen: Int = 0,
 }
 
 // Nearly all of these can be packed, and they're fast enough to wrap a meter in a few ticks.
@@ -77,9 +79,18 @@ fn Pair.start_period(edit self, id: Size, period: Int) {
   }
 }
 
+fn Pair.add_any_top_up(edit self, edit rng: Rng, id: Size) {
+  (number, size) = (rng.below(4), 1 + rng.below(1 << 27))
+  last_period = @model[id].period + rng.below(16) - 1
+  if @table.add_top_up(id, number, size, last_period)
+      != @model[id].add_top_up(number, size, last_period) {
+    fail Problem.differ("whether subscriber {id} may have top-up {number}")
+  }
+}
+
 fn Pair.run_any_command(edit self, edit rng: Rng, tick: Int) {
   id = rng.below(@model.size)
-  match rng.below(5) {
+  match rng.below(6) {
     0 => @add(any_saved(edit rng, tick))
     1 => {
       @model[id] = any_saved(edit rng, tick)
@@ -90,6 +101,7 @@ fn Pair.run_any_command(edit self, edit rng: Rng, tick: Int) {
       @table.set_boost(id, @model[id].boost)
     }
     3 => @change_plan(id, any_plan(edit rng, tick))
+    4 => @add_any_top_up(edit rng, id)
     else => @start_period(id, tick - rng.below(5))
   }
 }
@@ -109,6 +121,8 @@ fn Pair.tick(edit self, edit rng: Rng, tick: Int) {
 
   for notice in report.notices { @percents_seen.add(notice.percent) }
   for change in report.class_changes { @changes_seen.add((change.from, change.to)) }
+  for notice in report.top_up_notices { @top_up_percents_seen.add(notice.percent) }
+  @expiries_seen += report.expiries.size
 }
 
 fn main() {
@@ -116,6 +130,7 @@ fn main() {
   for id in 0..count {
     boost = if id / part_size == 1 { any_boost(edit rng) } else { none }
     pair.add(Subscriber { ..any_saved(edit rng, 0), boost })
+    while rng.chance(0.2) { pair.add_any_top_up(edit rng, id) }
   }
 
   for tick in 0..ticks {
@@ -130,5 +145,6 @@ fn main() {
   }
 
   if pair.percents_seen.size != 3 or pair.changes_seen.size != 6 { fail Problem.too_quiet }
+  if pair.top_up_percents_seen.size != 3 or pair.expiries_seen == 0 { fail Problem.too_quiet }
   Console.print("{pair.model.size.with_commas()} subscribers agreed through {ticks} ticks")
 }

@@ -3,7 +3,8 @@
 
 import random { Rng }
 import ../allowances {
-  Allowances, Boost, Percent, Plan, Rate, SpeedClass, Subscriber, TickMs, Warning,
+  Allowances, Boost, Percent, Plan, Rate, SpeedClass, Subscriber, TickMs, TopUp, TopUpBytes,
+  Warning,
 }
 import ../plain
 
@@ -51,6 +52,30 @@ fn Dice.boost(edit self) -> Boost? {
   Boost { rate: @rate(), ticks: u32(1 + @near([3, 1 << 31], u32.max_value() - 1)) }
 }
 
+fn Dice.top_up_size(edit self) -> TopUpBytes { 1 + @near([100, 1 << 32], (1 << 56) - 1) }
+
+// These are in order of spending, and the first may have expired.
+fn Dice.top_ups(edit self, period: Int) -> List<TopUp> {
+  if @rng.chance(0.7) { return [] }
+
+  var top_ups = List<TopUp>()
+  for number in 0..5 {
+    size = @top_up_size()
+    left = @near([size * @rng.below(101) / 100, 1 << 32], size)
+    top_up = TopUp {
+      number,
+      size,
+      last_period: period + 4 * number - 1,
+      left,
+      notified: u8(@near([50], 100)),
+    }
+
+    if @rng.chance(0.5) { top_ups.push(top_up) }
+  }
+
+  top_ups
+}
+
 fn Dice.subscriber(edit self, plan: Plan, period: Int) -> Subscriber {
   level = plan.quota * @rng.below(101) / 100
   Subscriber {
@@ -62,6 +87,7 @@ fn Dice.subscriber(edit self, plan: Plan, period: Int) -> Subscriber {
     period,
     used: @near([level, plan.quota, most_packed_usage - lap, most_packed_usage], Int.max_value()),
     notified: u8(@near([50], 100)),
+    top_ups: @top_ups(period),
   }
 }
 
@@ -90,7 +116,7 @@ fn run(seed: Int) {
     for _ in 0..dice.near([], model.size) {
       id = dice.rng.below(model.size)
       plan = plans[dice.rng.below(plans.size)]
-      match dice.rng.below(4) {
+      match dice.rng.below(5) {
         0 => {
           model[id] = dice.subscriber(plan, tick)
           table.replace(id, model[id])
@@ -102,6 +128,13 @@ fn run(seed: Int) {
         2 => {
           model[id].plan = plan
           table.change_plan(id, plan)
+        }
+        3 => {
+          (number, size, last) =
+            (dice.rng.below(6), dice.top_up_size(), tick + dice.rng.below(5) - 2)
+          if table.add_top_up(id, number, size, last) != model[id].add_top_up(number, size, last) {
+            fail Mismatch { what: "a new top-up", seed }
+          }
         }
         else => if table.start_period(id, tick) != model[id].start_period(tick) {
           fail Mismatch { what: "a new period", seed }

@@ -1,6 +1,9 @@
 // Checks the promises on the SIMD table itself, with no help from the plain version.
 
-import ../allowances { Allowances, BytesPerSecond, Credit, Plan, Rate, Subscriber, TickMs }
+import random
+import ../allowances {
+  Allowances, Boost, BytesPerSecond, Credit, Expiry, Plan, Rate, Subscriber, TickMs, TopUp,
+}
 
 fn table_at(rate: Rate, tick_ms: TickMs) -> Allowances {
   var table = Allowances(tick_ms, [50])
@@ -69,5 +72,89 @@ test "each level that's reached is announced once in its period" (events: List<E
         expect table.start_period(0, period) == is_next
       }
     }
+  }
+}
+
+// One subscriber's bytes, counted one at a time as the ticket for top-ups describes.
+type Bill { quota: Size, period: Int = 0, used: Int = 0, held: List<TopUp> = [] }
+
+fn Bill.sell(edit self, top_up: TopUp) -> Bool {
+  if top_up.last_period < @period or @held.any(held => held.number == top_up.number) {
+    return false
+  }
+
+  @held.push(top_up)
+  @held.sort_by(held => (held.last_period, held.number))
+  true
+}
+
+fn Bill.expire(edit self) -> List<Expiry> {
+  var expiries = List<Expiry>()
+  while @held.size > 0 and @held[0].last_period < @period {
+    top_up = @held.remove(0)
+    if top_up.left > 0 {
+      expiries.push(Expiry { id: 0, number: top_up.number, lost: top_up.left })
+    }
+  }
+
+  expiries
+}
+
+// Returns the number and the level of each notice that this very byte earns.
+fn Bill.count_byte(edit self) -> List<(Int, Int)> {
+  if @used >= @quota and edit @held.first_where(held => held.left > 0) is some(payer) {
+    payer.left -= 1
+    levels =
+      [50, 80, 100].filter(level => (payer.size * level).ceil_div(100) == payer.size - payer.left)
+    if levels.last() is some(level) { payer.notified = u8(level) }
+    return levels.map(level => (payer.number, level))
+  }
+
+  @used += 1
+  []
+}
+
+test "each byte and each level of a top-up is accounted for once, whatever comes" (seed: u64) {
+  plan = Plan {
+    normal: Rate { speed: 20, burst: 0 },
+    slowed: Rate { speed: 3, burst: 0 },
+    quota: 30,
+  }
+
+  var rng = random.new(seed), bill = Bill { quota: plan.quota }
+  var table = Allowances(1000, [80, 50, 80]), grants = [u32(0)]
+  _ = table.add(Subscriber(plan))
+
+  for _ in 0..150 {
+    match rng.below(12) {
+      0 => {
+        bill.quota = rng.below(3) * rng.below(30)
+        table.change_plan(0, Plan { ..plan, quota: bill.quota })
+      }
+      1 => {
+        (bill.period, bill.used) = (bill.period + 1, 0)
+        expect table.start_period(0, bill.period)
+      }
+      2 => table.set_boost(0, Boost { rate: Rate { speed: 40, burst: 0 }, ticks: 2 })
+      3..=6 => {
+        (number, size, last_period) =
+          (rng.below(8), 1 + rng.below(40), bill.period + rng.below(4) - 1)
+        expect table.add_top_up(0, number, size, last_period)
+          == bill.sell(TopUp { number, size, last_period, left: size })
+      }
+      else => {
+        is_boosted = table.get(0).boost is not none
+        report = table.tick([u32(rng.below(50))], edit grants)
+        expect report.expiries == bill.expire()
+
+        is_out = bill.used >= bill.quota and bill.held.all(held => held.left == 0)
+        expect (table.get(0).class == :slowed) == (is_out and not is_boosted)
+
+        earned = List.filled_by(grants[0], _ => bill.count_byte()).flatten()
+        expect report.top_up_notices.map(notice => (notice.number, Int(notice.percent))) == earned
+      }
+    }
+
+    expect table.get(0).used == bill.used and table.get(0).top_ups == bill.held
   }
 }
