@@ -1,0 +1,125 @@
+// Times a table in which a tenth hold a top-up, and half of those are spending it, beside the same
+// table with none. Then the top-ups expire, and it fails unless each byte is accounted for,
+// everyone is packed again and their room is freed.
+//
+//     top_ups [SUBSCRIBERS]
+
+import random { Rng }
+import runtime
+import ../allowances { Allowances, Plan, Rate, Subscriber }
+
+const gigabyte = 1_000_000_000
+
+// The two tables take turns, since the machine's speed varies.
+const rounds = 5
+const ticks_per_round = 200
+
+type Network { table: Allowances, demand: List<u32>, grants: List<u32>, times: List<Duration> = [] }
+
+fn numbered_plan(number: Size) -> Plan {
+  speed = u32(625_000 * (1 + number))
+  Plan {
+    normal: Rate { speed, burst: speed / 2 },
+    slowed: Rate { speed: speed / 10, burst: speed / 20 },
+    quota: (1 + number % 8) * 5 * gigabyte,
+  }
+}
+
+fn out_of_quota(plan: Plan) -> Subscriber {
+  Subscriber { plan, class: :slowed, used: plan.quota, notified: 100 }
+}
+
+// The runtime's count may be 10 ms old.
+fn bytes_allocated() -> Int {
+  _ = Timer.sleep(50ms)
+  runtime.read(:memory) else panic("a native build knows it")
+}
+
+fn in_ms(time: Duration) -> Text { "{(time.float_seconds() * 1000.0).to_fixed(2)} ms" }
+
+fn Network.run_round(edit self) {
+  for _ in 0..ticks_per_round {
+    start = Clock.monotonic()
+    _ = @table.tick(@demand, edit @grants)
+    @times.push(Clock.monotonic() - start)
+  }
+}
+
+fn Network.print_median(edit self, title: Str) {
+  times = @times.take().sorted()
+  Console.print("median tick {title}: {in_ms(times[times.size / 2])}")
+}
+
+// Returns a table with no top-ups, its demand, and the ids of those who are to buy one.
+fn any_market(edit rng: Rng, count: Size) -> (Allowances, List<u32>, List<Int>) {
+  var ranks = List.filled_by(count, id => id), table = Allowances(10, [50, 80])
+  rng.shuffle(edit ranks)
+
+  var demand = List<u32>(), buyers = List<Int>()
+  for id, rank in ranks {
+    (plan, is_spender) = (numbered_plan(rng.below(40)), rank < count / 20)
+    _ = table.add(if is_spender { out_of_quota(plan) } else { Subscriber(plan) })
+    demand.push(u32(if is_spender or rng.below(3) == 0 { 1 + rng.below(200_000) } else { 0 }))
+    if rank < count / 10 { buyers.push(id) }
+  }
+
+  rng.shuffle(edit buyers)
+  (table, demand, buyers)
+}
+
+fn compare(edit without: Network, edit topped: Network, title: Str) {
+  for _ in 0..rounds {
+    without.run_round()
+    topped.run_round()
+  }
+
+  without.print_median("with none")
+  topped.print_median(title)
+}
+
+fn run(count: Size) -> Bool {
+  var rng = random.new(1)
+  (table, demand, buyers) = any_market(edit rng, count)
+  var without = Network { table, demand, grants: demand }, topped = copy without
+  first_bytes = bytes_allocated()
+
+  var start = Clock.monotonic()
+  for number, id in buyers {
+    size = gigabyte + rng.below(9 * gigabyte + 1)
+    if not topped.table.add_top_up(id, number, size, last_period: 0) { return false }
+  }
+
+  Console.print("selling {buyers.size.with_commas()}: {in_ms(Clock.monotonic() - start)}")
+  compare(edit without, edit topped, "with top-ups")
+  extra_bytes = bytes_allocated() - first_bytes
+
+  unspent = buyers.sum(id => topped.table.get(id).top_ups[0].left)
+  for id in 0..count {
+    _ = without.table.start_period(id, 1)
+    _ = topped.table.start_period(id, 1)
+  }
+
+  start = Clock.monotonic()
+  lost = topped.table.tick(topped.demand, edit topped.grants).expiries.sum(expiry => expiry.lost)
+  Console.print("the tick that drops them: {in_ms(Clock.monotonic() - start)}")
+  compare(edit without, edit topped, "once they're dropped")
+  kept_bytes = bytes_allocated() - first_bytes
+  Console.print("they took {extra_bytes / 1_000_000} MB, and then {kept_bytes / 1_000_000} MB")
+
+  lost == unspent
+    and buyers.all(id => topped.table.is_kept_packed(id) == without.table.is_kept_packed(id))
+    and kept_bytes <= extra_bytes / 50
+}
+
+fn main() -> u8 {
+  args = Env.args()
+  count = if args.size > 0 { args[0].to_int() } else { 10_000_000 }
+  if args.size < 2 and count is some(size) and 0 < size <= 1 << 56 {
+    if run(size) { return 0 }
+    Log.line("the top-ups didn't come and go cleanly")
+    return 1
+  }
+
+  Log.line("usage: top_ups [SUBSCRIBERS]")
+  2
+}
