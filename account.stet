@@ -4,8 +4,9 @@
 // That runs out at a checkpoint: the next level or the end of the quota or the top-up that's being
 // spent, or 4 GiB on if those are further.
 
+import hint
 import ./block { Lane, max_headroom }
-import ./report { Expiry, Notice, TopUpNotice }
+import ./report { Expiry, Notice, Place, TopUpNews, TopUpNotice }
 import ./rules {
   announced, bytes_in, counted, expiries_for, is_out_of_data, notices_for, spent, told, top_level,
   top_up_notices_for, unexpired,
@@ -38,9 +39,14 @@ pub fn Account.vacant(plan: Plan) -> Account {
 }
 
 // Puts the parts of a subscriber back together.
-pub fn Account.subscriber(self, lane: Lane, take top_ups: List<TopUp>) -> Subscriber {
+pub inline fn Account.subscriber(self, lane: Lane, top_ups: [TopUp]) -> Subscriber {
+  bytes = @first_headroom - lane.headroom
+  if top_ups.is_empty() {
+    return Subscriber { ..@uncounted(lane, []), used: @used.saturating_add(bytes) }
+  }
+
   var subscriber = @uncounted(lane, top_ups)
-  count(edit subscriber, @first_headroom - lane.headroom)
+  count(edit subscriber, bytes)
   subscriber
 }
 
@@ -115,8 +121,31 @@ pub fn split(subscriber: Subscriber, levels: [Percent]) -> (Account, Lane) {
   (account, lane)
 }
 
+// Counts a tick's grant, and adds any news of the subscriber's top-ups.
+pub inline fn settle(
+  edit subscriber: Subscriber,
+  grant: u32,
+  place: Place,
+  id: Size,
+  levels: [Percent],
+  edit news: List<TopUpNews>,
+) {
+  held = subscriber.top_ups.size
+  if held == 0 {
+    subscriber.used = subscriber.used.saturating_add(grant)
+    return
+  }
+
+  expiries = expire(edit subscriber, id)
+  count(edit subscriber, grant)
+  notices = announce_top_ups(edit subscriber.top_ups, id, levels)
+  if subscriber.top_ups.size < held or not notices.is_empty() {
+    news.push(TopUpNews { place, notices, expiries })
+  }
+}
+
 // Drops the top-ups whose last period has passed, and returns what was lost with them.
-pub fn expire(edit subscriber: Subscriber, id: Size) -> List<Expiry> {
+fn expire(edit subscriber: Subscriber, id: Size) -> List<Expiry> {
   claim subscriber == Subscriber { ..old subscriber, top_ups: unexpired(old subscriber) }
   claim result == expiries_for(old subscriber, id)
 
@@ -127,11 +156,11 @@ pub fn expire(edit subscriber: Subscriber, id: Size) -> List<Expiry> {
 }
 
 // Counts some granted bytes, as usage or against top-ups.
-pub inline fn count(edit subscriber: Subscriber, bytes: u32) {
+fn count(edit subscriber: Subscriber, bytes: u32) {
   claim subscriber == counted(old subscriber, bytes)
 
   beyond = max(Int(bytes) - max(subscriber.plan.quota - subscriber.used, 0), 0)
-  paid = if subscriber.top_ups.is_empty() { 0 } else { spend(edit subscriber.top_ups, u32(beyond)) }
+  paid = spend(edit subscriber.top_ups, u32(beyond))
   subscriber.used = subscriber.used.saturating_add(Int(bytes) - paid)
 }
 
@@ -199,7 +228,7 @@ fn bytes_to_level(top_up: TopUp, level: Percent) -> Int {
 }
 
 // Returns a notice for each level that a top-up has newly reached.
-pub fn announce_top_ups(edit top_ups: [TopUp], id: Size, levels: [Percent]) -> List<TopUpNotice> {
+fn announce_top_ups(edit top_ups: [TopUp], id: Size, levels: [Percent]) -> List<TopUpNotice> {
   claim top_ups == announced(old top_ups, levels)
   claim result == top_up_notices_for(old top_ups, id, levels)
 
@@ -226,6 +255,22 @@ fn bytes_to_notice(top_up: TopUp, levels: [Percent], limit: Int) -> Int {
   bytes
 }
 
+// Returns how many bytes can be granted before a top-up may have news or run out.
+fn top_up_headroom(subscriber: Subscriber, levels: [Percent]) -> u32 {
+  hint.no_inline()  // Inlined, it slows the writing of those who have no top-ups.
+
+  // One that was restored may have a notice due, even if it isn't being spent.
+  for top_up in subscriber.top_ups {
+    if top_up.has_expired(subscriber.period) or bytes_to_notice(top_up, levels, limit: 1) <= 0 {
+      return 0
+    }
+  }
+
+  if subscriber.used < subscriber.plan.quota { return max_headroom }
+  payer = subscriber.top_ups.first_where(top_up => top_up.left > 0) else return max_headroom
+  u32(bytes_to_notice(payer, levels, limit: min(payer.left, Int(max_headroom))))
+}
+
 fn headroom_of(subscriber: Subscriber, levels: [Percent]) -> u32 {
   spec quota = subscriber.plan.quota
 
@@ -239,20 +284,12 @@ fn headroom_of(subscriber: Subscriber, levels: [Percent]) -> u32 {
 
   claim is_calm_for(subscriber, result, levels)
 
-  // A top-up that was restored may have a notice due, even if it isn't being spent.
-  for top_up in subscriber.top_ups {
-    if top_up.has_expired(subscriber.period) or bytes_to_notice(top_up, levels, limit: 1) <= 0 {
-      return 0
-    }
-  }
-
   var headroom = Int(max_headroom)
+  if not subscriber.top_ups.is_empty() { headroom = top_up_headroom(subscriber, levels) }
 
   // After a move to a larger quota, its notice may be spent while the slowdown is still to come.
   if subscriber.used < subscriber.plan.quota {
     headroom = min(headroom, subscriber.plan.quota - subscriber.used)
-  } else if subscriber.top_ups.first_where(top_up => top_up.left > 0) is some(payer) {
-    headroom = bytes_to_notice(payer, levels, limit: min(headroom, payer.left))
   }
 
   for level in levels {

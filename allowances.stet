@@ -123,7 +123,7 @@ fn checked(subscriber: Subscriber) -> Subscriber {
 }
 
 // Returns a copy of all of a subscriber's state.
-pub fn Allowances.get(self, id: Size) -> Subscriber {
+pub inline fn Allowances.get(self, id: Size) -> Subscriber {
   require id < @size()
 
   claim result == @everyone()[id]
@@ -145,16 +145,25 @@ pub fn Allowances.replace(edit self, id: Size, subscriber: Subscriber) {
   claim @everyone() == (old self).everyone().with_item_at(id, subscriber.in_order())
   claim never panics except [checked]
 
-  newcomer = checked(subscriber)
+  if subscriber.top_ups.size > 1 { return @replace_in_order(id, checked(subscriber)) }
+  @replace_in_order(id, subscriber)
+}
+
+inline fn Allowances.replace_in_order(edit self, id: Size, subscriber: Subscriber) {
+  proved require id < @size() and are_in_order(subscriber.top_ups)
+
+  claim @everyone() == (old self).everyone().with_item_at(id, subscriber)
+  claim never panics
+
   @recovery.note_command()
   proof store.everyone_can_be_read(@store, id, @book, @settings)
   proof codebook.held_codes_have_users(@book, @store.codes(), id)
   packed = @store.packed(id)
   @book.release_plan(packed.codes().plan)
   @book.release_period(packed.codes().period)
-  codes = @book.acquire(newcomer)
+  codes = @book.acquire(subscriber)
   proof recoding_keeps_others(@store, old @book, @book, id, codes, @settings)
-  @store.put(id, packed.annex_slot(), newcomer, codes, @book, @settings)
+  @store.put(id, packed.annex_slot(), subscriber, codes, @book, @settings)
 }
 
 // Starts a boost at the next tick, in place of any other. `none` ends the one that's running.
@@ -196,7 +205,7 @@ pub fn Allowances.add_top_up(
 }
 
 // Writes someone back who has the plan and the period that they had, and so keeps their codes.
-fn Allowances.rewrite(edit self, id: Size, subscriber: Subscriber) {
+inline fn Allowances.rewrite(edit self, id: Size, subscriber: Subscriber) {
   proved require id < @size() and are_in_order(subscriber.top_ups)
   proved require subscriber.plan == @everyone()[id].plan
     and subscriber.period == @everyone()[id].period

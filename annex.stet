@@ -5,7 +5,7 @@
 part proofs/annex
 
 import masks { Lane32 }
-import ./account { Account, announce, announce_top_ups, count, expire, rate_of, split }
+import ./account { Account, announce, rate_of, settle, split }
 import ./block { Block, ClassCode, Column, class_of, is_served, lanes }
 import ./report { Move, Notice, PartReport, Place, TopUpNews, is_listed, moves_at, notices_to }
 import ./rules { class_for, grant_for, notices_for, rate_for, served, told, top_level }
@@ -45,16 +45,21 @@ pub fn Annex.new() -> Annex {
   Annex {}
 }
 
-pub fn Annex.get(self, slot: Slot) -> Subscriber {
+pub inline fn Annex.get(self, slot: Slot) -> Subscriber {
   require slot < @places.size
 
   claim never panics
   claim result == @subscriber(slot)
 
-  @accounts[slot].subscriber(@blocks[slot / lanes].lane(slot % lanes), @top_ups.get(slot) else [])
+  (account, lane) = (@accounts[slot], @blocks[slot / lanes].lane(slot % lanes))
+  if not @top_ups.is_empty() and @top_ups.get(slot) is some(held) {
+    return account.subscriber(lane, held)
+  }
+
+  account.subscriber(lane, [])
 }
 
-fn Annex.put(edit self, slot: Slot, subscriber: Subscriber, settings: Settings) {
+inline fn Annex.put(edit self, slot: Slot, subscriber: Subscriber, settings: Settings) {
   require slot < @places.size
 
   claim @get(slot) == subscriber
@@ -64,10 +69,10 @@ fn Annex.put(edit self, slot: Slot, subscriber: Subscriber, settings: Settings) 
   (account, lane) = split(subscriber, settings.levels)
   @accounts[slot] = account
   @blocks[slot / lanes].set_lane(slot % lanes, lane, rate_of(subscriber), settings.tick_ms)
-  if subscriber.top_ups.is_empty() {
-    @top_ups.swap_remove(slot)
-  } else {
+  if not subscriber.top_ups.is_empty() {
     @top_ups[slot] = subscriber.top_ups
+  } else if not @top_ups.is_empty() {
+    @top_ups.swap_remove(slot)
   }
 }
 
@@ -385,7 +390,7 @@ fn Annex.change_classes(
 
 // Counts the grants of the lanes in `mask`, which have reached their checkpoints. That gives each
 // its expiries and notices, if any are due, and its next checkpoint.
-fn Annex.count_grants(
+inline fn Annex.count_grants(
   edit self,
   index: Size,
   mask: u32,
@@ -425,16 +430,9 @@ fn Annex.count_grants(
     var subscriber = @get(slot)
     prove slot / lanes == index and slot % lanes == k
     id = first_id + @places[slot]
-    held = subscriber.top_ups.size
-    expiries = expire(edit subscriber, id)
-    count(edit subscriber, grants[@places[slot]])
+    settle(edit subscriber, grants[@places[slot]], @places[slot], id, settings.levels, edit news)
     proof notices_go_to_one(notices, subscriber, id, settings.levels)
     announce(edit subscriber, id, settings.levels, edit notices)
-    top_up_notices = announce_top_ups(edit subscriber.top_ups, id, settings.levels)
-    if subscriber.top_ups.size < held or not top_up_notices.is_empty() {
-      news.push(TopUpNews { place: @places[slot], notices: top_up_notices, expiries })
-    }
-
     @put(slot, subscriber, settings)
     left = masks.clear_first_set_bit(left)
   }
