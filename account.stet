@@ -4,12 +4,14 @@
 // That runs out at a checkpoint: the next level or the end of the quota or the top-up that's being
 // spent, or 4 GiB on if those are further.
 
+part proofs/account
+
 import hint
 import ./block { Lane, max_headroom }
-import ./report { Expiry, Notice, Place, TopUpNews, TopUpNotice }
+import ./report { Expiry, Notice, Place, TopUpNews, TopUpNotice, is_news, news_at }
 import ./rules {
-  announced, bytes_in, counted, expiries_for, is_out_of_data, notices_for, spent, told, top_level,
-  top_up_notices_for, unexpired,
+  announced, notices_of, spent_level, beyond_quota, bytes_in, left_after, counted, expiries_for,
+  is_out_of_data, notices_for, spent, told, top_level, top_up_notices_for, unexpired,
 }
 import ./subscriber { Boost, Percent, Plan, Rate, Subscriber, Usage }
 import ./top_up { TopUp }
@@ -40,17 +42,19 @@ pub fn Account.vacant(plan: Plan) -> Account {
 
 // Puts the parts of a subscriber back together.
 pub inline fn Account.subscriber(self, lane: Lane, top_ups: [TopUp]) -> Subscriber {
+  claim @fits(lane) and result == @owner(lane, top_ups)
+
   bytes = @first_headroom - lane.headroom
   if top_ups.is_empty() {
-    return Subscriber { ..@uncounted(lane, []), used: @used.saturating_add(bytes) }
+    return Subscriber { ..@uncounted(lane), used: @used.saturating_add(bytes) }
   }
 
-  var subscriber = @uncounted(lane, top_ups)
+  var subscriber = Subscriber { ..@uncounted(lane), top_ups }
   count(edit subscriber, bytes)
   subscriber
 }
 
-inline fn Account.uncounted(self, lane: Lane, take top_ups: List<TopUp>) -> Subscriber {
+inline fn Account.uncounted(self, lane: Lane) -> Subscriber {
   Subscriber {
     plan: @plan,
     boost: if lane.boost_ticks > 0 {
@@ -64,17 +68,22 @@ inline fn Account.uncounted(self, lane: Lane, take top_ups: List<TopUp>) -> Subs
     period: @period,
     used: @used,
     notified: @notified,
-    top_ups,
   }
 }
 
 pub spec fn Account.fits(self, lane: Lane) -> Bool { lane.headroom <= @first_headroom }
 
+pub spec fn Account.owner(self, lane: Lane, top_ups: List<TopUp>) -> Subscriber {
+  require @fits(lane)
+
+  counted(Subscriber { ..@uncounted(lane), top_ups }, @first_headroom - lane.headroom)
+}
+
 // Says that the lane has the class that its owner's data calls for, and that they can neither run
 // out nor have any news before the headroom does.
 pub spec fn Account.guards(self, lane: Lane, top_ups: List<TopUp>, levels: [Percent]) -> Bool {
   if not @fits(lane) { return false }
-  subscriber = counted(@uncounted(lane, top_ups), @first_headroom - lane.headroom)
+  subscriber = @owner(lane, top_ups)
   lane.unboosted_class == (if is_out_of_data(subscriber) { :slowed } else { :normal })
     and is_calm_for(subscriber, lane.headroom, levels)
 }
@@ -82,14 +91,18 @@ pub spec fn Account.guards(self, lane: Lane, top_ups: List<TopUp>, levels: [Perc
 // Says that someone who is granted fewer bytes than this gets no notice, loses no top-up and
 // doesn't run out.
 pub spec fn is_calm_for(subscriber: Subscriber, headroom: u32, levels: [Percent]) -> Bool {
+  opaque
+
   every bytes: u32 {
-    later = counted(subscriber, bytes)
-    if bytes < headroom {
-      told(later, levels) == later
-        and is_out_of_data(later) == is_out_of_data(subscriber)
-        and every top_up in subscriber.top_ups { top_up.last_period >= subscriber.period }
-    }
+    if bytes < headroom { is_calm_after(subscriber, bytes, levels) }
   }
+}
+
+pub spec fn is_calm_after(subscriber: Subscriber, bytes: u32, levels: [Percent]) -> Bool {
+  later = counted(subscriber, bytes)
+  told(later, levels) == later
+    and is_out_of_data(later) == is_out_of_data(subscriber)
+    and every top_up in subscriber.top_ups { top_up.last_period >= subscriber.period }
 }
 
 pub fn split(subscriber: Subscriber, levels: [Percent]) -> (Account, Lane) {
@@ -130,6 +143,20 @@ pub inline fn settle(
   levels: [Percent],
   edit news: List<TopUpNews>,
 ) {
+  spec charged = with_grant(old subscriber, grant)
+
+  claim subscriber == Subscriber { ..charged, top_ups: announced(charged.top_ups, levels) }
+  claim every item in news { (old news).has(item) or item.place == place }
+  claim every other: Place {
+    other == place or news_at(news, other) == news_at(old news, other)
+  }
+
+  claim if news_at(old news, place).is_empty() {
+    is_news_of(news_at(news, place), old subscriber, grant, id, levels)
+  }
+
+  claim never panics
+
   held = subscriber.top_ups.size
   if held == 0 {
     subscriber.used = subscriber.used.saturating_add(grant)
@@ -169,7 +196,10 @@ fn spend(edit top_ups: [TopUp], bytes: u32) -> Int {
   claim top_ups == spent(old top_ups, bytes) and result == min(bytes, bytes_in(old top_ups))
 
   var paid = 0
-  for edit top_up in top_ups {
+  for at, edit top_up in top_ups {
+    invariant paid == min(bytes, bytes_in((old top_ups)[..at]))
+    invariant top_ups[..at] == spent(old top_ups, bytes)[..at]
+
     share = min(Int(bytes) - paid, top_up.left)
     top_up.left -= share
     paid += share
@@ -233,8 +263,16 @@ fn announce_top_ups(edit top_ups: [TopUp], id: Size, levels: [Percent]) -> List<
   claim result == top_up_notices_for(old top_ups, id, levels)
 
   var notices = List<TopUpNotice>()
-  for edit top_up in top_ups {
-    for percent in levels {
+  for at, edit top_up in top_ups {
+    invariant top_ups[..at] == announced(old top_ups, levels)[..at]
+    invariant notices == top_up_notices_for((old top_ups)[..at], id, levels)
+
+    spec earlier = notices
+    for done, percent in levels {
+      invariant top_up
+        == TopUp { ..(old top_ups)[at], notified: spent_level((old top_ups)[at], levels[..done]) }
+      invariant notices == earlier + notices_of((old top_ups)[at], id, levels[..done])
+
       if percent > top_up.notified and bytes_to_level(top_up, percent) <= 0 {
         top_up.notified = percent
         notices.push(TopUpNotice { id, number: top_up.number, percent, left: top_up.left })
@@ -247,6 +285,15 @@ fn announce_top_ups(edit top_ups: [TopUp], id: Size, levels: [Percent]) -> List<
 
 // Returns how many more bytes a top-up has to pay for to get a notice, or `limit` if that's less.
 fn bytes_to_notice(top_up: TopUp, levels: [Percent], limit: Int) -> Int {
+  claim result <= limit
+  claim every level in levels {
+    if level > top_up.notified { result <= bytes_to_level(top_up, level) }
+  }
+
+  claim result == limit or any level in levels {
+    level > top_up.notified and result == bytes_to_level(top_up, level)
+  }
+
   var bytes = limit
   for level in levels {
     if level > top_up.notified { bytes = min(bytes, bytes_to_level(top_up, level)) }
@@ -257,6 +304,9 @@ fn bytes_to_notice(top_up: TopUp, levels: [Percent], limit: Int) -> Int {
 
 // Returns how many bytes can be granted before a top-up may have news or run out.
 fn top_up_headroom(subscriber: Subscriber, levels: [Percent]) -> u32 {
+  claim never panics
+  claim are_top_ups_calm(subscriber, result, levels)
+
   hint.no_inline()  // Inlined, it slows the writing of those who have no top-ups.
 
   // One that was restored may have a notice due, even if it isn't being spent.
@@ -300,6 +350,7 @@ fn headroom_of(subscriber: Subscriber, levels: [Percent]) -> u32 {
 
   // A level can be behind them already, as after a move to a smaller quota. With no headroom, the
   // next tick announces it.
+  proof calm_adds_up(subscriber, u32(max(headroom, 0)), levels)
   u32(max(headroom, 0))
 }
 

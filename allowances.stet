@@ -303,6 +303,15 @@ pub fn Allowances.tick(edit self, demand: [u32], edit grants: [u32]) -> Report {
   claim is_tick((old self).everyone(), @everyone(), @tick_ms(), @levels(), demand, grants, result)
 
   changes = @store.tick(@book, @settings, demand, edit grants)
+  prove every id in 0..@store.size() { are_in_order(@store.subscribers(@book)[id].top_ups) } by {
+    rules.tick_keeps_the_order(
+      (old self).everyone()[id],
+      @settings.tick_ms,
+      @settings.levels,
+      demand[id],
+    )
+  }
+
   @recover()
   changes
 }

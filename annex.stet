@@ -5,9 +5,11 @@
 part proofs/annex
 
 import masks { Lane32 }
-import ./account { Account, announce, rate_of, settle, split }
+import ./account { Account, announce, is_news_of, rate_of, settle, split, with_grant }
 import ./block { Block, ClassCode, Column, class_of, is_served, lanes }
-import ./report { Move, Notice, PartReport, Place, TopUpNews, is_listed, moves_at, notices_to }
+import ./report {
+  Move, Notice, PartReport, Place, TopUpNews, is_listed, moves_at, news_at, notices_to,
+}
 import ./rules { class_for, grant_for, notices_for, rate_for, served, told, top_level }
 import ./subscriber { Percent, Subscriber, TickMs, nobody }
 import ./top_up { TopUp }
@@ -128,7 +130,8 @@ pub fn Annex.remove(edit self, slot: Slot, settings: Settings) {
 
 // Frees the room of those who have left, once that's most of it and more than a block.
 pub fn Annex.trim(edit self) {
-  claim identical(self, Annex { ..old self, peak: @peak })
+  claim @places == old @places and @blocks == old @blocks and @accounts == old @accounts
+  claim every slot in 0..@places.size { @entry(slot) == (old self).entry(slot) }
 
   if @peak <= 2 * @places.size + lanes { return }
   @places.shrink_to_fit()
@@ -154,6 +157,7 @@ pub simd fn Annex.tick(
     and grants.size == demand.size
   proved require report.notices.is_empty()
     and report.moves.is_empty()
+    and report.news.is_empty()
     and report.first_id + demand.size <= max_size
 
   claim @has_ticked(before, settings, demand, grants, report)
@@ -196,8 +200,10 @@ pub simd fn Annex.tick(
       if is_flagged(flagged, at, slot) {
         has_run(was, now, settings, demand[place], grants[place], true)
           and notices_to(report.notices, id).is_empty()
+          and news_at(report.news, place).is_empty()
       } else {
         is_told(served(was, settings.tick_ms, demand[place]), now, id, settings, report.notices)
+          and is_news_of(news_at(report.news, place), was, grants[place], id, settings.levels)
       }
     }
 
@@ -408,6 +414,7 @@ inline fn Annex.count_grants(
   claim never panics
   claim @places == old @places and @is_ready(settings)
   claim @has_counted(old self, index, mask, 0, grants, first_id, settings, old notices, notices)
+  claim (old self).adds_news(index, mask, 0, grants, first_id, settings, old news, news)
 
   var left = u64(mask)
   while left != 0 {
@@ -423,6 +430,7 @@ inline fn Annex.count_grants(
       old notices,
       notices,
     )
+    invariant (old self).adds_news(index, mask, left, grants, first_id, settings, old news, news)
     decreases left
 
     k = masks.first_set_bit(left)

@@ -3,8 +3,9 @@
 
 import ./report { ClassChange, Expiry, Notice, Report, TopUpNotice }
 import ./rules {
-  all_changes, all_expiries, all_notices, all_top_up_notices, announced, bytes_in, counted,
-  expiries_for, grant_for, is_tick, notices_for, served, top_level, top_up_notices_for,
+  all_changes, all_expiries, all_notices, all_top_up_notices, announced, notices_of, spent_level,
+  bytes_in, counted, expiries_for, grant_for, is_tick, notices_for, served, top_level,
+  top_up_notices_for,
 }
 import ./subscriber { Boost, Percent, Plan, Rate, SpeedClass, Subscriber, TickMs }
 import ./top_up { TopUp }
@@ -94,7 +95,11 @@ fn count(edit subscriber: Subscriber, grant: u32) {
 
   within_quota = min(Int(grant), max(subscriber.plan.quota - subscriber.used, 0))
   var unpaid = Int(grant) - within_quota
-  for edit top_up in subscriber.top_ups {
+  for at, edit top_up in subscriber.top_ups {
+    invariant unpaid == max(grant - within_quota - bytes_in((old subscriber.top_ups)[..at]), 0)
+    invariant subscriber.top_ups[..at]
+      == rules.spent(old subscriber.top_ups, grant - within_quota)[..at]
+
     share = min(unpaid, top_up.left)
     top_up.left -= share
     unpaid -= share
@@ -152,8 +157,16 @@ fn announce_top_ups(edit top_ups: [TopUp], id: Size, levels: [Percent]) -> List<
   claim result == top_up_notices_for(old top_ups, id, levels)
 
   var notices = List<TopUpNotice>()
-  for edit top_up in top_ups {
-    for percent in levels {
+  for at, edit top_up in top_ups {
+    invariant top_ups[..at] == announced(old top_ups, levels)[..at]
+    invariant notices == top_up_notices_for((old top_ups)[..at], id, levels)
+
+    spec earlier = notices
+    for done, percent in levels {
+      invariant top_up
+        == TopUp { ..(old top_ups)[at], notified: spent_level((old top_ups)[at], levels[..done]) }
+      invariant notices == earlier + notices_of((old top_ups)[at], id, levels[..done])
+
       is_reached = (top_up.size - top_up.left) * 100 >= top_up.size * percent
       if is_reached and percent > top_up.notified {
         notices.push(TopUpNotice { id, number: top_up.number, percent, left: top_up.left })

@@ -30,8 +30,14 @@ pub proof fn credit_is_conserved(before: Subscriber, tick_ms: TickMs, demand: u3
   claim if after.credit < rate.burst { lost == max(before.credit - rate.burst, 0) * 1000 }
 }
 
+spec fn has_top_up_bytes(subscriber: Subscriber) -> Bool {
+  any top_up in subscriber.top_ups { top_up.left > 0 and subscriber.period <= top_up.last_period }
+}
+
 pub proof fn only_heavy_users_are_slowed(subscriber: Subscriber) {
-  require subscriber.used < subscriber.plan.quota or subscriber.boost is not none
+  require subscriber.used < subscriber.plan.quota
+    or subscriber.boost is not none
+    or has_top_up_bytes(subscriber)
 
   claim class_for(subscriber) != :slowed
   claim rate_for(subscriber).speed >= subscriber.plan.normal.speed
@@ -45,7 +51,7 @@ pub proof fn grants_keep_to_the_plan(before: Subscriber, tick_ms: TickMs, demand
   spec grant = grant_for(before, tick_ms, demand)
 
   claim grant <= most_at(before.plan.normal, tick_ms)
-  claim if before.used >= before.plan.quota {
+  claim if before.used >= before.plan.quota and not has_top_up_bytes(before) {
     grant <= most_at(before.plan.slowed, tick_ms)
       and served(before, tick_ms, demand).class == :slowed
   }
@@ -164,9 +170,11 @@ pub fn checked_tick(edit table: Allowances, demand: [u32], edit grants: [u32]) -
         and change.from != change.to)
   }
 
-  // Only someone who has used their whole quota is slowed.
+  // Only someone who has used their whole quota, and has no top-up to spend, is slowed.
   claim every id, now in table.everyone() {
-    if now.class == :slowed { before[id].used >= before[id].plan.quota }
+    if now.class == :slowed {
+      before[id].used >= before[id].plan.quota and not has_top_up_bytes(before[id])
+    }
   }
 
   // A notice is true, is news, and goes on record.

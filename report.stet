@@ -64,13 +64,28 @@ pub spec fn moves_at(moves: [Move], place: Int) -> [Move] {
   moves.filter(move => move.place == place)
 }
 
+pub spec fn news_at(news: [TopUpNews], place: Int) -> [TopUpNews] {
+  news.filter(item => item.place == place)
+}
+
+// Says that one subscriber's news is just these notices and expiries.
+pub spec fn is_news(own: [TopUpNews], notices: [TopUpNotice], expiries: [Expiry]) -> Bool {
+  if own.is_empty() { return notices.is_empty() and expiries.is_empty() }
+  own.size == 1 and own[0].notices == notices and own[0].expiries == expiries
+}
+
 pub spec fn PartReport.is_sorted(self) -> Bool {
-  @notices.sorted((a, b) => a.id < b.id) and @moves.sorted((a, b) => a.place < b.place)
+  opaque
+
+  @notices.sorted((a, b) => a.id < b.id)
+    and @moves.sorted((a, b) => a.place < b.place)
+    and @news.sorted((a, b) => a.place < b.place)
 }
 
 // Says that it's only about the first `count` places.
 pub spec fn PartReport.is_within(self, count: Int) -> Bool {
   (every notice in @notices { @first_id <= notice.id < @first_id + count })
+    and (every item in @news { item.place < count })
     and every move in @moves { move.place < count }
 }
 
@@ -89,6 +104,7 @@ pub fn PartReport.sort(edit self) {
   }
 
   @news.sort_by(item => item.place)
+  proof sorting_keeps_news(@news, old @news)
 }
 
 pub fn join(take parts: List<PartReport>) -> Report {
@@ -100,6 +116,8 @@ pub fn join(take parts: List<PartReport>) -> Report {
   for at, part in take parts {
     invariant joined.notices == notices_in(old parts, at)
     invariant joined.class_changes == changes_in(old parts, at)
+    invariant joined.top_up_notices == top_up_notices_in(old parts, at)
+    invariant joined.expiries == expiries_in(old parts, at)
 
     joined.notices.extend(part.notices)
     joined.top_up_notices.append(part.news.flat_map(item => item.notices))

@@ -5,7 +5,7 @@
 
 import ./report { ClassChange, Expiry, Notice, Report, TopUpNotice, go_up }
 import ./subscriber { Boost, Percent, Rate, SpeedClass, Subscriber, TickMs }
-import ./top_up { TopUp }
+import ./top_up { TopUp, are_in_order }
 
 // The top-ups whose last period hasn't passed. The next tick drops the rest.
 pub spec fn unexpired(subscriber: Subscriber) -> [TopUp] {
@@ -280,4 +280,20 @@ pub spec fn is_tick(
     and report.class_changes == all_changes(before, before.size)
     and report.top_up_notices == all_top_up_notices(before, tick_ms, levels, demand, before.size)
     and report.expiries == all_expiries(before, before.size)
+}
+
+pub proof fn tick_keeps_the_order(
+  before: Subscriber,
+  tick_ms: TickMs,
+  levels: [Percent],
+  demand: u32,
+) {
+  require are_in_order(before.top_ups)
+
+  claim are_in_order(told(served(before, tick_ms, demand), levels).top_ups)
+
+  prove are_in_order(unexpired(before))
+
+  unfold served(before, tick_ms, demand)
+  prove are_in_order(served(before, tick_ms, demand).top_ups)
 }

@@ -7,11 +7,14 @@ import parallel
 import ./annex { Settings, Slot, are_places, is_ticked, moves_for }
 import ./codebook { Codebook, Codes, Ledger, Packed, no_codes }
 import ./report {
-  PartReport, Place, Report, as_changes, changes_in, is_join_of, is_listed, join, moves_at,
-  notices_in, notices_to,
+  PartReport, Place, Report, as_changes, changes_in, expiries_in, is_join_of, is_listed, is_news,
+  join, moves_at, news_at, notices_in, notices_to, top_up_notices_in,
 }
 import ./row { Phase, Row, row_lanes }
-import ./rules { all_changes, all_notices, is_tick, notices_for, served }
+import ./rules {
+  all_changes, all_expiries, all_notices, all_top_up_notices, expiries_for, is_tick, notices_for,
+  served, top_up_notices_for,
+}
 import ./subscriber { Subscriber }
 import ./sweep {
   Part, are_linked, are_linked_around, have_lanes, is_book_for, packed_at, packs_of, set_packed,

@@ -8,7 +8,7 @@ part proofs/sweep, proofs/sweep_tick
 import ./account { announce }
 import ./annex { Annex, Settings, Slot, are_places, is_ticked, max_size, notices_go_to_one }
 import ./codebook { Codebook, Codes, Ledger, Packed, one_lap }
-import ./report { Move, PartReport, Place, is_listed, moves_at, notices_to }
+import ./report { Move, PartReport, Place, is_listed, moves_at, news_at, notices_to }
 import ./row { Phase, Row, cell_at, has_lapped, is_served, lists_laps, row_lanes, serve_rows }
 import ./rules { grant_for, notices_for, served, told }
 import ./subscriber { Subscriber, nobody }
@@ -194,8 +194,8 @@ pub fn Part.tick(
   sort_and_dedup(edit visits)
   spec unvisited = Stage { part: self, packs: swept, report }
   @visit_all(edit rows, edit phases, edit ledgers, visits, book, settings, edit report)
+  spec visited = Stage { part: self, packs: packs_of(rows, phases, ledgers), report }
   proof if is_sound {
-    visited = Stage { part: self, packs: packs_of(rows, phases, ledgers), report }
     stages_make_a_tick(old self, before, unvisited, visited, visits, book, settings, demand, grants)
   }
 
@@ -203,18 +203,9 @@ pub fn Part.tick(
   @repack(edit rows, edit phases, edit ledgers, leavers, book, settings)
 
   spec unsorted = report
-  prove if is_sound {
-    @has_ticked(
-      old self,
-      before,
-      packs_of(rows, phases, ledgers),
-      first_id,
-      book,
-      settings,
-      demand,
-      grants,
-      report,
-    )
+  proof if is_sound {
+    after = packs_of(rows, phases, ledgers)
+    repacking_keeps_a_tick(old self, before, visited, self, after, book, settings, demand, grants)
   }
 
   report.sort()

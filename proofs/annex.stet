@@ -15,17 +15,20 @@ spec fn Annex.entry(self, slot: Int) -> Entry {
   }
 }
 
+// A proof's lists can be longer than any that code can hold.
+spec fn Entry.fits(self) -> Bool { @account.fits(@column.lane) and @top_ups.size <= 1 << 48 }
+
 spec fn Entry.subscriber(self) -> Subscriber {
   opaque
 
-  if @account.fits(@column.lane) { @account.subscriber(@column.lane, @top_ups) } else { nobody() }
+  if @fits() { @account.owner(@column.lane, @top_ups) } else { nobody() }
 }
 
 // Says that the lane has its subscriber's rate, unless the next tick changes their class first.
 spec fn Entry.is_ready(self, settings: Settings) -> Bool {
   opaque
 
-  if not @account.guards(@column.lane, @top_ups, settings.levels) { return false }
+  if not @fits() or not @account.guards(@column.lane, @top_ups, settings.levels) { return false }
   rate = rate_for(@subscriber())
   @column.lane.class != @column.lane.due_class()
     or (@column.earned == rate.speed * settings.tick_ms and @column.burst == rate.burst)
@@ -84,6 +87,7 @@ pub spec fn keeps_other_grants(places: [Place], before: [u32], after: [u32]) -> 
 
 pub spec fn is_only_about(places: [Place], report: PartReport) -> Bool {
   (every move in report.moves { is_listed(places, move.place) })
+    and (every item in report.news { is_listed(places, item.place) })
     and every notice in report.notices { is_listed(places, notice.id - report.first_id) }
 }
 
@@ -119,6 +123,7 @@ pub spec fn is_ticked(
     and grant == grant_for(before, settings.tick_ms, demand)
     and is_told(served(before, settings.tick_ms, demand), after, id, settings, report.notices)
     and moves_at(report.moves, place) == moves_for(before, place)
+    and is_news_of(news_at(report.news, place), before, grant, id, settings.levels)
 }
 
 pub spec fn Annex.has_ticked(
@@ -220,10 +225,6 @@ spec fn in_class(subscriber: Subscriber) -> Subscriber {
   Subscriber { ..subscriber, class: class_for(subscriber) }
 }
 
-spec fn with_grant(subscriber: Subscriber, grant: u32) -> Subscriber {
-  rules.counted(subscriber, grant)
-}
-
 // Says that one block's subscribers have been moved to this tick's classes.
 spec fn Annex.has_chosen(self, earlier: Annex, index: Size) -> Bool {
   @places == earlier.places and every slot in 0..@places.size {
@@ -281,8 +282,35 @@ spec fn Annex.has_counted(
     }
 }
 
+// Says that the news of the same lanes' top-ups has been added to a list.
+spec fn Annex.adds_news(
+  self,
+  index: Size,
+  mask: u32,
+  left: u64,
+  grants: [u32],
+  first_id: Size,
+  settings: Settings,
+  before: [TopUpNews],
+  after: [TopUpNews],
+) -> Bool {
+  require are_places(@places, grants.size), first_id + grants.size <= max_size
+
+  (every item in after { before.has(item) or is_listed(@places, item.place) })
+    and every slot, place in @places {
+      own = news_at(after, place)
+      if is_in(index, mask, slot) and not is_in(index, left, slot) {
+        if news_at(before, place).is_empty() {
+          is_news_of(own, @subscriber(slot), grants[place], first_id + place, settings.levels)
+        }
+      } else {
+        own == news_at(before, place)
+      }
+    }
+}
+
 // Says that the vector code has served someone. Either they're flagged, with their grant still to
-// be counted, or no notice is due.
+// be counted, or they have no notice or expiry.
 spec fn has_run(
   before: Subscriber,
   after: Subscriber,
@@ -295,8 +323,12 @@ spec fn has_run(
   grant == grant_for(before, settings.tick_ms, demand)
     and if is_flagged {
       with_grant(after, grant) == full
+        and after.top_ups == before.top_ups
+        and after.used == before.used
     } else {
-      after == full and top_level(full, settings.levels) == full.notified
+      after == full
+        and told(full, settings.levels) == full
+        and rules.unexpired(before) == before.top_ups
     }
 }
 
@@ -321,7 +353,7 @@ proof fn lane_follows_the_rules(
   grant: u32,
 ) {
   require before.holds(in_class(subscriber), settings), after.account == before.account
-  require is_served(before.column, after.column, demand, grant)
+  require after.top_ups == before.top_ups, is_served(before.column, after.column, demand, grant)
 
   claim after.is_ready(settings)
   claim has_run(
@@ -332,4 +364,20 @@ proof fn lane_follows_the_rules(
     grant,
     grant >= before.column.lane.headroom,
   )
+
+  (was, now, headroom) = (before.subscriber(), after.subscriber(), before.column.lane.headroom)
+  unfold before.is_ready(settings)
+  unfold served(subscriber, settings.tick_ms, demand)
+  prove grant == grant_for(subscriber, settings.tick_ms, demand)
+  if grant < headroom {
+    account.lanes_count_grants(
+      before.account, before.column.lane, after.column.lane, before.top_ups,
+    )
+    account.calm_lasts(was, headroom, grant, settings.levels)
+    account.calm_ignores_the_lane(rules.counted(was, grant), now, headroom - grant, settings.levels)
+    prove rules.unexpired(subscriber) == subscriber.top_ups
+    prove now == served(subscriber, settings.tick_ms, demand)
+  } else {
+    account.calm_ignores_the_lane(was, now, headroom, settings.levels)
+  }
 }

@@ -110,6 +110,9 @@ proof fn reports_add_up(
   claim notices_in(after.reports, count)
     == all_notices(everyone, settings.tick_ms, settings.levels, demand, before.start(count))
   claim changes_in(after.reports, count) == all_changes(everyone, before.start(count))
+  claim top_up_notices_in(after.reports, count)
+    == all_top_up_notices(everyone, settings.tick_ms, settings.levels, demand, before.start(count))
+  claim expiries_in(after.reports, count) == all_expiries(everyone, before.start(count))
 
   if count == 0 { return }
   at = count - 1
@@ -125,6 +128,8 @@ proof fn reports_add_up(
   report_is_in_order(report, everyone, end, settings, demand)
   filter_all(report.notices, notice => notice.id < end)
   filter_all(report.moves, move => move.place < end - report.first_id)
+  news_is_in_order(report, everyone, end, settings, demand)
+  filter_all(report.news, item => item.place < end - report.first_id)
 }
 
 spec fn is_reported(
@@ -139,6 +144,11 @@ spec fn is_reported(
     and notices_to(report.notices, id)
       == notices_for(served(subscriber, settings.tick_ms, demand), id, settings.levels)
     and moves_at(report.moves, place) == moves_for(subscriber, u16(place))
+    and is_news(
+      news_at(report.news, place),
+      top_up_notices_for(served(subscriber, settings.tick_ms, demand).top_ups, id, settings.levels),
+      expiries_for(subscriber, id),
+    )
 }
 
 // A sorted report is each subscriber's part of it, one after another.
@@ -174,6 +184,42 @@ proof fn report_is_in_order(
   prove is_reported(everyone[id], id, settings, demand[id], report)
   next_key_comes_next(report.notices, notice => notice.id, id)
   next_key_comes_next(report.moves, move => move.place, id - first)
+}
+
+proof fn news_is_in_order(
+  report: PartReport,
+  everyone: [Subscriber],
+  end: Size,
+  settings: Settings,
+  demand: [u32],
+) {
+  spec first = report.first_id
+  spec news = report.news.filter(item => item.place < end - first)
+
+  require report.is_sorted(), first <= end <= everyone.size == demand.size
+  require every id in first..end { is_reported(everyone[id], id, settings, demand[id], report) }
+  decreases end
+
+  claim all_top_up_notices(everyone, settings.tick_ms, settings.levels, demand, end)
+    == all_top_up_notices(everyone, settings.tick_ms, settings.levels, demand, first)
+      + news.flat_map(item => item.notices)
+  claim all_expiries(everyone, end)
+    == all_expiries(everyone, first) + news.flat_map(item => item.expiries)
+
+  if end == first {
+    filter_none(report.news, item => item.place < end - first)
+    return
+  }
+
+  id = end - 1
+  news_is_in_order(report, everyone, id, settings, demand)
+  prove is_reported(everyone[id], id, settings, demand[id], report)
+  next_key_comes_next(report.news, item => item.place, id - first)
+  (earlier, own) =
+    (report.news.filter(item => item.place < id - first), news_at(report.news, id - first))
+  prove news == earlier + own
+  flat_map_join(earlier, own, item => item.notices)
+  flat_map_join(earlier, own, item => item.expiries)
 }
 
 proof fn next_key_comes_next<T: Exact>(items: [T], key: fn(T) -> Int, next: Int) {

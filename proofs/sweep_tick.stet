@@ -205,6 +205,7 @@ spec fn Stage.has_visited(
   @is_sound(settings)
     and @packs.size == start.packs.size
     and @report.first_id == start.report.first_id
+    and @report.news == start.report.news
     and every place in 0..@packs.size {
       @has_visited_at(start, place, is_listed(visits, place), book, settings)
     }
@@ -271,7 +272,7 @@ proof fn one_more_is_visited(
     later.packs[place].codes() == packed.codes()
   require later.part.subscriber(later.packs[place], book)
     == told(as_served(packed, book), settings.levels)
-  require later.report.first_id == earlier.report.first_id
+  require later.report.first_id == earlier.report.first_id, later.report.news == earlier.report.news
   require later.report.notices
     == earlier.report.notices + notices_for(as_served(packed, book), id, settings.levels)
   require later.report.moves == earlier.report.moves + moves_on_visit(packed, place, book)
@@ -338,12 +339,45 @@ proof fn stages_make_a_tick(
       prove part.annex.places[swept.slot()] == place
       unfold served(part.subscriber(before[place], book), settings.tick_ms, demand[place])
     } else {
+      prove book.subscriber(before[place]).top_ups.is_empty()
+      account.no_top_ups_make_no_news(
+        book.subscriber(before[place]),
+        grants[place],
+        unvisited.report.first_id + place,
+        settings.levels,
+      )
+      prove as_served(swept, book).top_ups.is_empty()
+      account.no_top_ups_make_no_news(as_served(swept, book), 0, 0, settings.levels)
       prove not is_listed(part.annex.places, place)
       prove notices_to(unvisited.report.notices, unvisited.report.first_id + place).is_empty()
       prove moves_at(unvisited.report.moves, place).is_empty()
+      prove news_at(unvisited.report.news, place).is_empty()
       if not is_listed(visits, place) { codebook.quiet_means_no_news(book, swept, settings.levels) }
     }
   }
+}
+
+proof fn repacking_keeps_a_tick(
+  earlier: Part,
+  before: [Packed],
+  visited: Stage,
+  part: Part,
+  after: [Packed],
+  book: Codebook,
+  settings: Settings,
+  demand: [u32],
+  grants: [u32],
+) {
+  spec report = visited.report
+
+  require visited.part.has_ticked(
+    earlier, before, visited.packs, report.first_id, book, settings, demand, grants, report,
+  )
+  require part.keeps_everyone(visited.part, visited.packs, after, book, settings)
+
+  claim part.has_ticked(
+    earlier, before, after, report.first_id, book, settings, demand, grants, report,
+  )
 }
 
 proof fn sorting_keeps_a_tick(
