@@ -1,14 +1,16 @@
 // The promises of NOTES.md, from a subscriber's side. Each is proved from rules.stet, so a mistake
 // there can't hide behind code that shares it.
 
+import ./account
 import ./allowances { Allowances, Warning }
 import ./plain
-import ./report { ClassChange, Notice, Report }
+import ./report { ClassChange, Expiry, Notice, Report }
 import ./rules {
-  all_changes, all_notices, class_for, grant_for, has_reached, is_tick, notices_for, rate_for,
-  served, told,
+  all_changes, all_notices, class_for, expiries_for, grant_for, has_reached, is_tick, notices_for,
+  notices_of, rate_for, served, told, unexpired,
 }
 import ./subscriber { Boost, Percent, Plan, Rate, Subscriber, TickMs }
+import ./top_up { TopUp, TopUpBytes, are_in_order }
 
 // All that's in a bucket, in thousandths of a byte.
 spec fn exact_credit(subscriber: Subscriber) -> Int { subscriber.credit * 1000 + subscriber.carry }
@@ -98,6 +100,133 @@ pub proof fn no_notice_is_early_or_missed(subscriber: Subscriber, id: Size, leve
 
   if levels.size > 0 {
     no_notice_is_early_or_missed(subscriber, id, levels[..levels.size - 1])
+  }
+}
+
+spec fn bytes_held(subscriber: Subscriber) -> Int { subscriber.top_ups.sum(top_up => top_up.left) }
+
+pub proof fn every_byte_is_counted_once(
+  before: Subscriber,
+  id: Size,
+  tick_ms: TickMs,
+  levels: [Percent],
+  demand: u32,
+) {
+  spec after = told(served(before, tick_ms, demand), levels)
+  spec grant = grant_for(before, tick_ms, demand)
+  spec lost = expiries_for(before, id).sum(expiry => expiry.lost)
+  spec paid = bytes_held(before) - lost - bytes_held(after)
+
+  // What has left the top-ups without being reported lost is part of the grant. The rest is usage.
+  claim 0 <= paid <= grant and after.used == min(before.used + grant - paid, Int.max_value())
+
+  // Top-ups pay for nothing that the quota has room for, and for all else until they're empty.
+  claim paid == 0 or after.used >= before.plan.quota
+  claim bytes_held(after) == 0 or after.used <= max(before.used, before.plan.quota)
+
+  unfold served(before, tick_ms, demand)
+  expiry_divides_the_bytes(before, id)
+  account.spending_adds_up(unexpired(before), rules.beyond_quota(before, u32(grant)), 0)
+  prove bytes_held(after) == bytes_held(served(before, tick_ms, demand))
+}
+
+proof fn expiry_divides_the_bytes(subscriber: Subscriber, id: Size) {
+  decreases subscriber.top_ups.size
+
+  claim bytes_held(subscriber)
+    == rules.bytes_in(unexpired(subscriber))
+      + expiries_for(subscriber, id).sum(expiry => expiry.lost)
+
+  held = subscriber.top_ups
+  if held.size > 0 {
+    expiry_divides_the_bytes(Subscriber { ..subscriber, top_ups: held[..held.size - 1] }, id)
+  }
+}
+
+// Says that `now` is the same top-up as `was`, and hasn't gained bytes or forgotten a notice.
+spec fn carries_on(was: TopUp, now: TopUp) -> Bool {
+  (now.number, now.size, now.last_period) == (was.number, was.size, was.last_period)
+    and now.left <= was.left
+    and now.notified >= was.notified
+}
+
+pub proof fn top_ups_are_kept_or_reported(
+  before: Subscriber,
+  id: Size,
+  tick_ms: TickMs,
+  levels: [Percent],
+  demand: u32,
+) {
+  spec after = told(served(before, tick_ms, demand), levels).top_ups
+  spec current = before.top_ups.filter(top_up => top_up.last_period >= before.period)
+
+  // Just those whose last period has passed are dropped, and any bytes in them are reported.
+  claim after.size == current.size and every at, was in current { carries_on(was, after[at]) }
+  claim every was in before.top_ups {
+    if was.last_period < before.period and was.left > 0 {
+      expiries_for(before, id).has(Expiry { id, number: was.number, lost: was.left })
+    }
+  }
+
+  unfold served(before, tick_ms, demand)
+}
+
+// No top-up pays while one that expires sooner, or as soon with a lower number, has bytes left.
+pub proof fn soonest_to_expire_pays_first(
+  before: Subscriber,
+  tick_ms: TickMs,
+  demand: u32,
+  payer: Size,
+  other: Size,
+) {
+  spec was = unexpired(before)
+  spec now = served(before, tick_ms, demand).top_ups
+
+  require are_in_order(before.top_ups), payer < was.size, other < was.size
+  require (was[other].last_period, was[other].number) < (was[payer].last_period, was[payer].number)
+
+  claim now.size == was.size and (now[payer].left == was[payer].left or now[other].left == 0)
+
+  unfold served(before, tick_ms, demand)
+  prove are_in_order(was)
+  prove other < payer
+  sum_join(was[..other + 1], was[other + 1..payer], top_up => top_up.left)
+  prove rules.bytes_in(was[..payer]) >= rules.bytes_in(was[..other]) + was[other].left
+}
+
+// Says that a top-up has paid for a percentage of its size, rounded up to a whole byte.
+spec fn has_paid(top_up: TopUp, level: Percent) -> Bool {
+  top_up.size - top_up.left >= (top_up.size * level + 99) / 100
+}
+
+// A top-up's notices are for just the levels that it has reached above its record. Each comes once,
+// and goes on the record.
+pub proof fn top_up_levels_are_announced_once(top_up: TopUp, id: Size, levels: [Percent]) {
+  spec notices = notices_of(top_up, id, levels)
+  spec record = rules.spent_level(top_up, levels)
+
+  claim every notice in notices {
+    (notice.id, notice.number, notice.left) == (id, top_up.number, top_up.left)
+      and levels.has(notice.percent)
+      and has_paid(top_up, notice.percent)
+      and top_up.notified < notice.percent <= record
+  }
+
+  claim every j in 0..notices.size {
+    every i in 0..j { notices[i].percent < notices[j].percent }
+  }
+
+  claim record == (notices.last()?.percent else top_up.notified)
+  claim if levels.is_sorted() {
+    every level in levels {
+      if level > top_up.notified and has_paid(top_up, level) {
+        any notice in notices { notice.percent == level }
+      }
+    }
+  }
+
+  if levels.size > 0 {
+    top_up_levels_are_announced_once(top_up, id, levels[..levels.size - 1])
   }
 }
 
@@ -241,6 +370,7 @@ pub type Event =
   | set_boost(Size, Boost?)
   | change_plan(Size, Plan)
   | start_period(Size, Int)
+  | add_top_up(Size, Int, TopUpBytes, Int)
 
 // Through any history, nobody gets the same notice twice in a billing period.
 pub fn notices_over(edit table: Allowances, events: [Event]) -> List<Notice> {
@@ -263,6 +393,7 @@ pub fn notices_over(edit table: Allowances, events: [Event]) -> List<Notice> {
       :set_boost(id, boost) => table.set_boost(id, boost)
       :change_plan(id, plan) => table.change_plan(id, plan)
       :start_period(id, period) => _ = table.start_period(id, period)
+      :add_top_up(id, number, size, last) => _ = table.add_top_up(id, number, size, last)
     }
   }
 
