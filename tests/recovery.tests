@@ -166,3 +166,23 @@ test "those whose boosts outlast a recovery are packed as soon as they end" {
   idle(edit table, ticks_to_recover)
   expect count_packed(table) >= 19_800
 }
+
+test "those whose top-ups outlast a recovery keep them, and are packed as soon as they're dropped" {
+  var rng = random.new(8), table = on_old_plans()
+  for id in 0..count {
+    if id >= 500 { table.change_plan(id, any_new_plan(edit rng)) }
+    if id % 10 == 0 {
+      expect table.add_top_up(id, number: id, size: 77, last_period: 0)
+    }
+  }
+
+  idle(edit table, ticks_to_recover)
+  for id in 0..count {
+    held = table.get(id).top_ups.map(top_up => (top_up.number, Int(top_up.left)))
+    expect held == if id % 10 == 0 { [(id, 77)] } else { [] }
+    expect table.start_period(id, 1)
+  }
+
+  idle(edit table, 1)
+  expect count_packed(table) >= 19_305
+}
