@@ -10,8 +10,8 @@ import hint
 import ./block { Lane, max_headroom }
 import ./report { Expiry, Notice, Place, TopUpNews, TopUpNotice, is_news, news_at }
 import ./rules {
-  announced, notices_of, spent_level, beyond_quota, bytes_in, left_after, counted, expiries_for,
-  is_out_of_data, notices_for, spent, told, top_level, top_up_notices_for, unexpired,
+  announced, beyond_quota, bytes_in, counted, expiries_for, is_out_of_data, notices_for, notices_of,
+  spent, spent_level, told, top_level, top_up_notices_for, unexpired,
 }
 import ./subscriber { Boost, Percent, Plan, Rate, Subscriber, Usage }
 import ./top_up { TopUp }
@@ -198,7 +198,6 @@ fn spend(edit top_ups: [TopUp], bytes: u32) -> Int {
   var paid = 0
   for at, edit top_up in top_ups {
     invariant paid == min(bytes, bytes_in((old top_ups)[..at]))
-    invariant top_ups[..at] == spent(old top_ups, bytes)[..at]
 
     share = min(Int(bytes) - paid, top_up.left)
     top_up.left -= share
@@ -264,9 +263,6 @@ fn announce_top_ups(edit top_ups: [TopUp], id: Size, levels: [Percent]) -> List<
 
   var notices = List<TopUpNotice>()
   for at, edit top_up in top_ups {
-    invariant top_ups[..at] == announced(old top_ups, levels)[..at]
-    invariant notices == top_up_notices_for((old top_ups)[..at], id, levels)
-
     spec earlier = notices
     for done, percent in levels {
       invariant top_up

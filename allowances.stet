@@ -10,7 +10,7 @@ import ./rules { is_tick }
 import ./store { Store, growing_keeps_everyone, recoding_keeps_others }
 import ./subscriber as subscribers { has_added_top_up }
 import ./sweep { is_book_for }
-import ./top_up { are_in_order, have_own_numbers }
+import ./top_up { are_in_order }
 
 pub type Subscriber = subscribers.Subscriber
 pub type Plan = subscribers.Plan

@@ -4,13 +4,13 @@
 
 part proofs/annex
 
-import masks { Lane32 }
+import masks
 import ./account { Account, announce, is_news_of, rate_of, settle, split, with_grant }
 import ./block { Block, ClassCode, Column, class_of, is_served, lanes }
 import ./report {
   Move, Notice, PartReport, Place, TopUpNews, is_listed, moves_at, news_at, notices_to,
 }
-import ./rules { class_for, grant_for, notices_for, rate_for, served, told, top_level }
+import ./rules { class_for, grant_for, notices_for, rate_for, served, told }
 import ./subscriber { Percent, Subscriber, TickMs, nobody }
 import ./top_up { TopUp }
 

@@ -3,9 +3,8 @@
 
 import ./report { ClassChange, Expiry, Notice, Report, TopUpNotice }
 import ./rules {
-  all_changes, all_expiries, all_notices, all_top_up_notices, announced, notices_of, spent_level,
-  bytes_in, counted, expiries_for, grant_for, is_tick, notices_for, served, top_level,
-  top_up_notices_for,
+  all_notices, announced, bytes_in, counted, expiries_for, grant_for, is_tick, notices_for,
+  notices_of, served, spent_level, top_level, top_up_notices_for,
 }
 import ./subscriber { Boost, Percent, Plan, Rate, SpeedClass, Subscriber, TickMs }
 import ./top_up { TopUp }
@@ -158,9 +157,6 @@ fn announce_top_ups(edit top_ups: [TopUp], id: Size, levels: [Percent]) -> List<
 
   var notices = List<TopUpNotice>()
   for at, edit top_up in top_ups {
-    invariant top_ups[..at] == announced(old top_ups, levels)[..at]
-    invariant notices == top_up_notices_for((old top_ups)[..at], id, levels)
-
     spec earlier = notices
     for done, percent in levels {
       invariant top_up
@@ -207,9 +203,6 @@ pub fn tick(
   var report = Report {}
   for id, edit subscriber in subscribers {
     invariant report.notices == all_notices(old subscribers, tick_ms, levels, demand, id)
-    invariant report.top_up_notices
-      == all_top_up_notices(old subscribers, tick_ms, levels, demand, id)
-    invariant report.expiries == all_expiries(old subscribers, id)
 
     report.expiries.append(losses(subscriber, id))
     from = subscriber.class

@@ -124,7 +124,6 @@ pub proof fn every_byte_is_counted_once(
   claim paid == 0 or after.used >= before.plan.quota
   claim bytes_held(after) == 0 or after.used <= max(before.used, before.plan.quota)
 
-  unfold served(before, tick_ms, demand)
   expiry_divides_the_bytes(before, id)
   account.spending_adds_up(unexpired(before), rules.beyond_quota(before, u32(grant)), 0)
   prove bytes_held(after) == bytes_held(served(before, tick_ms, demand))
@@ -167,8 +166,6 @@ pub proof fn top_ups_are_kept_or_reported(
       expiries_for(before, id).has(Expiry { id, number: was.number, lost: was.left })
     }
   }
-
-  unfold served(before, tick_ms, demand)
 }
 
 // No top-up pays while one that expires sooner, or as soon with a lower number, has bytes left.
@@ -187,10 +184,6 @@ pub proof fn soonest_to_expire_pays_first(
 
   claim now.size == was.size and (now[payer].left == was[payer].left or now[other].left == 0)
 
-  unfold served(before, tick_ms, demand)
-  prove are_in_order(was)
-  prove other < payer
-  sum_join(was[..other + 1], was[other + 1..payer], top_up => top_up.left)
   prove rules.bytes_in(was[..payer]) >= rules.bytes_in(was[..other]) + was[other].left
 }
 

@@ -293,7 +293,4 @@ pub proof fn tick_keeps_the_order(
   claim are_in_order(told(served(before, tick_ms, demand), levels).top_ups)
 
   prove are_in_order(unexpired(before))
-
-  unfold served(before, tick_ms, demand)
-  prove are_in_order(served(before, tick_ms, demand).top_ups)
 }

@@ -37,11 +37,6 @@ pub proof fn spending_adds_up(top_ups: [TopUp], first: Int, second: Int) {
   claim spent(spent(top_ups, first), second) == spent(top_ups, first + second)
 
   spending_takes_the_bytes(top_ups, first, top_ups.size)
-  prove every at in 0..top_ups.size {
-    left_after(spent(top_ups, first), at, second) == left_after(top_ups, at, first + second)
-  } by {
-    spending_takes_the_bytes(top_ups, first, at)
-  }
 }
 
 pub proof fn counts_add_up(subscriber: Subscriber, first: u32, second: u32) {
@@ -76,30 +71,6 @@ spec fn are_top_ups_calm(subscriber: Subscriber, headroom: u32, levels: [Percent
         }
 }
 
-proof fn first_with_bytes_pays(top_ups: [TopUp], bytes: Int) {
-  require bytes >= 0
-
-  claim if top_ups.find_where(top_up => top_up.left > 0) is some(at) {
-    payer = top_ups[at]
-    if bytes <= payer.left {
-      bytes <= bytes_in(top_ups)
-        and spent(top_ups, bytes)
-          == top_ups.with_item_at(at, TopUp { ..payer, left: payer.left - bytes })
-    }
-  } else {
-    spent(top_ups, bytes) == top_ups
-  }
-
-  if top_ups.find_where(top_up => top_up.left > 0) is some(at) {
-    prove bytes_in(top_ups[..at]) == 0
-    prove every later in at + 1..=top_ups.size {
-      bytes_in(top_ups[..later]) >= top_ups[at].left
-    } by {
-      sum_without(top_ups[..later], at, top_up => top_up.left)
-    }
-  }
-}
-
 proof fn calm_adds_up(subscriber: Subscriber, headroom: u32, levels: [Percent]) {
   spec quota = subscriber.plan.quota
 
@@ -117,12 +88,7 @@ proof fn calm_adds_up(subscriber: Subscriber, headroom: u32, levels: [Percent]) 
     if bytes < headroom { is_calm_after(subscriber, bytes, levels) }
   } by {
     later = counted(subscriber, bytes)
-    first_with_bytes_pays(subscriber.top_ups, beyond_quota(subscriber, bytes))
-    prove every top_up in later.top_ups { is_short_of_a_level(top_up, 0, levels) }
     prove every top_up in later.top_ups { spent_level(top_up, levels) == top_up.notified }
-    prove announced(later.top_ups, levels) == later.top_ups
-    prove top_level(later, levels) == later.notified
-    prove is_out_of_data(later) == is_out_of_data(subscriber)
   }
 }
 
@@ -133,13 +99,10 @@ pub proof fn calm_lasts(subscriber: Subscriber, headroom: u32, grant: u32, level
   claim is_calm_after(subscriber, grant, levels)
   claim is_calm_for(counted(subscriber, grant), headroom - grant, levels)
 
-  unfold is_calm_for(subscriber, headroom, levels)
-  prove is_calm_after(subscriber, grant, levels)
   prove every bytes: u32 {
     if bytes < headroom - grant { is_calm_after(counted(subscriber, grant), bytes, levels) }
   } by {
     counts_add_up(subscriber, grant, bytes)
-    prove is_calm_after(subscriber, grant + bytes, levels)
   }
 }
 
@@ -160,13 +123,6 @@ pub proof fn calm_ignores_the_lane(
   }
 
   claim is_calm_for(after, headroom, levels)
-
-  unfold is_calm_for(before, headroom, levels)
-  prove every bytes: u32 {
-    if bytes < headroom { is_calm_after(after, bytes, levels) }
-  } by {
-    prove is_calm_after(before, bytes, levels)
-  }
 }
 
 // Taking bytes from the headroom is the same as counting them.

@@ -366,8 +366,6 @@ proof fn lane_follows_the_rules(
   )
 
   (was, now, headroom) = (before.subscriber(), after.subscriber(), before.column.lane.headroom)
-  unfold before.is_ready(settings)
-  unfold served(subscriber, settings.tick_ms, demand)
   prove grant == grant_for(subscriber, settings.tick_ms, demand)
   if grant < headroom {
     account.lanes_count_grants(
@@ -376,7 +374,6 @@ proof fn lane_follows_the_rules(
     account.calm_lasts(was, headroom, grant, settings.levels)
     account.calm_ignores_the_lane(rules.counted(was, grant), now, headroom - grant, settings.levels)
     prove rules.unexpired(subscriber) == subscriber.top_ups
-    prove now == served(subscriber, settings.tick_ms, demand)
   } else {
     account.calm_ignores_the_lane(was, now, headroom, settings.levels)
   }

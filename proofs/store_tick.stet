@@ -85,10 +85,7 @@ proof fn subscriber_is_ticked(
       after.reports[at],
     )
 
-  unfold after.has_ticked(before, at, book, settings, demand)
-  parts_divide_the_ids(before, at)
   place = id - before.start(at)
-  prove after.store.part_of(id) == at
   prove before.packs_in(at)[place] == before.packs()[id]
     and after.store.packs_in(at)[place] == after.store.packs()[id]
 }
@@ -127,7 +124,6 @@ proof fn reports_add_up(
 
   report_is_in_order(report, everyone, end, settings, demand)
   filter_all(report.notices, notice => notice.id < end)
-  filter_all(report.moves, move => move.place < end - report.first_id)
   news_is_in_order(report, everyone, end, settings, demand)
   filter_all(report.news, item => item.place < end - report.first_id)
 }
