@@ -34,3 +34,5 @@ None.
 - A top-up is refused if its last period is before the subscriber's, or if they hold one with its number, even one that's empty or that the next tick will drop.
 - A grant is counted against what's left of the quota, then against top-ups by last period and then number, and the rest is usage too. A top-up never pays for bytes from before it was given.
 - The first tick after a top-up's last period drops it, before choosing the class, and reports any bytes lost. Until then an empty one is still held.
+- A restored top-up that's past a level it hasn't announced gets that notice in the next tick, unless that tick drops it.
+- Once a top-up is dropped, its number can be used again, with a later last period.

@@ -1,6 +1,6 @@
 # allowances
 
-A Stet package that decides, tick by tick, how many bytes each of a carrier's subscribers may send. Each has a bucket of credit, a quota and perhaps a boost. A tick uses SIMD to choose everyone's speed class and to refill, spend and cap their buckets. It writes the grants, and reports only who has reached a warning level or their quota, and whose class has changed.
+A Stet package that decides, tick by tick, how many bytes each of a carrier's subscribers may send. Each has a bucket of credit, a quota, and perhaps a boost and some top-ups. A tick uses SIMD to choose everyone's speed class and to refill, spend and cap their buckets. It writes the grants, and reports only who has reached a warning level or the end of their quota or a top-up, whose class has changed, and whose top-up has expired with bytes left.
 
 ## Using it
 Add it to your program with `stet add PATH/TO/THIS/FOLDER carrier/allowances`.
@@ -31,9 +31,10 @@ fn main() {
 |-|-|
 | `Allowances(tick_ms, warnings)` | Makes an empty table. The warnings are percentages of the quota. |
 | `add(subscriber)` | Adds someone, and returns their id. Ids count up from 0. |
-| `tick(demand, edit grants)` | Runs one tick, and returns its `notices` and `class_changes`. Both slices are indexed by id. |
+| `tick(demand, edit grants)` | Runs one tick, and returns its `notices`, `class_changes`, `top_up_notices` and `expiries`. Both slices are indexed by id. |
 | `set_boost(id, boost)` | Raises the rate for some ticks. `none` ends a boost early. |
-| `change_plan(id, plan)` | Changes the rates or the quota, as for a top-up. |
+| `add_top_up(id, number, size, last_period)` | Gives extra data to spend after the quota, and returns whether it was accepted. |
+| `change_plan(id, plan)` | Changes the rates or the quota. |
 | `start_period(id, period)` | Starts a billing period, by a number of your choice. It does nothing unless that's higher than the current one. |
 | `get(id)` | Returns all of someone's state. Save its fields, and `add` it again after a restart. |
 | `replace(id, subscriber)` | Gives the id of someone who has left to someone else. |
@@ -43,18 +44,38 @@ The package has no clock or calendar, so you call `tick` and `start_period`. For
 
     stet build demo/main.stet -o tmp/demo && tmp/demo
 
+## Selling a top-up
+```stet
+// Order 5001 is for 1 GB, to be used by the end of the next billing period.
+next_period = table.get(id).period + 1
+if table.add_top_up(id, number: 5001, size: 1_000_000_000, last_period: next_period) {
+  Console.print("sold")
+}
+
+later = table.tick(demand, edit grants)
+for notice in later.top_up_notices { Console.print("{notice.number} has {notice.left} left") }
+for expiry in later.expiries { Console.print("{expiry.number} lost {expiry.lost}") }
+```
+
+A size is from 1 to 2^56 bytes. The call does nothing if the last period has passed, or if the subscriber holds that number, so it's safe to repeat. An empty top-up is held until it expires.
+
+`get` lists someone's `top_ups` in order of spending, each with its bytes `left` and the level `notified`. `add` and `replace` take them in any order. More left than the size is a panic, and so are two of one number, which `subscriber.repeats_a_top_up()` tests for.
+
 ## What a tick does
-1. **Choose the class.** It's `boosted` while a boost lasts, or else `slowed` if the quota is used up, or else `normal`. Credit above that class's burst is dropped.
-2. **Refill** by the class's speed times the tick's length. A fraction of a byte is kept for the next tick.
-3. **Spend.** The grant is the demand, or all the whole bytes in the bucket if that's less.
-4. **Cap** what's left at the burst.
-5. **Give notice** of each level that the usage has newly reached. The quota is level 100.
+1. **Drop** each top-up whose last period has passed, and report any bytes lost.
+2. **Choose the class.** It's `boosted` while a boost lasts, or else `slowed` if the quota is used up and no top-up has a byte left, or else `normal`. Credit above that class's burst is dropped.
+3. **Refill** by the class's speed times the tick's length. A fraction of a byte is kept for the next tick.
+4. **Spend.** The grant is the demand, or all the whole bytes in the bucket if that's less.
+5. **Cap** what's left at the burst.
+6. **Count** the grant against what's left of the quota, and then against top-ups: the earliest last period first, and of those the lowest number. Every byte that no top-up pays for is usage.
+7. **Give notice** of each level that the usage or a top-up has newly reached. All of the quota, or of the top-up, is level 100.
 
 Speeds are in bytes per second. So that a bucket fits in 32 bits, a speed can be up to 3,000,000,000 (24 Gbit/s), a burst up to 1,000,000,000 bytes, and a tick from 1 to 1000 ms. A plan's slowed rate can't be above its normal one. A number out of range, an unknown id or a slice of the wrong size is a panic, so check outside input first, as with `Credit.of(n)`.
 
 ## Speed
 Most subscribers are *packed* into 13 bytes, of which a tick reads 8, or 9 if a shared plan's refill has a fraction of a byte. The rest are kept *unpacked*, in about 90 bytes, and take twice as long in a tick. The table chooses by itself, and the answers are the same. Someone is unpacked if they have:
 - a boost
+- a top-up, even an empty one, until it's dropped
 - a plan or a period number that few others share, or that came when 127 others were in use, until the table [recovers](#recovery)
 - a burst above 251 MB, a refill above 16 MB a tick, or over 2 TB of usage
 - a speed that isn't a multiple of 5, when `tick_ms` isn't either
@@ -84,6 +105,17 @@ There the table takes about 150 MB. With everyone on a plan of their own, it tak
 
 The last is the worst case, in which the report alone takes over a gigabyte.
 
+Next, ten million are on 40 plans, with ticks of 10 ms. A million hold one top-up, and half of those are spending it. These are the middle of three runs.
+
+    stet build bench/top_ups.stet -o tmp/top_ups && tmp/top_ups
+
+| | Median tick | The same table with no top-ups | Extra memory |
+|-|-:|-:|-:|
+| With a million top-ups | 3.5 ms | 2.4 ms | 228 MB |
+| Once they're dropped | 2.5 ms | 2.5 ms | 0 MB |
+
+Selling the million took 0.5 s, and the tick that dropped them all, after a new period for everyone, 210 ms. Holding many costs nothing in a usual tick. But a command for their holder, or a tick with news of them, takes about 15 ns for each. So selling one subscriber 10,000 took 0.6 s, and 100,000 took 95 s.
+
 ## Recovery
 A change of price list can leave most subscribers unpacked, since the old and new plans are in use together. The same goes for period numbers. The table packs them again by itself, a little in each tick, and frees the room that they took. That takes at most about 9,000 ticks from the last command, which is 90 seconds at 10 ms. Commands can go on meanwhile.
 
@@ -92,7 +124,7 @@ Call a plan or a period number *common* if 100 or more subscribers share it, and
 - at most 120 plans and 120 period numbers are common
 - at most a twentieth of the subscribers have a rare one
 
-Within 10,000 ticks of the last command, at least 99 in 100 of those whose plan and period number are both common are packed, not counting anyone who is unpacked for another of the reasons above. Other tables may recover too, but that isn't promised. While commands go on, the table looks for something to recover every 4,500 ticks, which takes up to about 1% of their time.
+Within 10,000 ticks of the last command, at least 99 in 100 of those whose plan and period number are both common are packed, not counting anyone who is unpacked for another of the reasons above. Other tables may recover too, but that isn't promised. While commands go on, the table looks for something to recover every 4,500 ticks, which takes up to about 1% of their time, or 3% if a tenth of the subscribers hold top-ups.
 
 Here ten million move from 100 plans to 100 others, and five stay on each old one. The machine was about twice as fast as for the times above.
 
@@ -114,26 +146,30 @@ rules.stet says what a tick has to do, in exact arithmetic. The claims in allowa
 - A tick gives exactly the plain version's grants, reports and states (plain.stet), so recovery never shows in an answer.
 - Nobody is granted more than they asked for, or more than they have. Demand is only refused once no whole byte is left.
 - Each tick adds exactly the speed times the tick's length. Credit is only lost to the cap, which never takes a fraction.
-- Only someone who has used their whole quota is slowed. Without a boost, a grant is at most the plan's burst and one refill, and at the slowed rate once the quota is used up.
+- Only someone who has used their whole quota, and has no byte left in an unexpired top-up, is slowed. Without a boost, a grant is at most the plan's burst and one refill, and at the slowed rate once both are used up.
 - In each tick of a boost, its owner is granted at least what they would be with no boost. Each tick takes exactly one of its ticks.
 - Every change of class is reported, and none is reported that didn't happen.
-- A tick announces each level that someone has reached, unless it or a higher one is on record for the period. It announces no other.
-- Through any series of ticks, new subscribers, boosts, plans and periods, nobody gets the same notice twice in a period. After `replace`, the id is someone else's, so that starts again.
-- `add`, `replace`, `set_boost`, `change_plan` and `start_period` make exactly the change that was asked for, and leave everyone else as they were. `start_period` accepts any later period, and refuses the rest.
+- A tick announces each level of the quota that someone has reached, unless it or a higher one is on record for the period. It announces no other.
+- Through any series of ticks, new subscribers, boosts, top-ups, plans and periods, nobody gets the same quota notice twice in a period. After `replace`, the id is someone else's, so that starts again.
+- Each byte that a tick grants is counted once, as usage or against a top-up, until the usage stops at 2^63 - 1. Top-ups pay only for what the quota has no room for, and in order of spending.
+- A tick drops just the top-ups whose last period has passed. Every byte that leaves a top-up is either part of the grant or reported lost.
+- A tick announces, once, each level that a top-up which it keeps has reached above the one on its record, and records the highest. It announces no other, and only `replace` can lower that record.
+- `add`, `replace`, `set_boost`, `add_top_up`, `change_plan` and `start_period` make exactly the change that was asked for, and leave everyone else as they were. `start_period` accepts any later period, and refuses the rest. `add_top_up` refuses just a period that has passed or a number that's held, and nobody ever holds two of one number.
 - `get` returns all of a subscriber's state, and a new table takes everyone back just as they were.
-- No call other than `tick` panics, given an id that exists.
+- No call other than `tick` panics, given an id that exists, except where `add` and `replace` check for two top-ups of one number. What `get` returns always passes that check.
 - A new table's inner records agree with each other, and every call keeps them so.
 
 **Where the proofs stop:**
 - Those about a tick don't rule out a panic. Its two vector passes are proved not to panic, but counting laps, visiting packed subscribers, repacking, joining the reports and most of recovery are only tested. The prover also supposes that the helpers which a claim calls to read a record return.
 - They're about the source code, with a tick's parts run in order. That vector instructions and threads give the same answers is up to the compiler.
-- They believe the usage, class and notices that you give to `add` and `replace`.
+- They believe the usage, class, notices and top-ups that you give to `add` and `replace`.
+- Those about top-ups cover one call at a time. A top-up's whole life is only followed in tests, beside a model that counts single bytes.
 - They say nothing about time or memory.
 
 **Only tested:**
 - That a whole tick doesn't panic. tests/ runs generated histories beside the plain version, with extreme values and with more plans than codes.
 - The built code. test/millions.sh compares it with the plain version, with threads, and both with and without AVX-512 if the machine has that. It runs two million subscribers through ticks alone, and one million with every kind of command between the ticks. test/extremes.sh does the same for small tables, with numbers at their limits.
-- That usual subscribers are packed, and are packed again after a boost.
+- That usual subscribers are packed, and are packed again after a boost or their last top-up. test/top_ups.sh checks that 100,000 top-ups leave no room behind.
 - That a table recovers in time, a little in each tick, and frees its room. test/recovery.sh tries 44 drawn histories, and a change of price list for a million subscribers. Ten million were only run by hand.
 
-**Checked at run time:** the ranges, ids and sizes that you pass in, and some inner indexes and counts.
+**Checked at run time:** the ranges, ids and sizes that you pass in, that top-ups have different numbers, and some inner indexes and counts.
