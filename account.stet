@@ -6,7 +6,6 @@
 
 part proofs/account
 
-import hint
 import ./block { Lane, max_headroom }
 import ./report { Expiry, Notice, Place, TopUpNews, TopUpNotice, is_news, news_at }
 import ./rules {
@@ -105,7 +104,7 @@ pub spec fn is_calm_after(subscriber: Subscriber, bytes: u32, levels: [Percent])
     and every top_up in subscriber.top_ups { top_up.last_period >= subscriber.period }
 }
 
-pub fn split(subscriber: Subscriber, levels: [Percent]) -> (Account, Lane) {
+pub inline fn split(subscriber: Subscriber, levels: [Percent]) -> (Account, Lane) {
   claim result.0.subscriber(result.1, subscriber.top_ups) == subscriber
   claim result.0.guards(result.1, subscriber.top_ups, levels)
   claim never panics
@@ -303,8 +302,6 @@ fn top_up_headroom(subscriber: Subscriber, levels: [Percent]) -> u32 {
   claim never panics
   claim are_top_ups_calm(subscriber, result, levels)
 
-  hint.no_inline()  // Inlined, it slows the writing of those who have no top-ups.
-
   // One that was restored may have a notice due, even if it isn't being spent.
   for top_up in subscriber.top_ups {
     if top_up.has_expired(subscriber.period) or bytes_to_notice(top_up, levels, limit: 1) <= 0 {
@@ -317,7 +314,7 @@ fn top_up_headroom(subscriber: Subscriber, levels: [Percent]) -> u32 {
   u32(bytes_to_notice(payer, levels, limit: min(payer.left, Int(max_headroom))))
 }
 
-fn headroom_of(subscriber: Subscriber, levels: [Percent]) -> u32 {
+inline fn headroom_of(subscriber: Subscriber, levels: [Percent]) -> u32 {
   spec quota = subscriber.plan.quota
 
   // Until the headroom runs out, nobody can reach their quota or a level that's still to come.
