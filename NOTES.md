@@ -1,7 +1,7 @@
 # Notes
 
 ## Open questions about the spec
-None.
+- Should giving bytes back bring a notice back? The ticket says that it should be as though they had never been used, but rule 3 allows each notice once in a period. Rule 3 is kept, so someone who is taken back under a level isn't told when they reach it again. A second slowdown is still reported, as a change of class.
 
 ## Rules that must always hold
 1. Nobody is granted more than they asked for, or more than the credit that they have.
@@ -11,9 +11,11 @@ None.
 5. Every change of speed class is reported, and nothing is reported for someone who hasn't changed.
 6. The SIMD version gives exactly the grants, reports and states that the plain version does.
 7. Recovery never shows in an answer: packing or unpacking someone changes no grant, report or state.
-8. Every granted byte is counted exactly once, as usage or against one top-up, until the usage count stops at 2^63 - 1, far above any quota.
+8. Every granted byte is counted exactly once, as usage, against one top-up or as given back, until the usage count stops at 2^63 - 1, far above any quota.
 9. Each byte of a top-up is spent, still held or reported lost, exactly once, while its owner keeps their id.
 10. Each level that a top-up reaches is announced exactly once in its life, whatever periods or plans come.
+11. Giving bytes back lowers the usage by exactly the number returned, which is never more than was asked for or had been used.
+12. Giving bytes back changes no bucket, no top-up and no other subscriber.
 
 ## Other rules
 - A new subscriber starts with a full bucket.
@@ -24,7 +26,7 @@ None.
 - A quota of 0 is used up from the start. For an unlimited plan, give the largest quota, which is 2^56 bytes.
 - Any boost lifts the slowdown. Its owner gets the higher of the boost's and the plan's normal speed, and likewise for the burst. Their bytes still count toward the quota and top-ups.
 - A new boost replaces the old one, even a stronger one, so a caller who minds can look first. Its ticks pass whether or not there's demand.
-- A change of plan keeps the period's usage and notices. If the new quota puts a level behind the subscriber, the next tick announces it, unless a new period or a larger quota has come first.
+- A change of plan keeps the period's usage and notices. If the new quota puts a level behind the subscriber, the next tick announces it, unless a new period, a larger quota or bytes given back have first put it ahead of them again.
 - A larger quota brings no notice back in the same period. A second slowdown is still reported, as a change of class.
 - A new period leaves the bucket and any boost as they are.
 - `add` and `replace` take a subscriber's class and notices as given, and accept anything that `get` can return.
@@ -36,3 +38,6 @@ None.
 - The first tick after a top-up's last period drops it, before choosing the class, and reports any bytes lost. Until then an empty one is still held.
 - A restored top-up that's past a level it hasn't announced gets that notice in the next tick, unless that tick drops it.
 - Once a top-up is dropped, its number can be used again, with a later last period.
+- Bytes are only given back for the subscriber's current period. For any other, earlier or later, nothing changes and the answer is 0.
+- Only usage is given back, and each call counts. From the next tick the class follows the lower usage, and the quota is spent before any top-up.
+- Once the usage count has stopped at 2^63 - 1, bytes are given back from that number, and it counts on from there.
