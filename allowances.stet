@@ -204,6 +204,27 @@ pub fn Allowances.add_top_up(
   true
 }
 
+// Takes up to `bytes` off a subscriber's usage, and returns how many it took. Does nothing unless
+// `period` is their current one. Each call counts, so it isn't safe to repeat.
+pub fn Allowances.give_back(edit self, id: Size, period: Int, bytes: Usage) -> Usage {
+  require id < @size()
+
+  spec before = (old self).everyone()
+  spec was = before[id]
+
+  claim result == if period == was.period { min(bytes, was.used) } else { 0 }
+  claim @everyone() == before.with_item_at(id, Subscriber { ..was, used: was.used - result })
+  claim never panics
+
+  subscriber = @get(id)
+  if period != subscriber.period { return 0 }
+
+  // The level notified stays, even if it's now ahead of them, so that no notice comes twice.
+  given = min(bytes, subscriber.used)
+  @rewrite(id, Subscriber { ..subscriber, used: subscriber.used - given })
+  given
+}
+
 // Writes someone back who has the plan and the period that they had, and so keeps their codes.
 inline fn Allowances.rewrite(edit self, id: Size, subscriber: Subscriber) {
   proved require id < @size() and are_in_order(subscriber.top_ups)

@@ -37,7 +37,7 @@ pub data Subscriber {
   credit: Credit = 0,
   carry: Thousandths = 0,  // What the refills so far have left over.
   period: Int = 0,
-  used: Usage = 0,            // The bytes granted in this period that no top-up paid for.
+  used: Usage = 0,            // This period's bytes that no top-up paid for, less any given back.
   notified: Percent = 0,      // The highest level announced in this period, or 0.
   top_ups: List<TopUp> = [],  // A table keeps these in the order in which they're spent.
 }

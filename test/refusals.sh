@@ -1,5 +1,6 @@
 #!/bin/sh
-# Checks that saved top-ups which are out of range are a panic, and that others aren't.
+# Checks that saved top-ups, ids and numbers of bytes which are out of range are a panic, and
+# that others aren't.
 set -e
 
 stet build tests/refusals.stet -o tmp/refusals
@@ -17,3 +18,5 @@ refuses() {
 refuses add "two top-ups have the same number"
 refuses replace "two top-ups have the same number"
 refuses overfull "not a valid TopUp"
+refuses negative "not a valid Usage"
+refuses stranger "require id < @size()"

@@ -1,6 +1,6 @@
-// Gives a table a state that's out of range, which should be a panic. test/refusals.sh runs it.
+// Gives a table a value that's out of range, which should be a panic. test/refusals.sh runs it.
 //
-//     refusals add | replace | overfull
+//     refusals add | replace | overfull | negative | stranger
 
 import ../allowances { Allowances, Plan, Rate, Subscriber, TopUp }
 
@@ -18,12 +18,19 @@ fn holder_of(numbers: [Int], left: Size) -> Subscriber {
   Subscriber { plan, top_ups }
 }
 
+fn give_back(edit table: Allowances, id: Size, bytes: Int) {
+  _ = table.give_back(id, period: 0, bytes)
+}
+
 fn main() {
   var table = Allowances(1000, [50])
   id = table.add(holder_of([1, 2, 3], left: 5))
+  give_back(edit table, id, bytes: 0)
   for word in Env.args() {
     if word == "add" { _ = table.add(holder_of([1, 2, 1], left: 5)) }
     if word == "replace" { table.replace(id, holder_of([1, 1], left: 5)) }
     if word == "overfull" { _ = table.add(holder_of([1], left: 6)) }
+    if word == "negative" { give_back(edit table, id, bytes: -1) }
+    if word == "stranger" { give_back(edit table, id + 1, bytes: 0) }
   }
 }
