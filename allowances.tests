@@ -184,6 +184,7 @@ type Command =
   | change_plan(u8)
   | start_period(u8)
   | add_top_up(u8)
+  | give_back(u8)
   | tick
 
 test "a command leaves everyone else alone, and the table consistent" (
@@ -205,6 +206,7 @@ test "a command leaves everyone else alone, and the table consistent" (
       :change_plan(other) => table.change_plan(id, before[other % before.size].plan)
       :start_period(period) => _ = table.start_period(id, period)
       :add_top_up(number) => _ = table.add_top_up(id, number, 500, last_period: number % 3)
+      :give_back(bytes) => _ = table.give_back(id, before[id].period, bytes)
       :tick => _ = table.ask(300)
     }
 

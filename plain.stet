@@ -6,7 +6,7 @@ import ./rules {
   all_notices, announced, bytes_in, counted, expiries_for, grant_for, is_tick, notices_for,
   notices_of, served, spent_level, top_level, top_up_notices_for,
 }
-import ./subscriber { Boost, Percent, Plan, Rate, SpeedClass, Subscriber, TickMs }
+import ./subscriber { Boost, Percent, Plan, Rate, SpeedClass, Subscriber, TickMs, Usage }
 import ./top_up { TopUp }
 
 fn has_data(subscriber: Subscriber) -> Bool {
@@ -223,6 +223,13 @@ pub fn tick(
   }
 
   report
+}
+
+// Lowers this period's usage by `bytes`, or to 0, and returns how far it fell.
+pub fn give_back(edit subscriber: Subscriber, period: Int, bytes: Usage) -> Usage {
+  used = subscriber.used
+  if period == subscriber.period { subscriber.used = max(used - bytes, 0) }
+  used - subscriber.used
 }
 
 // Whatever can happen to one subscriber.

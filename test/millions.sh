@@ -9,7 +9,7 @@ tmp/bench 2000003
 stet build bench/main.stet --no-avx512 -o tmp/bench-narrow
 tmp/bench-narrow 2000003
 
-# This one gives boosts, plans, periods and replacements between the ticks.
+# This one gives boosts, plans, periods, replacements and bytes back between the ticks.
 stet build tests/churn.stet -o tmp/churn
 tmp/churn
 

@@ -2,7 +2,7 @@
 
 import random { Rng }
 import ../allowances {
-  Allowances, Boost, Percent, Plan, Rate, Report, Subscriber, TickMs, TopUpBytes, Warning,
+  Allowances, Boost, Percent, Plan, Rate, Report, Subscriber, TickMs, TopUpBytes, Usage, Warning,
 }
 import ../plain
 
@@ -15,6 +15,7 @@ type Command =
   | change_plan(Plan)
   | start_period(Int)
   | add_top_up(Int, TopUpBytes, Int)
+  | give_back(Int?, Usage)  // With no period, it's for their current one.
 
 fn Pair.new(tick_ms: TickMs, warnings: [Warning]) -> Pair {
   var levels = List<Percent>()
@@ -57,6 +58,10 @@ fn Pair.apply(edit self, id: Size, command: Command) {
     :add_top_up(number, size, last_period) => {
       is_accepted = @model[id].add_top_up(number, size, last_period)
       expect @table.add_top_up(id, number, size, last_period) == is_accepted
+    }
+    :give_back(named, bytes) => {
+      period = named else @model[id].period
+      expect @table.give_back(id, period, bytes) == plain.give_back(edit @model[id], period, bytes)
     }
   }
 }
@@ -106,13 +111,15 @@ fn any_plan(edit rng: Rng, scale: Int) -> Plan {
 }
 
 fn any_command(edit rng: Rng, scale: Int, period: Int) -> Command {
-  match rng.below(11) {
+  match rng.below(13) {
     0 => :add(Subscriber(any_plan(edit rng, scale)))
     1 => :replace(Subscriber(any_plan(edit rng, scale)))
     2 => :set_boost(none)
     3 | 4 => :set_boost(Boost { rate: any_rate(edit rng, scale), ticks: u32(1 + rng.below(5)) })
     5 => :change_plan(any_plan(edit rng, scale))
     6 | 7 => :start_period(period)
+    8 => :give_back(none, rng.below(10 * scale))
+    9 => :give_back(period, rng.below(10 * scale))
     else => :add_top_up(rng.below(4), 1 + rng.below(5 * scale), period + rng.below(3) - 1)
   }
 }
@@ -173,13 +180,14 @@ fn Pair.run_shared_plans(edit self, edit rng: Rng, plans: Int, ticks: Size) {
   for tick in 0..ticks {
     for _ in 0..=@model.size / 20 {
       plan = shared_plan(tick / 4 + rng.below(plans))
-      command: Command = match rng.below(7) {
+      command: Command = match rng.below(8) {
         0 => :add(any_saved(edit rng, plan, tick))
         1 => :replace(any_saved(edit rng, plan, tick))
         2 => :set_boost(none)
         3 => :set_boost(Boost { rate: plan.normal, ticks: u32(1 + rng.below(5)) })
         4 => :change_plan(plan)
         5 => :add_top_up(rng.below(4), 1 + rng.below(1 << 28), tick + rng.below(8))
+        6 => :give_back(none, rng.below(1 << rng.between(20, 43)))
         else => :start_period(tick)
       }
 

@@ -88,9 +88,16 @@ fn Pair.add_any_top_up(edit self, edit rng: Rng, id: Size) {
   }
 }
 
+fn Pair.give_any_back(edit self, edit rng: Rng, id: Size) {
+  (period, bytes) = (@model[id].period - Int(rng.chance(0.1)), rng.below(1 << rng.between(20, 43)))
+  if @table.give_back(id, period, bytes) != plain.give_back(edit @model[id], period, bytes) {
+    fail Problem.differ("the bytes given back to subscriber {id}")
+  }
+}
+
 fn Pair.run_any_command(edit self, edit rng: Rng, tick: Int) {
   id = rng.below(@model.size)
-  match rng.below(6) {
+  match rng.below(7) {
     0 => @add(any_saved(edit rng, tick))
     1 => {
       @model[id] = any_saved(edit rng, tick)
@@ -102,6 +109,7 @@ fn Pair.run_any_command(edit self, edit rng: Rng, tick: Int) {
     }
     3 => @change_plan(id, any_plan(edit rng, tick))
     4 => @add_any_top_up(edit rng, id)
+    5 => @give_any_back(edit rng, id)
     else => @start_period(id, tick - rng.below(5))
   }
 }

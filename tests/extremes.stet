@@ -116,7 +116,7 @@ fn run(seed: Int) {
     for _ in 0..dice.near([], model.size) {
       id = dice.rng.below(model.size)
       plan = plans[dice.rng.below(plans.size)]
-      match dice.rng.below(5) {
+      match dice.rng.below(6) {
         0 => {
           model[id] = dice.subscriber(plan, tick)
           table.replace(id, model[id])
@@ -134,6 +134,14 @@ fn run(seed: Int) {
             (dice.rng.below(6), dice.top_up_size(), tick + dice.rng.below(5) - 2)
           if table.add_top_up(id, number, size, last) != model[id].add_top_up(number, size, last) {
             fail Mismatch { what: "a new top-up", seed }
+          }
+        }
+        4 => {
+          (period, used) = (model[id].period + dice.rng.below(5) / 4, model[id].used)
+          edges = [lap, used, used - model[id].plan.quota, used - most_packed_usage]
+          bytes = dice.near(edges, Int.max_value())
+          if table.give_back(id, period, bytes) != plain.give_back(edit model[id], period, bytes) {
+            fail Mismatch { what: "the bytes given back", seed }
           }
         }
         else => if table.start_period(id, tick) != model[id].start_period(tick) {

@@ -42,7 +42,7 @@ test "no stretch of ticks grants more than one burst and its refills" (
   }
 }
 
-type Event = use(u8) | change_quota(u8) | start_period(Bool)
+type Event = use(u8) | change_quota(u8) | start_period(Bool) | give_back(u8)
 
 test "each level that's reached is announced once in its period" (events: List<Event>) {
   rate = Rate { speed: 100, burst: 100 }
@@ -71,11 +71,12 @@ test "each level that's reached is announced once in its period" (events: List<E
         if is_next { (period, used, told) = (period + 1, 0, Set()) }
         expect table.start_period(0, period) == is_next
       }
+      :give_back(bytes) => used -= table.give_back(0, period, bytes)
     }
   }
 }
 
-// One subscriber's bytes, counted one at a time as the ticket for top-ups describes.
+// One subscriber's bytes, counted one at a time as the tickets describe.
 type Bill { quota: Size, period: Int = 0, used: Int = 0, held: List<TopUp> = [] }
 
 fn Bill.sell(edit self, top_up: TopUp) -> Bool {
@@ -114,6 +115,13 @@ fn Bill.count_byte(edit self) -> List<(Int, Int)> {
   []
 }
 
+// Returns whether there was a byte of that period's usage to give back.
+fn Bill.give_byte_back(edit self, period: Int) -> Bool {
+  if period != @period or @used == 0 { return false }
+  @used -= 1
+  true
+}
+
 test "each byte and each level of a top-up is accounted for once, whatever comes" (seed: u64) {
   plan = Plan {
     normal: Rate { speed: 20, burst: 0 },
@@ -126,7 +134,7 @@ test "each byte and each level of a top-up is accounted for once, whatever comes
   _ = table.add(Subscriber(plan))
 
   for _ in 0..150 {
-    match rng.below(12) {
+    match rng.below(14) {
       0 => {
         bill.quota = rng.below(3) * rng.below(30)
         table.change_plan(0, Plan { ..plan, quota: bill.quota })
@@ -141,6 +149,11 @@ test "each byte and each level of a top-up is accounted for once, whatever comes
           (rng.below(8), 1 + rng.below(40), bill.period + rng.below(4) - 1)
         expect table.add_top_up(0, number, size, last_period)
           == bill.sell(TopUp { number, size, last_period, left: size })
+      }
+      7 | 8 => {
+        (period, bytes) = (bill.period + [-1, 0, 0, 0, 1][rng.below(5)], rng.below(40))
+        taken = List.filled_by(bytes, _ => bill.give_byte_back(period)).count(is_taken => is_taken)
+        expect table.give_back(0, period, bytes) == taken
       }
       else => {
         is_boosted = table.get(0).boost is not none
