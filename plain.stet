@@ -227,13 +227,20 @@ pub fn tick(
 
 // Lowers this period's usage by `bytes`, or to 0, and returns how far it fell.
 pub fn give_back(edit subscriber: Subscriber, period: Int, bytes: Usage) -> Usage {
+  claim subscriber == Subscriber { ..old subscriber, used: old subscriber.used - result }
+
   used = subscriber.used
   if period == subscriber.period { subscriber.used = max(used - bytes, 0) }
   used - subscriber.used
 }
 
 // Whatever can happen to one subscriber.
-pub type Event = demand(u32) | start_period(Int) | change_plan(Plan) | set_boost(Boost?)
+pub type Event =
+  | demand(u32)
+  | start_period(Int)
+  | change_plan(Plan)
+  | set_boost(Boost?)
+  | give_back(Int, Usage)
 
 // This is only here for its claim: through any history, no level is announced twice in a period.
 pub fn notices_over(
@@ -261,6 +268,7 @@ pub fn notices_over(
       :start_period(period) => _ = subscriber.start_period(period)
       :change_plan(plan) => subscriber.plan = plan
       :set_boost(boost) => subscriber.boost = boost
+      :give_back(period, bytes) => _ = give_back(edit subscriber, period, bytes)
     }
   }
 

@@ -9,7 +9,7 @@ import ./rules {
   all_changes, all_notices, class_for, expiries_for, grant_for, has_reached, is_tick, notices_for,
   notices_of, rate_for, served, told, unexpired,
 }
-import ./subscriber { Boost, Percent, Plan, Rate, Subscriber, TickMs }
+import ./subscriber { Boost, Percent, Plan, Rate, Subscriber, TickMs, Usage }
 import ./top_up { TopUp, TopUpBytes, are_in_order }
 
 // All that's in a bucket, in thousandths of a byte.
@@ -356,6 +356,58 @@ pub fn checked_tick(edit table: Allowances, demand: [u32], edit grants: [u32]) -
   report
 }
 
+pub fn checked_give_back(edit table: Allowances, id: Size, period: Int, bytes: Usage) -> Usage {
+  require id < table.size()
+
+  spec before = (old table).everyone()
+
+  // The bill falls by what the caller is told, which is no more than was asked for or used.
+  claim table.everyone().size == before.size
+    and table.everyone()[id].used + result == before[id].used
+  claim result <= bytes and result <= before[id].used
+
+  // A correction for another period can't reduce this one's usage.
+  claim period == before[id].period or table.everyone() == before
+
+  // Nobody gains or loses credit, a boost or a top-up's bytes, and nobody else changes at all.
+  claim every other, now in table.everyone() {
+    was = before[other]
+    (exact_credit(now), now.boost, now.top_ups) == (exact_credit(was), was.boost, was.top_ups)
+      and (other == id or now == was)
+  }
+
+  table.give_back(id, period, bytes)
+}
+
+// Someone who is taken back under their quota isn't slowed in the next tick, and their top-ups pay
+// for nothing until it's used up again.
+pub fn give_back_and_tick(
+  edit table: Allowances,
+  id: Size,
+  bytes: Usage,
+  demand: [u32],
+  edit grants: [u32],
+) {
+  require id < table.size()
+
+  spec was = (old table).everyone()[id]
+  spec lowered = max(was.used - bytes, 0)
+
+  claim table.everyone().get(id) is some(now)
+    and (if lowered < was.plan.quota { now.class != :slowed })
+    and if lowered + grants[id] <= was.plan.quota {
+      now.used == lowered + grants[id] and bytes_held(now) == rules.bytes_in(unexpired(was))
+    }
+
+  _ = table.give_back(id, table.get(id).period, bytes)
+  spec relieved = table.everyone()[id]
+  _ = table.tick(demand, edit grants)
+  proof {
+    every_byte_is_counted_once(relieved, id, table.tick_ms(), table.levels(), demand[id])
+    expiry_divides_the_bytes(relieved, id)
+  }
+}
+
 // Whatever can happen to a table, except that an id goes to someone else.
 pub type Event =
   | tick(List<u32>)
@@ -364,6 +416,7 @@ pub type Event =
   | change_plan(Size, Plan)
   | start_period(Size, Int)
   | add_top_up(Size, Int, TopUpBytes, Int)
+  | give_back(Size, Int, Usage)
 
 // Through any history, nobody gets the same notice twice in a billing period.
 pub fn notices_over(edit table: Allowances, events: [Event]) -> List<Notice> {
@@ -387,10 +440,19 @@ pub fn notices_over(edit table: Allowances, events: [Event]) -> List<Notice> {
       :change_plan(id, plan) => table.change_plan(id, plan)
       :start_period(id, period) => _ = table.start_period(id, period)
       :add_top_up(id, number, size, last) => _ = table.add_top_up(id, number, size, last)
+      :give_back(id, period, bytes) => _ = table.give_back(id, period, bytes)
     }
   }
 
   issued
+}
+
+pub fn give_backs_agree(edit table: Allowances, id: Size, period: Int, bytes: Usage) -> Bool {
+  claim result
+
+  var model = saved(table)
+  given = table.give_back(id, period, bytes)
+  given == plain.give_back(edit model[id], period, bytes) and saved(table) == model
 }
 
 // The SIMD version gives exactly the grants, reports and states that the plain version does.
