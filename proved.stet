@@ -184,6 +184,7 @@ pub proof fn soonest_to_expire_pays_first(
 
   claim now.size == was.size and (now[payer].left == was[payer].left or now[other].left == 0)
 
+  // The other is among those that have to be emptied before the payer is reached.
   prove rules.bytes_in(was[..payer]) >= rules.bytes_in(was[..other]) + was[other].left
 }
 
