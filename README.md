@@ -36,6 +36,7 @@ fn main() {
 | `add_top_up(id, number, size, last_period)` | Gives extra data to spend after the quota, and returns whether it was accepted. |
 | `change_plan(id, plan)` | Changes the rates or the quota. |
 | `start_period(id, period)` | Starts a billing period, by a number of your choice. It does nothing unless that's higher than the current one. |
+| `give_back(id, period, bytes)` | Takes bytes off this period's usage, and returns how many. It **isn't safe to repeat**. |
 | `get(id)` | Returns all of someone's state. Save its fields, and `add` it again after a restart. |
 | `replace(id, subscriber)` | Gives the id of someone who has left to someone else. |
 | `size()` | Says how many subscribers there are. |
@@ -60,6 +61,17 @@ for expiry in later.expiries { Console.print("{expiry.number} lost {expiry.lost}
 A size is from 1 to 2^56 bytes. The call does nothing if the last period has passed, or if the subscriber holds that number, so it's safe to repeat. An empty top-up is held until it expires.
 
 `get` lists someone's `top_ups` in order of spending, each with its bytes `left` and the level `notified`. `add` and `replace` take them in any order. More left than the size is a panic, and so are two of one number, which `subscriber.repeats_a_top_up()` tests for.
+
+## Giving bytes back
+```stet
+// Support forgives a download of 300 MB, which was in period 7.
+given = table.give_back(id, period: 7, bytes: 300_000_000)
+Console.print("{given} bytes are off the bill")
+```
+
+This lowers the usage by a number from 0 to 2^63 - 1, or to 0 if less was used. Unless the period is the subscriber's current one, it does nothing and returns 0. **Each call counts, so it isn't safe to repeat.** Keep your own record of which corrections you've made.
+
+From the next tick, the class and what's left of the quota follow the lower usage, and the quota is spent before any top-up. Bytes that a top-up paid for stay spent, and the bucket and any boost stay as they are. A notice that has been given isn't given again in that period, even if its level is reached a second time.
 
 ## What a tick does
 1. **Drop** each top-up whose last period has passed, and report any bytes lost.
@@ -116,6 +128,10 @@ Next, ten million are on 40 plans, with ticks of 10 ms. A million hold one top-u
 
 Selling the million took 0.5 s, and the tick that dropped them all, after a new period for everyone, 210 ms. Holding many costs nothing in a usual tick. But a command for their holder, or a tick with news of them, takes about 15 ns for each. So selling one subscriber 10,000 took 0.6 s, and 100,000 took 95 s.
 
+Last, ten million are on 40 plans and have used 1 GB each, and a million are given 100 MB back. That took 0.25 s, as did changing their plans. Everyone who was packed still was, and the median tick was 4.2 ms with or without it, on a slower day than above.
+
+    stet build bench/give_back.stet -o tmp/give_back && tmp/give_back
+
 ## Recovery
 A change of price list can leave most subscribers unpacked, since the old and new plans are in use together. The same goes for period numbers. The table packs them again by itself, a little in each tick, and frees the room that they took. That takes at most about 9,000 ticks from the last command, which is 90 seconds at 10 ms. Commands can go on meanwhile.
 
@@ -150,11 +166,13 @@ rules.stet says what a tick has to do, in exact arithmetic. The claims in allowa
 - In each tick of a boost, its owner is granted at least what they would be with no boost. Each tick takes exactly one of its ticks.
 - Every change of class is reported, and none is reported that didn't happen.
 - A tick announces each level of the quota that someone has reached, unless it or a higher one is on record for the period. It announces no other.
-- Through any series of ticks, new subscribers, boosts, top-ups, plans and periods, nobody gets the same quota notice twice in a period. After `replace`, the id is someone else's, so that starts again.
+- Through any series of ticks, new subscribers, boosts, top-ups, plans, periods and bytes given back, nobody gets the same quota notice twice in a period. After `replace`, the id is someone else's, so that starts again.
 - Each byte that a tick grants is counted once, as usage or against a top-up, until the usage stops at 2^63 - 1. Top-ups pay only for what the quota has no room for, and in order of spending.
 - A tick drops just the top-ups whose last period has passed. Every byte that leaves a top-up is either part of the grant or reported lost.
 - A tick announces, once, each level that a top-up which it keeps has reached above the one on its record, and records the highest. It announces no other, and only `replace` can lower that record.
 - `add`, `replace`, `set_boost`, `add_top_up`, `change_plan` and `start_period` make exactly the change that was asked for, and leave everyone else as they were. `start_period` accepts any later period, and refuses the rest. `add_top_up` refuses just a period that has passed or a number that's held, and nobody ever holds two of one number.
+- `give_back` lowers the usage by exactly the number that it returns. For the current period that's the number asked for or the whole usage, whichever is less, and for any other it's 0. Nothing else changes: no bucket, boost, top-up or other subscriber.
+- Someone whom `give_back` takes under their quota isn't slowed in the next tick, and their top-ups pay for none of a grant that the quota has room for.
 - `get` returns all of a subscriber's state, and a new table takes everyone back just as they were.
 - No call other than `tick` panics, given an id that exists, except where `add` and `replace` check for two top-ups of one number. What `get` returns always passes that check.
 - A new table's inner records agree with each other, and every call keeps them so.
@@ -163,13 +181,13 @@ rules.stet says what a tick has to do, in exact arithmetic. The claims in allowa
 - Those about a tick don't rule out a panic. Its two vector passes are proved not to panic, but counting laps, visiting packed subscribers, repacking, joining the reports and most of recovery are only tested. The prover also supposes that the helpers which a claim calls to read a record return.
 - They're about the source code, with a tick's parts run in order. That vector instructions and threads give the same answers is up to the compiler.
 - They believe the usage, class, notices and top-ups that you give to `add` and `replace`.
-- Those about top-ups cover one call at a time. A top-up's whole life is only followed in tests, beside a model that counts single bytes.
+- Those about top-ups and counting bytes cover one call at a time. A top-up's whole life, and the usage through a history of grants and bytes given back, are only followed in tests, beside a model that counts single bytes.
 - They say nothing about time or memory.
 
 **Only tested:**
 - That a whole tick doesn't panic. tests/ runs generated histories beside the plain version, with extreme values and with more plans than codes.
 - The built code. test/millions.sh compares it with the plain version, with threads, and both with and without AVX-512 if the machine has that. It runs two million subscribers through ticks alone, and one million with every kind of command between the ticks. test/extremes.sh does the same for small tables, with numbers at their limits.
-- That usual subscribers are packed, and are packed again after a boost or their last top-up. test/top_ups.sh checks that 100,000 top-ups leave no room behind.
+- That usual subscribers are packed, and are packed again after a boost or their last top-up. test/top_ups.sh checks that 100,000 top-ups leave no room behind, and test/give_back.sh that giving bytes back to a million unpacks nobody.
 - That a table recovers in time, a little in each tick, and frees its room. test/recovery.sh tries 44 drawn histories, and a change of price list for a million subscribers. Ten million were only run by hand.
 
 **Checked at run time:** the ranges, ids and sizes that you pass in, that top-ups have different numbers, and some inner indexes and counts.
