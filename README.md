@@ -162,25 +162,25 @@ rules.stet says what a tick has to do, in exact arithmetic. The claims in allowa
 - A tick gives exactly the plain version's grants, reports and states (plain.stet), so recovery never shows in an answer.
 - Nobody is granted more than they asked for, or more than they have. Demand is only refused once no whole byte is left.
 - Each tick adds exactly the speed times the tick's length. Credit is only lost to the cap, which never takes a fraction.
-- Only someone who has used their whole quota, and has no byte left in an unexpired top-up, is slowed. Without a boost, a grant is at most the plan's burst and one refill, and at the slowed rate once both are used up.
-- In each tick of a boost, its owner is granted at least what they would be with no boost. Each tick takes exactly one of its ticks.
+- Only someone who has used their whole quota, and has no byte left in an unexpired top-up, is slowed. Without a boost, a grant is at most the plan's burst plus one refill. Once the quota and the top-ups are used up, that's the slowed burst and refill.
+- A boosted tick grants at least what an unboosted one would from the same bucket and usage. Each tick takes exactly one of the boost's ticks.
 - Every change of class is reported, and none is reported that didn't happen.
-- A tick announces each level of the quota that someone has reached, unless it or a higher one is on record for the period. It announces no other.
+- A tick announces each level of the quota that someone has reached, unless that level or a higher one was already announced in the period. It announces no other, so a level that's reached again after `give_back` gets no second notice.
 - Through any series of ticks, new subscribers, boosts, top-ups, plans, periods and bytes given back, nobody gets the same quota notice twice in a period. After `replace`, the id is someone else's, so that starts again.
 - Each byte that a tick grants is counted once, as usage or against a top-up, until the usage stops at 2^63 - 1. Top-ups pay only for what the quota has no room for, and in order of spending.
 - A tick drops just the top-ups whose last period has passed. Every byte that leaves a top-up is either part of the grant or reported lost.
-- A tick announces, once, each level that a top-up which it keeps has reached above the one on its record, and records the highest. It announces no other, and only `replace` can lower that record.
+- A tick announces each level that an unexpired top-up has reached, once, unless that level or a higher one was already announced for it. It announces no other, and only `replace` can make a top-up forget a notice.
 - `add`, `replace`, `set_boost`, `add_top_up`, `change_plan` and `start_period` make exactly the change that was asked for, and leave everyone else as they were. `start_period` accepts any later period, and refuses the rest. `add_top_up` refuses just a period that has passed or a number that's held, and nobody ever holds two of one number.
 - `give_back` lowers the usage by exactly the number that it returns. For the current period that's the number asked for or the whole usage, whichever is less, and for any other it's 0. Nothing else changes: no bucket, boost, top-up or other subscriber.
 - Someone whom `give_back` takes under their quota isn't slowed in the next tick, and their top-ups pay for none of a grant that the quota has room for.
 - `get` returns all of a subscriber's state, and a new table takes everyone back just as they were.
-- No call other than `tick` panics, given an id that exists, except where `add` and `replace` check for two top-ups of one number. What `get` returns always passes that check.
+- No call other than `tick` panics, given an id that exists and values that are in range. The exception is that `add` and `replace` panic on two top-ups of one number, which `get` never returns.
 - A new table's inner records agree with each other, and every call keeps them so.
 
 **Where the proofs stop:**
-- Those about a tick don't rule out a panic. Its two vector passes are proved not to panic, but counting laps, visiting packed subscribers, repacking, joining the reports and most of recovery are only tested. The prover also supposes that the helpers which a claim calls to read a record return.
+- Those about a tick don't rule out a panic. Its two vector passes are proved not to panic, but counting laps, visiting packed subscribers, repacking, joining the reports and most of recovery are only tested. Where a claim reads a stored record through a helper, the prover assumes that the helper doesn't panic.
 - They're about the source code, with a tick's parts run in order. That vector instructions and threads give the same answers is up to the compiler.
-- They believe the usage, class, notices and top-ups that you give to `add` and `replace`.
+- They believe the usage, class, notices and top-ups that you give to `add` and `replace`. If you restore an old save, what has happened since is forgotten, and notices can come again.
 - Those about top-ups and counting bytes cover one call at a time. A top-up's whole life, and the usage through a history of grants and bytes given back, are only followed in tests, beside a model that counts single bytes.
 - They say nothing about time or memory.
 
