@@ -186,8 +186,10 @@ spec fn is_subset(part: u64, mask: u32) -> Bool {
   }
 }
 
-spec fn is_flagged(flagged: [(Size, u32)], from: Size, slot: Int) -> Bool {
+spec fn is_flagged(flagged: [(Size, u32)], from: Int, slot: Int) -> Bool {
   opaque
+
+  require from >= 0
 
   any at in from..flagged.size { is_in(flagged[at].0, flagged[at].1, slot) }
 }
