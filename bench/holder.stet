@@ -1,0 +1,131 @@
+// Times ticks in which a million subscribers change, when one of them holds 100,000 top-ups and
+// when they hold one. It fails if the many make those ticks much slower.
+
+import ../allowances {
+  Allowances, Boost, ClassChange, Expiry, Plan, Rate, Report, Subscriber, TopUp,
+}
+
+const count = 1_000_000
+const gigabyte = 1_000_000_000
+
+// A single tick is timed this often, and its best time counts, since the machine's speed varies.
+const tries = 5
+
+type Problem = wrong_report | stalled
+
+// How long the same ticks took, by what the holder held.
+data Times { one: Duration, many: Duration }
+
+fn numbered_plan(number: Size) -> Plan {
+  speed = u32(125_000 * (1 + number))
+  Plan {
+    normal: Rate { speed, burst: speed / 2 },
+    slowed: Rate { speed: speed / 10, burst: speed / 20 },
+    quota: 100 * gigabyte,
+  }
+}
+
+fn usual_table() -> Allowances {
+  var table = Allowances(10, [50, 80])
+  for id in 0..count { _ = table.add(Subscriber(numbered_plan(id % 100))) }
+  table
+}
+
+fn with_holder(take table: Allowances, id: Size, held: Size) -> Allowances {
+  top_ups = List.filled_by(held, number => TopUp {
+    number,
+    size: 1_000_000,
+    last_period: 99,
+    left: 1_000_000,
+  })
+
+  table.replace(id, Subscriber { ..table.get(id), top_ups })
+  table
+}
+
+type Network {
+  table: Allowances,
+  demand: List<u32> = List.filled(count, u32(0)),
+  grants: List<u32> = List.filled(count, u32(0)),
+}
+
+fn Network.time_tick(edit self, expected: Report) -> Duration {
+  start = Clock.monotonic()
+  report = @table.tick(@demand, edit @grants)
+  time = Clock.monotonic() - start
+  if report != expected { fail Problem.wrong_report }
+  time
+}
+
+fn time_next_tick(one: Allowances, many: Allowances, expected: Report) -> Times {
+  var best = Times { one: 1h, many: 1h }
+  for _ in 0..tries {
+    var network = Network { table: one }
+    best.one = min(best.one, network.time_tick(expected))
+    network.table = many
+    best.many = min(best.many, network.time_tick(expected))
+  }
+
+  best
+}
+
+fn about_to_end_boosts(held: Size) -> Allowances {
+  var table = usual_table()
+  for id in 0..count {
+    table.set_boost(id, Boost { rate: numbered_plan(200).normal, ticks: 100 })
+  }
+
+  var network = Network { table: with_holder(table, 32_768, held) }
+  for _ in 0..100 { _ = network.table.tick(network.demand, edit network.grants) }
+  network.table
+}
+
+fn time_boosts_ending() -> Times {
+  class_changes = List.filled_by(count, id => ClassChange { id, from: :boosted, to: :normal })
+  time_next_tick(about_to_end_boosts(1), about_to_end_boosts(100_000), Report { class_changes })
+}
+
+fn about_to_drop_top_ups(held: Size) -> Allowances {
+  var table = usual_table()
+  for id in 0..count by 10 {
+    _ = table.add_top_up(id, number: 1, size: gigabyte, last_period: 0)
+  }
+
+  table = with_holder(table, 32_770, held)
+  for id in 0..count { _ = table.start_period(id, 1) }
+  table
+}
+
+fn time_top_ups_expiring() -> Times {
+  expiries = List
+    .filled_by(count / 10, at => Expiry { id: at * 10, number: 1, lost: gigabyte })
+    .filter(expiry => expiry.id != 32_770)
+  time_next_tick(about_to_drop_top_ups(1), about_to_drop_top_ups(100_000), Report { expiries })
+}
+
+// The two tables take turns, since the machine's speed varies.
+fn time_recovery() -> Times {
+  var table = usual_table()
+  for id in 0..count { table.change_plan(id, numbered_plan(100 + id % 100)) }
+
+  var one = Network { table: with_holder(table, 130_099, 1) }
+  var many = Network { table: with_holder(table, 130_099, 100_000) }
+  var total = Times { one: 0s, many: 0s }
+  for _ in 0..10_000 {
+    total.one += one.time_tick(Report {})
+    total.many += many.time_tick(Report {})
+  }
+
+  total
+}
+
+fn check(title: Str, times: Times, allowance: Duration) {
+  Console.print("{title}: {times.one.ms()} ms with one top-up, {times.many.ms()} ms with 100,000")
+  if times.many > times.one * 2 + allowance { fail Problem.stalled }
+}
+
+fn main() {
+  check("everyone's boost ends", time_boosts_ending(), 20ms)
+  check("99,999 others' top-ups expire", time_top_ups_expiring(), 20ms)
+  check("10,000 ticks of a recovery", time_recovery(), 0s)
+}
