@@ -1,4 +1,5 @@
 import random
+import runtime
 import ./catalog { no_code }
 import ./row { row_lanes }
 
@@ -272,6 +273,61 @@ test "a move at any point of a round is recovered from within two, amid other co
   }
 
   for id in 480..table.size() { expect table.is_kept_packed(id) }
+}
+
+// Measures work in a test's own steps, which don't depend on the machine's speed.
+fn steps_of(work: fn()) -> Int {
+  start = runtime.read(:test_steps) else panic("a test knows it")
+  work()
+  (runtime.read(:test_steps) else panic("a test knows it")) - start
+}
+
+// Each way for many to be unpacked, and then packed again by a tick.
+type Rush = boosts | top_ups | surplus_credit
+
+fn Allowances.start_rush(edit self, rush: Rush, ids: [Int]) {
+  for id in ids {
+    subscriber = @get(id)
+    match rush {
+      :boosts => @set_boost(id, Boost { rate: turbo, ticks: 1 })
+      :top_ups => {
+        _ = @add_top_up(id, number: -1, size: 5, last_period: subscriber.period)
+        _ = @start_period(id, subscriber.period + 1)
+      }
+      :surplus_credit => @replace(id, Subscriber { ..subscriber, credit: 1_000_000_000 })
+    }
+  }
+}
+
+test "whoever holds many top-ups, they add no more to a tick than a few commands for them take" {
+  count = 64
+  holder = each(0..count)
+  var rng = random.new(holder)
+  var table = Allowances { ..table_of([]), recovery: Recovery(pass_ticks: 1) }
+  for _ in 0..count { _ = table.add(Subscriber(Plan { ..basic, quota: 1 << 56 })) }
+
+  top_ups = List.filled_by(100, number => TopUp { number, size: 5, last_period: 99, left: 5 })
+  var alone = table_of([Subscriber { plan: basic, top_ups }])
+  command = steps_of(() => alone.set_boost(0, none))
+
+  for _ in 0..12 {
+    share = [0.2, 0.9, 1.0][rng.below(3)]
+    var ids = List.filled_by(count, id => id).filter(_ => rng.chance(share))
+    match rng.below(3) {
+      0 => ids.reverse()
+      1 => rng.shuffle(edit ids)
+      else => {}
+    }
+
+    table.start_rush(Rush.all[rng.below(Rush.all.size)], ids)
+    var holding = copy table
+    subscriber = table.get(holder)
+    holding.replace(holder, Subscriber { ..subscriber, top_ups: subscriber.top_ups + top_ups })
+    for _ in 0..rng.below(8) {
+      extra = steps_of(() => _ = holding.ask(10)) - steps_of(() => _ = table.ask(10))
+      expect extra <= 5 * command
+    }
+  }
 }
 
 // Says whether the stubs match the annexes, and the codes match the catalogs.
