@@ -16,6 +16,7 @@
 10. Each level that a top-up reaches is announced exactly once in its life, whatever periods or plans come.
 11. Giving bytes back lowers the usage by exactly the number returned, which is never more than was asked for or had been used.
 12. Giving bytes back changes no bucket, no top-up and no other subscriber.
+13. One subscriber's top-ups never cost a tick more because of how many other subscribers change in it.
 
 ## Other rules
 - A new subscriber starts with a full bucket.

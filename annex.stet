@@ -109,23 +109,29 @@ pub fn Annex.admit(
   slot
 }
 
-// Moves the last subscriber into the gap.
-pub fn Annex.remove(edit self, slot: Slot, settings: Settings) {
+// Moves the last subscriber into the gap. That can happen to them for everyone who leaves in a
+// tick, so their top-ups mustn't be read or copied.
+pub fn Annex.remove(edit self, slot: Slot) {
   require slot < @places.size
 
   claim never panics
   claim @has_removed(old self, slot)
-  claim if (old self).is_ready(settings) { @is_ready(settings) }
+  claim every settings: Settings {
+    if (old self).is_ready(settings) { @is_ready(settings) }
+  }
 
   @peak = max(@peak, @places.size)
   last = u16(@places.size - 1)
-  @put(slot, @get(last), settings)
-  spec filled = self
   @places.swap_remove(slot)
-  @accounts.pop()
-  @top_ups.swap_remove(last)
+  @accounts.swap_remove(slot)
+  @top_ups.swap_remove(slot)
+  if take @top_ups.swap_remove(last) is some(held) { @top_ups[slot] = held }
+
+  @blocks[slot / lanes].set_column(slot % lanes, @blocks[last / lanes].column(last % lanes))
   if last % lanes == 0 { @blocks.pop() } else { @blocks[last / lanes].clear_lane(last % lanes) }
-  prove every other in 0..last { @entry(other) == filled.entry(other) }
+  prove every other in 0..last {
+    @entry(other) == (old self).entry(if other == slot { last } else { other })
+  }
 }
 
 // Frees the room of those who have left, once that's most of it and more than a block.

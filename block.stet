@@ -11,6 +11,9 @@ pub const max_headroom: u32 = 0xffff_ffff
 
 type Refill = u32 where it <= 3_000_000_000
 
+// A tick's refill in thousandths of a byte.
+pub type Earned = Int where 0 <= it < 3_000_000_001_000
+
 // A SpeedClass as a number, since a loop that chooses between a variant's cases isn't vectorized.
 pub type ClassCode = u8 where it < 3
 
@@ -77,11 +80,11 @@ pub fn Block.lane(self, k: Lane32) -> Lane {
   }
 }
 
-// All that a block holds for one subscriber. `earned` is a tick's refill in thousandths of a byte.
-pub spec data Column { lane: Lane, earned: Int, burst: Credit }
+// All that a block holds for one subscriber.
+pub data Column { lane: Lane, earned: Earned, burst: Credit }
 
-pub spec fn Block.column(self, k: Lane32) -> Column {
-  Column { lane: @lane(k), earned: @refill[k] * 1000 + @refill_fraction[k], burst: @burst[k] }
+pub fn Block.column(self, k: Lane32) -> Column {
+  Column { lane: @lane(k), earned: Int(@refill[k]) * 1000 + @refill_fraction[k], burst: @burst[k] }
 }
 
 pub spec fn Lane.due_class(self) -> SpeedClass {
@@ -115,6 +118,14 @@ pub fn Block.set_lane(edit self, k: Lane32, lane: Lane, rate: Rate, tick_ms: Tic
   claim @column(k) == Column { lane, earned: rate.speed * tick_ms, burst: rate.burst }
   claim every other in 0..lanes { other == k or @column(other) == (old self).column(other) }
 
+  @set_column(k, Column { lane, earned: Int(rate.speed) * tick_ms, burst: rate.burst })
+}
+
+pub inline fn Block.set_column(edit self, k: Lane32, column: Column) {
+  claim @column(k) == column
+  claim every other in 0..lanes { other == k or @column(other) == (old self).column(other) }
+
+  lane = column.lane
   @credit[k] = lane.credit
   @carry[k] = lane.carry
   @headroom[k] = lane.headroom
@@ -122,10 +133,9 @@ pub fn Block.set_lane(edit self, k: Lane32, lane: Lane, rate: Rate, tick_ms: Tic
   @unboosted_class[k] = code_of(lane.unboosted_class)
   @class[k] = code_of(lane.class)
 
-  thousandths = Int(rate.speed) * tick_ms
-  @refill[k] = u32(thousandths / 1000)
-  @refill_fraction[k] = u16(thousandths % 1000)
-  @burst[k] = rate.burst
+  @refill[k] = u32(column.earned / 1000)
+  @refill_fraction[k] = u16(column.earned % 1000)
+  @burst[k] = column.burst
 }
 
 pub fn Block.clear_lane(edit self, k: Lane32) {

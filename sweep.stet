@@ -84,9 +84,7 @@ pub inline fn Part.put(
     return
   }
 
-  if slot is some(vacated) {
-    @vacate(edit rows, edit phases, edit ledgers, vacated, settings)
-  }
+  if slot is some(vacated) { @vacate(edit rows, edit phases, edit ledgers, vacated) }
 
   set_packed(edit rows, edit phases, edit ledgers, place, packed)
   if book.is_due(subscriber, packed) { @mark_due(place) }
@@ -99,12 +97,14 @@ fn Part.vacate(
   edit phases: [Phase],
   edit ledgers: [Ledger],
   slot: Slot,
-  settings: Settings,
 ) {
   spec before = packs_of(old rows, old phases, old ledgers)
 
   claim @annex.has_removed(old @annex, slot) and @due == old @due
-  claim if (old @annex).is_ready(settings) { @annex.is_ready(settings) }
+  claim every settings: Settings {
+    if (old @annex).is_ready(settings) { @annex.is_ready(settings) }
+  }
+
   claim if have_lanes(rows, phases, ledgers.size) {
     packs_of(rows, phases, ledgers)
       == if @annex.places.get(slot) is some(moved) {
@@ -114,7 +114,7 @@ fn Part.vacate(
       }
   }
 
-  @annex.remove(slot, settings)
+  @annex.remove(slot)
   moved = @annex.places.get(slot) else return
   stub = Packed.stub(slot, packed_at(rows, phases, ledgers, moved).codes())
   set_packed(edit rows, edit phases, edit ledgers, moved, stub)
