@@ -330,6 +330,19 @@ test "whoever holds many top-ups, they add no more to a tick than a few commands
   }
 }
 
+test "a holder costs a tick only a few commands, even if their boost ends as a top-up expires" {
+  top_ups = List.filled_by(100, number => TopUp { number, size: 5, last_period: number, left: 5 })
+  var table = Allowances { ..table_of([]), recovery: Recovery(pass_ticks: 1) }
+  _ = table.add(Subscriber { plan: basic, top_ups })
+  command = steps_of(() => table.set_boost(0, none))
+
+  ticks = each(1..8)
+  table.set_boost(0, Boost { rate: turbo, ticks: u32(ticks) })
+  for _ in 0..ticks { _ = table.ask(0) }
+  expect table.start_period(0, 1)
+  expect steps_of(() => _ = table.ask(0)) <= 5 * command
+}
+
 // Says whether the stubs match the annexes, and the codes match the catalogs.
 fn Allowances.is_consistent(self) -> Bool {
   if @store.rows.size != @size().ceil_div(row_lanes)

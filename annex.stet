@@ -61,6 +61,8 @@ pub inline fn Annex.get(self, slot: Slot) -> Subscriber {
   account.subscriber(lane, [])
 }
 
+pub inline fn Annex.has_top_ups(self, slot: Slot) -> Bool { @top_ups.has(slot) }
+
 inline fn Annex.put(edit self, slot: Slot, subscriber: Subscriber, settings: Settings) {
   require slot < @places.size
 

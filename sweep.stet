@@ -313,6 +313,8 @@ inline fn Part.repack(
 
     stub = packed_at(rows, phases, ledgers, place)
     slot = stub.annex_slot() else continue  // They were listed for both reasons.
+    if @annex.has_top_ups(slot) { continue }
+
     spec packs = packs_of(rows, phases, ledgers)
     prove stub == packs[place]
       and if is_sound { are_linked_around(@annex.places, packs, place, slot) }
