@@ -448,6 +448,59 @@ pub fn notices_over(edit table: Allowances, events: [Event]) -> List<Notice> {
   issued
 }
 
+// Once an order has been accepted, it's refused after any history, if it has the same number and
+// last period.
+pub fn is_sold_twice(edit table: Allowances, id: Size, order: TopUp, events: [Event]) -> Bool {
+  claim not result
+
+  if not table.add_top_up(id, order.number, order.size, order.last_period) { return false }
+  prove table.everyone()[id].top_ups.has(TopUp { ..order, left: order.size, notified: 0 })
+  for event in events {
+    invariant table.everyone().get(id) is some(now) and remembers(now, order)
+
+    spec was = table.everyone()[id]
+    match event {
+      :tick(demand) => {
+        var grants = List.filled(demand.size, u32(0))
+        _ = table.tick(demand, edit grants)
+        proof tick_forgets_no_order(was, order, table.tick_ms(), table.levels(), demand[id])
+      }
+      :add(subscriber) => _ = table.add(subscriber)
+      :set_boost(other, boost) => table.set_boost(other, boost)
+      :change_plan(other, plan) => table.change_plan(other, plan)
+      :start_period(other, period) => _ = table.start_period(other, period)
+      :add_top_up(other, number, size, last) => {
+        _ = table.add_top_up(other, number, size, last)
+        prove every held in was.top_ups { table.everyone()[id].top_ups.has(held) }
+      }
+      :give_back(other, period, bytes) => _ = table.give_back(other, period, bytes)
+    }
+  }
+
+  table.add_top_up(id, order.number, order.size, order.last_period)
+}
+
+spec fn remembers(subscriber: Subscriber, order: TopUp) -> Bool {
+  subscriber.period > order.last_period or any held in subscriber.top_ups {
+    held.number == order.number and held.last_period == order.last_period
+  }
+}
+
+proof fn tick_forgets_no_order(
+  before: Subscriber,
+  order: TopUp,
+  tick_ms: TickMs,
+  levels: [Percent],
+  demand: u32,
+) {
+  require remembers(before, order)
+
+  claim remembers(told(served(before, tick_ms, demand), levels), order)
+
+  top_ups_are_kept_or_reported(before, 0, tick_ms, levels, demand)
+  prove remembers(Subscriber { ..before, top_ups: unexpired(before) }, order)
+}
+
 pub fn give_backs_agree(edit table: Allowances, id: Size, period: Int, bytes: Usage) -> Bool {
   claim result
 
