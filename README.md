@@ -47,9 +47,9 @@ The package has no clock or calendar, so you call `tick` and `start_period`. For
 
 ## Selling a top-up
 ```stet
-// Order 5001 is for 1 GB, to be used by the end of the next billing period.
-next_period = table.get(id).period + 1
-if table.add_top_up(id, number: 5001, size: 1_000_000_000, last_period: next_period) {
+// Order 5001 was placed in period 0, for 1 GB to be used by the end of the next period. All three
+// numbers come from your record of the order, so they're the same each time that it's sent.
+if table.add_top_up(id, number: 5001, size: 1_000_000_000, last_period: 1) {
   Console.print("sold")
 }
 
@@ -58,7 +58,9 @@ for notice in later.top_up_notices { Console.print("{notice.number} has {notice.
 for expiry in later.expiries { Console.print("{expiry.number} lost {expiry.lost}") }
 ```
 
-A size is from 1 to 2^56 bytes. The call does nothing if the last period has passed, or if the subscriber holds that number, so it's safe to repeat. An empty top-up is held until it expires.
+A size is from 1 to 2^56 bytes. The call does nothing if the last period has passed, or if the subscriber holds that number. An empty top-up is held until it expires.
+
+So a repeated order is refused, however late it comes, **if it has the same subscriber, `number` and `last_period` every time.** Choose the last period once, when the order is placed, and save it with the order. Don't work it out from the current period when you send it: the table forgets a number once its top-up is dropped, and would take that for a new order. It also forgets a sale if you `replace` its buyer, or restore a save from before it.
 
 `get` lists someone's `top_ups` in order of spending, each with its bytes `left` and the level `notified`. `add` and `replace` take them in any order. More left than the size is a panic, and so are two of one number, which `subscriber.repeats_a_top_up()` tests for.
 
@@ -171,6 +173,7 @@ rules.stet says what a tick has to do, in exact arithmetic. The claims in allowa
 - A tick drops just the top-ups whose last period has passed. Every byte that leaves a top-up is either part of the grant or reported lost.
 - A tick announces each level that an unexpired top-up has reached, once, unless that level or a higher one was already announced for it. It announces no other, and only `replace` can make a top-up forget a notice.
 - `add`, `replace`, `set_boost`, `add_top_up`, `change_plan` and `start_period` make exactly the change that was asked for, and leave everyone else as they were. `start_period` accepts any later period, and refuses the rest. `add_top_up` refuses just a period that has passed or a number that's held, and nobody ever holds two of one number.
+- Once a top-up has been accepted, one with the same number and last period is refused for that subscriber, after any series of ticks and commands other than `replace`.
 - `give_back` lowers the usage by exactly the number that it returns. For the current period that's the number asked for or the whole usage, whichever is less, and for any other it's 0. Nothing else changes: no bucket, boost, top-up or other subscriber.
 - Someone whom `give_back` takes under their quota isn't slowed in the next tick, and their top-ups pay for none of a grant that the quota has room for.
 - `get` returns all of a subscriber's state, and a new table takes everyone back just as they were.
@@ -181,7 +184,7 @@ rules.stet says what a tick has to do, in exact arithmetic. The claims in allowa
 - Those about a tick don't rule out a panic. Its two vector passes are proved not to panic, but counting laps, visiting packed subscribers, repacking, joining the reports and most of recovery are only tested. Where a claim reads a stored record through a helper, the prover assumes that the helper doesn't panic.
 - They're about the source code, with a tick's parts run in order. That vector instructions and threads give the same answers is up to the compiler.
 - They believe the usage, class, notices and top-ups that you give to `add` and `replace`. If you restore an old save, what has happened since is forgotten, and notices can come again.
-- Those about top-ups and counting bytes cover one call at a time. A top-up's whole life, and the usage through a history of grants and bytes given back, are only followed in tests, beside a model that counts single bytes.
+- Apart from the one about a repeated sale, those about top-ups and counting bytes cover one call at a time. A top-up's whole life, and the usage through a history of grants and bytes given back, are only followed in tests, beside a model that counts single bytes.
 - They say nothing about time or memory.
 
 **Only tested:**

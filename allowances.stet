@@ -180,7 +180,7 @@ pub fn Allowances.set_boost(edit self, id: Size, boost: Boost?) {
 
 // Gives a subscriber `size` more bytes, to spend after their quota from the next tick until the end
 // of `last_period`. Returns false and does nothing if that period has passed, or if they hold a
-// top-up with this number, so it's safe to repeat.
+// top-up with this number. So it's safe to repeat, but only with the same number and last period.
 pub fn Allowances.add_top_up(
   edit self,
   id: Size,
