@@ -1,7 +1,7 @@
 # Notes
 
 ## Open questions about the spec
-- Should giving bytes back bring a notice back? The ticket says that it should be as though they had never been used, but rule 3 allows each notice once in a period. Rule 3 is kept, so someone who is taken back under a level isn't told when they reach it again. A second slowdown is still reported, as a change of class.
+None.
 
 ## Rules that must always hold
 1. Nobody is granted more than they asked for, or more than the credit that they have.
@@ -28,7 +28,7 @@
 - Any boost lifts the slowdown. Its owner gets the higher of the boost's and the plan's normal speed, and likewise for the burst. Their bytes still count toward the quota and top-ups.
 - A new boost replaces the old one, even a stronger one, so a caller who minds can look first. Its ticks pass whether or not there's demand.
 - A change of plan keeps the period's usage and notices. If the new quota puts a level behind the subscriber, the next tick announces it, unless a new period, a larger quota or bytes given back have first put it ahead of them again.
-- A larger quota brings no notice back in the same period. A second slowdown is still reported, as a change of class.
+- Neither a larger quota nor bytes given back bring a notice back in the same period. A second slowdown is still reported, as a change of class.
 - A new period leaves the bucket and any boost as they are.
 - `add` and `replace` take a subscriber's class and notices as given, and accept anything that `get` can return.
 - Recovery may unpack those on a little-used plan or period number, to make way for a common one that has more than twice as many subscribers.
