@@ -1,0 +1,6 @@
+#!/bin/sh
+# Checks that a table with 121 to 200 common plans packs the subscribers of 120 of them again.
+set -e
+
+stet build tests/many_plans.stet -o tmp/many_plans
+tmp/many_plans
