@@ -4,3 +4,6 @@ set -e
 
 stet build tests/many_plans.stet -o tmp/many_plans
 tmp/many_plans
+
+stet build tests/histories.stet -o tmp/histories-many-plans
+tmp/histories-many-plans many_plans

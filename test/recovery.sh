@@ -3,7 +3,7 @@
 set -e
 
 stet build tests/histories.stet -o tmp/histories
-tmp/histories
+tmp/histories usual
 
 # This one is for a large table's threads and many parts, and checks that their room is freed.
 stet build bench/price_list.stet -o tmp/price_list

@@ -1,6 +1,8 @@
 // Draws tables with a past of price lists and periods, and fails unless each ends up as packed as
 // README.md promises. Some of their subscribers also run in the plain version, to compare answers.
-// test/recovery.sh builds it, since each table takes many thousands of ticks.
+// Scripts in test/ build it, since each table takes many thousands of ticks.
+//
+//     histories usual | many_plans
 
 import random { Rng }
 import ../allowances { Allowances, Boost, Plan, Rate, Subscriber }
@@ -9,6 +11,10 @@ import ../plain
 const tick_ms = 10
 const ticks_to_recover = 10_000
 const sample_size = 100
+const promised_plans = 120
+
+// How a history ends.
+type Ending = usual | many_plans
 
 type Problem = differ(Int) | unpacked(Int, Int, Int)
 
@@ -53,10 +59,16 @@ fn any_numbers(edit rng: Rng, size: Size, rare: Size, era: Size, max_kinds: Size
 }
 
 // Gives everyone a new plan and period. Returns their ids, with the rare ones first.
-fn History.start_era(edit self, size: Size, era: Size, max_kinds: Size) -> List<Int> {
+fn History.start_era(
+  edit self,
+  size: Size,
+  era: Size,
+  max_plans: Size,
+  max_periods: Size,
+) -> List<Int> {
   rare = [0, 600, size / 20][@rng.below(3)]
-  plans = any_numbers(edit @rng, size, rare, era, max_kinds)
-  periods = any_numbers(edit @rng, size, rare, era, max_kinds)
+  plans = any_numbers(edit @rng, size, rare, era, max_plans)
+  periods = any_numbers(edit @rng, size, rare, era, max_periods)
   var ranks = List.filled_by(size, id => id)
   match @rng.below(3) {
     0 => ranks.reverse()
@@ -116,6 +128,9 @@ fn History.run(edit self, ticks: Size, disturbed: [Int]) {
   }
 }
 
+// How many of one plan's subscribers the promise is for, and how many of those are packed.
+data Share { promised: Int = 0, packed: Int = 0 }
+
 fn History.check_promise(self) {
   everyone = List.filled_by(@table.size(), id => @table.get(id))
   var plans = Map<Plan, Int>(), periods = Map<Int, Int>()
@@ -124,36 +139,55 @@ fn History.check_promise(self) {
     periods.increment(subscriber.period)
   }
 
-  var promised = 0, packed = 0
+  var shares = Map<Plan, Share>()
   for id, subscriber in everyone {
     if plans[subscriber.plan] < 100 or periods[subscriber.period] < 100 { continue }
     if subscriber.boost is not none or subscriber.plan.normal.burst > 251_000_000 { continue }
-    promised += 1
-    packed += Int(@table.is_kept_packed(id))
+    edit share = shares.get_or_insert(subscriber.plan, Share {})
+    share.promised += 1
+    share.packed += Int(@table.is_kept_packed(id))
   }
 
+  // If there are too many plans, the promise is for those that come closest to keeping it.
+  best = shares.values()
+    .sorted_by(share => share.packed * 100 - share.promised * 99)
+    .last_items(promised_plans)
+  (packed, promised) = (best.sum(share => share.packed), best.sum(share => share.promised))
   if packed * 100 < promised * 99 { fail Problem.unpacked(@seed, packed, promised) }
 }
 
-fn try_history(seed: Int, size: Size) {
+fn try_history(seed: Int, size: Size, ending: Ending) {
   var history = History { seed, rng: random.new(seed), table: Allowances(tick_ms, [50]) }
 
   // An earlier era may have too many common numbers, and may end partway through a recovery.
   eras = history.rng.below(4)
   for era in 0..eras {
-    _ = history.start_era(size, era, max_kinds: [120, 180][history.rng.below(2)])
+    max_kinds = [120, 180][history.rng.below(2)]
+    _ = history.start_era(size, era, max_plans: max_kinds, max_periods: max_kinds)
     history.run(history.rng.below(10_000), [])
   }
 
-  ids = history.start_era(size, eras, max_kinds: 120)
+  max_plans = match ending {
+    :usual => 120
+    :many_plans => if history.rng.chance(0.5) { 200 } else { history.rng.between(121, 200) }
+  }
+
+  ids = history.start_era(size, eras, max_plans, max_periods: 120)
   history.run(ticks_to_recover, if seed % 2 == 0 { ids } else { [] })
   history.check_promise()
 }
 
 fn main() -> u8 {
+  [word] = Env.args() else return 2
+  ending = Ending.from_name(word) else return 2
+  sizes: List<Size> = match ending {
+    :usual => List.filled(40, 20_000) + List.filled(4, 200_000)
+    :many_plans => List.filled(14, 22_000) + List.filled(6, 60_000)
+  }
+
   var failures = 0
-  for seed in 0..44 {
-    try_history(seed, size: if seed < 40 { 20_000 } else { 200_000 }) catch problem {
+  for seed, size in sizes {
+    try_history(seed, size, ending) catch problem {
       Log.line("{problem}")
       failures += 1
     }

@@ -46,7 +46,7 @@ fn recovers(old_plans: Size, new_plans: Size, promised: Size) -> Bool {
   idle(edit table, 10_000)
 
   bytes = bytes_allocated() - first_bytes
-  restarted = table_of(id => table.get(id).plan)
+  restarted = table_of(id => numbered_plan(1000 + id % new_plans))
   new_bytes = bytes_allocated() - first_bytes - bytes
 
   Console.print("on {new_plans} plans: {count_packed(table)} packed in {bytes / 1_000_000} MB")
