@@ -33,7 +33,7 @@ None.
 - `add` and `replace` take a subscriber's class and notices as given, and accept anything that `get` can return.
 - Recovery may unpack those on a little-used plan or period number, to make way for a common one that has more than twice as many subscribers.
 - Recovery is skipped if it would add less than about 1 in 200 to those who are packed.
-- A table is left as it is if over a tenth of its subscribers would still lack a plan's code, or a period's, after a recovery.
+- A table is left as it is if over a tenth of its subscribers are outside its 200 most used plans, or its 200 most used period numbers. Of those that have no code, only common ones count among the 200.
 - A top-up is refused if its last period is before the subscriber's, or if they hold one with its number, even one that's empty or that the next tick will drop.
 - A grant is counted against what's left of the quota, then against top-ups by last period and then number, and the rest is usage too. A top-up never pays for bytes from before it was given.
 - The first tick after a top-up's last period drops it, before choosing the class, and reports any bytes lost. Until then an empty one is still held.

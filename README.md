@@ -139,10 +139,12 @@ A change of price list can leave most subscribers unpacked, since the old and ne
 
 Call a plan or a period number *common* if 100 or more subscribers share it, and *rare* if ten or fewer do. Take a table of 20,000 to ten million subscribers in which:
 - each plan and each period number is common or rare
-- at most 120 plans and 120 period numbers are common
+- at most 200 plans and 120 period numbers are common
 - at most a twentieth of the subscribers have a rare one
 
-Within 10,000 ticks of the last command, at least 99 in 100 of those whose plan and period number are both common are packed, not counting anyone who is unpacked for another of the reasons above. Other tables may recover too, but that isn't promised. While commands go on, the table looks for something to recover every 4,500 ticks, which takes up to about 1% of their time, or 3% if a tenth of the subscribers hold top-ups.
+Within 10,000 ticks of the last command, at least 99 in 100 of those whose plan and period number are both common are packed, not counting anyone who is unpacked for another of the reasons above. If 121 to 200 plans are common, that holds for the subscribers of at least 120 of them, taken together, and the table chooses which. Beyond 200 plans nothing is promised, nor for other tables, though they may recover too.
+
+While commands go on, the table looks for something to recover every 4,500 ticks, which takes up to about 1% of their time, or 3% if a tenth of the subscribers hold top-ups.
 
 Here ten million move from 100 plans to 100 others, and five stay on each old one. The machine was about twice as fast as for the times above.
 

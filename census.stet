@@ -11,6 +11,9 @@ import ./tally { Tally }
 const common_users = 100
 const rare_users = 10
 
+// Recovery is worth it for a table with up to this many common values, though not all get a code.
+const max_common = 200
+
 pub type Census {
   // These count the values of those who could have a code for them, and don't.
   plans: Tally<Plan> = Tally(),
@@ -22,14 +25,13 @@ pub type Census {
 // A code, all the users of its value, and how many of those lack the code.
 data Holder { code: Code, users: Int, lacking: Int }
 
-// How many would gain a code from a handover, and how many would be left with none. Both may be a
-// little high.
-data Forecast<T: Plain + Key> { handover: Handover<T>, gained: Int, left: Int }
+// How many would gain a code from a handover, and how many are scattered beyond the `max_common`
+// most used values. Both may be a little high.
+data Forecast<T: Plain + Key> { handover: Handover<T>, gained: Int, scattered: Int }
 
 // Returns none if it's plain without counting that there's little to gain.
-pub fn Census.start(store: Store, book: Codebook) -> Census? {
+pub fn Census.start(store: Store) -> Census? {
   if not is_worth_packing(store.unpacked_count(), store) { return none }
-  if is_crowded(book.plans, store) or is_crowded(book.periods, store) { return none }
   Census {}
 }
 
@@ -41,21 +43,21 @@ pub fn Census.count(edit self, id: Size, store: Store, book: Codebook) {
   @unchecked += 1
 }
 
-// Says that too many would be left however the codes were shared out, so that counting can stop.
+// Says that too many are scattered, whatever the rest turn out to have, so that counting can stop.
 pub fn Census.is_hopeless(edit self, store: Store) -> Bool {
   // Finding out takes a sort, which is too slow for every tick.
   if @unchecked <= store.size() / 64 { return false }
   @unchecked = 0
 
-  left = max(@plans.least_outside(max_entries), @periods.least_outside(max_entries))
-  is_too_many_left(left, store)
+  scattered = max(@plans.least_outside(max_common), @periods.least_outside(max_common))
+  is_too_scattered(scattered, store)
 }
 
 // Returns none if the table is best left as it is.
 pub fn Census.decide(self, store: Store, book: Codebook) -> (Handover<Plan>, Handover<Int>)? {
   plans = forecast(book.plans, @plans)
   periods = forecast(book.periods, @periods)
-  if is_too_many_left(max(plans.left, periods.left), store) { return none }
+  if is_too_scattered(max(plans.scattered, periods.scattered), store) { return none }
   if not is_worth_packing(plans.gained + periods.gained + @packable, store) { return none }
   (plans.handover, periods.handover)
 }
@@ -69,14 +71,7 @@ fn is_worth_packing(count: Int, store: Store) -> Bool {
 }
 
 // An annex is fastest when it has its whole part in order, so packing only some can slow a tick.
-fn is_too_many_left(count: Int, store: Store) -> Bool { count > store.size() / 10 }
-
-// Says that many lack a code, though every code is well used.
-fn is_crowded<T: Plain + Key>(catalog: Catalog<T>, store: Store) -> Bool {
-  users = all_codes().map(code => catalog.users(code))
-  few = max(rare_users, store.size() / 2000)
-  users.all(count => count > few) and is_too_many_left(store.size() - users.sum(), store)
-}
+fn is_too_scattered(count: Int, store: Store) -> Bool { count > store.size() / 10 }
 
 fn all_codes() -> List<Code> { List.filled_by(max_entries, at => Code(at + 1)) }
 
@@ -98,14 +93,13 @@ fn forecast<T: Plain + Key>(catalog: Catalog<T>, tally: Tally<T>) -> Forecast<T>
   holders.sort_by(holder => holder.users)
   candidates = wanting.into_list().sorted_by(((_, count)) => -count)
 
-  var handover = Handover<T> {}, found = 0, evicted = 0
+  var handover = Handover<T> {}, found = 0
   for rank, holder in holders {
     // The margin keeps two values of about the same size from taking a code from each other.
     if candidates.get(rank) is some((value, count)) and count > 2 * holder.users {
       handover.heirs.add(value)
       handover.codes.push(holder.code)
       found += count
-      evicted += holder.users - holder.lacking
     } else if holder.users == 0 {
       handover.codes.push(holder.code)  // This one is spare.
     } else {
@@ -113,9 +107,11 @@ fn forecast<T: Plain + Key>(catalog: Catalog<T>, tally: Tally<T>) -> Forecast<T>
     }
   }
 
+  everyone = tally.total + holders.sum(holder => holder.users - holder.lacking)
+  sizes = holders.map(holder => holder.users) + candidates.map(((_, count)) => count)
   Forecast {
     handover,
     gained: found + max_entries * tally.missed,
-    left: tally.total - found + evicted,
+    scattered: everyone - sizes.sorted().last_items(max_common).sum(),
   }
 }

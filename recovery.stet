@@ -65,7 +65,7 @@ fn Recovery.next_stage(edit self, store: Store, edit book: Codebook) -> Stage {
     :resting => {
       if not @is_wanted or @ticks - @round_start < 3 * Int(@pass_ticks) { return :resting }
       (@is_wanted, @round_start) = (false, @ticks)
-      :counting(Census.start(store, book) else return :resting)
+      :counting(Census.start(store) else return :resting)
     }
     :counting(census) => {
       (plans, periods) = census.decide(store, book) else return :resting

@@ -1,6 +1,6 @@
 // Counts how often values come up, in a fixed amount of room, by the method of Misra and Gries.
 
-// With 120 common values among 500,000 sightings of rare ones, no count is short by more than 61.
+// With 200 common values among 500,000 sightings of rare ones, no count is short by more than 62.
 // That's close enough to tell 100 from 10.
 const max_values = 8192
 

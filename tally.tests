@@ -27,3 +27,11 @@ test "120 values that come up 100 times stand out from 500,000 rare sightings, i
   expect 490_000 < tally.least_outside(120) <= 500_000
   for value in -120..0 { expect 100 - tally.missed <= tally.counts[value] <= 100 }
 }
+
+test "200 values that come up 100 times stand out too, even if they all come first" {
+  var tally = Tally<Int>()
+  for at in 0..20_000 { tally.add(-1 - at / 100) }
+  for at in 0..500_000 { tally.add(at) }
+  expect tally.missed <= 62 and tally.least_outside(200) <= 500_000
+  for value in -200..0 { expect 100 - tally.missed <= tally.counts[value] <= 100 }
+}
