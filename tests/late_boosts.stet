@@ -1,0 +1,65 @@
+// Changes some plans while most of a table is boosted, and fails unless it recovers as README.md
+// promises. test/late_boosts.sh builds it, since each table takes many thousands of ticks.
+
+import ../allowances { Allowances, Boost, Plan, Rate, Subscriber }
+
+const ticks_to_recover = 10_000
+const boost_rate = Rate { speed: 900_000, burst: 90_000 }
+
+fn numbered_plan(number: Size) -> Plan {
+  Plan {
+    normal: Rate { speed: 125_000, burst: 50_000 },
+    slowed: Rate { speed: 1000, burst: 1000 },
+    quota: 1_000_000_000 + number,
+  }
+}
+
+fn idle(edit table: Allowances, ticks: Size) {
+  var demand = List.filled(table.size(), u32(0)), grants = copy demand
+  for _ in 0..ticks { _ = table.tick(demand, edit grants) }
+}
+
+fn on_old_plans(size: Size, ticks: Size) -> Allowances {
+  var table = Allowances(10, [50])
+  for id in 0..size { _ = table.add(Subscriber(numbered_plan(id % 120))) }
+  idle(edit table, ticks)
+  table
+}
+
+// Everyone whose plan is numbered below 1000 is on a common one.
+fn keeps_promise(table: Allowances, title: Str) -> Bool {
+  common = List
+    .filled_by(table.size(), id => id)
+    .filter(id => table.get(id).plan.quota < numbered_plan(1000).quota)
+    .filter(id => table.get(id).boost is none)
+  packed = common.count(id => table.is_kept_packed(id))
+  if packed * 100 >= common.size * 99 { return true }
+
+  Log.line("{title} has {packed} of {common.size} packed")
+  false
+}
+
+// Five sixths are boosted. Of the rest, most move to new common plans, and some to their own.
+fn recovers_in_order(size: Size, first_rare: Size, longest: Size) -> Bool {
+  var table = on_old_plans(size, ticks_to_recover)
+  ids = List.filled_by(size, id => id)
+  for id in ids.filter(id => id % 120 < 100) {
+    table.set_boost(id, Boost { rate: boost_rate, ticks: u32(1 + id * 7 % longest) })
+  }
+
+  for id in ids.filter(id => id % 120 >= 100) {
+    table.change_plan(id, numbered_plan(if id < first_rare { id % 120 + 20 } else { id }))
+  }
+
+  idle(edit table, ticks_to_recover)
+  keeps_promise(table, "the table of {size}")
+}
+
+fn main() -> u8 {
+  results = [
+    recovers_in_order(24_000, first_rare: 16_800, longest: 1500),
+    recovers_in_order(120_000, first_rare: 84_000, longest: 1000),
+  ]
+
+  u8(results.has(false))
+}
