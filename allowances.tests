@@ -275,6 +275,33 @@ test "a move at any point of a round is recovered from within two, amid other co
   for id in 480..table.size() { expect table.is_kept_packed(id) }
 }
 
+// A tenth of this table may be on plans of their own. So recovery gets one of these two wrong if it
+// counts anyone twice, or misses anyone.
+test "whether a table is worth recovering doesn't depend on when its boosts end" {
+  (loners, is_recovered) = each((400, true), (401, false))
+  var rng = random.new(each(0..20))
+  var table = Allowances { ..table_of([]), recovery: Recovery(pass_ticks: 10) }
+  for id in 0..4000 {
+    _ = table.add(Subscriber(Plan { ..basic, quota: 1000 + id % 127 }))
+  }
+
+  for _ in 0..rng.below(120) { _ = table.ask(0) }
+
+  var ids = List.filled_by(table.size(), id => id)
+  rng.shuffle(edit ids)
+  (share, longest) = (rng.float(), 1 + rng.below(60))
+  for id in ids.filter(_ => rng.chance(share)) {
+    table.set_boost(id, Boost { rate: turbo, ticks: u32(1 + rng.below(longest)) })
+  }
+
+  rng.shuffle(edit ids)
+  movers = ids[loners..loners + 100]
+  for id in ids[..loners] { table.change_plan(id, Plan { ..basic, quota: 2000 + id }) }
+  for id in movers { table.change_plan(id, Plan { ..basic, quota: 999 }) }
+  for _ in 0..70 { _ = table.ask(0) }
+  for id in movers { expect table.is_kept_packed(id) == is_recovered }
+}
+
 // Measures work in a test's own steps, which don't depend on the machine's speed.
 fn steps_of(work: fn()) -> Int {
   start = runtime.read(:test_steps) else panic("a test knows it")
