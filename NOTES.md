@@ -17,6 +17,7 @@ None.
 11. Giving bytes back lowers the usage by exactly the number returned, which is never more than was asked for or had been used.
 12. Giving bytes back changes no bucket, no top-up and no other subscriber.
 13. One subscriber's top-ups never cost a tick more because of how many other subscribers change in it.
+14. A table that meets README.md's conditions recovers in the time that it promises, with no further command.
 
 ## Other rules
 - A new subscriber starts with a full bucket.

@@ -40,8 +40,9 @@ pub fn Recovery.advance(edit self, store: Store, edit book: Codebook) -> (Size, 
   end = @left
   @left = max(end - store.size().ceil_div(@pass_ticks), 0)
   if edit @stage is :counting(census) {
-    for position in reverse @left..end {
-      if store.unpacked_at(position) is some(id) { census.count(id, store, book) }
+    // This goes by id, since an annex moves people between its slots whenever someone leaves it.
+    for id in reverse @left..end {
+      if store.packed(id).annex_slot() is not none { census.count(id, store, book) }
     }
 
     if census.is_hopeless(store) { (@stage, @left) = (:resting, 0) }

@@ -69,13 +69,6 @@ pub inline fn Store.get(self, id: Size, book: Codebook) -> Subscriber {
 
 pub fn Store.unpacked_count(self) -> Int { @parts.sum(part => part.annex.places.size) }
 
-// Numbers the annexes' slots as the ids are numbered, and returns the id of whoever is in one. This
-// finds everyone who is unpacked without reading the rows.
-pub inline fn Store.unpacked_at(self, position: Size) -> Size? {
-  slot = @place_of(position)
-  position - slot + try @parts[position >> @part_bits].annex.places.get(slot)
-}
-
 // Makes room for one more subscriber, whom the caller has to `put` there.
 pub inline fn Store.grow(edit self) {
   claim @extends(old self)
