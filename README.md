@@ -3,7 +3,7 @@
 A Stet package that decides, tick by tick, how many bytes each of a carrier's subscribers may send. Each has a bucket of credit, a quota, and perhaps a boost and some top-ups. A tick uses SIMD to choose everyone's speed class and to refill, spend and cap their buckets. It writes the grants, and reports only who has reached a warning level or the end of their quota or a top-up, whose class has changed, and whose top-up has expired with bytes left.
 
 ## Using it
-Add it to your program with `stet add PATH/TO/THIS/FOLDER carrier/allowances`.
+Add it to your program with `stet add PATH/TO/THIS/FOLDER carrier/allowances`. Your first `stet release` takes a few minutes, since it proves the package's claims again.
 
 ```stet
 import carrier/allowances { Allowances, Plan, Rate, Subscriber }
@@ -128,7 +128,9 @@ Next, ten million are on 40 plans, with ticks of 10 ms. A million hold one top-u
 | With a million top-ups | 3.5 ms | 2.4 ms | 228 MB |
 | Once they're dropped | 2.5 ms | 2.5 ms | 0 MB |
 
-Selling the million took 0.5 s, and the tick that dropped them all, after a new period for everyone, 210 ms. Holding many costs nothing in a usual tick. But a command for their holder, or a tick with news of them, takes about 15 ns for each. So selling one subscriber 10,000 took 0.6 s, and 100,000 took 95 s.
+Selling the million took 0.5 s, and the tick that dropped them all, after a new period for everyone, 210 ms. Holding many costs nothing in a usual tick. But a command for their holder takes about 15 ns for each. So selling one subscriber 10,000 took 0.6 s, and 100,000 took 95 s. A tick that has news of the holder, or in which recovery looks at them, costs as much as a few such commands, however many others change in it. With a million subscribers, the tick in which everyone's boost ended took 48 ms if one of them held one top-up, and 54 ms with 100,000.
+
+    stet build bench/holder.stet -o tmp/holder && tmp/holder
 
 Last, ten million are on 40 plans and have used 1 GB each, and a million are given 100 MB back. That took 0.25 s, as did changing their plans. Everyone who was packed still was, and the median tick was 4.2 ms with or without it, on a slower day than above.
 
@@ -187,12 +189,15 @@ rules.stet says what a tick has to do, in exact arithmetic. The claims in allowa
 - They're about the source code, with a tick's parts run in order. That vector instructions and threads give the same answers is up to the compiler.
 - They believe the usage, class, notices and top-ups that you give to `add` and `replace`. If you restore an old save, what has happened since is forgotten, and notices can come again.
 - Apart from the one about a repeated sale, those about top-ups and counting bytes cover one call at a time. A top-up's whole life, and the usage through a history of grants and bytes given back, are only followed in tests, beside a model that counts single bytes.
-- They say nothing about time or memory.
+- They say nothing about memory, or a whole call's time. One inner step, which fills the gap when someone is packed again, is proved to cost the same small amount at most, whatever top-ups the others hold.
 
 **Only tested:**
 - That a whole tick doesn't panic. tests/ runs generated histories beside the plain version, with extreme values and with more plans than codes.
 - The built code. test/millions.sh compares it with the plain version, with threads, and both with and without AVX-512 if the machine has that. It runs two million subscribers through ticks alone, and one million with every kind of command between the ticks. test/extremes.sh does the same for small tables, with numbers at their limits.
 - That usual subscribers are packed, and are packed again after a boost or their last top-up. test/top_ups.sh checks that 100,000 top-ups leave no room behind, and test/give_back.sh that giving bytes back to a million unpacks nobody.
-- That a table recovers in time, a little in each tick, and frees its room. test/recovery.sh tries 44 drawn histories, and a change of price list for a million subscribers. Ten million were only run by hand.
+- That a table recovers in time, a little in each tick, and frees its room. test/recovery.sh tries 44 drawn histories, and a change of price list for a million subscribers. test/many_plans.sh does both with up to 200 plans, and test/late_boosts.sh with boosts that end at drawn times. Ten million were only run by hand.
+- That one subscriber's top-ups add little to a tick. A test counts the steps in small tables, and test/holder.sh times a million subscribers.
+- That the sale above is safe to repeat just as it's written. test/selling.sh runs that code.
+- That a program which imports the package can be released. slow/release.sh tries the first example and two others. It takes minutes, so `stet test --scripts` doesn't run it.
 
 **Checked at run time:** the ranges, ids and sizes that you pass in, that top-ups have different numbers, and some inner indexes and counts.
