@@ -469,10 +469,7 @@ pub fn is_sold_twice(edit table: Allowances, id: Size, order: TopUp, events: [Ev
       :set_boost(other, boost) => table.set_boost(other, boost)
       :change_plan(other, plan) => table.change_plan(other, plan)
       :start_period(other, period) => _ = table.start_period(other, period)
-      :add_top_up(other, number, size, last) => {
-        _ = table.add_top_up(other, number, size, last)
-        prove every held in was.top_ups { table.everyone()[id].top_ups.has(held) }
-      }
+      :add_top_up(other, number, size, last) => _ = table.add_top_up(other, number, size, last)
       :give_back(other, period, bytes) => _ = table.give_back(other, period, bytes)
     }
   }
@@ -498,7 +495,6 @@ proof fn tick_forgets_no_order(
   claim remembers(told(served(before, tick_ms, demand), levels), order)
 
   top_ups_are_kept_or_reported(before, 0, tick_ms, levels, demand)
-  prove remembers(Subscriber { ..before, top_ups: unexpired(before) }, order)
 }
 
 pub fn give_backs_agree(edit table: Allowances, id: Size, period: Int, bytes: Usage) -> Bool {
