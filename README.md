@@ -189,7 +189,7 @@ rules.stet says what a tick has to do, in exact arithmetic. The claims in allowa
 - They're about the source code, with a tick's parts run in order. That vector instructions and threads give the same answers is up to the compiler.
 - They believe the usage, class, notices and top-ups that you give to `add` and `replace`. If you restore an old save, what has happened since is forgotten, and notices can come again.
 - Apart from the one about a repeated sale, those about top-ups and counting bytes cover one call at a time. A top-up's whole life, and the usage through a history of grants and bytes given back, are only followed in tests, beside a model that counts single bytes.
-- They say nothing about memory, or a whole call's time. One inner step, which fills the gap when someone is packed again, is proved to cost the same small amount at most, whatever top-ups the others hold.
+- They say nothing about time or memory.
 
 **Only tested:**
 - That a whole tick doesn't panic. tests/ runs generated histories beside the plain version, with extreme values and with more plans than codes.

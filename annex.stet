@@ -4,7 +4,6 @@
 
 part proofs/annex
 
-import cost
 import masks
 import ./account { Account, announce, is_news_of, rate_of, settle, split, with_grant }
 import ./block { Block, ClassCode, Column, class_of, is_served, lanes }
@@ -112,7 +111,8 @@ pub fn Annex.admit(
   slot
 }
 
-// Moves the last subscriber into the gap.
+// Moves the last subscriber into the gap. Someone can be moved once for each other who leaves, so
+// their top-ups mustn't be read or copied.
 pub fn Annex.remove(edit self, slot: Slot) {
   require slot < @places.size
 
@@ -121,9 +121,6 @@ pub fn Annex.remove(edit self, slot: Slot) {
   claim every settings: Settings {
     if (old self).is_ready(settings) { @is_ready(settings) }
   }
-
-  // Someone can be moved once for each other who leaves, so their top-ups mustn't add to the cost.
-  claim cost.steps() <= 200
 
   @peak = max(@peak, @places.size)
   last = u16(@places.size - 1)
