@@ -84,7 +84,7 @@ From the next tick, the class and what's left of the quota follow the lower usag
 6. **Count** the grant against what's left of the quota, and then against top-ups: the earliest last period first, and of those the lowest number. Every byte that no top-up pays for is usage.
 7. **Give notice** of each level that the usage or a top-up has newly reached. All of the quota, or of the top-up, is level 100.
 
-Speeds are in bytes per second. So that a bucket fits in 32 bits, a speed can be up to 3,000,000,000 (24 Gbit/s), a burst up to 1,000,000,000 bytes, and a tick from 1 to 1000 ms. A plan's slowed rate can't be above its normal one. A number out of range, an unknown id or a slice of the wrong size is a panic, so check outside input first, as with `Credit.of(n)`.
+Speeds are in bytes per second. A quota can be up to 2^56 bytes. So that a bucket fits in 32 bits, a speed can be up to 3,000,000,000 (24 Gbit/s), a burst up to 1,000,000,000 bytes, and a tick from 1 to 1000 ms. A plan's slowed rate can't be above its normal one. A number out of range, an unknown id or a slice of the wrong size is a panic, so check outside input first, as with `Credit.of(n)`.
 
 ## Speed
 Most subscribers are *packed* into 13 bytes, of which a tick reads 8, or 9 if a shared plan's refill has a fraction of a byte. The rest are kept *unpacked*, in about 90 bytes, and take twice as long in a tick. The table chooses by itself, and the answers are the same. Someone is unpacked if they have:
