@@ -5,6 +5,7 @@
 
 import random { Rng }
 import ../allowances { Allowances, Boost, Plan, Rate, Report, Subscriber, Warning }
+import ../support/plans { plan_at }
 
 const ticks = 1000
 const tick_ms = 10
@@ -29,24 +30,16 @@ type Carrier {
   times: Map<Text, Duration> = Map(),
 }
 
-fn plan_of(speed: Int, quota: Size) -> Plan {
-  Plan {
-    normal: Rate { speed: u32(speed), burst: u32(speed / 2) },
-    slowed: Rate { speed: u32(speed / 10), burst: u32(speed / 20) },
-    quota,
-  }
-}
-
 fn refill_of(plan: Plan) -> u32 { plan.normal.speed / (1000 / tick_ms) }
 
 fn Carrier.any_plan(edit self) -> Plan {
   if @plans is :own or @rng.below(1000) == 0 {
-    return plan_of(@rng.between(125_000, 125_000_000), @rng.between(1000, 100_000) * 1_000_000)
+    return plan_at(@rng.between(125_000, 125_000_000), @rng.between(1000, 100_000) * 1_000_000)
   }
 
   number = @rng.below(4 * megabits.size)
   speed = megabits[number / 4] * 125_000 + if @plans is :uneven { 37 } else { 0 }
-  plan_of(speed, if number % 4 == 0 { 1 << 56 } else { gigabytes[number % 7] * 1_000_000_000 })
+  plan_at(speed, if number % 4 == 0 { 1 << 56 } else { gigabytes[number % 7] * 1_000_000_000 })
 }
 
 fn Carrier.any_boost(edit self) -> Boost {

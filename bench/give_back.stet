@@ -3,25 +3,15 @@
 // subscribers' usage has fallen, and everyone who was packed still is.
 
 import random { Rng }
-import ../allowances { Allowances, Plan, Rate, Subscriber }
+import ../allowances { Allowances, Subscriber }
+import ../support/plans { any_retail_plan, gigabyte }
 
 const count = 10_000_000
-const gigabyte = 1_000_000_000
 const forgiven = 100_000_000
 
 // The two tables take turns, since the machine's speed varies.
 const ticks = 1000
 const ticks_per_turn = 50
-
-fn any_plan(edit rng: Rng) -> Plan {
-  number = rng.below(40)
-  speed = u32(625_000 * (1 + number))
-  Plan {
-    normal: Rate { speed, burst: speed / 2 },
-    slowed: Rate { speed: speed / 10, burst: speed / 20 },
-    quota: (1 + number % 8) * 5 * gigabyte,
-  }
-}
 
 fn time_of(work: fn()) -> Duration {
   start = Clock.monotonic()
@@ -53,7 +43,7 @@ fn compare_ticks(edit before: Allowances, edit after: Allowances, edit rng: Rng)
 fn main() -> u8 {
   var rng = random.new(1), before = Allowances(10, [50, 80])
   for _ in 0..count {
-    _ = before.add(Subscriber { ..Subscriber(any_plan(edit rng)), used: gigabyte })
+    _ = before.add(Subscriber { ..Subscriber(any_retail_plan(edit rng)), used: gigabyte })
   }
 
   var ids = List.filled_by(count, id => id), after = copy before, given = 0
@@ -64,7 +54,7 @@ fn main() -> u8 {
   }))
 
   var moved = copy before
-  plan = any_plan(edit rng)
+  plan = any_retail_plan(edit rng)
   print_time("changing their plans", time_of(() => {
     for id in chosen { moved.change_plan(id, plan) }
   }))

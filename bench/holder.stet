@@ -1,12 +1,10 @@
 // Times ticks in which a million subscribers change, when one of them holds 100,000 top-ups and
 // when they hold one. It fails if the many make those ticks much slower.
 
-import ../allowances {
-  Allowances, Boost, ClassChange, Expiry, Plan, Rate, Report, Subscriber, TopUp,
-}
+import ../allowances { Allowances, Boost, ClassChange, Expiry, Report, Subscriber, TopUp }
+import ../support/plans { gigabyte, speed_tier }
 
 const count = 1_000_000
-const gigabyte = 1_000_000_000
 
 // A single tick is timed this often, and its best time counts, since the machine's speed varies.
 const tries = 5
@@ -16,18 +14,9 @@ type Problem = wrong_report | stalled
 // How long the same ticks took, by what the holder held.
 data Times { one: Duration, many: Duration }
 
-fn numbered_plan(number: Size) -> Plan {
-  speed = u32(125_000 * (1 + number))
-  Plan {
-    normal: Rate { speed, burst: speed / 2 },
-    slowed: Rate { speed: speed / 10, burst: speed / 20 },
-    quota: 100 * gigabyte,
-  }
-}
-
 fn usual_table() -> Allowances {
   var table = Allowances(10, [50, 80])
-  for id in 0..count { _ = table.add(Subscriber(numbered_plan(id % 100))) }
+  for id in 0..count { _ = table.add(Subscriber(speed_tier(id % 100))) }
   table
 }
 
@@ -72,7 +61,7 @@ fn time_next_tick(one: Allowances, many: Allowances, expected: Report) -> Times 
 fn about_to_end_boosts(held: Size) -> Allowances {
   var table = usual_table()
   for id in 0..count {
-    table.set_boost(id, Boost { rate: numbered_plan(200).normal, ticks: 100 })
+    table.set_boost(id, Boost { rate: speed_tier(200).normal, ticks: 100 })
   }
 
   var network = Network { table: with_holder(table, 32_768, held) }
@@ -106,7 +95,7 @@ fn time_top_ups_expiring() -> Times {
 // The two tables take turns, since the machine's speed varies.
 fn time_recovery() -> Times {
   var table = usual_table()
-  for id in 0..count { table.change_plan(id, numbered_plan(100 + id % 100)) }
+  for id in 0..count { table.change_plan(id, speed_tier(100 + id % 100)) }
 
   var one = Network { table: with_holder(table, 130_099, 1) }
   var many = Network { table: with_holder(table, 130_099, 100_000) }

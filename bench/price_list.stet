@@ -9,21 +9,13 @@
 
 import random
 import runtime
-import ../allowances { Allowances, Plan, Rate, Subscriber }
+import ../allowances { Allowances, Subscriber }
+import ../support/plans { speed_tier }
 
 const tick_ms = 10
 const stayers = 500
 
 type Network { table: Allowances, demand: List<u32>, grants: List<u32>, is_paced: Bool }
-
-fn numbered_plan(number: Size) -> Plan {
-  speed = u32(125_000 * (1 + number))
-  Plan {
-    normal: Rate { speed, burst: speed / 2 },
-    slowed: Rate { speed: speed / 10, burst: speed / 20 },
-    quota: 100_000_000_000,
-  }
-}
 
 fn bytes_allocated() -> Int { runtime.read(:memory) else panic("a native build knows it") }
 
@@ -61,7 +53,7 @@ fn Network.measure(edit self, title: Str) {
 
 fn recovers(count: Size, is_paced: Bool) -> Bool {
   var rng = random.new(1), table = Allowances(tick_ms, [50, 80])
-  for _ in 0..count { _ = table.add(Subscriber(numbered_plan(rng.below(100)))) }
+  for _ in 0..count { _ = table.add(Subscriber(speed_tier(rng.below(100)))) }
 
   demand = List.filled_by(count, _ => u32(if rng.below(3) == 0 { rng.below(20_000) } else { 0 }))
   var network = Network { table, demand, grants: List.filled(count, u32(0)), is_paced }
@@ -69,7 +61,7 @@ fn recovers(count: Size, is_paced: Bool) -> Bool {
   bytes_before = bytes_allocated()
 
   for id in stayers..count {
-    network.table.change_plan(id, numbered_plan(100 + rng.below(100)))
+    network.table.change_plan(id, speed_tier(100 + rng.below(100)))
   }
 
   for done in 1..=10 { network.measure("to tick {done},000") }

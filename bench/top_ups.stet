@@ -6,24 +6,14 @@
 
 import random { Rng }
 import runtime
-import ../allowances { Allowances, Plan, Rate, Subscriber }
-
-const gigabyte = 1_000_000_000
+import ../allowances { Allowances, Plan, Subscriber }
+import ../support/plans { any_retail_plan, gigabyte }
 
 // The two tables take turns, since the machine's speed varies.
 const rounds = 5
 const ticks_per_round = 200
 
 type Network { table: Allowances, demand: List<u32>, grants: List<u32>, times: List<Duration> = [] }
-
-fn numbered_plan(number: Size) -> Plan {
-  speed = u32(625_000 * (1 + number))
-  Plan {
-    normal: Rate { speed, burst: speed / 2 },
-    slowed: Rate { speed: speed / 10, burst: speed / 20 },
-    quota: (1 + number % 8) * 5 * gigabyte,
-  }
-}
 
 fn out_of_quota(plan: Plan) -> Subscriber {
   Subscriber { plan, class: :slowed, used: plan.quota, notified: 100 }
@@ -57,7 +47,7 @@ fn any_market(edit rng: Rng, count: Size) -> (Allowances, List<u32>, List<Int>) 
 
   var demand = List<u32>(), buyers = List<Int>()
   for id, rank in ranks {
-    (plan, is_spender) = (numbered_plan(rng.below(40)), rank < count / 20)
+    (plan, is_spender) = (any_retail_plan(edit rng), rank < count / 20)
     _ = table.add(if is_spender { out_of_quota(plan) } else { Subscriber(plan) })
     demand.push(u32(if is_spender or rng.below(3) == 0 { 1 + rng.below(200_000) } else { 0 }))
     if rank < count / 10 { buyers.push(id) }

@@ -5,6 +5,7 @@ import ../allowances {
   Allowances, Boost, Percent, Plan, Rate, Report, Subscriber, TickMs, TopUpBytes, Usage, Warning,
 }
 import ../plain
+import ../support/plans { fast_plan }
 
 type Pair { table: Allowances, model: List<Subscriber>, tick_ms: TickMs, levels: List<Percent> }
 
@@ -161,13 +162,9 @@ test "a long run at each scale has every notice and every change of class" {
   expect Set.of(changes.map(change => (change.from, change.to))).size == 6
 }
 
-// These plans are shared, and nearly all can be packed. They're fast enough to wrap a packed
-// subscriber's 28-bit meter every few ticks.
+// A fifth of these are unlimited.
 fn shared_plan(number: Int) -> Plan {
-  var rng = random.new(number)
-  normal = Rate { speed: u32(rng.below(1_700_000_000)), burst: u32(rng.below(260_000_000)) }
-  slowed = Rate { speed: normal.speed / 3, burst: normal.burst / 3 }
-  Plan { normal, slowed, quota: if number % 5 == 0 { 1 << 56 } else { rng.below(1 << 30) } }
+  fast_plan(number, quota: if number % 5 == 0 { 1 << 56 } else { none })
 }
 
 // Some arrive just short of the most usage that can be packed, and none has had a notice.

@@ -3,8 +3,9 @@
 // threads.
 
 import random { Rng }
-import ../allowances { Allowances, Boost, Plan, Rate, SpeedClass, Subscriber }
+import ../allowances { Allowances, Boost, Plan, SpeedClass, Subscriber }
 import ../plain
+import ../support/plans { fast_plan }
 
 const count = 1_000_003
 const ticks = 30
@@ -34,27 +35,22 @@ type Pair {
   expiries_seen: Int = 0,
 }
 
-// Nearly all of these can be packed, and they're fast enough to wrap a meter in a few ticks.
-fn numbered_plan(number: Int) -> Plan {
-  var rng = random.new(number)
-  normal = Rate { speed: u32(rng.below(1_700_000_000)), burst: u32(rng.below(260_000_000)) }
-  slowed = Rate { speed: normal.speed / 3, burst: normal.burst / 3 }
-  quota = match number % 10 {
-    0 => 0
-    1 => 1 << 56
-    else => rng.below(1 << 30)
+// A tenth of these have no quota to use, and a tenth are unlimited.
+fn shared_plan(number: Int) -> Plan {
+  match number % 10 {
+    0 => fast_plan(number, quota: 0)
+    1 => fast_plan(number, quota: 1 << 56)
+    else => fast_plan(number, quota: none)
   }
-
-  Plan { normal, slowed, quota }
 }
 
 // The popular plans change as the ticks go by, until there have been more of them than codes.
 fn any_plan(edit rng: Rng, tick: Int) -> Plan {
-  numbered_plan(if rng.chance(0.01) { rng.below(1 << 40) } else { 5 * tick + rng.below(40) })
+  shared_plan(if rng.chance(0.01) { rng.below(1 << 40) } else { 5 * tick + rng.below(40) })
 }
 
 fn any_boost(edit rng: Rng) -> Boost {
-  Boost { rate: numbered_plan(rng.below(100)).normal, ticks: u32(rng.between(1, 6)) }
+  Boost { rate: shared_plan(rng.below(100)).normal, ticks: u32(rng.between(1, 6)) }
 }
 
 // Some arrive just short of the most usage that can be packed.

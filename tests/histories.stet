@@ -30,8 +30,8 @@ Problem is Shown {
 // `sample` has the plain version of evenly spaced subscribers.
 type History { seed: Int, rng: Rng, table: Allowances, sample: List<Subscriber> = [] }
 
-// One in 16 has a burst that's too large to pack.
-fn numbered_plan(number: Size) -> Plan {
+// One in 16 has a burst that's too large to pack, and each slowed refill has a fraction of a byte.
+fn mixed_plan(number: Size) -> Plan {
   burst = u32(if number % 16 == 15 { 1_000_000_000 } else { 1000 })
   normal = Rate { speed: u32(2000 + number % 1000 * 5), burst }
   Plan { normal, slowed: Rate { speed: 105, burst: 100 }, quota: 100_000 + number }
@@ -77,7 +77,7 @@ fn History.start_era(
   }
 
   for id, rank in ranks {
-    (plan, period) = (numbered_plan(plans[rank]), periods[rank])
+    (plan, period) = (mixed_plan(plans[rank]), periods[rank])
     if id == @table.size() {
       _ = @table.add(Subscriber(plan, period))
     } else {

@@ -2,18 +2,11 @@
 // promises. test/late_boosts.sh builds it, since each table takes many thousands of ticks.
 
 import random
-import ../allowances { Allowances, Boost, Plan, Rate, Subscriber }
+import ../allowances { Allowances, Boost, Rate, Subscriber }
+import ../support/plans { quota_tier }
 
 const ticks_to_recover = 10_000
 const boost_rate = Rate { speed: 900_000, burst: 90_000 }
-
-fn numbered_plan(number: Size) -> Plan {
-  Plan {
-    normal: Rate { speed: 125_000, burst: 50_000 },
-    slowed: Rate { speed: 1000, burst: 1000 },
-    quota: 1_000_000_000 + number,
-  }
-}
 
 fn idle(edit table: Allowances, ticks: Size) {
   var demand = List.filled(table.size(), u32(0)), grants = copy demand
@@ -22,7 +15,7 @@ fn idle(edit table: Allowances, ticks: Size) {
 
 fn on_old_plans(size: Size, ticks: Size) -> Allowances {
   var table = Allowances(10, [50])
-  for id in 0..size { _ = table.add(Subscriber(numbered_plan(id % 120))) }
+  for id in 0..size { _ = table.add(Subscriber(quota_tier(id % 120))) }
   idle(edit table, ticks)
   table
 }
@@ -31,7 +24,7 @@ fn on_old_plans(size: Size, ticks: Size) -> Allowances {
 fn keeps_promise(table: Allowances, title: Str) -> Bool {
   common = List
     .filled_by(table.size(), id => id)
-    .filter(id => table.get(id).plan.quota < numbered_plan(1000).quota)
+    .filter(id => table.get(id).plan.quota < quota_tier(1000).quota)
     .filter(id => table.get(id).boost is none)
   packed = common.count(id => table.is_kept_packed(id))
   if packed * 100 >= common.size * 99 { return true }
@@ -49,7 +42,7 @@ fn recovers_in_order(size: Size, first_rare: Size, longest: Size) -> Bool {
   }
 
   for id in ids.filter(id => id % 120 >= 100) {
-    table.change_plan(id, numbered_plan(if id < first_rare { id % 120 + 20 } else { id }))
+    table.change_plan(id, quota_tier(if id < first_rare { id % 120 + 20 } else { id }))
   }
 
   idle(edit table, ticks_to_recover)
@@ -79,7 +72,7 @@ fn recovers_as_drawn(seed: Int) -> Bool {
   for at, id in movers {
     rank = movers.size - 1 - at
     number = if rank < size / 20 { 1000 + rank / sharers } else { 120 + rank % left_plans }
-    table.change_plan(id, numbered_plan(number))
+    table.change_plan(id, quota_tier(number))
   }
 
   idle(edit table, ticks_to_recover)

@@ -2,18 +2,11 @@
 // them are packed again, in no more room than a new table takes. test/many_plans.sh builds it.
 
 import runtime
-import ../allowances { Allowances, Plan, Rate, Subscriber }
+import ../allowances { Allowances, Plan, Subscriber }
+import ../support/plans { quota_tier }
 
 const count = 1_000_000
 const stayers = 500
-
-fn numbered_plan(number: Size) -> Plan {
-  Plan {
-    normal: Rate { speed: 125_000, burst: 50_000 },
-    slowed: Rate { speed: 1000, burst: 1000 },
-    quota: 1_000_000_000 + number,
-  }
-}
 
 fn table_of(plan: fn(Size) -> Plan) -> Allowances {
   var table = Allowances(10, [50])
@@ -40,13 +33,13 @@ fn count_packed(table: Allowances) -> Int {
 
 fn recovers(old_plans: Size, new_plans: Size, promised: Size) -> Bool {
   first_bytes = bytes_allocated()
-  var table = table_of(id => numbered_plan(id % old_plans))
+  var table = table_of(id => quota_tier(id % old_plans))
   idle(edit table, 1000)
-  for id in stayers..count { table.change_plan(id, numbered_plan(1000 + id % new_plans)) }
+  for id in stayers..count { table.change_plan(id, quota_tier(1000 + id % new_plans)) }
   idle(edit table, 10_000)
 
   bytes = bytes_allocated() - first_bytes
-  restarted = table_of(id => numbered_plan(1000 + id % new_plans))
+  restarted = table_of(id => quota_tier(1000 + id % new_plans))
   new_bytes = bytes_allocated() - first_bytes - bytes
 
   Console.print("on {new_plans} plans: {count_packed(table)} packed in {bytes / 1_000_000} MB")

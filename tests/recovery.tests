@@ -6,7 +6,8 @@ import ../allowances { Allowances, Boost, ClassChange, Notice, Plan, Rate, Repor
 const count = 20_000
 const ticks_to_recover = 10_000
 
-fn numbered_plan(number: Size) -> Plan {
+// These have small rates, so that a grant is easy to work out, and each can be packed.
+fn small_plan(number: Size) -> Plan {
   normal = Rate { speed: u32(2000 + number % 1000 * 5), burst: 1000 }
   Plan { normal, slowed: Rate { speed: 100, burst: 100 }, quota: 50_000 + number }
 }
@@ -17,9 +18,9 @@ fn table_of(size: Size, subscriber: fn(Size) -> Subscriber) -> Allowances {
   table
 }
 
-fn on_old_plans() -> Allowances { table_of(count, id => Subscriber(numbered_plan(id % 100))) }
+fn on_old_plans() -> Allowances { table_of(count, id => Subscriber(small_plan(id % 100))) }
 
-fn any_new_plan(edit rng: Rng) -> Plan { numbered_plan(100 + rng.below(100)) }
+fn any_new_plan(edit rng: Rng) -> Plan { small_plan(100 + rng.below(100)) }
 
 fn idle(edit table: Allowances, ticks: Size) {
   var demand = List.filled(table.size(), u32(0)), grants = copy demand
@@ -48,7 +49,7 @@ test "it recovers when five stay on each old plan, and still serves them by it" 
   var grants = List.filled(count, u32(0))
   _ = table.tick(List.filled(count, u32(9999)), edit grants)
   for id in 0..500 {
-    plan = numbered_plan(id % 100)
+    plan = small_plan(id % 100)
     expect table.get(id).plan == plan and grants[id] == plan.normal.burst + plan.normal.speed / 100
   }
 }
@@ -68,7 +69,7 @@ test "it recovers from a move that takes 30 rounds" {
 }
 
 test "it recovers from a move to later periods" {
-  var rng = random.new(4), table = table_of(count, id => Subscriber(numbered_plan(0), id % 100))
+  var rng = random.new(4), table = table_of(count, id => Subscriber(small_plan(0), id % 100))
   for id in 0..count { expect table.start_period(id, 100 + rng.below(100)) }
   idle(edit table, ticks_to_recover)
   expect count_packed(table) >= 19_800
@@ -110,9 +111,9 @@ test "someone who is busy all through a recovery sees nothing of it" {
 }
 
 test "those who brought too much credit from their old plan are packed once it's capped" {
-  roomy = Plan { ..numbered_plan(0), normal: Rate { speed: 2000, burst: 1_000_000_000 } }
+  roomy = Plan { ..small_plan(0), normal: Rate { speed: 2000, burst: 1_000_000_000 } }
   var table = table_of(count, _ => Subscriber(roomy))
-  for id in 0..count { table.change_plan(id, numbered_plan(1)) }
+  for id in 0..count { table.change_plan(id, small_plan(1)) }
   idle(edit table, ticks_to_recover)
   expect count_packed(table) >= 19_800
 }
@@ -136,7 +137,7 @@ test "a table that would gain little is left as it is" {
   set_time_limit(120s)
   var rng = random.new(6), table = on_old_plans()
   plans = each(300, 1 << 40)
-  for id in 500..count { table.change_plan(id, numbered_plan(100 + rng.below(plans))) }
+  for id in 500..count { table.change_plan(id, small_plan(100 + rng.below(plans))) }
 
   before = List.filled_by(count, id => table.is_kept_packed(id))
   idle(edit table, ticks_to_recover)
@@ -144,12 +145,12 @@ test "a table that would gain little is left as it is" {
 }
 
 test "a hundred on a plan that can be packed are found among many who can't be" {
-  roomy = Plan { ..numbered_plan(0), normal: Rate { speed: 2000, burst: 1_000_000_000 } }
-  var table = table_of(count, id => Subscriber(numbered_plan(id % 127)))
+  roomy = Plan { ..small_plan(0), normal: Rate { speed: 2000, burst: 1_000_000_000 } }
+  var table = table_of(count, id => Subscriber(small_plan(id % 127)))
 
   // Seven stay on each old plan, so they hold every code.
   for id in 0..count - 7 * 127 {
-    table.change_plan(id, if id < 100 { numbered_plan(500) } else { roomy })
+    table.change_plan(id, if id < 100 { small_plan(500) } else { roomy })
   }
 
   idle(edit table, ticks_to_recover)
