@@ -2,6 +2,7 @@ import random
 import runtime
 import ./catalog { no_code }
 import ./row { row_lanes }
+import ./support/tables { table_of }
 
 const basic = Plan {
   normal: Rate { speed: 1000, burst: 500 },
@@ -9,10 +10,9 @@ const basic = Plan {
   quota: 1000,
 }
 
-fn table_of(everyone: [Subscriber]) -> Allowances {
-  var table = Allowances(100, [80, 50, 80])
-  for subscriber in everyone { _ = table.add(subscriber) }
-  table
+// Its warnings are out of order, and one is repeated.
+fn small_table(everyone: [Subscriber]) -> Allowances {
+  table_of(everyone, tick_ms: 100, warnings: [80, 50, 80])
 }
 
 // Runs a tick in which everyone asks for the same, and returns the grants and the report.
@@ -25,12 +25,12 @@ fn Allowances.ask(edit self, bytes: u32) -> (List<u32>, Report) {
 fn percents(changes: Report) -> List<u8> { changes.notices.map(notice => u8(notice.percent)) }
 
 test "an empty table has nothing to say" {
-  var table = table_of([])
+  var table = small_table([])
   expect table.ask(5) == ([], Report {})
 }
 
 test "a heavy user bursts, is warned, reaches the quota and is slowed" {
-  var table = table_of([Subscriber(basic, period: 3)])
+  var table = small_table([Subscriber(basic, period: 3)])
   first = Notice { id: 0, period: 3, percent: 50, used: 600 }
   expect table.ask(9999) == ([600], Report { notices: [first] })
   expect table.ask(9999) == ([100], Report {})
@@ -46,21 +46,21 @@ test "a heavy user bursts, is warned, reaches the quota and is slowed" {
 
 test "everyone is served and reported in order, however full the last block is" {
   count = each(1, 31, 32, 33, 64, 95)
-  var table = table_of(List.filled(count, Subscriber(basic)))
+  var table = small_table(List.filled(count, Subscriber(basic)))
   (grants, changes) = table.ask(550)
   expect grants == List.filled(count, u32(550))
   expect changes.notices.map(notice => Int(notice.id)) == List.filled_by(count, id => id)
 }
 
 test "a quota of nothing is announced and slowed at the first tick" {
-  var table = table_of([Subscriber(Plan { ..basic, quota: 0 })])
+  var table = small_table([Subscriber(Plan { ..basic, quota: 0 })])
   (grants, changes) = table.ask(9999)
   expect grants == [60] and percents(changes) == [50, 80, 100]
   expect table.get(0).class == :slowed
 }
 
 test "a quota of nothing is announced again in each period" {
-  var table = table_of(List.filled(2, Subscriber(Plan { ..basic, quota: 0 })))
+  var table = small_table(List.filled(2, Subscriber(Plan { ..basic, quota: 0 })))
   _ = table.ask(0)
   for id in 0..2 { expect table.start_period(id, 1) }
   expect percents(table.ask(0).1) == [50, 80, 100, 50, 80, 100]
@@ -77,25 +77,25 @@ test "usage is exact far beyond 32 bits" {
 }
 
 test "a table that's rebuilt from saved subscribers repeats no notice" {
-  var table = table_of([Subscriber(basic)])
+  var table = small_table([Subscriber(basic)])
   _ = table.ask(9999)
-  var restored = table_of([table.get(0)])
+  var restored = small_table([table.get(0)])
   for _ in 0..6 { expect restored.ask(9999) == table.ask(9999) }
 }
 
 test "someone who was saved can be restored, however much they've used" {
-  var table = table_of([Subscriber { plan: basic, used: 1 << 62 }])
+  var table = small_table([Subscriber { plan: basic, used: 1 << 62 }])
   _ = table.ask(9999)
   saved = table.get(0)
   expect saved.used == (1 << 62) + 10
 
-  expect table_of([saved]).get(0) == saved
+  expect small_table([saved]).get(0) == saved
   table.replace(0, saved)
   expect table.get(0) == saved
 }
 
 test "the usage stops at the largest Int, and its owner is still served and told" {
-  var table = table_of([Subscriber { plan: basic, used: Int.max_value() - 15 }])
+  var table = small_table([Subscriber { plan: basic, used: Int.max_value() - 15 }])
   expect percents(table.ask(9999).1) == [50, 80, 100]
   expect table.get(0).used == Int.max_value() - 5
   for _ in 0..2 {
@@ -110,7 +110,7 @@ fn moves(changes: Report) -> List<(SpeedClass, SpeedClass)> {
 const turbo = Rate { speed: 5000, burst: 500 }
 
 test "a boost lifts a slowdown for its ticks, and both ends are reported" {
-  var table = table_of([Subscriber { plan: basic, class: :slowed, used: 1000, notified: 100 }])
+  var table = small_table([Subscriber { plan: basic, class: :slowed, used: 1000, notified: 100 }])
   table.set_boost(0, Boost { rate: turbo, ticks: 2 })
   ticks = List.filled_by(4, _ => table.ask(9999))
   expect ticks.map(tick => tick.0[0]) == [500, 500, 10, 10]
@@ -118,7 +118,7 @@ test "a boost lifts a slowdown for its ticks, and both ends are reported" {
 }
 
 test "a boost that follows another at once changes the rate, and not the class" {
-  var table = table_of([Subscriber { plan: Plan { ..basic, quota: 99_999 } }])
+  var table = small_table([Subscriber { plan: Plan { ..basic, quota: 99_999 } }])
   table.set_boost(0, Boost { rate: turbo, ticks: 1 })
   _ = table.ask(9999)
   table.set_boost(0, Boost { rate: Rate { ..turbo, speed: 7000 }, ticks: 9 })
@@ -128,7 +128,7 @@ test "a boost that follows another at once changes the rate, and not the class" 
 }
 
 test "a new period ends the slowdown and brings the notices back, but only once" {
-  var table = table_of([Subscriber { plan: basic, class: :slowed, used: 1000, notified: 100 }])
+  var table = small_table([Subscriber { plan: basic, class: :slowed, used: 1000, notified: 100 }])
   expect table.start_period(0, 1)
   expect moves(table.ask(9999).1) == [(:slowed, :normal)]
   expect List.filled_by(9, _ => percents(table.ask(9999).1)).flatten() == [50, 80, 100]
@@ -137,13 +137,13 @@ test "a new period ends the slowdown and brings the notices back, but only once"
 }
 
 test "a smaller quota is announced at the next tick, even with no demand" {
-  var table = table_of([Subscriber { plan: basic, used: 400 }])
+  var table = small_table([Subscriber { plan: basic, used: 400 }])
   table.change_plan(0, Plan { ..basic, quota: 450 })
   expect percents(table.ask(0).1) == [50, 80]
 }
 
 test "a larger quota ends the slowdown until it's used up too, with no second notice" {
-  var table = table_of([Subscriber { plan: basic, class: :slowed, used: 1000, notified: 100 }])
+  var table = small_table([Subscriber { plan: basic, class: :slowed, used: 1000, notified: 100 }])
   table.change_plan(0, Plan { ..basic, quota: 1200 })
   reports = List.filled_by(3, _ => table.ask(9999).1)
   expect reports.map(moves) == [[(:slowed, :normal)], [], [(:normal, :slowed)]]
@@ -152,7 +152,7 @@ test "a larger quota ends the slowdown until it's used up too, with no second no
 
 test "someone who takes over an id inherits nothing" {
   boost = Boost { rate: turbo, ticks: 9 }
-  var table = table_of([Subscriber { plan: basic, boost, carry: 5, used: 1000 }])
+  var table = small_table([Subscriber { plan: basic, boost, carry: 5, used: 1000 }])
   _ = table.ask(9999)
   table.replace(0, Subscriber(basic))
   expect table.ask(400) == ([400], Report {})
@@ -219,7 +219,7 @@ test "a command leaves everyone else alone, and the table consistent" (
 }
 
 test "someone is packed again once their boost has ended" {
-  var table = table_of([Subscriber(basic)])
+  var table = small_table([Subscriber(basic)])
   table.set_boost(0, Boost { rate: turbo, ticks: 1 })
   expect table.store.packed(0).annex_slot() == 0
   for _ in 0..2 { _ = table.ask(0) }
@@ -228,7 +228,7 @@ test "someone is packed again once their boost has ended" {
 
 // Every claim would still hold if nobody were ever packed, but a tick would take twice as long.
 test "a usual subscriber stays packed through notices, plans, periods and replacement" {
-  var table = table_of([Subscriber(basic)])
+  var table = small_table([Subscriber(basic)])
   for _ in 0..7 { _ = table.ask(9999) }
   expect table.get(0).class == :slowed and table.store.packed(0).annex_slot() is none
 
@@ -280,7 +280,7 @@ test "a move at any point of a round is recovered from within two, amid other co
 test "whether a table is worth recovering doesn't depend on when its boosts end" {
   (loners, is_recovered) = each((400, true), (401, false))
   var rng = random.new(each(0..20))
-  var table = Allowances { ..table_of([]), recovery: Recovery(pass_ticks: 10) }
+  var table = Allowances { ..small_table([]), recovery: Recovery(pass_ticks: 10) }
   for id in 0..4000 {
     _ = table.add(Subscriber(Plan { ..basic, quota: 1000 + id % 127 }))
   }
@@ -330,11 +330,11 @@ test "whoever holds many top-ups, they add no more to a tick than a few commands
   count = 64
   holder = each(0..count)
   var rng = random.new(holder)
-  var table = Allowances { ..table_of([]), recovery: Recovery(pass_ticks: 1) }
+  var table = Allowances { ..small_table([]), recovery: Recovery(pass_ticks: 1) }
   for _ in 0..count { _ = table.add(Subscriber(Plan { ..basic, quota: 1 << 56 })) }
 
   top_ups = List.filled_by(100, number => TopUp { number, size: 5, last_period: 99, left: 5 })
-  var alone = table_of([Subscriber { plan: basic, top_ups }])
+  var alone = small_table([Subscriber { plan: basic, top_ups }])
   command = steps_of(() => alone.set_boost(0, none))
 
   for _ in 0..12 {
@@ -359,7 +359,7 @@ test "whoever holds many top-ups, they add no more to a tick than a few commands
 
 test "a holder costs a tick only a few commands, even if their boost ends as a top-up expires" {
   top_ups = List.filled_by(100, number => TopUp { number, size: 5, last_period: number, left: 5 })
-  var table = Allowances { ..table_of([]), recovery: Recovery(pass_ticks: 1) }
+  var table = Allowances { ..small_table([]), recovery: Recovery(pass_ticks: 1) }
   _ = table.add(Subscriber { plan: basic, top_ups })
   command = steps_of(() => table.set_boost(0, none))
 

@@ -5,6 +5,7 @@
 
 import random { Rng }
 import ../allowances { Allowances, Boost, Plan, Rate, Report, Subscriber, Warning }
+import ../support/measure { in_ms }
 import ../support/plans { plan_at }
 
 const ticks = 1000
@@ -207,7 +208,7 @@ fn run(count: Size, plans: Plans) {
 }
 
 fn print_row(name: Str, time: Duration) {
-  Console.print("{name.pad_end(9)}{(time.float_seconds() * 1000.0).to_fixed(1).pad_start(9)} ms")
+  Console.print("{name.pad_end(9)}{in_ms(time).pad_start(12)}")
 }
 
 fn main() -> u8 {

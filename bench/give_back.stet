@@ -4,47 +4,30 @@
 
 import random { Rng }
 import ../allowances { Allowances, Subscriber }
+import ../support/measure { Network, in_ms, median_ticks, time_of }
 import ../support/plans { any_retail_plan, gigabyte }
+import ../support/tables { large_table }
 
 const count = 10_000_000
 const forgiven = 100_000_000
 
-// The two tables take turns, since the machine's speed varies.
-const ticks = 1000
-const ticks_per_turn = 50
+fn print_time(title: Str, time: Duration) { Console.print("{title}: {in_ms(time)}") }
 
-fn time_of(work: fn()) -> Duration {
-  start = Clock.monotonic()
-  work()
-  Clock.monotonic() - start
-}
-
-fn print_time(title: Str, time: Duration) {
-  Console.print("{title}: {(time.float_seconds() * 1000.0).to_fixed(2)} ms")
-}
-
-fn compare_ticks(edit before: Allowances, edit after: Allowances, edit rng: Rng) {
+fn compare_ticks(take before: Allowances, take after: Allowances, edit rng: Rng) {
   demand = List.filled_by(count, _ => u32(if rng.below(3) == 0 { rng.below(200_000) } else { 0 }))
-  var grants = copy demand, times_before = List<Duration>(), times_after = List<Duration>()
-  for _ in 0..ticks / ticks_per_turn {
-    for _ in 0..ticks_per_turn {
-      times_before.push(time_of(() => { _ = before.tick(demand, edit grants) }))
-    }
-
-    for _ in 0..ticks_per_turn {
-      times_after.push(time_of(() => { _ = after.tick(demand, edit grants) }))
-    }
-  }
-
-  print_time("median tick with nothing given back", times_before.sorted()[ticks / 2])
-  print_time("median tick after giving back", times_after.sorted()[ticks / 2])
+  var untouched = Network(before, demand), relieved = Network(after, demand)
+  (time_before, time_after) = median_ticks(edit untouched, edit relieved, ticks_per_turn: 50)
+  print_time("median tick with nothing given back", time_before)
+  print_time("median tick after giving back", time_after)
 }
 
 fn main() -> u8 {
-  var rng = random.new(1), before = Allowances(10, [50, 80])
-  for _ in 0..count {
-    _ = before.add(Subscriber { ..Subscriber(any_retail_plan(edit rng)), used: gigabyte })
-  }
+  var rng = random.new(1)
+  before = large_table(
+    count,
+    _ => Subscriber { ..Subscriber(any_retail_plan(edit rng)), used: gigabyte },
+    warnings: [50, 80],
+  )
 
   var ids = List.filled_by(count, id => id), after = copy before, given = 0
   rng.shuffle(edit ids)
@@ -66,7 +49,7 @@ fn main() -> u8 {
     if before.is_kept_packed(id) and not after.is_kept_packed(id) { is_right = false }
   }
 
-  compare_ticks(edit before, edit after, edit rng)
+  compare_ticks(before, after, edit rng)
   if is_right { return 0 }
   Log.line("giving back did more, or less, than lower the usage")
   1

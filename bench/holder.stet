@@ -2,7 +2,9 @@
 // when they hold one. It fails if the many make those ticks much slower.
 
 import ../allowances { Allowances, Boost, ClassChange, Expiry, Report, Subscriber, TopUp }
+import ../support/measure { Network }
 import ../support/plans { gigabyte, speed_tier }
+import ../support/tables { idle, large_table }
 
 const count = 1_000_000
 
@@ -15,9 +17,7 @@ type Problem = wrong_report | stalled
 data Times { one: Duration, many: Duration }
 
 fn usual_table() -> Allowances {
-  var table = Allowances(10, [50, 80])
-  for id in 0..count { _ = table.add(Subscriber(speed_tier(id % 100))) }
-  table
+  large_table(count, id => Subscriber(speed_tier(id % 100)), warnings: [50, 80])
 }
 
 fn with_holder(take table: Allowances, id: Size, held: Size) -> Allowances {
@@ -32,16 +32,10 @@ fn with_holder(take table: Allowances, id: Size, held: Size) -> Allowances {
   table
 }
 
-type Network {
-  table: Allowances,
-  demand: List<u32> = List.filled(count, u32(0)),
-  grants: List<u32> = List.filled(count, u32(0)),
-}
+fn idle_network(take table: Allowances) -> Network { Network(table, List.filled(count, u32(0))) }
 
-fn Network.time_tick(edit self, expected: Report) -> Duration {
-  start = Clock.monotonic()
-  report = @table.tick(@demand, edit @grants)
-  time = Clock.monotonic() - start
+fn time_and_check_tick(edit network: Network, expected: Report) -> Duration {
+  (time, report) = network.time_tick()
   if report != expected { fail Problem.wrong_report }
   time
 }
@@ -49,10 +43,10 @@ fn Network.time_tick(edit self, expected: Report) -> Duration {
 fn time_next_tick(one: Allowances, many: Allowances, expected: Report) -> Times {
   var best = Times { one: 1h, many: 1h }
   for _ in 0..tries {
-    var network = Network { table: one }
-    best.one = min(best.one, network.time_tick(expected))
+    var network = idle_network(one)
+    best.one = min(best.one, time_and_check_tick(edit network, expected))
     network.table = many
-    best.many = min(best.many, network.time_tick(expected))
+    best.many = min(best.many, time_and_check_tick(edit network, expected))
   }
 
   best
@@ -64,9 +58,9 @@ fn about_to_end_boosts(held: Size) -> Allowances {
     table.set_boost(id, Boost { rate: speed_tier(200).normal, ticks: 100 })
   }
 
-  var network = Network { table: with_holder(table, 32_768, held) }
-  for _ in 0..100 { _ = network.table.tick(network.demand, edit network.grants) }
-  network.table
+  table = with_holder(table, 32_768, held)
+  idle(edit table, 100)
+  table
 }
 
 fn time_boosts_ending() -> Times {
@@ -97,12 +91,12 @@ fn time_recovery() -> Times {
   var table = usual_table()
   for id in 0..count { table.change_plan(id, speed_tier(100 + id % 100)) }
 
-  var one = Network { table: with_holder(table, 130_099, 1) }
-  var many = Network { table: with_holder(table, 130_099, 100_000) }
+  var one = idle_network(with_holder(table, 130_099, 1))
+  var many = idle_network(with_holder(table, 130_099, 100_000))
   var total = Times { one: 0s, many: 0s }
   for _ in 0..10_000 {
-    total.one += one.time_tick(Report {})
-    total.many += many.time_tick(Report {})
+    total.one += time_and_check_tick(edit one, Report {})
+    total.many += time_and_check_tick(edit many, Report {})
   }
 
   total

@@ -3,8 +3,10 @@
 //     bench [SUBSCRIBERS]
 
 import random { Rng }
-import ../allowances { Allowances, Boost, Plan, Rate, Subscriber, TickMs }
+import ../allowances { Boost, Plan, Rate, Subscriber, TickMs }
 import ../plain
+import ../support/measure { in_ms, median }
+import ../support/tables { table_of }
 
 const ticks = 20
 
@@ -52,9 +54,9 @@ fn any_demand(edit rng: Rng, subscriber: Subscriber, tick_ms: TickMs) -> u32 {
 }
 
 fn measure(load: Load, count: Size) {
-  var rng = random.new(1), table = Allowances(load.tick_ms, [50, 80])
+  var rng = random.new(1)
   var model = List.filled_by(count, _ => any_subscriber(edit rng, load))
-  for subscriber in model { _ = table.add(subscriber) }
+  var table = table_of(model, load.tick_ms, [50, 80])
 
   var demand = List.filled(count, u32(0)), grants = copy demand, expected = copy demand
   var simd_times = List<Duration>(), plain_times = List<Duration>(), reported = List<Int>()
@@ -83,16 +85,9 @@ fn measure(load: Load, count: Size) {
   print_row("median", median(simd_times), median(plain_times), median(reported))
 }
 
-fn median<T: Ordered + Copy>(values: [T]) -> T { values.sorted()[values.size / 2] }
-
 fn print_row(name: Str, fast: Duration, slow: Duration, reported: Int) {
-  Console.print(
-    "  {name.pad_end(10)}  SIMD {in_ms(fast)}  plain {in_ms(slow)}  {reported.with_commas()} reported"
-  )
-}
-
-fn in_ms(time: Duration) -> Text {
-  "{(time.float_seconds() * 1000.0).to_fixed(2).pad_start(7)} ms"
+  times = "SIMD {in_ms(fast).pad_start(10)}  plain {in_ms(slow).pad_start(10)}"
+  Console.print("  {name.pad_end(10)}  {times}  {reported.with_commas()} reported")
 }
 
 fn main() -> u8 {

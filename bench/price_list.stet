@@ -9,62 +9,48 @@
 
 import random
 import runtime
-import ../allowances { Allowances, Subscriber }
+import ../allowances { Subscriber }
+import ../support/measure { Network, bytes_allocated, in_mb, in_ms }
 import ../support/plans { speed_tier }
+import ../support/tables { count_packed, large_table }
 
-const tick_ms = 10
 const stayers = 500
-
-type Network { table: Allowances, demand: List<u32>, grants: List<u32>, is_paced: Bool }
-
-fn bytes_allocated() -> Int { runtime.read(:memory) else panic("a native build knows it") }
 
 fn bytes_resident() -> Int {
   runtime.read(:resident) else panic("a native build knows it")
 }
 
-fn count_packed(table: Allowances) -> Int {
-  var packed = 0
-  for id in 0..table.size() { packed += Int(table.is_kept_packed(id)) }
-  packed
-}
+fn run_a_thousand_ticks(edit network: Network, is_paced: Bool, title: Str) {
+  var times = List<Duration>()
+  for _ in 0..1000 {
+    time = network.time_tick().0
+    if is_paced and time < 10ms { _ = Timer.sleep(10ms - time) }
+    times.push(time)
+  }
 
-fn in_ms(time: Duration) -> Text {
-  "{(time.float_seconds() * 1000.0).to_fixed(2).pad_start(6)} ms"
-}
-
-fn in_mb(bytes: Int) -> Text { "{bytes / 1_000_000} MB".pad_start(7) }
-
-fn Network.time_tick(edit self) -> Duration {
-  start = Clock.monotonic()
-  _ = @table.tick(@demand, edit @grants)
-  time = Clock.monotonic() - start
-  spare = Duration.from_ms(tick_ms) - time
-  if @is_paced and spare > 0s { _ = Timer.sleep(spare) }
-  time
-}
-
-fn Network.measure(edit self, title: Str) {
-  times = List.filled_by(1000, _ => @time_tick()).sorted()
-  speed = "median {in_ms(times[500])}  slowest {in_ms(times[999])}"
-  room = "allocated {in_mb(bytes_allocated())}  resident {in_mb(bytes_resident())}"
-  Console.print("{title.pad_end(15)}  {speed}  {room}  {count_packed(@table).with_commas()} packed")
+  times.sort()
+  speed = "median {in_ms(times[500]).pad_start(9)}  slowest {in_ms(times[999]).pad_start(9)}"
+  (allocated, resident) = (in_mb(bytes_allocated()), in_mb(bytes_resident()))
+  room = "allocated {allocated.pad_start(7)}  resident {resident.pad_start(7)}"
+  packed = count_packed(network.table).with_commas()
+  Console.print("{title.pad_end(15)}  {speed}  {room}  {packed} packed")
 }
 
 fn recovers(count: Size, is_paced: Bool) -> Bool {
-  var rng = random.new(1), table = Allowances(tick_ms, [50, 80])
-  for _ in 0..count { _ = table.add(Subscriber(speed_tier(rng.below(100)))) }
-
+  var rng = random.new(1)
+  table = large_table(count, _ => Subscriber(speed_tier(rng.below(100))), warnings: [50, 80])
   demand = List.filled_by(count, _ => u32(if rng.below(3) == 0 { rng.below(20_000) } else { 0 }))
-  var network = Network { table, demand, grants: List.filled(count, u32(0)), is_paced }
-  network.measure("before the move")
+  var network = Network(table, demand)
+  run_a_thousand_ticks(edit network, is_paced, "before the move")
   bytes_before = bytes_allocated()
 
   for id in stayers..count {
     network.table.change_plan(id, speed_tier(100 + rng.below(100)))
   }
 
-  for done in 1..=10 { network.measure("to tick {done},000") }
+  for done in 1..=10 {
+    run_a_thousand_ticks(edit network, is_paced, "to tick {done},000")
+  }
 
   count_packed(network.table) * 100 >= (count - stayers) * 99
     and bytes_allocated() <= bytes_before + bytes_before / 4

@@ -5,39 +5,12 @@
 //     top_ups [SUBSCRIBERS]
 
 import random { Rng }
-import runtime
 import ../allowances { Allowances, Plan, Subscriber }
+import ../support/measure { Network, bytes_allocated, in_mb, in_ms, median_ticks }
 import ../support/plans { any_retail_plan, gigabyte }
-
-// The two tables take turns, since the machine's speed varies.
-const rounds = 5
-const ticks_per_round = 200
-
-type Network { table: Allowances, demand: List<u32>, grants: List<u32>, times: List<Duration> = [] }
 
 fn out_of_quota(plan: Plan) -> Subscriber {
   Subscriber { plan, class: :slowed, used: plan.quota, notified: 100 }
-}
-
-// The runtime's count may be 10 ms old.
-fn bytes_allocated() -> Int {
-  _ = Timer.sleep(50ms)
-  runtime.read(:memory) else panic("a native build knows it")
-}
-
-fn in_ms(time: Duration) -> Text { "{(time.float_seconds() * 1000.0).to_fixed(2)} ms" }
-
-fn Network.run_round(edit self) {
-  for _ in 0..ticks_per_round {
-    start = Clock.monotonic()
-    _ = @table.tick(@demand, edit @grants)
-    @times.push(Clock.monotonic() - start)
-  }
-}
-
-fn Network.print_median(edit self, title: Str) {
-  times = @times.take().sorted()
-  Console.print("median tick {title}: {in_ms(times[times.size / 2])}")
 }
 
 // Returns a table with no top-ups, its demand, and the ids of those who are to buy one.
@@ -58,19 +31,15 @@ fn any_market(edit rng: Rng, count: Size) -> (Allowances, List<u32>, List<Int>) 
 }
 
 fn compare(edit without: Network, edit topped: Network, title: Str) {
-  for _ in 0..rounds {
-    without.run_round()
-    topped.run_round()
-  }
-
-  without.print_median("with none")
-  topped.print_median(title)
+  (time_without, time_topped) = median_ticks(edit without, edit topped, ticks_per_turn: 200)
+  Console.print("median tick with none: {in_ms(time_without)}")
+  Console.print("median tick {title}: {in_ms(time_topped)}")
 }
 
 fn run(count: Size) -> Bool {
   var rng = random.new(1)
   (table, demand, buyers) = any_market(edit rng, count)
-  var without = Network { table, demand, grants: demand }, topped = copy without
+  var without = Network(table, demand), topped = copy without
   first_bytes = bytes_allocated()
 
   var start = Clock.monotonic()
@@ -94,7 +63,7 @@ fn run(count: Size) -> Bool {
   Console.print("the tick that drops them: {in_ms(Clock.monotonic() - start)}")
   compare(edit without, edit topped, "once they're dropped")
   kept_bytes = bytes_allocated() - first_bytes
-  Console.print("they took {extra_bytes / 1_000_000} MB, and then {kept_bytes / 1_000_000} MB")
+  Console.print("they took {in_mb(extra_bytes)}, and then {in_mb(kept_bytes)}")
 
   lost == unspent
     and buyers.all(id => topped.table.is_kept_packed(id) == without.table.is_kept_packed(id))

@@ -5,6 +5,7 @@ set -e
 mkdir -p tmp
 cat > tmp/selling.stet <<END
 import ../allowances { Allowances, Plan, Rate, Subscriber }
+import ../support/tables { table_of }
 
 fn send_order(edit table: Allowances, id: Size) {
   var demand = [u32(0)], grants = [u32(0)]
@@ -13,12 +14,6 @@ $(awk '/^## / { is_in = /Selling a top-up/ } is_in && /^```/ { fences++; next }
 }
 
 const rate = Rate { speed: 1_000_000_000, burst: 0 }
-
-fn table_of(subscriber: Subscriber) -> Allowances {
-  var table = Allowances(1000, [])
-  _ = table.add(subscriber)
-  table
-}
 
 fn tick(edit table: Allowances, demand: u32) {
   var grants = [u32(0)]
@@ -48,7 +43,7 @@ fn send_in_each_future(table: Allowances, events: Size) {
       :idle => tick(edit later, demand: 0)
       :spend => tick(edit later, demand: rate.speed)
       :renew => _ = later.start_period(0, later.get(0).period + 1)
-      :restart => later = table_of(later.get(0))
+      :restart => later = table_of([later.get(0)], warnings: [])
     }
 
     send_in_each_future(later, events - 1)
@@ -56,7 +51,7 @@ fn send_in_each_future(table: Allowances, events: Size) {
 }
 
 fn main() {
-  var table = table_of(Subscriber(Plan { normal: rate, slowed: rate, quota: 0 }))
+  var table = table_of([Subscriber(Plan { normal: rate, slowed: rate, quota: 0 })], warnings: [])
   send_order(edit table, 0)
   if Env.args().is_empty() { send_in_each_period(table) } else { send_in_each_future(table, 6) }
 }

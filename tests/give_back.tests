@@ -1,6 +1,7 @@
 // The cases of the ticket that asked to give bytes back, and their edges.
 
 import ../allowances { Allowances, Boost, ClassChange, Notice, Plan, Rate, Report, Subscriber }
+import ../support/tables { table_of }
 
 const basic = Plan {
   normal: Rate { speed: 100, burst: 0 },
@@ -10,12 +11,6 @@ const basic = Plan {
 
 const slowdown = Report { class_changes: [ClassChange { id: 0, from: :normal, to: :slowed }] }
 const speedup = Report { class_changes: [ClassChange { id: 0, from: :slowed, to: :normal }] }
-
-fn table_of(everyone: [Subscriber], tick_ms: Int = 1000) -> Allowances {
-  var table = Allowances(tick_ms, [50])
-  for subscriber in everyone { _ = table.add(subscriber) }
-  table
-}
 
 // Runs a tick for a table of one, and returns the grant and the report.
 fn ask(edit table: Allowances) -> (u32, Report) {

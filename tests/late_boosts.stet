@@ -4,18 +4,13 @@
 import random
 import ../allowances { Allowances, Boost, Rate, Subscriber }
 import ../support/plans { quota_tier }
+import ../support/tables { idle, large_table }
 
 const ticks_to_recover = 10_000
 const boost_rate = Rate { speed: 900_000, burst: 90_000 }
 
-fn idle(edit table: Allowances, ticks: Size) {
-  var demand = List.filled(table.size(), u32(0)), grants = copy demand
-  for _ in 0..ticks { _ = table.tick(demand, edit grants) }
-}
-
 fn on_old_plans(size: Size, ticks: Size) -> Allowances {
-  var table = Allowances(10, [50])
-  for id in 0..size { _ = table.add(Subscriber(quota_tier(id % 120))) }
+  var table = large_table(size, id => Subscriber(quota_tier(id % 120)))
   idle(edit table, ticks)
   table
 }

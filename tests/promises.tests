@@ -4,11 +4,10 @@ import random
 import ../allowances {
   Allowances, Boost, BytesPerSecond, Credit, Expiry, Plan, Rate, Subscriber, TickMs, TopUp,
 }
+import ../support/tables { table_of }
 
 fn table_at(rate: Rate, tick_ms: TickMs) -> Allowances {
-  var table = Allowances(tick_ms, [50])
-  _ = table.add(Subscriber(Plan { normal: rate, slowed: rate, quota: 1 << 33 }))
-  table
+  table_of([Subscriber(Plan { normal: rate, slowed: rate, quota: 1 << 33 })], tick_ms)
 }
 
 test "someone who takes everything gets exactly their speed times the time" (
@@ -47,8 +46,7 @@ type Event = use(u8) | change_quota(u8) | start_period(Bool) | give_back(u8)
 test "each level that's reached is announced once in its period" (events: List<Event>) {
   rate = Rate { speed: 100, burst: 100 }
   var plan = Plan { normal: rate, slowed: rate, quota: 200 }, period = 0, used = 0
-  var table = Allowances(1000, [50]), grants = [u32(0)], told = Set<Int>()
-  _ = table.add(Subscriber(plan))
+  var table = table_of([Subscriber(plan)]), grants = [u32(0)], told = Set<Int>()
 
   for event in events {
     match event {
@@ -130,8 +128,7 @@ test "each byte and each level of a top-up is accounted for once, whatever comes
   }
 
   var rng = random.new(seed), bill = Bill { quota: plan.quota }
-  var table = Allowances(1000, [80, 50, 80]), grants = [u32(0)]
-  _ = table.add(Subscriber(plan))
+  var table = table_of([Subscriber(plan)], warnings: [80, 50, 80]), grants = [u32(0)]
 
   for _ in 0..150 {
     match rng.below(14) {

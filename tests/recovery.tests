@@ -2,6 +2,7 @@
 
 import random { Rng }
 import ../allowances { Allowances, Boost, ClassChange, Notice, Plan, Rate, Report, Subscriber }
+import ../support/tables { count_packed, idle, large_table }
 
 const count = 20_000
 const ticks_to_recover = 10_000
@@ -12,26 +13,9 @@ fn small_plan(number: Size) -> Plan {
   Plan { normal, slowed: Rate { speed: 100, burst: 100 }, quota: 50_000 + number }
 }
 
-fn table_of(size: Size, subscriber: fn(Size) -> Subscriber) -> Allowances {
-  var table = Allowances(10, [50])
-  for id in 0..size { _ = table.add(subscriber(id)) }
-  table
-}
-
-fn on_old_plans() -> Allowances { table_of(count, id => Subscriber(small_plan(id % 100))) }
+fn on_old_plans() -> Allowances { large_table(count, id => Subscriber(small_plan(id % 100))) }
 
 fn any_new_plan(edit rng: Rng) -> Plan { small_plan(100 + rng.below(100)) }
-
-fn idle(edit table: Allowances, ticks: Size) {
-  var demand = List.filled(table.size(), u32(0)), grants = copy demand
-  for _ in 0..ticks { _ = table.tick(demand, edit grants) }
-}
-
-fn count_packed(table: Allowances, from: Size = 0) -> Int {
-  var packed = 0
-  for id in from..table.size() { packed += Int(table.is_kept_packed(id)) }
-  packed
-}
 
 test "a table recovers from a new price list" {
   var rng = random.new(1), table = on_old_plans()
@@ -69,7 +53,7 @@ test "it recovers from a move that takes 30 rounds" {
 }
 
 test "it recovers from a move to later periods" {
-  var rng = random.new(4), table = table_of(count, id => Subscriber(small_plan(0), id % 100))
+  var rng = random.new(4), table = large_table(count, id => Subscriber(small_plan(0), id % 100))
   for id in 0..count { expect table.start_period(id, 100 + rng.below(100)) }
   idle(edit table, ticks_to_recover)
   expect count_packed(table) >= 19_800
@@ -112,7 +96,7 @@ test "someone who is busy all through a recovery sees nothing of it" {
 
 test "those who brought too much credit from their old plan are packed once it's capped" {
   roomy = Plan { ..small_plan(0), normal: Rate { speed: 2000, burst: 1_000_000_000 } }
-  var table = table_of(count, _ => Subscriber(roomy))
+  var table = large_table(count, _ => Subscriber(roomy))
   for id in 0..count { table.change_plan(id, small_plan(1)) }
   idle(edit table, ticks_to_recover)
   expect count_packed(table) >= 19_800
@@ -146,7 +130,7 @@ test "a table that would gain little is left as it is" {
 
 test "a hundred on a plan that can be packed are found among many who can't be" {
   roomy = Plan { ..small_plan(0), normal: Rate { speed: 2000, burst: 1_000_000_000 } }
-  var table = table_of(count, id => Subscriber(small_plan(id % 127)))
+  var table = large_table(count, id => Subscriber(small_plan(id % 127)))
 
   // Seven stay on each old plan, so they hold every code.
   for id in 0..count - 7 * 127 {

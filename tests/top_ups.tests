@@ -4,15 +4,10 @@ import ../allowances {
   Allowances, Boost, ClassChange, Expiry, Notice, Plan, Rate, Report, Subscriber, TopUp, TopUpBytes,
   TopUpNotice,
 }
+import ../support/tables { table_of }
 
 fn plan_with(quota: Size) -> Plan {
   Plan { normal: Rate { speed: 100, burst: 0 }, slowed: Rate { speed: 10, burst: 0 }, quota }
-}
-
-fn table_of(everyone: [Subscriber]) -> Allowances {
-  var table = Allowances(1000, [50])
-  for subscriber in everyone { _ = table.add(subscriber) }
-  table
 }
 
 fn unspent(number: Int, size: TopUpBytes, last_period: Int) -> TopUp {
