@@ -6,6 +6,7 @@ import random { Rng }
 import ../allowances { Boost, Plan, Rate, Subscriber, TickMs }
 import ../plain
 import ../support/measure { in_ms, median }
+import ../support/pair { Mismatch }
 import ../support/tables { table_of }
 
 const ticks = 20
@@ -16,12 +17,6 @@ table Load | tick_ms: TickMs | title: Str {
   own      | 10              | "everyone on their own plan"
   extreme  | 999             | "up to the top speed"
   everyone | 10              | "everyone at their quota"
-}
-
-type Mismatch { what: Text }
-
-Mismatch is Shown {
-  fn text(self) -> Text { "the two versions differ in {@what}" }
 }
 
 fn any_subscriber(edit rng: Rng, load: Load) -> Subscriber {
@@ -71,12 +66,14 @@ fn measure(load: Load, count: Size) {
     simd_times.push(middle - start)
     reported.push(report.notices.size + report.class_changes.size)
 
-    if grants != expected { fail Mismatch { what: "the grants of tick {tick}" } }
-    if report != plain_report { fail Mismatch { what: "the report of tick {tick}" } }
+    if grants != expected { fail Mismatch { what: "the grants", tick } }
+    if report != plain_report { fail Mismatch { what: "the report", tick } }
   }
 
   for id, subscriber in model {
-    if table.get(id) != subscriber { fail Mismatch { what: "the state of subscriber {id}" } }
+    if table.get(id) != subscriber {
+      fail Mismatch { what: "the state of subscriber {id}", tick: ticks - 1 }
+    }
   }
 
   // Nobody starts out notified, so the first tick announces every level that's behind them.

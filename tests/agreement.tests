@@ -1,79 +1,15 @@
 // Runs the SIMD table beside the plain version, and compares every grant, report and state.
 
 import random { Rng }
-import ../allowances {
-  Allowances, Boost, Percent, Plan, Rate, Report, Subscriber, TickMs, TopUpBytes, Usage, Warning,
-}
-import ../plain
+import ../allowances { Boost, Plan, Rate, Report, Subscriber, TickMs, Warning }
+import ../support/pair { Command, Pair }
 import ../support/plans { fast_plan }
-
-type Pair { table: Allowances, model: List<Subscriber>, tick_ms: TickMs, levels: List<Percent> }
-
-type Command =
-  | add(Subscriber)
-  | replace(Subscriber)
-  | set_boost(Boost?)
-  | change_plan(Plan)
-  | start_period(Int)
-  | add_top_up(Int, TopUpBytes, Int)
-  | give_back(Int?, Usage)  // With no period, it's for their current one.
-
-fn Pair.new(tick_ms: TickMs, warnings: [Warning]) -> Pair {
-  var levels = List<Percent>()
-  for level in u8(1)..=100 {
-    if level == 100 or warnings.any(warning => warning == level) { levels.push(level) }
-  }
-
-  Pair { table: Allowances(tick_ms, warnings), model: [], tick_ms, levels }
-}
 
 // A table refuses two top-ups of one number, which test/refusals.sh checks. This keeps the first.
 fn in_range(take subscriber: Subscriber) -> Subscriber {
   var numbers = Set<Int>()
   subscriber.top_ups.retain(top_up => numbers.add(top_up.number))
   subscriber
-}
-
-fn Pair.apply(edit self, id: Size, command: Command) {
-  match command {
-    :add(drawn) => {
-      subscriber = in_range(drawn)
-      expect @table.add(subscriber) == @model.size
-      @model.push(subscriber.in_order())
-    }
-    :replace(drawn) => {
-      subscriber = in_range(drawn)
-      @table.replace(id, subscriber)
-      @model[id] = subscriber.in_order()
-    }
-    :set_boost(boost) => {
-      @table.set_boost(id, boost)
-      @model[id].boost = boost
-    }
-    :change_plan(plan) => {
-      @table.change_plan(id, plan)
-      @model[id].plan = plan
-    }
-    :start_period(period) =>
-      expect @table.start_period(id, period) == @model[id].start_period(period)
-    :add_top_up(number, size, last_period) => {
-      is_accepted = @model[id].add_top_up(number, size, last_period)
-      expect @table.add_top_up(id, number, size, last_period) == is_accepted
-    }
-    :give_back(named, bytes) => {
-      period = named else @model[id].period
-      expect @table.give_back(id, period, bytes) == plain.give_back(edit @model[id], period, bytes)
-    }
-  }
-}
-
-fn Pair.tick(edit self, demand: [u32]) -> Report {
-  var grants = List.filled(demand.size, u32(1)), expected = List.filled(demand.size, u32(2))
-  report = @table.tick(demand, edit grants)
-  expect report == plain.tick(edit @model, @tick_ms, @levels, demand, edit expected)
-  expect grants == expected
-  for id, subscriber in @model { expect @table.get(id) == subscriber }
-  report
 }
 
 type Step = tick(u32) | command(u8, Command)
@@ -87,16 +23,17 @@ test "they agree on extreme values" (
   steps: List<Step>,
 ) {
   var pair = Pair(tick_ms, warnings)
-  for _ in 0..=copies % 40 { pair.apply(0, :add(first)) }
+  for _ in 0..=copies % 40 { pair.add(in_range(first)) }
   for step in steps {
     match step {
       :tick(bytes) => _ = pair.tick(List.filled_by(pair.model.size, id => bytes >> (id % 32)))
-      :command(id, :add(new)) => pair.apply(id, :add(new))
+      :command(_, :add(new)) => pair.add(in_range(new))
+      :command(id, :replace(new)) => pair.apply(id % pair.model.size, :replace(in_range(new)))
       :command(id, command) => pair.apply(id % pair.model.size, command)
     }
   }
 
-  _ = pair.tick(List.filled(pair.model.size, u32.max_value()))
+  expect pair.tick(List.filled(pair.model.size, u32.max_value())) succeeds
 }
 
 // Here all the numbers are of one scale, so that buckets fill and empty and levels are crossed. At
@@ -134,7 +71,7 @@ fn run_busy_network(
   ticks: Size,
 ) -> List<Report> {
   var rng = random.new(seed), pair = Pair(tick_ms, [80, 50, 95])
-  for _ in 0..count { pair.apply(0, :add(Subscriber(any_plan(edit rng, scale)))) }
+  for _ in 0..count { pair.add(Subscriber(any_plan(edit rng, scale))) }
 
   List.filled_by(ticks, tick => {
     for _ in 0..=count / 20 {
@@ -148,7 +85,7 @@ fn run_busy_network(
 const scales = [3, 1000, 1_000_000_000]
 
 test "they agree on a busy network" (seed: u64, tick_ms: TickMs, count: u8) {
-  _ = run_busy_network(seed, scales[Int(seed % 3)], tick_ms, 1 + count % 70, 30)
+  expect run_busy_network(seed, scales[Int(seed % 3)], tick_ms, 1 + count % 70, 30) succeeds
 }
 
 test "a long run at each scale has every notice and every change of class" {
@@ -173,9 +110,9 @@ fn any_saved(edit rng: Rng, plan: Plan, period: Int) -> Subscriber {
   Subscriber { ..Subscriber(plan, period), carry: u16(rng.below(1000)), used }
 }
 
-fn Pair.run_shared_plans(edit self, edit rng: Rng, plans: Int, ticks: Size) {
+fn run_shared_plans(edit pair: Pair, edit rng: Rng, plans: Int, ticks: Size) {
   for tick in 0..ticks {
-    for _ in 0..=@model.size / 20 {
+    for _ in 0..=pair.model.size / 20 {
       plan = shared_plan(tick / 4 + rng.below(plans))
       command: Command = match rng.below(8) {
         0 => :add(any_saved(edit rng, plan, tick))
@@ -188,34 +125,32 @@ fn Pair.run_shared_plans(edit self, edit rng: Rng, plans: Int, ticks: Size) {
         else => :start_period(tick)
       }
 
-      @apply(rng.below(@model.size), command)
+      pair.apply(rng.below(pair.model.size), command)
     }
 
-    _ = @tick(List.filled_by(@model.size, _ => u32(rng.below(1 << rng.between(20, 29)))))
+    _ = pair.tick(List.filled_by(pair.model.size, _ => u32(rng.below(1 << rng.between(20, 29)))))
   }
 }
 
 test "they agree on shared plans" (seed: u64, count: u8) {
   var rng = random.new(seed), pair = Pair(10, [50, 80, 95])
-  for id in 0..=count % 50 {
-    pair.apply(0, :add(any_saved(edit rng, shared_plan(id % 4), 0)))
-  }
+  for id in 0..=count % 50 { pair.add(any_saved(edit rng, shared_plan(id % 4), 0)) }
 
-  pair.run_shared_plans(edit rng, plans: 4, ticks: 25)
+  expect run_shared_plans(edit pair, edit rng, plans: 4, ticks: 25) succeeds
 }
 
 test "they agree when there are more popular plans and periods than codes" {
   var rng = random.new(1), pair = Pair(10, [50])
   for id in 0..150 * 18 {
-    pair.apply(0, :add(any_saved(edit rng, shared_plan(id / 18), -(id / 18))))
+    pair.add(any_saved(edit rng, shared_plan(id / 18), -(id / 18)))
   }
 
-  pair.run_shared_plans(edit rng, plans: 150, ticks: 2)
+  expect run_shared_plans(edit pair, edit rng, plans: 150, ticks: 2) succeeds
 
   // The first plans and periods lose all their users, and new ones take over their codes.
   for id in 0..400 {
     pair.apply(id, :replace(any_saved(edit rng, shared_plan(200 + id / 40), 200 + id / 40)))
   }
 
-  pair.run_shared_plans(edit rng, plans: 150, ticks: 2)
+  expect run_shared_plans(edit pair, edit rng, plans: 150, ticks: 2) succeeds
 }

@@ -3,10 +3,9 @@
 
 import random { Rng }
 import ../allowances {
-  Allowances, Boost, Percent, Plan, Rate, SpeedClass, Subscriber, TickMs, TopUp, TopUpBytes,
-  Warning,
+  Boost, Plan, Rate, SpeedClass, Subscriber, TickMs, TopUp, TopUpBytes, Warning,
 }
-import ../plain
+import ../support/pair { Command, Pair }
 
 const tables = 400
 const ticks = 30
@@ -14,12 +13,6 @@ const ticks = 30
 const lap = 1 << 28
 const most_packed_burst = 251_658_239
 const most_packed_usage = 8191 * lap
-
-type Mismatch { what: Text, seed: Int }
-
-Mismatch is Shown {
-  fn text(self) -> Text { "the two versions differ in {@what}, with seed {@seed}" }
-}
 
 type Dice { rng: Rng, tick_ms: TickMs }
 
@@ -91,80 +84,54 @@ fn Dice.subscriber(edit self, plan: Plan, period: Int) -> Subscriber {
   }
 }
 
-fn run(seed: Int) {
-  tick_ms: TickMs = [1, 7, 10, 333, 1000][seed % 5]
-  var dice = Dice { rng: random.new(seed), tick_ms }
-
-  var warnings = List<Warning>(), levels = List<Percent>()
-  for percent in u8(1)..=99 {
-    if dice.rng.chance([0.0, 0.03, 1.0][seed % 3]) {
-      warnings.push(percent)
-      levels.push(percent)
+// Draws a command for someone who is now `current`.
+fn Dice.command(edit self, current: Subscriber, plan: Plan, tick: Int) -> Command {
+  match @rng.below(6) {
+    0 => :replace(@subscriber(plan, tick))
+    1 => :set_boost(@boost())
+    2 => :change_plan(plan)
+    3 => :add_top_up(@rng.below(6), @top_up_size(), tick + @rng.below(5) - 2)
+    4 => {
+      (period, used) = (current.period + @rng.below(5) / 4, current.used)
+      edges = [lap, used, used - current.plan.quota, used - most_packed_usage]
+      :give_back(period, @near(edges, Int.max_value()))
     }
-  }
-
-  levels.push(100)
-
-  var table = Allowances(tick_ms, warnings), model = List<Subscriber>()
-  plans = List.filled_by([1, 4, 40, 400][seed % 4], _ => dice.plan())
-  for _ in 0..=dice.near([16, 32], 2000) {
-    model.push(dice.subscriber(plans[dice.rng.below(plans.size)], 0))
-    _ = table.add(model[model.size - 1])
-  }
-
-  for tick in 0..ticks {
-    for _ in 0..dice.near([], model.size) {
-      id = dice.rng.below(model.size)
-      plan = plans[dice.rng.below(plans.size)]
-      match dice.rng.below(6) {
-        0 => {
-          model[id] = dice.subscriber(plan, tick)
-          table.replace(id, model[id])
-        }
-        1 => {
-          model[id].boost = dice.boost()
-          table.set_boost(id, model[id].boost)
-        }
-        2 => {
-          model[id].plan = plan
-          table.change_plan(id, plan)
-        }
-        3 => {
-          (number, size, last) =
-            (dice.rng.below(6), dice.top_up_size(), tick + dice.rng.below(5) - 2)
-          if table.add_top_up(id, number, size, last) != model[id].add_top_up(number, size, last) {
-            fail Mismatch { what: "a new top-up", seed }
-          }
-        }
-        4 => {
-          (period, used) = (model[id].period + dice.rng.below(5) / 4, model[id].used)
-          edges = [lap, used, used - model[id].plan.quota, used - most_packed_usage]
-          bytes = dice.near(edges, Int.max_value())
-          if table.give_back(id, period, bytes) != plain.give_back(edit model[id], period, bytes) {
-            fail Mismatch { what: "the bytes given back", seed }
-          }
-        }
-        else => if table.start_period(id, tick) != model[id].start_period(tick) {
-          fail Mismatch { what: "a new period", seed }
-        }
-      }
-    }
-
-    demand = List.filled_by(model.size, _ => u32(dice.near([lap, 1 << 31], u32.max_value())))
-    var grants = List.filled(model.size, u32(1)), expected = List.filled(model.size, u32(2))
-    report = table.tick(demand, edit grants)
-    if report != plain.tick(edit model, tick_ms, levels, demand, edit expected) {
-      fail Mismatch { what: "a report", seed }
-    }
-
-    if grants != expected { fail Mismatch { what: "a grant", seed } }
-    for id, subscriber in model {
-      if table.get(id) != subscriber { fail Mismatch { what: "a state", seed } }
-    }
+    else => :start_period(tick)
   }
 }
 
-fn main() {
-  for seed in 0..tables { run(seed) }
+fn run(seed: Int) {
+  tick_ms: TickMs = [1, 7, 10, 333, 1000][seed % 5]
+  var dice = Dice { rng: random.new(seed), tick_ms }, warnings = List<Warning>()
+  for percent in u8(1)..=99 {
+    if dice.rng.chance([0.0, 0.03, 1.0][seed % 3]) { warnings.push(percent) }
+  }
+
+  var pair = Pair(tick_ms, warnings)
+  plans = List.filled_by([1, 4, 40, 400][seed % 4], _ => dice.plan())
+  for _ in 0..=dice.near([16, 32], 2000) {
+    pair.add(dice.subscriber(plans[dice.rng.below(plans.size)], 0))
+  }
+
+  size = pair.model.size
+  for tick in 0..ticks {
+    for _ in 0..dice.near([], size) {
+      (id, plan) = (dice.rng.below(size), plans[dice.rng.below(plans.size)])
+      pair.apply(id, dice.command(pair.model[id], plan, tick))
+    }
+
+    _ = pair.tick(List.filled_by(size, _ => u32(dice.near([lap, 1 << 31], u32.max_value()))))
+  }
+}
+
+fn main() -> u8 {
+  for seed in 0..tables {
+    run(seed) catch mismatch {
+      Log.line("with seed {seed}, {mismatch}")
+      return 1
+    }
+  }
+
   Console.print("{tables} tables agreed through {ticks} ticks")
+  0
 }
