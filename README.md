@@ -195,7 +195,7 @@ rules.stet says what a tick has to do, in exact arithmetic. The claims in allowa
 - That a whole tick doesn't panic. tests/ runs generated histories beside the plain version, with extreme values and with more plans than codes.
 - The built code. test/millions.sh compares it with the plain version, with threads, and both with and without AVX-512 if the machine has that. It runs two million subscribers through ticks alone, and one million with every kind of command between the ticks. test/extremes.sh does the same for small tables, with numbers at their limits.
 - That usual subscribers are packed, and are packed again after a boost or their last top-up. test/top_ups.sh checks that 300,000 top-ups leave no room behind, and test/give_back.sh that giving bytes back to a million unpacks nobody.
-- That a table recovers in time, a little in each tick, and frees its room. test/recovery.sh tries 44 drawn histories, and a change of price list for a million subscribers. test/many_plans.sh does both with up to 200 plans, and test/late_boosts.sh with boosts that end at drawn times. Ten million were only run by hand.
+- That a table recovers in time, a little in each tick, and frees its room. test/recovery_usual.sh tries 44 drawn histories, and a change of price list for a million subscribers. test/recovery_many_plans.sh does both with up to 200 plans, and test/recovery_late_boosts.sh with boosts that end at drawn times. Ten million were only run by hand.
 - That one subscriber's top-ups add little to a tick. A test counts the steps in small tables, and test/holder.sh times a million subscribers.
 - That the sale above is safe to repeat just as it's written. test/selling.sh runs that code.
 - That a program which imports the package can be released. slow/release.sh tries the first example and two others. It takes minutes, so `stet test --scripts` doesn't run it.

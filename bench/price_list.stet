@@ -1,6 +1,6 @@
 // Moves a table from 100 plans to 100 others, with five subscribers left on each old one, and
-// prints its tick times and memory as it recovers. It fails unless 99 in 100 end up packed, and
-// their room is freed.
+// prints its tick times and memory as it recovers. It fails unless they're packed as README.md
+// promises, and their room is freed.
 //
 //     price_list [SUBSCRIBERS [paced]]
 //
@@ -13,6 +13,7 @@ import ../allowances { Subscriber }
 import ../support/measure { Network, bytes_allocated, in_mb, in_ms }
 import ../support/plans { speed_tier }
 import ../support/tables { count_packed, large_table }
+import ../tests/recovery/promise { has_recovered }
 
 const stayers = 500
 
@@ -52,7 +53,7 @@ fn recovers(count: Size, is_paced: Bool) -> Bool {
     run_a_thousand_ticks(edit network, is_paced, "to tick {done},000")
   }
 
-  count_packed(network.table) * 100 >= (count - stayers) * 99
+  has_recovered(network.table, at_least: count - stayers)
     and bytes_allocated() <= bytes_before + bytes_before / 4
 }
 

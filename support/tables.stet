@@ -31,8 +31,8 @@ pub fn idle(edit table: Allowances, ticks: Size) {
   for _ in 0..ticks { _ = table.tick(demand, edit grants) }
 }
 
-pub fn count_packed(table: Allowances, from: Size = 0) -> Int {
+pub fn count_packed(table: Allowances) -> Int {
   var packed = 0
-  for id in from..table.size() { packed += Int(table.is_kept_packed(id)) }
+  for id in 0..table.size() { packed += Int(table.is_kept_packed(id)) }
   packed
 }

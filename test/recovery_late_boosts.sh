@@ -2,5 +2,5 @@
 # Checks that a table recovers from a change of plans, whenever its boosts end.
 set -e
 
-stet build tests/late_boosts.stet -o tmp/late_boosts
+stet build tests/recovery/late_boosts.stet -o tmp/late_boosts
 tmp/late_boosts

@@ -1,11 +1,11 @@
 // A table whose subscribers have moved to other plans or periods packs them again by itself.
 
 import random { Rng }
-import ../allowances { Allowances, Boost, ClassChange, Notice, Plan, Rate, Report, Subscriber }
-import ../support/tables { count_packed, idle, large_table }
+import ../../allowances { Allowances, Boost, ClassChange, Notice, Plan, Rate, Report, Subscriber }
+import ../../support/tables { count_packed, idle, large_table }
+import ./promise { has_recovered, ticks_to_recover }
 
 const count = 20_000
-const ticks_to_recover = 10_000
 
 // These have small rates, so that a grant is easy to work out, and each can be packed.
 fn small_plan(number: Size) -> Plan {
@@ -21,14 +21,14 @@ test "a table recovers from a new price list" {
   var rng = random.new(1), table = on_old_plans()
   for id in 0..count { table.change_plan(id, any_new_plan(edit rng)) }
   idle(edit table, ticks_to_recover)
-  expect count_packed(table) >= 19_800
+  expect has_recovered(table, at_least: count)
 }
 
 test "it recovers when five stay on each old plan, and still serves them by it" {
   var rng = random.new(2), table = on_old_plans()
   for id in 500..count { table.change_plan(id, any_new_plan(edit rng)) }
   idle(edit table, ticks_to_recover)
-  expect count_packed(table, from: 500) >= 19_305
+  expect has_recovered(table, at_least: count - 500)
 
   var grants = List.filled(count, u32(0))
   _ = table.tick(List.filled(count, u32(9999)), edit grants)
@@ -49,14 +49,14 @@ test "it recovers from a move that takes 30 rounds" {
     idle(edit table, if round < 29 { 50 } else { ticks_to_recover })
   }
 
-  expect count_packed(table) >= 19_800
+  expect has_recovered(table, at_least: count)
 }
 
 test "it recovers from a move to later periods" {
   var rng = random.new(4), table = large_table(count, id => Subscriber(small_plan(0), id % 100))
   for id in 0..count { expect table.start_period(id, 100 + rng.below(100)) }
   idle(edit table, ticks_to_recover)
-  expect count_packed(table) >= 19_800
+  expect has_recovered(table, at_least: count)
 }
 
 test "someone who is busy all through a recovery sees nothing of it" {
@@ -99,7 +99,7 @@ test "those who brought too much credit from their old plan are packed once it's
   var table = large_table(count, _ => Subscriber(roomy))
   for id in 0..count { table.change_plan(id, small_plan(1)) }
   idle(edit table, ticks_to_recover)
-  expect count_packed(table) >= 19_800
+  expect has_recovered(table, at_least: count)
 }
 
 test "no tick packs more than a thousandth of the table" {
@@ -114,7 +114,7 @@ test "no tick packs more than a thousandth of the table" {
     expect (packed - earlier).abs() <= count / 1000
   }
 
-  expect packed >= 19_305
+  expect has_recovered(table, at_least: count - 500)
 }
 
 test "a table that would gain little is left as it is" {
@@ -149,7 +149,7 @@ test "those whose boosts outlast a recovery are packed as soon as they end" {
   }
 
   idle(edit table, ticks_to_recover)
-  expect count_packed(table) >= 19_800
+  expect has_recovered(table, at_least: count)
 }
 
 test "those whose top-ups outlast a recovery keep them, and are packed as soon as they're dropped" {
@@ -169,5 +169,5 @@ test "those whose top-ups outlast a recovery keep them, and are packed as soon a
   }
 
   idle(edit table, 1)
-  expect count_packed(table) >= 19_305
+  expect has_recovered(table, at_least: count - 500)
 }

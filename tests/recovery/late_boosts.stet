@@ -1,12 +1,12 @@
 // Changes some plans while most of a table is boosted, and fails unless it recovers as README.md
-// promises. test/late_boosts.sh builds it, since each table takes many thousands of ticks.
+// promises. A script in test/ builds it, since each table takes many thousands of ticks.
 
 import random
-import ../allowances { Allowances, Boost, Rate, Subscriber }
-import ../support/plans { quota_tier }
-import ../support/tables { idle, large_table }
+import ../../allowances { Allowances, Boost, Rate, Subscriber }
+import ../../support/plans { quota_tier }
+import ../../support/tables { idle, large_table }
+import ./promise { promise_to, ticks_to_recover }
 
-const ticks_to_recover = 10_000
 const boost_rate = Rate { speed: 900_000, burst: 90_000 }
 
 fn on_old_plans(size: Size, ticks: Size) -> Allowances {
@@ -15,17 +15,10 @@ fn on_old_plans(size: Size, ticks: Size) -> Allowances {
   table
 }
 
-// Everyone whose plan is numbered below 1000 is on a common one.
 fn keeps_promise(table: Allowances, title: Str) -> Bool {
-  common = List
-    .filled_by(table.size(), id => id)
-    .filter(id => table.get(id).plan.quota < quota_tier(1000).quota)
-    .filter(id => table.get(id).boost is none)
-  packed = common.count(id => table.is_kept_packed(id))
-  if packed * 100 >= common.size * 99 { return true }
-
-  Log.line("{title} has {packed} of {common.size} packed")
-  false
+  promise = promise_to(table)
+  if not promise.is_kept() { Log.line("{title} has {promise}") }
+  promise.is_kept()
 }
 
 // Five sixths are boosted. Of the rest, most move to new common plans, and some to their own.

@@ -5,24 +5,23 @@
 //     histories usual | many_plans
 
 import random { Rng }
-import ../allowances { Allowances, Boost, Plan, Rate, Subscriber }
-import ../plain
+import ../../allowances { Allowances, Boost, Plan, Rate, Subscriber }
+import ../../plain
+import ./promise { Promise, promise_to, ticks_to_recover }
 
 const tick_ms = 10
-const ticks_to_recover = 10_000
 const sample_size = 100
-const promised_plans = 120
 
 // How a history ends.
 type Ending = usual | many_plans
 
-type Problem = differ(Int) | unpacked(Int, Int, Int)
+type Problem = differ(Int) | unpacked(Int, Promise)
 
 Problem is Shown {
   fn text(self) -> Text {
     match self {
       :differ(seed) => "history {seed} differs from the plain version"
-      :unpacked(seed, packed, promised) => "history {seed} has {packed} of {promised} packed"
+      :unpacked(seed, promise) => "history {seed} has {promise}"
     }
   }
 }
@@ -128,34 +127,6 @@ fn History.run(edit self, ticks: Size, disturbed: [Int]) {
   }
 }
 
-// How many of one plan's subscribers the promise is for, and how many of those are packed.
-data Share { promised: Int = 0, packed: Int = 0 }
-
-fn History.check_promise(self) {
-  everyone = List.filled_by(@table.size(), id => @table.get(id))
-  var plans = Map<Plan, Int>(), periods = Map<Int, Int>()
-  for subscriber in everyone {
-    plans.increment(subscriber.plan)
-    periods.increment(subscriber.period)
-  }
-
-  var shares = Map<Plan, Share>()
-  for id, subscriber in everyone {
-    if plans[subscriber.plan] < 100 or periods[subscriber.period] < 100 { continue }
-    if subscriber.boost is not none or subscriber.plan.normal.burst > 251_000_000 { continue }
-    edit share = shares.get_or_insert(subscriber.plan, Share {})
-    share.promised += 1
-    share.packed += Int(@table.is_kept_packed(id))
-  }
-
-  // If there are too many plans, the promise is for those that come closest to keeping it.
-  best = shares.values()
-    .sorted_by(share => share.packed * 100 - share.promised * 99)
-    .last_items(promised_plans)
-  (packed, promised) = (best.sum(share => share.packed), best.sum(share => share.promised))
-  if packed * 100 < promised * 99 { fail Problem.unpacked(@seed, packed, promised) }
-}
-
 fn try_history(seed: Int, size: Size, ending: Ending) {
   var history = History { seed, rng: random.new(seed), table: Allowances(tick_ms, [50]) }
 
@@ -174,7 +145,8 @@ fn try_history(seed: Int, size: Size, ending: Ending) {
 
   ids = history.start_era(size, eras, max_plans, max_periods: 120)
   history.run(ticks_to_recover, if seed % 2 == 0 { ids } else { [] })
-  history.check_promise()
+  promise = promise_to(history.table)
+  if not promise.is_kept() { fail Problem.unpacked(seed, promise) }
 }
 
 fn main() -> u8 {
