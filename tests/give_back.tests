@@ -1,51 +1,34 @@
-// The cases of the ticket that asked to give bytes back, and their edges.
+// Worked examples of giving bytes back.
 
-import ../allowances { Allowances, Boost, ClassChange, Notice, Plan, Rate, Report, Subscriber }
+import ../allowances { Boost, ClassChange, Plan, Rate, Report, Subscriber }
+import ../support/one_subscriber { ask, plan_with, quota_notices, slowdown, speedup }
 import ../support/tables { table_of }
 
-const basic = Plan {
-  normal: Rate { speed: 100, burst: 0 },
-  slowed: Rate { speed: 10, burst: 0 },
-  quota: 250,
-}
+const basic = plan_with(250)
 
-const slowdown = Report { class_changes: [ClassChange { id: 0, from: :normal, to: :slowed }] }
-const speedup = Report { class_changes: [ClassChange { id: 0, from: :slowed, to: :normal }] }
-
-// Runs a tick for a table of one, and returns the grant and the report.
-fn ask(edit table: Allowances) -> (u32, Report) {
-  var grants = [u32(0)]
-  report = table.tick([1000], edit grants)
-  (grants[0], report)
-}
-
-fn notices(percents: [u8], used: Int) -> Report {
-  Report { notices: percents.map(percent => Notice { id: 0, period: 0, percent, used }) }
-}
-
-test "case 1: the notices and the slowdown follow the lower usage" {
+test "the notices and the slowdown follow the lower usage" {
   var table = table_of([Subscriber(basic)])
   expect ask(edit table) == (100, Report {})
   expect table.give_back(0, period: 0, bytes: 90) == 90 and table.get(0).used == 10
   expect ask(edit table) == (100, Report {})
-  expect ask(edit table) == (100, notices([50], 210))
-  expect ask(edit table) == (100, notices([100], 310))
-  expect ask(edit table) == (10, slowdown)
+  expect ask(edit table) == (100, Report { notices: quota_notices([50], 210) })
+  expect ask(edit table) == (100, Report { notices: quota_notices([100], 310) })
+  expect ask(edit table) == (10, Report { class_changes: [slowdown] })
 }
 
-test "case 2: a slowdown only ends once the usage is under the quota" {
+test "a slowdown only ends once the usage is under the quota" {
   var table = table_of([Subscriber(basic)])
   expect ask(edit table) == (100, Report {})
-  expect ask(edit table) == (100, notices([50], 200))
-  expect ask(edit table) == (100, notices([100], 300))
-  expect ask(edit table) == (10, slowdown)
+  expect ask(edit table) == (100, Report { notices: quota_notices([50], 200) })
+  expect ask(edit table) == (100, Report { notices: quota_notices([100], 300) })
+  expect ask(edit table) == (10, Report { class_changes: [slowdown] })
   expect table.give_back(0, period: 0, bytes: 60) == 60 and table.get(0).used == 250
   expect ask(edit table) == (10, Report {})
   expect table.give_back(0, period: 0, bytes: 120) == 120 and table.get(0).used == 140
-  expect ask(edit table) == (100, speedup) and table.get(0).used == 240
+  expect ask(edit table) == (100, Report { class_changes: [speedup] }) and table.get(0).used == 240
 }
 
-test "case 3: each call counts, until no usage is left" {
+test "each call counts, until no usage is left" {
   var table = table_of([Subscriber(basic)])
   expect ask(edit table) == (100, Report {})
   expect table.give_back(0, period: 0, bytes: 0) == 0
@@ -55,7 +38,7 @@ test "case 3: each call counts, until no usage is left" {
   expect table.give_back(0, period: 0, bytes: 1) == 0
 }
 
-test "case 4: only the current period's usage is given back" {
+test "only the current period's usage is given back" {
   var table = table_of([Subscriber(basic)])
   expect ask(edit table) == (100, Report {})
   expect table.start_period(0, 1)
@@ -65,26 +48,26 @@ test "case 4: only the current period's usage is given back" {
   expect table.give_back(0, period: 1, bytes: 50) == 50 and table.get(0).used == 50
 }
 
-test "case 5: someone who was spending a top-up goes back to the quota" {
+test "someone who was spending a top-up goes back to the quota" {
   var table = table_of([Subscriber(basic)])
   expect table.add_top_up(0, number: 1, size: 300, last_period: 0)
   expect ask(edit table) == (100, Report {})
-  expect ask(edit table) == (100, notices([50], 200))
-  expect ask(edit table) == (100, notices([100], 250))
+  expect ask(edit table) == (100, Report { notices: quota_notices([50], 200) })
+  expect ask(edit table) == (100, Report { notices: quota_notices([100], 250) })
   expect table.get(0).top_ups[0].left == 250
   expect table.give_back(0, period: 0, bytes: 110) == 110
   expect ask(edit table) == (100, Report {})
   expect table.get(0).used == 240 and table.get(0).top_ups[0].left == 250
 }
 
-test "case 6: bytes that a top-up paid for stay spent" {
+test "bytes that a top-up paid for stay spent" {
   var table = table_of([Subscriber(Plan { ..basic, quota: 0 })])
   expect table.add_top_up(0, number: 1, size: 500, last_period: 0)
-  expect ask(edit table) == (100, notices([50, 100], 0))
+  expect ask(edit table) == (100, Report { notices: quota_notices([50, 100], 0) })
   expect table.give_back(0, period: 0, bytes: 50) == 0 and table.get(0).top_ups[0].left == 400
 }
 
-test "case 7: the bucket and the boost stay, and all of it can be restored" {
+test "the bucket and the boost stay, and all of it can be restored" {
   plan = Plan { ..basic, normal: Rate { speed: 100, burst: 50 } }
   boost = Boost { rate: Rate { speed: 200, burst: 50 }, ticks: 2 }
   var table = table_of(List.filled(2, Subscriber(plan)), tick_ms: 333), grants = [u32(0); 2]
@@ -105,22 +88,22 @@ test "case 7: the bucket and the boost stay, and all of it can be restored" {
 
 test "levels that are reached again get no second notice, but the slowdown is reported" {
   var table = table_of([Subscriber { plan: basic, used: 200 }])
-  expect ask(edit table) == (100, notices([50, 100], 300))
-  expect ask(edit table) == (10, slowdown)
+  expect ask(edit table) == (100, Report { notices: quota_notices([50, 100], 300) })
+  expect ask(edit table) == (10, Report { class_changes: [slowdown] })
   expect table.give_back(0, period: 0, bytes: 310) == 310
   if each(false, true) { table = table_of([table.get(0)]) }
 
-  expect ask(edit table) == (100, speedup)
+  expect ask(edit table) == (100, Report { class_changes: [speedup] })
   for _ in 0..2 { expect ask(edit table) == (100, Report {}) }
-  expect ask(edit table) == (10, slowdown)
+  expect ask(edit table) == (10, Report { class_changes: [slowdown] })
 }
 
 test "a slowdown that's due is called off, with nothing to report" {
   var table = table_of([Subscriber { plan: basic, used: 200 }])
-  expect ask(edit table) == (100, notices([50, 100], 300))
+  expect ask(edit table) == (100, Report { notices: quota_notices([50, 100], 300) })
   expect table.give_back(0, period: 0, bytes: 51) == 51
   expect ask(edit table) == (100, Report {})
-  expect ask(edit table) == (10, slowdown)
+  expect ask(edit table) == (10, Report { class_changes: [slowdown] })
 }
 
 test "a notice that's due waits until its level is reached again" {
@@ -128,7 +111,7 @@ test "a notice that's due waits until its level is reached again" {
   table.change_plan(0, basic)
   expect table.give_back(0, period: 0, bytes: 290) == 290
   expect ask(edit table) == (100, Report {})
-  expect ask(edit table) == (100, notices([50], 210))
+  expect ask(edit table) == (100, Report { notices: quota_notices([50], 210) })
 }
 
 test "a usage count that has stopped is lowered from there, and counts again" {
@@ -138,7 +121,7 @@ test "a usage count that has stopped is lowered from there, and counts again" {
   expect table.give_back(0, period: 0, bytes: 25) == 25
   expect ask(edit table) == (10, Report {}) and table.get(0).used == most - 15
   expect table.give_back(0, period: 0, bytes: most) == most - 15
-  expect ask(edit table) == (100, speedup) and table.get(0).used == 100
+  expect ask(edit table) == (100, Report { class_changes: [speedup] }) and table.get(0).used == 100
 }
 
 test "a usual subscriber stays packed, and one who had used too much is packed again" {

@@ -74,7 +74,7 @@ test "each level that's reached is announced once in its period" (events: List<E
   }
 }
 
-// One subscriber's bytes, counted one at a time as the tickets describe.
+// One subscriber's bytes, counted one at a time by the steps of a tick in README.md.
 type Bill { quota: Size, period: Int = 0, used: Int = 0, held: List<TopUp> = [] }
 
 fn Bill.sell(edit self, top_up: TopUp) -> Bool {

@@ -1,14 +1,12 @@
-// The cases of the ticket that asked for top-ups, and their edges.
+// Worked examples of how top-ups are sold, spent, saved and dropped.
 
 import ../allowances {
-  Allowances, Boost, ClassChange, Expiry, Notice, Plan, Rate, Report, Subscriber, TopUp, TopUpBytes,
-  TopUpNotice,
+  Boost, ClassChange, Expiry, Plan, Rate, Report, Subscriber, TopUp, TopUpBytes,
+}
+import ../support/one_subscriber {
+  ask, balance, plan_with, quota_notices, slowdown, speedup, top_up_notices,
 }
 import ../support/tables { table_of }
-
-fn plan_with(quota: Size) -> Plan {
-  Plan { normal: Rate { speed: 100, burst: 0 }, slowed: Rate { speed: 10, burst: 0 }, quota }
-}
 
 fn unspent(number: Int, size: TopUpBytes, last_period: Int) -> TopUp {
   TopUp { number, size, last_period, left: size }
@@ -60,31 +58,7 @@ test "a top-up is refused if its period has passed or its number is held" {
   expect table.add_top_up(1, number: 1, size: 5, last_period: 4)
 }
 
-// Runs a tick for a table of one, and returns the grant and the report.
-fn ask(edit table: Allowances, bytes: u32 = 1000) -> (u32, Report) {
-  var grants = [u32(0)]
-  report = table.tick([bytes], edit grants)
-  (grants[0], report)
-}
-
-// Returns the usage, and the bytes left in each top-up.
-fn balance(table: Allowances) -> (Int, List<Int>) {
-  subscriber = table.get(0)
-  (subscriber.used, subscriber.top_ups.map(top_up => Int(top_up.left)))
-}
-
-fn quota_notices(percents: [u8], used: Int, period: Int = 0) -> List<Notice> {
-  percents.map(percent => Notice { id: 0, period, percent, used })
-}
-
-fn top_up_notices(number: Int, percents: [u8], left: Size, id: Size = 0) -> List<TopUpNotice> {
-  percents.map(percent => TopUpNotice { id, number, percent, left })
-}
-
-const slowdown = ClassChange { id: 0, from: :normal, to: :slowed }
-const speedup = ClassChange { id: 0, from: :slowed, to: :normal }
-
-test "case 1: a top-up is spent after the quota, and then its owner is slowed" {
+test "a top-up is spent after the quota, and then its owner is slowed" {
   var table = table_of([Subscriber(plan_with(250))])
   expect table.add_top_up(0, number: 1, size: 200, last_period: 0)
   expect ask(edit table) == (100, Report {})
@@ -96,7 +70,7 @@ test "case 1: a top-up is spent after the quota, and then its owner is slowed" {
   expect balance(table) == (310, [0])
 }
 
-test "case 2: a top-up doesn't pay for earlier bytes, and can't be given twice" {
+test "a top-up doesn't pay for earlier bytes, and can't be given twice" {
   var table = table_of([Subscriber(plan_with(250))])
   expect ask(edit table) == (100, Report {})
   expect ask(edit table) == (100, Report { notices: quota_notices([50], 200) })
@@ -119,7 +93,7 @@ test "case 2: a top-up doesn't pay for earlier bytes, and can't be given twice" 
   expect balance(table) == (100, [])
 }
 
-test "case 3: one grant is split among top-ups, by last period and then by number" {
+test "one grant is split among top-ups, by last period and then by number" {
   var table = table_of([Subscriber(plan_with(0))])
   expect table.add_top_up(0, number: 5, size: 41, last_period: 2)
   expect table.add_top_up(0, number: 9, size: 30, last_period: 1)
@@ -151,7 +125,7 @@ fn through_three_periods(is_restored: Bool) -> (List<(u32, Report)>, List<Subscr
   (ticks, states)
 }
 
-test "case 4: a top-up outlasts a period with no second notice, and then expires" {
+test "a top-up outlasts a period with no second notice, and then expires" {
   (ticks, states) = through_three_periods(is_restored: false)
   expect ticks.all(tick => tick.0 == 100)
   expect ticks.map(tick => tick.1) == [
@@ -169,11 +143,11 @@ test "case 4: a top-up outlasts a period with no second notice, and then expires
   expect states[10].top_ups == []
 }
 
-test "case 5: restoring after every step changes nothing" {
+test "restoring a top-up's owner after every step changes nothing" {
   expect through_three_periods(is_restored: true) == through_three_periods(is_restored: false)
 }
 
-test "case 6: a top-up is dropped before the class is chosen" {
+test "a top-up is dropped before the class is chosen" {
   var table = table_of([Subscriber(plan_with(0))])
   expect table.add_top_up(0, number: 1, size: 500, last_period: 0)
   expect ask(edit table) == (100, Report { notices: quota_notices([50, 100], 0) })
@@ -187,7 +161,7 @@ test "case 6: a top-up is dropped before the class is chosen" {
   expect ask(edit table) == (10, expected)
 }
 
-test "case 7: boosted bytes are paid for too, and a larger quota is spent first" {
+test "boosted bytes are paid for too, and a larger quota is spent first" {
   var table = table_of([Subscriber(plan_with(250))])
   expect table.add_top_up(0, number: 1, size: 1000, last_period: 0)
   table.set_boost(0, one_fast_tick)
