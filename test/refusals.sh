@@ -1,6 +1,6 @@
 #!/bin/sh
-# Checks that saved top-ups, ids and numbers of bytes which are out of range are a panic, and
-# that others aren't.
+# Checks that saved top-ups, ids, numbers of bytes and sizes of slices which are out of range are a
+# panic, and that others aren't.
 set -e
 
 stet build tests/refusals.stet -o tmp/refusals
@@ -20,3 +20,5 @@ refuses replace "two top-ups have the same number"
 refuses overfull "not a valid TopUp"
 refuses negative "not a valid Usage"
 refuses stranger "require id < @size()"
+refuses extra_demand "require demand.size == @size()"
+refuses no_grants "grants.size == @size()"

@@ -46,6 +46,14 @@ test "someone who takes over an id inherits no top-up, and the others keep their
   for id in 1..3 { expect table.get(id).top_ups == [unspent(id, 5, 0)] }
 }
 
+test "replacing a top-up's owner drops it with no report, and forgets the sale" {
+  var table = table_of([Subscriber(plan_with(250))])
+  expect table.add_top_up(0, number: 1, size: 300, last_period: 0)
+  table.replace(0, Subscriber(plan_with(250)))
+  expect ask(edit table) == (100, Report {}) and table.get(0).top_ups == []
+  expect table.add_top_up(0, number: 1, size: 300, last_period: 0)
+}
+
 test "a top-up is refused if its period has passed or its number is held" {
   var table = table_of(List.filled(2, Subscriber(plan_with(250), period: 4)))
   expect not table.add_top_up(0, number: 1, size: 5, last_period: 3)
@@ -215,6 +223,13 @@ test "a restored top-up's overdue levels are announced once, even if it isn't be
   overdue = top_up_notices(2, [50], 5) + top_up_notices(3, [100], 0)
   expect ask(edit table, 0) == (0, Report { top_up_notices: overdue })
   expect ask(edit table, 0) == (0, Report {})
+}
+
+test "a restored top-up that has expired is reported lost, and gets no overdue notice" {
+  expired = TopUp { number: 4, size: 10, last_period: 0, left: 3 }
+  var table = table_of([Subscriber { ..holder_of([expired]), period: 1 }])
+  expect ask(edit table, 0) == (0, Report { expiries: [Expiry { id: 0, number: 4, lost: 3 }] })
+  expect table.get(0).top_ups == []
 }
 
 test "a restored top-up whose notices are all spent still runs out" {
