@@ -2,6 +2,8 @@
 
 pub module
 
+part writes
+
 import ./annex { Settings }
 import ./codebook { Codebook, Codes }
 import ./recovery { Recovery }
@@ -10,7 +12,7 @@ import ./rules { is_tick }
 import ./store { Store, growing_keeps_everyone, recoding_keeps_others }
 import ./subscriber as subscribers { has_added_top_up }
 import ./sweep { is_book_for }
-import ./top_up { are_in_order }
+import ./top_up { are_in_order, have_own_numbers }
 
 pub type Subscriber = subscribers.Subscriber
 pub type Plan = subscribers.Plan
@@ -91,35 +93,11 @@ pub fn Allowances.size(self) -> Size {
 pub fn Allowances.add(edit self, subscriber: Subscriber) -> Size {
   claim result == (old self).size() and @size() == result + 1
   claim @everyone() == (old self).everyone() + [subscriber.in_order()]
-  claim never panics except [checked]
+  claim never panics except [refuse_repeats]
 
-  if subscriber.top_ups.size > 1 { return @add_in_order(checked(subscriber)) }
-  @add_in_order(subscriber)
-}
-
-inline fn Allowances.add_in_order(edit self, subscriber: Subscriber) -> Size {
-  proved require are_in_order(subscriber.top_ups)
-
-  claim result == (old self).size() and @size() == result + 1
-  claim @everyone() == (old self).everyone() + [subscriber]
-  claim never panics
-
-  @recovery.note_command()
-  id = @size()
-  codes = @book.acquire(subscriber)
-  proof recoding_keeps_others(@store, old @book, @book, id, codes, @settings)
-  @store.grow()
-  proof growing_keeps_everyone(old @store, @store, @book, @settings)
-  @store.put(id, none, subscriber, codes, @book, @settings)
-  id
-}
-
-// This isn't a `require`, since that would give every caller of `add` a warning about its cost.
-fn checked(subscriber: Subscriber) -> Subscriber {
-  claim result == subscriber.in_order() and are_in_order(result.top_ups)
-
-  if subscriber.repeats_a_top_up() { panic("two top-ups have the same number") }
-  subscriber.in_order()
+  if not may_need_sorting(subscriber) { return @append(subscriber) }
+  refuse_repeats(subscriber)
+  @append(subscriber.in_order())
 }
 
 // Returns a copy of all of a subscriber's state.
@@ -133,37 +111,17 @@ pub inline fn Allowances.get(self, id: Size) -> Subscriber {
   @store.get(id, @book)
 }
 
-// This is for tests and benchmarks, since no answer depends on it.
-internal fn Allowances.is_kept_packed(self, id: Size) -> Bool {
-  @store.packed(id).annex_slot() is none
-}
-
-// Gives an id to someone else, as when a subscriber has left. Nothing of the earlier one is kept.
+// Gives an id to someone else, as when a subscriber has left. Nothing of the earlier one is kept,
+// and their top-ups are dropped with no report.
 pub fn Allowances.replace(edit self, id: Size, subscriber: Subscriber) {
   require id < @size()
 
   claim @everyone() == (old self).everyone().with_item_at(id, subscriber.in_order())
-  claim never panics except [checked]
+  claim never panics except [refuse_repeats]
 
-  if subscriber.top_ups.size > 1 { return @replace_in_order(id, checked(subscriber)) }
-  @replace_in_order(id, subscriber)
-}
-
-inline fn Allowances.replace_in_order(edit self, id: Size, subscriber: Subscriber) {
-  proved require id < @size() and are_in_order(subscriber.top_ups)
-
-  claim @everyone() == (old self).everyone().with_item_at(id, subscriber)
-  claim never panics
-
-  @recovery.note_command()
-  proof store.everyone_can_be_read(@store, id, @book, @settings)
-  proof codebook.held_codes_have_users(@book, @store.codes(), id)
-  packed = @store.packed(id)
-  @book.release_plan(packed.codes().plan)
-  @book.release_period(packed.codes().period)
-  codes = @book.acquire(subscriber)
-  proof recoding_keeps_others(@store, old @book, @book, id, codes, @settings)
-  @store.put(id, packed.annex_slot(), subscriber, codes, @book, @settings)
+  if not may_need_sorting(subscriber) { return @write(id, subscriber, :owner) }
+  refuse_repeats(subscriber)
+  @write(id, subscriber.in_order(), :owner)
 }
 
 // Starts a boost at the next tick, in place of any other. `none` ends the one that's running.
@@ -175,7 +133,7 @@ pub fn Allowances.set_boost(edit self, id: Size, boost: Boost?) {
   claim @everyone() == before.with_item_at(id, Subscriber { ..before[id], boost })
   claim never panics
 
-  @rewrite(id, Subscriber { ..@get(id), boost })
+  @write(id, Subscriber { ..@get(id), boost }, :state)
 }
 
 // Gives a subscriber `size` more bytes, to spend after their quota from the next tick until the end
@@ -200,7 +158,7 @@ pub fn Allowances.add_top_up(
 
   var subscriber = @get(id)
   if not subscriber.add_top_up(number, size, last_period) { return false }
-  @rewrite(id, subscriber)
+  @write(id, subscriber, :state)
   true
 }
 
@@ -221,24 +179,8 @@ pub fn Allowances.give_back(edit self, id: Size, period: Int, bytes: Usage) -> U
 
   // The level notified stays, even if it's now ahead of them, so that no notice comes twice.
   given = min(bytes, subscriber.used)
-  @rewrite(id, Subscriber { ..subscriber, used: subscriber.used - given })
+  @write(id, Subscriber { ..subscriber, used: subscriber.used - given }, :state)
   given
-}
-
-// Writes someone back who has the plan and the period that they had, and so keeps their codes.
-inline fn Allowances.rewrite(edit self, id: Size, subscriber: Subscriber) {
-  proved require id < @size() and are_in_order(subscriber.top_ups)
-  proved require subscriber.plan == @everyone()[id].plan
-    and subscriber.period == @everyone()[id].period
-
-  claim @everyone() == (old self).everyone().with_item_at(id, subscriber)
-  claim never panics
-
-  @recovery.note_command()
-  proof store.everyone_can_be_read(@store, id, @book, @settings)
-  packed = @store.packed(id)
-  proof recoding_keeps_others(@store, @book, @book, id, packed.codes(), @settings)
-  @store.put(id, packed.annex_slot(), subscriber, packed.codes(), @book, @settings)
 }
 
 // Moves a subscriber to a plan from the next tick on. Their usage and notices so far still count.
@@ -250,15 +192,7 @@ pub fn Allowances.change_plan(edit self, id: Size, plan: Plan) {
   claim @everyone() == before.with_item_at(id, Subscriber { ..before[id], plan })
   claim never panics
 
-  @recovery.note_command()
-  proof store.everyone_can_be_read(@store, id, @book, @settings)
-  proof codebook.held_codes_have_users(@book, @store.codes(), id)
-  packed = @store.packed(id)
-  subscriber = Subscriber { ..@get(id), plan }
-  @book.release_plan(packed.codes().plan)
-  codes = Codes { ..packed.codes(), plan: @book.acquire_plan(plan) }
-  proof recoding_keeps_others(@store, old @book, @book, id, codes, @settings)
-  @store.put(id, packed.annex_slot(), subscriber, codes, @book, @settings)
+  @write(id, Subscriber { ..@get(id), plan }, :plan)
 }
 
 // Starts one subscriber's billing period, with a fresh quota and fresh notices. Returns false and
@@ -269,50 +203,7 @@ pub fn Allowances.start_period(edit self, id: Size, period: Int) -> Bool {
   claim has_started_period((old self).everyone(), @everyone(), id, period, result)
   claim never panics
 
-  @recovery.note_command()
-  proof store.everyone_can_be_read(@store, id, @book, @settings)
-  proof codebook.held_codes_have_users(@book, @store.codes(), id)
-  packed = @store.packed(id)
-  if packed.annex_slot() is not none { return @start_period_unpacked(id, period) }
-  if period <= @book.period_of(packed) { return false }
-
-  renewed = @book.renew(packed, period) else return @start_period_unpacked(id, period)
-  proof recoding_keeps_others(@store, old @book, @book, id, renewed.codes(), @settings)
-  @store.put_renewed(id, renewed)
-  true
-}
-
-spec fn has_started_period(
-  before: [Subscriber],
-  after: [Subscriber],
-  id: Size,
-  period: Int,
-  is_accepted: Bool,
-) -> Bool {
-  subscriber = before.get(id) else return false
-  renewed = Subscriber { ..subscriber, period, used: 0, notified: 0 }
-  is_accepted == (period > subscriber.period)
-    and after == if is_accepted { before.with_item_at(id, renewed) } else { before }
-}
-
-// This is for someone in an annex, or a period that has no code yet.
-fn Allowances.start_period_unpacked(edit self, id: Size, period: Int) -> Bool {
-  proved require id < @size()
-
-  claim has_started_period((old self).everyone(), @everyone(), id, period, result)
-  claim never panics
-
-  var subscriber = @get(id)
-  if not subscriber.start_period(period) { return false }
-
-  proof store.everyone_can_be_read(@store, id, @book, @settings)
-  proof codebook.held_codes_have_users(@book, @store.codes(), id)
-  packed = @store.packed(id)
-  @book.release_period(packed.codes().period)
-  codes = Codes { ..packed.codes(), period: @book.acquire_period(period) }
-  proof recoding_keeps_others(@store, old @book, @book, id, codes, @settings)
-  @store.put(id, packed.annex_slot(), subscriber, codes, @book, @settings)
-  true
+  @renew(id, period)
 }
 
 // Gives everyone one tick's refill, and grants what they can afford of their demand. Both slices
@@ -337,36 +228,15 @@ pub fn Allowances.tick(edit self, demand: [u32], edit grants: [u32]) -> Report {
   changes
 }
 
-// Does one tick's share of packing those who were left unpacked, and of freeing their room.
-fn Allowances.recover(edit self) {
-  claim @everyone() == (old self).everyone()
-
-  (start, end) = @recovery.advance(@store, edit @book)
-  for id in reverse start..end {
-    invariant @everyone() == (old self).everyone()
-
-    packed = @store.packed(id)
-    if @book.has_retired(packed.codes())
-        or (packed.annex_slot() is not none and @book.can_help(packed.codes(), @get(id))) {
-      @recode(id)
-    }
-  }
-
-  if @recovery.part_to_trim(@store) is some(at) { @store.trim(at) }
-}
-
-// Brings someone's codes up to date, and packs or unpacks them to suit.
-fn Allowances.recode(edit self, id: Size) {
-  require id < @size()
-
-  claim @everyone() == (old self).everyone()
-  claim never panics
-
-  proof store.everyone_can_be_read(@store, id, @book, @settings)
-  proof codebook.held_codes_have_users(@book, @store.codes(), id)
-  packed = @store.packed(id)
-  subscriber = @get(id)
-  codes = @book.recode(packed.codes(), subscriber)
-  proof recoding_keeps_others(@store, old @book, @book, id, codes, @settings)
-  @store.put(id, packed.annex_slot(), subscriber, codes, @book, @settings)
+spec fn has_started_period(
+  before: [Subscriber],
+  after: [Subscriber],
+  id: Size,
+  period: Int,
+  is_accepted: Bool,
+) -> Bool {
+  subscriber = before.get(id) else return false
+  renewed = Subscriber { ..subscriber, period, used: 0, notified: 0 }
+  is_accepted == (period > subscriber.period)
+    and after == if is_accepted { before.with_item_at(id, renewed) } else { before }
 }
