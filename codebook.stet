@@ -3,18 +3,18 @@
 part proofs/codebook
 
 import ./account { threshold }
-import ./catalog { Catalog, Code, Handover, no_code }
+import ./catalog { Catalog, Code, Handover, max_entries, no_code }
+import ./ledger { Ledger, max_laps }
 import ./row {
   Cell, Phase, Tariffs, has_fraction, has_lapped, is_served, is_tariff_of, lap_bytes, phase_step,
   tariff_of,
 }
-import ./rules { class_for, grant_for, has_reached, served, top_level }
+import ./rules { class_for, grant_for, served, top_level }
 import ./subscriber { Percent, Plan, Rate, SpeedClass, Subscriber, TickMs, nobody }
 import ./block { class_of, code_of }
 
-// A ledger has room for one more lap than `pack` accepts, so that a tick can always count one.
-const lap_limit = (1 << 13) - 1
-pub const one_lap = 1 << 19
+// A stub's meter has its slot, above its plan's code.
+const slot_unit = max_entries + 1
 
 const stopped = Rate { speed: 0, burst: 0 }
 const hash_factors: [u64; 3] = [0x9e37_79b9_7f4a_7c15, 0xbf58_476d_1ce4_e5b9, 0x94d0_49bb_1331_11eb]
@@ -22,10 +22,6 @@ const hash_factors: [u64; 3] = [0x9e37_79b9_7f4a_7c15, 0xbf58_476d_1ce4_e5b9, 0x
 // Every subscriber is counted as a user of their codes, whether or not they're packed. So a tick
 // can pack and unpack them on any core, without editing a catalog.
 pub data Codes { plan: Code, period: Code }
-
-// What the vector code doesn't need. From the top, it has the laps (13 bits), the period's code
-// (7), the level notified (7), the class (2) and the part of the carry that's below a phase (3).
-pub type Ledger = u32
 
 // The cell's code is twice the plan's, plus 1 if the next tick is slowed.
 pub data Packed { cell: Cell, phase: Phase, ledger: Ledger }
@@ -36,30 +32,28 @@ pub fn Packed.stub(slot: u16, codes: Codes) -> Packed {
   claim result.is_stub() and result.slot() == slot
   claim result.annex_slot() == slot and result.codes() == codes
 
-  cell = Cell(code: 0, credit: 0, reading: u32(slot) * 128 + codes.plan)
-  Packed { cell, phase: 0, ledger: u32(codes.period) * 4096 }
+  cell = Cell(code: 0, credit: 0, reading: u32(slot) * slot_unit + codes.plan)
+  Packed { cell, phase: 0, ledger: Ledger(codes.period) }
 }
 
 pub spec fn Packed.is_stub(self) -> Bool { @cell.code() == 0 }
-pub spec fn Packed.slot(self) -> Size { @cell.reading() / 128 }
+pub spec fn Packed.slot(self) -> Size { @cell.reading() / slot_unit }
 
 pub inline fn Packed.annex_slot(self) -> u16? {
   claim if result is some(slot) { @is_stub() and slot == @slot() } else { not @is_stub() }
 
-  if @cell.code() == 0 { u16(@cell.reading() / 128) } else { none }
+  if @cell.code() == 0 { u16(@cell.reading() / slot_unit) } else { none }
 }
 
 pub inline fn Packed.codes(self) -> Codes {
-  plan = if @cell.code() == 0 { u8(@cell.reading() % 128) } else { @cell.code() / 2 }
-  Codes { plan, period: u8(@ledger / 4096 % 128) }
+  plan = if @cell.code() == 0 { u8(@cell.reading() % slot_unit) } else { @cell.code() / 2 }
+  Codes { plan, period: @ledger.period_code() }
 }
 
 // The class that the vector code serves them in.
 pub fn Packed.due_class(self) -> SpeedClass { class_of(@cell.code() % 2) }
 
-pub inline fn Packed.is_changing_class(self) -> Bool { @ledger / 8 % 4 != u32(@cell.code() % 2) }
-
-fn notified_in(ledger: Ledger) -> Percent { u8(ledger / 32 % 128) }
+pub inline fn Packed.is_changing_class(self) -> Bool { @ledger.class_code() != @cell.code() % 2 }
 
 pub type Codebook {
   pub readonly tariffs: Tariffs = [0; 256],
@@ -276,11 +270,11 @@ pub spec fn Codebook.can_read(self, packed: Packed) -> Bool {
   not packed.is_stub()
     and @plans.has_given(codes.plan)
     and codes.period != no_code
-    and packed.ledger % 8 < phase_step
-    and packed.ledger / 8 % 4 < 3
-    and packed.ledger / 32 % 128 <= 100
-    and packed.ledger / one_lap * lap_bytes + packed.cell.reading()
-      >= head_start(@target(@plans.value(codes.plan).quota, notified_in(packed.ledger)))
+    and packed.ledger.fine_carry() < phase_step
+    and packed.ledger.class_code() <= code_of(:boosted)
+    and packed.ledger.notified() <= 100
+    and packed.ledger.laps() * lap_bytes + packed.cell.reading()
+      >= head_start(@target(@plans.value(codes.plan).quota, packed.ledger.notified()))
 }
 
 pub spec fn Codebook.subscriber(self, packed: Packed) -> Subscriber {
@@ -291,7 +285,7 @@ pub spec fn Codebook.subscriber(self, packed: Packed) -> Subscriber {
 // the ledger has room for a lap.
 pub spec fn Codebook.is_ready(self, packed: Packed) -> Bool {
   @can_read(packed)
-    and packed.ledger / one_lap < lap_limit
+    and packed.ledger.laps() < max_laps
     and packed.due_class() == class_for(@unpack(packed))
 }
 
@@ -307,8 +301,9 @@ pub inline fn Codebook.pack(self, subscriber: Subscriber, codes: Codes) -> Packe
   if subscriber.boost is not none or not subscriber.top_ups.is_empty() { return none }
   if codes.plan == no_code or codes.period == no_code { return none }
 
+  // This leaves room for one more lap, so that a tick can always count one.
   start = head_start(@target(subscriber.plan.quota, subscriber.notified))
-  if subscriber.credit >= lap_bytes or subscriber.used >= lap_limit * lap_bytes - start {
+  if subscriber.credit >= lap_bytes or subscriber.used >= max_laps * lap_bytes - start {
     return none
   }
 
@@ -317,11 +312,13 @@ pub inline fn Codebook.pack(self, subscriber: Subscriber, codes: Codes) -> Packe
   Packed {
     cell: Cell(code, subscriber.credit, u32(distance % lap_bytes)),
     phase: u8(subscriber.carry / phase_step),
-    ledger: u32(distance / lap_bytes) * one_lap
-      + u32(codes.period) * 4096
-      + u32(subscriber.notified) * 32
-      + u32(code_of(subscriber.class)) * 8
-      + u32(subscriber.carry % phase_step),
+    ledger: Ledger(
+      period_code: codes.period,
+      laps: u32(distance / lap_bytes),
+      notified: subscriber.notified,
+      class_code: code_of(subscriber.class),
+      fine_carry: subscriber.carry % phase_step,
+    ),
   }
 }
 
@@ -329,13 +326,13 @@ pub inline fn Codebook.pack(self, subscriber: Subscriber, codes: Codes) -> Packe
 pub inline fn Codebook.unpack(self, packed: Packed) -> Subscriber {
   codes = packed.codes()
   plan = @plans.value(codes.plan)
-  notified = notified_in(packed.ledger)
-  distance = Int(packed.ledger / one_lap) * lap_bytes + packed.cell.reading()
+  notified = Percent(packed.ledger.notified())
+  distance = Int(packed.ledger.laps()) * lap_bytes + packed.cell.reading()
   Subscriber {
     plan,
-    class: class_of(u8(packed.ledger / 8 % 4)),
+    class: class_of(packed.ledger.class_code()),
     credit: packed.cell.credit(),
-    carry: u16(packed.phase) * phase_step + u16(packed.ledger % 8),
+    carry: u16(packed.phase) * phase_step + packed.ledger.fine_carry(),
     period: @periods.value(codes.period),
     used: distance - head_start(@target(plan.quota, notified)),
     notified,
@@ -389,38 +386,34 @@ pub inline fn Codebook.renew(edit self, packed: Packed, period: Int) -> Packed? 
   codes = packed.codes()
   @periods.release(codes.period)
   quota = @plans.value(codes.plan).quota
-  renewed = Packed {
+  Packed {
     cell: Cell(
       codes.plan * 2 + u8(quota == 0),
       packed.cell.credit(),
       u32(head_start(@target(quota, 0))),
     ),
     phase: packed.phase,
-    ledger: u32(code) * 4096 + packed.ledger % 32,
+    ledger: packed.ledger.renewed(code),
   }
-
-  prove renewed.ledger / 4096 % 128 == code
-
-  renewed
 }
 
 // Says that the latest lap ended at the subscriber's target, or was the last that fits.
 pub spec fn Codebook.is_at_stop(self, cell: Cell, ledger: Ledger) -> Bool {
   opaque
 
-  if ledger / 32 % 128 > 100 { return false }
-  target = @target(@plans.value(cell.code() / 2).quota, notified_in(ledger))
-  laps = ledger / one_lap
-  laps * lap_bytes - head_start(target) == target or laps == lap_limit
+  if ledger.notified() > 100 { return false }
+  target = @target(@plans.value(cell.code() / 2).quota, ledger.notified())
+  laps = ledger.laps()
+  laps * lap_bytes - head_start(target) == target or laps == max_laps
 }
 
 // Counts a lap that a cell has just finished. Returns true if its subscriber needs a closer look,
 // because the lap ended at their target or was the last that fits.
 pub inline fn Codebook.count_lap(self, cell: Cell, edit ledger: Ledger) -> Bool {
-  claim ledger == old ledger + one_lap and result == @is_at_stop(cell, ledger)
+  claim ledger.is_a_lap_after(old ledger) and result == @is_at_stop(cell, ledger)
 
-  ledger += one_lap
-  laps = Int(ledger / one_lap)
-  target = @target(@plans.value(cell.code() / 2).quota, notified_in(ledger))
-  laps == target.ceil_div(lap_bytes) or laps == lap_limit
+  ledger.add_lap()
+  laps = Int(ledger.laps())
+  target = @target(@plans.value(cell.code() / 2).quota, ledger.notified())
+  laps == target.ceil_div(lap_bytes) or laps == max_laps
 }

@@ -37,7 +37,7 @@ test "a boost, a huge rate, credit or usage is too much to pack" {
     Subscriber { plan: basic, boost: Boost { rate, ticks: 1 } },
     Subscriber { plan: Plan { ..basic, normal: Rate { ..rate, burst: lap_bytes } } },
     Subscriber { plan: basic, credit: lap_bytes },
-    Subscriber { plan: basic, used: lap_limit * lap_bytes },
+    Subscriber { plan: basic, used: max_laps * lap_bytes },
   )
 
   expect book.enroll(unusual) is none

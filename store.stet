@@ -5,7 +5,9 @@ part proofs/store, proofs/store_tick
 
 import parallel
 import ./annex { Settings, Slot, are_places, is_ticked, moves_for }
-import ./codebook { Codebook, Codes, Ledger, Packed, no_codes }
+import ./catalog { no_code }
+import ./codebook { Codebook, Codes, Packed, no_codes }
+import ./ledger { Ledger }
 import ./report {
   PartReport, Place, Report, as_changes, changes_in, expiries_in, is_join_of, is_listed, is_news,
   join, moves_at, news_at, notices_in, notices_to, top_up_notices_in,
@@ -80,7 +82,7 @@ pub inline fn Store.grow(edit self) {
     if id >> @part_bits == @parts.size { @parts.push(Part()) }
   }
 
-  @ledgers.push(0)
+  @ledgers.push(Ledger(no_code))
 }
 
 // `slot` is where the subscriber has been in their part's annex, if they have.

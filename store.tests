@@ -1,4 +1,3 @@
-import ./catalog { no_code }
 import ./codebook { Codes }
 
 // Says whether the stubs match the annexes, and the codes match the catalogs.

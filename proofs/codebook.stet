@@ -12,8 +12,11 @@ pub spec fn Codebook.has_run(self, before: Packed, after: Packed, demand: u32, g
   is_served(
     before.cell, after.cell, before.phase, after.phase, @tariffs, @has_fractions, demand, grant,
   )
-    and after.ledger
-      == before.ledger + if has_lapped(before.cell, after.cell) { one_lap } else { 0 }
+    and if has_lapped(before.cell, after.cell) {
+      after.ledger.is_a_lap_after(before.ledger)
+    } else {
+      after.ledger == before.ledger
+    }
 }
 
 pub proof fn stub_stands_still(
@@ -52,11 +55,10 @@ pub proof fn lane_follows_the_rules(
   prove is_tariff_of(book.tariffs[code], rules.rate_for(subscriber), book.tick_ms, code)
 
   prove after.cell.code() == code and after.codes() == before.codes()
-  prove after.ledger % 8 == before.ledger % 8
-    and after.ledger / 8 % 4 == before.ledger / 8 % 4
-    and after.ledger / 32 % 128 == before.ledger / 32 % 128
-  prove after.ledger / one_lap * lap_bytes + after.cell.reading()
-    == before.ledger / one_lap * lap_bytes + before.cell.reading() + grant
+  prove after.ledger.keeps_class_and_carry(before.ledger)
+    and after.ledger.notified() == before.ledger.notified()
+  prove after.ledger.laps() * lap_bytes + after.cell.reading()
+    == before.ledger.laps() * lap_bytes + before.cell.reading() + grant
 }
 
 // Nobody reaches a level or their quota without finishing a lap at a stop.

@@ -57,7 +57,7 @@ spec fn have_counted(
 ) -> Bool {
   after.size == before.size <= rows.size * row_lanes and every place in 0..before.size {
     if any listed in lapped { listed == place } {
-      after[place] == before[place] + one_lap
+      after[place].is_a_lap_after(before[place])
         and (is_listed(visits, place) or not book.is_at_stop(cell_at(rows, place), after[place]))
     } else {
       after[place] == before[place]
