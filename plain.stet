@@ -6,7 +6,7 @@ import ./rules {
   all_notices, announced, bytes_in, counted, expiries_for, grant_for, is_tick, notices_for,
   notices_of, served, spent_level, top_level, top_up_notices_for,
 }
-import ./subscriber { Boost, Percent, Plan, Rate, SpeedClass, Subscriber, TickMs, Usage }
+import ./subscriber { Boost, Percent, Rate, SpeedClass, Subscriber, TickMs, Usage }
 import ./top_up { TopUp }
 
 fn has_data(subscriber: Subscriber) -> Bool {
@@ -232,45 +232,4 @@ pub fn give_back(edit subscriber: Subscriber, period: Int, bytes: Usage) -> Usag
   used = subscriber.used
   if period == subscriber.period { subscriber.used = max(used - bytes, 0) }
   used - subscriber.used
-}
-
-// Whatever can happen to one subscriber.
-pub type Event =
-  | demand(u32)
-  | start_period(Int)
-  | change_plan(Plan)
-  | set_boost(Boost?)
-  | give_back(Int, Usage)
-
-// This is only here for its claim: through any history, no level is announced twice in a period.
-pub fn notices_over(
-  edit subscriber: Subscriber,
-  tick_ms: TickMs,
-  levels: [Percent],
-  events: [Event],
-) -> List<(Int, Percent)> {
-  claim every i in 0..result.size {
-    every j in 0..i { result[j] != result[i] }
-  }
-
-  var issued = List<(Int, Percent)>()
-  for event in events {
-    invariant every notice in issued {
-      notice.0 < subscriber.period
-        or (notice.0 == subscriber.period and notice.1 <= subscriber.notified)
-    }
-
-    match event {
-      :demand(bytes) => {
-        _ = serve(edit subscriber, tick_ms, bytes)
-        issued.append(announce(edit subscriber, levels).map(level => (subscriber.period, level)))
-      }
-      :start_period(period) => _ = subscriber.start_period(period)
-      :change_plan(plan) => subscriber.plan = plan
-      :set_boost(boost) => subscriber.boost = boost
-      :give_back(period, bytes) => _ = give_back(edit subscriber, period, bytes)
-    }
-  }
-
-  issued
 }

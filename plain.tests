@@ -1,3 +1,5 @@
+import ./subscriber { Plan }
+
 const basic = Plan {
   normal: Rate { speed: 1000, burst: 500 },
   slowed: Rate { speed: 100, burst: 50 },
@@ -68,17 +70,19 @@ test "one grant can cross every level, and the slowdown comes a tick later" {
   expect grants == [300, 60]
 }
 
+// Runs a tick of 100 ms with no warnings, and returns the period and the level of each notice.
+fn notices_after(edit subscriber: Subscriber, demand: u32) -> List<(Int, Percent)> {
+  _ = serve(edit subscriber, 100, demand)
+  announce(edit subscriber, [100]).map(level => (subscriber.period, level))
+}
+
 test "a new period brings the notices back, and a new plan doesn't" {
   var subscriber = Subscriber(Plan { ..basic, quota: 10 })
-  events: List<Event> = [
-    :demand(10),
-    :change_plan(Plan { ..basic, quota: 20 }),
-    :demand(10),
-    :start_period(1),
-    :demand(20),
-    :start_period(1),
-    :demand(20),
-  ]
-
-  expect notices_over(edit subscriber, 100, [100], events) == [(0, 100), (1, 100)]
+  expect notices_after(edit subscriber, 10) == [(0, 100)]
+  subscriber.plan.quota = 20
+  expect notices_after(edit subscriber, 10) == []
+  expect subscriber.start_period(1)
+  expect notices_after(edit subscriber, 20) == [(1, 100)]
+  expect not subscriber.start_period(1)
+  expect notices_after(edit subscriber, 20) == []
 }

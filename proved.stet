@@ -284,6 +284,8 @@ proof fn changes_are_everyones(before: [Subscriber], count: Size) {
 pub fn checked_tick(edit table: Allowances, demand: [u32], edit grants: [u32]) -> Report {
   spec before = (old table).everyone()
 
+  claim is_tick(before, table.everyone(), table.tick_ms(), table.levels(), demand, grants, result)
+
   // Every change of class is reported, and nothing is reported for someone who hasn't changed.
   claim every change: ClassChange {
     result.class_changes.has(change)
@@ -419,6 +421,24 @@ pub type Event =
   | add_top_up(Size, Int, TopUpBytes, Int)
   | give_back(Size, Int, Usage)
 
+// Makes the call that an event stands for, and returns any quota notices.
+fn apply(edit table: Allowances, event: Event) -> List<Notice> {
+  match event {
+    :tick(demand) => {
+      var grants = List.filled(demand.size, u32(0))
+      return checked_tick(edit table, demand, edit grants).notices
+    }
+    :add(subscriber) => _ = table.add(subscriber)
+    :set_boost(id, boost) => table.set_boost(id, boost)
+    :change_plan(id, plan) => table.change_plan(id, plan)
+    :start_period(id, period) => _ = table.start_period(id, period)
+    :add_top_up(id, number, size, last) => _ = table.add_top_up(id, number, size, last)
+    :give_back(id, period, bytes) => _ = table.give_back(id, period, bytes)
+  }
+
+  []
+}
+
 // Through any history, nobody gets the same notice twice in a billing period.
 pub fn notices_over(edit table: Allowances, events: [Event]) -> List<Notice> {
   claim has_no_repeat(result)
@@ -431,18 +451,7 @@ pub fn notices_over(edit table: Allowances, events: [Event]) -> List<Notice> {
           or (notice.period == now.period and notice.percent <= now.notified))
     }
 
-    match event {
-      :tick(demand) => {
-        var grants = List.filled(demand.size, u32(0))
-        issued.extend(checked_tick(edit table, demand, edit grants).notices)
-      }
-      :add(subscriber) => _ = table.add(subscriber)
-      :set_boost(id, boost) => table.set_boost(id, boost)
-      :change_plan(id, plan) => table.change_plan(id, plan)
-      :start_period(id, period) => _ = table.start_period(id, period)
-      :add_top_up(id, number, size, last) => _ = table.add_top_up(id, number, size, last)
-      :give_back(id, period, bytes) => _ = table.give_back(id, period, bytes)
-    }
+    issued.extend(apply(edit table, event))
   }
 
   issued
@@ -459,18 +468,9 @@ pub fn is_sold_twice(edit table: Allowances, id: Size, order: TopUp, events: [Ev
     invariant table.everyone().get(id) is some(now) and remembers(now, order)
 
     spec was = table.everyone()[id]
-    match event {
-      :tick(demand) => {
-        var grants = List.filled(demand.size, u32(0))
-        _ = table.tick(demand, edit grants)
-        proof tick_forgets_no_order(was, order, table.tick_ms(), table.levels(), demand[id])
-      }
-      :add(subscriber) => _ = table.add(subscriber)
-      :set_boost(other, boost) => table.set_boost(other, boost)
-      :change_plan(other, plan) => table.change_plan(other, plan)
-      :start_period(other, period) => _ = table.start_period(other, period)
-      :add_top_up(other, number, size, last) => _ = table.add_top_up(other, number, size, last)
-      :give_back(other, period, bytes) => _ = table.give_back(other, period, bytes)
+    _ = apply(edit table, event)
+    proof if event is :tick(demand) {
+      tick_forgets_no_order(was, order, table.tick_ms(), table.levels(), demand[id])
     }
   }
 
