@@ -113,8 +113,6 @@ pub spec fn is_served(before: Column, after: Column, demand: u32, grant: u32) ->
 }
 
 pub fn Block.set_lane(edit self, k: Lane32, lane: Lane, rate: Rate, tick_ms: TickMs) {
-  claim @lane(k) == lane
-  claim Int(@refill[k]) * 1000 + @refill_fraction[k] == rate.speed * tick_ms
   claim @column(k) == Column { lane, earned: rate.speed * tick_ms, burst: rate.burst }
   claim every other in 0..lanes { other == k or @column(other) == (old self).column(other) }
 

@@ -19,18 +19,6 @@ pub spec fn Codebook.has_run(self, before: Packed, after: Packed, demand: u32, g
     }
 }
 
-pub proof fn stub_stands_still(
-  book: Codebook,
-  before: Packed,
-  after: Packed,
-  demand: u32,
-  grant: u32,
-) {
-  require book.has_run(before, after, demand, grant), before.is_stub()
-
-  claim after.is_stub() and after.slot() == before.slot() and after.codes() == before.codes()
-}
-
 // Only the class is still to be written down.
 pub proof fn lane_follows_the_rules(
   book: Codebook,
@@ -138,6 +126,7 @@ pub proof fn counts_follow_a_move(
   claim after.counts(later)
 }
 
+// The prover assumes this wherever a claim reads packed bytes through `Codebook.subscriber`.
 pub proof fn unpack_cant_panic(book: Codebook, packed: Packed) {
   require book.can_read(packed)
 

@@ -124,6 +124,9 @@ pub proof fn everyone_can_be_read(store: Store, id: Size, book: Codebook, settin
   (at, packed) = (store.part_of(id), store.packs()[id])
   if packed.is_stub() {
     annex.get_cant_panic(store.parts[at].annex, u16(packed.slot()), settings)
+  } else {
+    // The prover could do without this step, but it's the other half of the reason.
+    codebook.unpack_cant_panic(book, packed)
   }
 }
 

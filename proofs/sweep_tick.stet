@@ -145,7 +145,7 @@ proof fn rows_are_swept(
     )
   } by {
     (was, now) = (before[place], after[place])
-    if was.is_stub() {} else {
+    if not was.is_stub() {
       codebook.lane_follows_the_rules(book, was, now, demand[place], grants[place])
       if not is_listed(visits, place) {
         codebook.quiet_until_a_stop(book, was, now, demand[place], grants[place])
