@@ -13,7 +13,7 @@ import ./rules {
   spent, spent_level, told, top_level, top_up_notices_for, unexpired,
 }
 import ./subscriber { Boost, Percent, Plan, Rate, Subscriber, Usage }
-import ./top_up { TopUp }
+import ./top_up { TopUp, can_be_held }
 
 pub type Account {
   plan: Plan,
@@ -73,7 +73,7 @@ inline fn Account.uncounted(self, lane: Lane) -> Subscriber {
 pub spec fn Account.fits(self, lane: Lane) -> Bool { lane.headroom <= @first_headroom }
 
 pub spec fn Account.owner(self, lane: Lane, top_ups: List<TopUp>) -> Subscriber {
-  require @fits(lane), top_ups.size <= Size.max_items()
+  require @fits(lane), can_be_held(top_ups)
 
   counted(Subscriber { ..@uncounted(lane), top_ups }, @first_headroom - lane.headroom)
 }
@@ -81,7 +81,7 @@ pub spec fn Account.owner(self, lane: Lane, top_ups: List<TopUp>) -> Subscriber 
 // Says that the lane has the class that its owner's data calls for, and that they can neither run
 // out nor have any news before the headroom does.
 pub spec fn Account.guards(self, lane: Lane, top_ups: List<TopUp>, levels: [Percent]) -> Bool {
-  if not @fits(lane) or top_ups.size > Size.max_items() { return false }
+  if not @fits(lane) or not can_be_held(top_ups) { return false }
   subscriber = @owner(lane, top_ups)
   lane.unboosted_class == (if is_out_of_data(subscriber) { :slowed } else { :normal })
     and is_calm_for(subscriber, lane.headroom, levels)

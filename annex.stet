@@ -12,7 +12,7 @@ import ./report {
 }
 import ./rules { class_for, grant_for, notices_for, rate_for, served, told }
 import ./subscriber { Percent, Subscriber, TickMs, nobody }
-import ./top_up { TopUp }
+import ./top_up { TopUp, can_be_held }
 
 // How far ahead of the vector code the blocks are fetched. This was found by timing.
 const blocks_ahead = 4

@@ -14,6 +14,11 @@ pub data TopUp {
 
 pub fn TopUp.has_expired(self, period: Int) -> Bool { @last_period < period }
 
+// A proof's lists can be longer than any that code can hold, so a spec function that puts one in a
+// Subscriber has to require this. `stet prove` here does without it, but a caller's release
+// doesn't.
+pub spec fn can_be_held(top_ups: [TopUp]) -> Bool { top_ups.size <= Size.max_items() }
+
 pub spec fn is_spent_before(a: TopUp, b: TopUp) -> Bool {
   a.last_period < b.last_period or (a.last_period == b.last_period and a.number < b.number)
 }

@@ -127,7 +127,7 @@ pub proof fn calm_ignores_the_lane(
 
 // Taking bytes from the headroom is the same as counting them.
 pub proof fn lanes_count_grants(account: Account, before: Lane, after: Lane, top_ups: List<TopUp>) {
-  require account.fits(before), after.headroom <= before.headroom, top_ups.size <= Size.max_items()
+  require account.fits(before), after.headroom <= before.headroom, can_be_held(top_ups)
 
   spec charged = counted(account.owner(before, top_ups), before.headroom - after.headroom)
 

@@ -15,8 +15,7 @@ spec fn Annex.entry(self, slot: Int) -> Entry {
   }
 }
 
-// A proof's lists can be longer than any that code can hold.
-spec fn Entry.fits(self) -> Bool { @account.fits(@column.lane) and @top_ups.size <= 1 << 48 }
+spec fn Entry.fits(self) -> Bool { @account.fits(@column.lane) and can_be_held(@top_ups) }
 
 spec fn Entry.subscriber(self) -> Subscriber {
   opaque
