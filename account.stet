@@ -156,8 +156,7 @@ pub inline fn settle(
 
   claim never panics
 
-  held = subscriber.top_ups.size
-  if held == 0 {
+  if subscriber.top_ups.is_empty() {
     subscriber.used = subscriber.used.saturating_add(grant)
     return
   }
@@ -165,7 +164,7 @@ pub inline fn settle(
   expiries = expire(edit subscriber, id)
   count(edit subscriber, grant)
   notices = announce_top_ups(edit subscriber.top_ups, id, levels)
-  if subscriber.top_ups.size < held or not notices.is_empty() {
+  if not notices.is_empty() or not expiries.is_empty() {
     news.push(TopUpNews { place, notices, expiries })
   }
 }

@@ -61,8 +61,6 @@ pub inline fn Annex.get(self, slot: Slot) -> Subscriber {
   account.subscriber(lane, [])
 }
 
-pub inline fn Annex.has_top_ups(self, slot: Slot) -> Bool { @top_ups.has(slot) }
-
 inline fn Annex.put(edit self, slot: Slot, subscriber: Subscriber, settings: Settings) {
   require slot < @places.size
 
@@ -150,14 +148,15 @@ pub fn Annex.trim(edit self) {
 }
 
 // Runs a tick. The slices are indexed by place, and what's added to the report is in no order of
-// id.
+// id. Returns the places of those who may now be packable, each once: their boost has just ended or
+// their last top-up has been dropped, and they hold no top-up.
 pub simd fn Annex.tick(
   edit self,
   settings: Settings,
   demand: [u32],
   edit grants: [u32],
   edit report: PartReport,
-) {
+) -> List<Place> {
   spec before = old self
 
   proved require @is_ready(settings)
@@ -175,7 +174,7 @@ pub simd fn Annex.tick(
 
   // An account is seldom in the cache. So it's fetched when its lane is flagged, and used
   // afterward.
-  var flagged = List<(Size, u32)>()
+  var flagged = List<(Size, u32)>(), candidates = List<Place>()
   for index in 0..blocks_ahead { @prefetch(index, demand, grants) }
   for index in 0..@blocks.size {
     invariant every flag in flagged { @has_lanes(flag.0, flag.1) }
@@ -190,7 +189,7 @@ pub simd fn Annex.tick(
     }
 
     @prefetch(index + blocks_ahead, demand, grants)
-    reached = @serve_block(index, settings, demand, edit grants, edit report.moves)
+    reached = @serve_block(index, settings, demand, edit grants, edit report.moves, edit candidates)
     spec earlier = flagged
     if reached != 0 {
       @prefetch_accounts(index, reached)
@@ -224,8 +223,11 @@ pub simd fn Annex.tick(
       settings,
       edit report.notices,
       edit report.news,
+      edit candidates,
     )
   }
+
+  candidates
 }
 
 // Fetches a block, and also its demand and grants if they lie together, as in a part with nobody
@@ -260,6 +262,7 @@ inline fn Annex.serve_block(
   demand: [u32],
   edit grants: [u32],
   edit moves: List<Move>,
+  edit candidates: List<Place>,
 ) -> u32 {
   proved require @is_ready(settings)
     and are_places(@places, demand.size)
@@ -284,7 +287,7 @@ inline fn Annex.serve_block(
   proof lanes_choose_by_the_rules(self, index, settings)
   (classes, changed) = @blocks[index].choose_classes()
   if changed != 0 {
-    @change_classes(index, changed, classes, settings, edit moves)
+    @change_classes(index, changed, classes, settings, edit moves, edit candidates)
   }
 
   spec chosen = self
@@ -352,7 +355,8 @@ inline fn serve_at(edit block: Block, places: [Place], demand: [u32], edit grant
   reached
 }
 
-// Moves the lanes in `mask` to their new classes, and so to their new rates.
+// Moves the lanes in `mask` to their new classes, and so to their new rates. Those whose boosts
+// have ended become candidates for packing.
 fn Annex.change_classes(
   edit self,
   index: Size,
@@ -360,6 +364,7 @@ fn Annex.change_classes(
   classes: [ClassCode; lanes],
   settings: Settings,
   edit moves: List<Move>,
+  edit candidates: List<Place>,
 ) {
   proved require @is_ready(settings) and are_distinct(@places) and @has_lanes(index, mask)
   proved require every slot in 0..@places.size {
@@ -396,6 +401,12 @@ fn Annex.change_classes(
     var subscriber = @get(slot)
     prove slot / lanes == index and slot % lanes == k
     moves.push(Move { place: @places[slot], from: subscriber.class, to: class_of(classes[k]) })
+
+    // Someone with a top-up can't be packed, and finding that out would copy all that they hold.
+    if subscriber.class is :boosted and subscriber.top_ups.is_empty() {
+      candidates.push(@places[slot])
+    }
+
     subscriber.class = class_of(classes[k])
     @put(slot, subscriber, settings)
     left = masks.clear_first_set_bit(left)
@@ -403,7 +414,8 @@ fn Annex.change_classes(
 }
 
 // Counts the grants of the lanes in `mask`, which have reached their checkpoints. That gives each
-// its expiries and notices, if any are due, and its next checkpoint.
+// its expiries and notices, if any are due, and its next checkpoint. Those who lose their last
+// top-up become candidates for packing.
 inline fn Annex.count_grants(
   edit self,
   index: Size,
@@ -413,6 +425,7 @@ inline fn Annex.count_grants(
   settings: Settings,
   edit notices: List<Notice>,
   edit news: List<TopUpNews>,
+  edit candidates: List<Place>,
 ) {
   proved require @is_ready(settings)
     and are_places(@places, grants.size)
@@ -446,7 +459,10 @@ inline fn Annex.count_grants(
     var subscriber = @get(slot)
     prove slot / lanes == index and slot % lanes == k
     id = first_id + @places[slot]
+    had_top_ups = not subscriber.top_ups.is_empty()
     settle(edit subscriber, grants[@places[slot]], @places[slot], id, settings.levels, edit news)
+    if had_top_ups and subscriber.top_ups.is_empty() { candidates.push(@places[slot]) }
+
     proof notices_go_to_one(notices, subscriber, id, settings.levels)
     announce(edit subscriber, id, settings.levels, edit notices)
     @put(slot, subscriber, settings)

@@ -38,8 +38,7 @@ pub spec fn is_listed(places: [Place], place: Int) -> Bool {
 // A ClassChange in a quarter of the space. A new billing period can bring a million at once.
 pub data Move { place: Place, from: SpeedClass, to: SpeedClass }
 
-// All that a tick has to say about one subscriber's top-ups. Both lists are empty if it only
-// dropped some that had no bytes left.
+// All that a tick has to say about one subscriber's top-ups.
 pub data TopUpNews { place: Place, notices: List<TopUpNotice>, expiries: List<Expiry> }
 
 pub data PartReport {

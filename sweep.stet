@@ -186,11 +186,7 @@ pub fn Part.tick(
   }
 
   // This comes second, since the rows grant a stub nothing.
-  @annex.tick(settings, demand, edit grants, edit report)
-  var leavers = report.news.map(item => item.place)
-  for move in report.moves {
-    if move.from is :boosted { leavers.push(move.place) }
-  }
+  candidates = @annex.tick(settings, demand, edit grants, edit report)
 
   sort_and_dedup(edit visits)
   spec unvisited = Stage { part: self, packs: swept, report }
@@ -201,7 +197,7 @@ pub fn Part.tick(
   }
 
   // This comes after the visits, which would take the next tick's class for this one's.
-  @repack(edit rows, edit phases, edit ledgers, leavers, book, settings)
+  @repack(edit rows, edit phases, edit ledgers, candidates, book, settings)
 
   spec unsorted = report
   proof if is_sound {
@@ -288,13 +284,14 @@ inline fn Part.visit_all(
   }
 }
 
-// Packs those whose boosts have ended or whose top-ups may be gone, if they can be packed.
+// Packs some of the annex's subscribers, unless something still keeps them there, such as a plan
+// with no code.
 inline fn Part.repack(
   edit self,
   edit rows: [Row],
   edit phases: [Phase],
   edit ledgers: [Ledger],
-  leavers: [Place],
+  candidates: [Place],
   book: Codebook,
   settings: Settings,
 ) {
@@ -307,15 +304,13 @@ inline fn Part.repack(
     @keeps_everyone(old self, before, packs_of(rows, phases, ledgers), book, settings)
   }
 
-  for place in leavers {
+  for place in candidates {
     invariant if is_sound {
       @keeps_everyone(old self, before, packs_of(rows, phases, ledgers), book, settings)
     }
 
     stub = packed_at(rows, phases, ledgers, place)
-    slot = stub.annex_slot() else continue  // They were listed for both reasons.
-    if @annex.has_top_ups(slot) { continue }
-
+    slot = stub.annex_slot() else panic("the annex lists each of its own subscribers at most once")
     spec packs = packs_of(rows, phases, ledgers)
     prove stub == packs[place]
       and if is_sound { are_linked_around(@annex.places, packs, place, slot) }
