@@ -4,11 +4,11 @@ pub module
 
 part writes
 
-import ./annex { Settings }
 import ./codebook { Codebook, Codes }
 import ./recovery { Recovery }
 import ./report
 import ./rules { is_tick }
+import ./settings { Settings }
 import ./store { Store, growing_keeps_everyone, recoding_keeps_others }
 import ./subscriber as subscribers { has_added_top_up }
 import ./sweep { is_book_for }

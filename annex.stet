@@ -11,7 +11,8 @@ import ./report {
   Move, Notice, PartReport, Place, TopUpNews, is_listed, moves_at, news_at, notices_to,
 }
 import ./rules { class_for, grant_for, notices_for, rate_for, served, told }
-import ./subscriber { Percent, Subscriber, TickMs, nobody }
+import ./settings { Settings }
+import ./subscriber { Percent, Subscriber, nobody }
 import ./top_up { TopUp, can_be_held }
 
 // How far ahead of the vector code the blocks are fetched. This was found by timing.
@@ -37,9 +38,6 @@ pub type Annex {
   claim every index, block in @blocks {
     every k in 0..lanes { index * lanes + k < @places.size or block.lane(k).is_idle() }
   }
-
-// `levels` has the warnings in order, and then 100.
-pub data Settings { tick_ms: TickMs, levels: List<Percent> }
 
 pub fn Annex.new() -> Annex {
   claim result.places.is_empty()

@@ -136,9 +136,8 @@ pub inline fn Block.set_column(edit self, k: Lane32, column: Column) {
   @burst[k] = column.burst
 }
 
-pub fn Block.clear_lane(edit self, k: Lane32) {
-  @set_lane(k, Block().lane(k), Rate { speed: 0, burst: 0 }, tick_ms: 1)
-}
+// Makes a lane like one that was never set.
+pub fn Block.clear_lane(edit self, k: Lane32) { @set_column(k, Block().column(k)) }
 
 // Returns each lane's class for this tick, and a mask of the lanes where that's a change. The
 // caller has to give those their new class and rate before it calls `serve`.

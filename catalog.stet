@@ -163,12 +163,6 @@ pub fn Catalog.expects(self, value: T, hash: u64) -> Bool {
   @heirs.has(value)
 }
 
-pub fn Catalog.has_users(self, held: [u8]) -> Bool {
-  var counts = [0; 1 + max_entries]
-  for code in held { counts[code] += 1 }
-  counts[1..] == @entries[1..].map(entry => entry.users)
-}
-
 fn Catalog.rebuild_index(edit self) {
   claim never panics
 

@@ -23,7 +23,7 @@ pub type Census {
 }
 
 // A code, all the users of its value, and how many of those lack the code.
-data Holder { code: Code, users: Int, lacking: Int }
+data CodeUse { code: Code, users: Int, lacking: Int }
 
 // How many would gain a code from a handover, and how many are scattered beyond the `max_common`
 // most used values. Both may be a little high.
@@ -82,33 +82,33 @@ fn forecast<T: Plain + Key>(catalog: Catalog<T>, tally: Tally<T>) -> Forecast<T>
   })
 
   // Some of a value's users may have come before its code did.
-  var holders = List<Holder>()
+  var code_uses = List<CodeUse>()
   for code in all_codes() {
     (value, users) = (catalog.value(code), catalog.users(code))
     lacking = if users > 0 { tally.counts.get(value) else 0 } else { 0 }
     if users > 0 { wanting.swap_remove(value) }
-    holders.push(Holder { code, users: users + lacking, lacking })
+    code_uses.push(CodeUse { code, users: users + lacking, lacking })
   }
 
-  holders.sort_by(holder => holder.users)
+  code_uses.sort_by(code_use => code_use.users)
   candidates = wanting.into_list().sorted_by(((_, count)) => -count)
 
   var handover = Handover<T> {}, found = 0
-  for rank, holder in holders {
+  for rank, code_use in code_uses {
     // The margin keeps two values of about the same size from taking a code from each other.
-    if candidates.get(rank) is some((value, count)) and count > 2 * holder.users {
+    if candidates.get(rank) is some((value, count)) and count > 2 * code_use.users {
       handover.heirs.add(value)
-      handover.codes.push(holder.code)
+      handover.codes.push(code_use.code)
       found += count
-    } else if holder.users == 0 {
-      handover.codes.push(holder.code)  // This one is spare.
+    } else if code_use.users == 0 {
+      handover.codes.push(code_use.code)  // This one is spare.
     } else {
-      found += holder.lacking
+      found += code_use.lacking
     }
   }
 
-  everyone = tally.total + holders.sum(holder => holder.users - holder.lacking)
-  sizes = holders.map(holder => holder.users) + candidates.map(((_, count)) => count)
+  everyone = tally.total + code_uses.sum(code_use => code_use.users - code_use.lacking)
+  sizes = code_uses.map(code_use => code_use.users) + candidates.map(((_, count)) => count)
   Forecast {
     handover,
     gained: found + max_entries * tally.missed,

@@ -244,12 +244,6 @@ pub fn Codebook.describes(self, codes: Codes, subscriber: Subscriber) -> Bool {
     and (codes.period == no_code or @periods.value(codes.period) == subscriber.period)
 }
 
-// Says whether these are exactly the users that the catalogs have counted.
-pub fn Codebook.has_users(self, held: [Codes]) -> Bool {
-  @plans.has_users(held.map(codes => codes.plan))
-    and @periods.has_users(held.map(codes => codes.period))
-}
-
 // The usage at which the next level is reached, or else the quota.
 inline fn Codebook.target(self, quota: Size, notified: Percent) -> Size {
   threshold(quota, @next_levels[notified])

@@ -4,7 +4,7 @@
 part proofs/store, proofs/store_tick
 
 import parallel
-import ./annex { Settings, Slot, are_places, is_ticked, moves_for }
+import ./annex { Slot, are_places, is_ticked, moves_for }
 import ./catalog { no_code }
 import ./codebook { Codebook, Codes, Packed, no_codes }
 import ./ledger { Ledger }
@@ -17,6 +17,7 @@ import ./rules {
   all_changes, all_expiries, all_notices, all_top_up_notices, expiries_for, is_tick, notices_for,
   served, top_up_notices_for,
 }
+import ./settings { Settings }
 import ./subscriber { Subscriber }
 import ./sweep {
   Part, are_linked, are_linked_around, have_lanes, is_book_for, packed_at, packs_of, set_packed,

@@ -1,3 +1,4 @@
+import ./catalog { Catalog, Code, max_entries }
 import ./codebook { Codes }
 
 // Says whether the stubs match the annexes, and the codes match the catalogs.
@@ -27,5 +28,14 @@ pub fn agrees_with(store: Store, book: Codebook) -> Bool {
     if not book.describes(packed.codes(), store.get(id, book)) { return false }
   }
 
-  stubs == store.parts.sum(part => part.annex.places.size) and book.has_users(held)
+  stubs == store.parts.sum(part => part.annex.places.size)
+    and has_counted(book.plans, held.map(codes => codes.plan))
+    and has_counted(book.periods, held.map(codes => codes.period))
+}
+
+// Says whether these are exactly the users that a catalog has counted.
+fn has_counted<T: Plain + Key>(catalog: Catalog<T>, held: [Code]) -> Bool {
+  var counts = [0; 1 + max_entries]
+  for code in held { counts[code] += 1 }
+  counts[1..] == List.filled_by(max_entries, at => catalog.users(Code(at + 1)))
 }

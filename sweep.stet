@@ -6,12 +6,13 @@
 part proofs/sweep, proofs/sweep_tick
 
 import ./account { announce }
-import ./annex { Annex, Settings, Slot, are_places, is_ticked, max_size, notices_go_to_one }
+import ./annex { Annex, Slot, are_places, is_ticked, max_size, notices_go_to_one }
 import ./codebook { Codebook, Codes, Packed }
 import ./ledger { Ledger }
 import ./report { Move, PartReport, Place, is_listed, moves_at, news_at, notices_to }
 import ./row { Phase, Row, cell_at, has_lapped, is_served, lists_laps, row_lanes, serve_rows }
 import ./rules { grant_for, notices_for, served, told }
+import ./settings { Settings }
 import ./subscriber { Subscriber, nobody }
 
 // How far ahead of its use a ledger is fetched.
