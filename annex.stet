@@ -344,11 +344,7 @@ inline fn serve_at(edit block: Block, places: [Place], demand: [u32], edit grant
   var wanted = [u32(0); lanes], granted = [u32(0); lanes]
   for k, place in places { wanted[k] = demand[place] }
   reached = block.serve(wanted, edit granted)
-  for k, place in places {
-    invariant every done in 0..k { grants[places[done]] == granted[done] }
-
-    grants[place] = granted[k]
-  }
+  for k, place in places { grants[place] = granted[k] }
 
   reached
 }

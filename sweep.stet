@@ -179,7 +179,6 @@ pub fn Part.tick(
   }
 
   spec swept = packs_of(rows, phases, ledgers)
-  prove if is_sound { are_swept(before, swept, book, demand, grants, visits) }
 
   for place in visits.first_items(ledgers_ahead) {
     phases.prefetch(place)

@@ -67,6 +67,8 @@ pub proof fn quiet_until_a_stop(
   now = book.unpack(after)
   target = book.target(was.plan.quota, was.notified)
   prove target <= was.plan.quota and (was.notified < 100 or target == was.plan.quota)
+
+  // A lap ends exactly at the target, so they can only reach it at a stop.
   prove if was.used < target { now.used < target }
 }
 

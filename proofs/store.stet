@@ -123,9 +123,10 @@ pub proof fn everyone_can_be_read(store: Store, id: Size, book: Codebook, settin
 
   (at, packed) = (store.part_of(id), store.packs()[id])
   if packed.is_stub() {
+    // They're read from an annex.
     annex.get_cant_panic(store.parts[at].annex, u16(packed.slot()), settings)
   } else {
-    // The prover could do without this step, but it's the other half of the reason.
+    // They're read from their packed bytes.
     codebook.unpack_cant_panic(book, packed)
   }
 }
