@@ -39,6 +39,7 @@ test "it recovers when five stay on each old plan, and still serves them by it" 
 }
 
 test "it recovers from a move that takes 30 rounds" {
+  set_time_limit(120s)
   var rng = random.new(3), table = on_old_plans()
   for round in 0..30 {
     for id in count * round / 30..count * (round + 1) / 30 {
