@@ -48,6 +48,14 @@ test "only the current period's usage is given back" {
   expect table.give_back(0, period: 1, bytes: 50) == 50 and table.get(0).used == 50
 }
 
+test "a gigabyte is given back in two parts, and none of it for another period" {
+  var table = table_of([Subscriber { plan: plan_with(5_000_000_000), used: 1_000_000_000 }])
+  expect table.give_back(0, period: 0, bytes: 100_000_000) == 100_000_000
+  expect table.give_back(0, period: 1, bytes: 100_000_000) == 0
+  expect table.give_back(0, period: 0, bytes: 1_000_000_000) == 900_000_000
+  expect table.get(0).used == 0
+}
+
 test "someone who was spending a top-up goes back to the quota" {
   var table = table_of([Subscriber(basic)])
   expect table.add_top_up(0, number: 1, size: 300, last_period: 0)
