@@ -45,9 +45,14 @@ pub inline fn Packed.annex_slot(self) -> u16? {
   if @cell.code() == 0 { u16(@cell.reading() / slot_unit) } else { none }
 }
 
+// The early return is for speed. An `if` that only chooses the plan's code is compiled to work out
+// both, which slows `give_back` in a large table (bench/commands.stet).
 pub inline fn Packed.codes(self) -> Codes {
-  plan = if @cell.code() == 0 { u8(@cell.reading() % slot_unit) } else { @cell.code() / 2 }
-  Codes { plan, period: @ledger.period_code() }
+  if @cell.code() == 0 {
+    return Codes { plan: u8(@cell.reading() % slot_unit), period: @ledger.period_code() }
+  }
+
+  Codes { plan: @cell.code() / 2, period: @ledger.period_code() }
 }
 
 // The class that the vector code serves them in.
@@ -347,7 +352,7 @@ pub inline fn Codebook.is_due(self, subscriber: Subscriber, packed: Packed) -> B
 pub inline fn Codebook.period_of(self, packed: Packed) -> Int {
   claim if @can_read(packed) { result == @unpack(packed).period }
 
-  @periods.value(packed.codes().period)
+  @periods.value(packed.ledger.period_code())
 }
 
 // Says that someone has the phase that they had, and can only have news if they're slowed or
